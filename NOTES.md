@@ -1,0 +1,23 @@
+# Notes
+
+## Open questions
+- **Should someone leaving void the seal?** The spec names only boardings. So the seal stands, and
+  the manifest takes that person off as soon as the scan arrives.
+- **Should a flagged person hold up the seal?** The spec's conditions are about scans, so it's
+  granted, and the flags are shown with it. The officer has to read both.
+- **What if a later boarding is known before the seal is granted?** That request is void too, and
+  the officer has to ask again. It's never granted, not even for a moment.
+- **How good are the devices' clocks?** Scans at different gangways are ordered by them, and each
+  is taken to be within 5 seconds of ship's time. Counting boardings against leavings would need no
+  clocks, but one double scan would then put someone on the wrong side with no flag.
+
+## Rules that must always hold
+1. The manifest isn't sealed until every device has answered this request, and every scan up to its
+   final number has arrived.
+2. Once the coordinator knows of a boarding after a device's final number, the seal is void.
+3. A void seal stays void, whatever arrives late and whoever crashes. Only a new request from the
+   officer can lead to a new seal.
+4. Nobody is shown on the wrong side of the gangway. They're where their last scan put them,
+   whichever scan arrived first, or flagged if there's no telling which was last.
+5. No scan is lost, renumbered or counted twice, whatever happens to messages and nodes.
+6. When boarding has stopped and every node can be reached, the officer gets a seal.
