@@ -1,4 +1,7 @@
 // What the devices and the coordinator say to each other.
+//
+// A device reports each scan as it's made. The coordinator also polls every device regularly, and
+// the reply repeats whatever is still needed. So any message may be lost, delayed or repeated.
 
 // A gangway's position in the ship's list of them. Each gangway has one device.
 pub type Gangway = Size
@@ -18,3 +21,27 @@ pub data Scan {
 
 // How far a device's clock may be from ship's time, in either direction.
 pub const clock_tolerance = 5s
+
+// The officer's requests for a seal are numbered from 1, so that a late answer to one of them can't
+// be taken for an answer to the next.
+pub type RequestNumber = Size where it >= 1
+
+// From the coordinator to a device.
+pub data Poll {
+  request: RequestNumber?,  // the officer's latest request
+  received: Size,           // all of the device's scans up to this number have arrived
+}
+
+// A device's final scan number for a request, which is 0 if it had made no scans.
+pub data Answer { request: RequestNumber, final: Size }
+
+// From a device to the coordinator.
+pub data Report {
+  gangway: Gangway,
+  // The number of the device's latest boarding, or 0. It's in every report so that a boarding voids
+  // a seal as soon as anything sent after it arrives, even if its own scan was lost.
+  last_boarding: Size,
+  news: News,
+}
+
+pub type News = scan(Scan) | answer(Answer)

@@ -1,0 +1,95 @@
+// The rules for the device at one gangway. It needs no connection to scan.
+import ./protocol { Answer, Direction, Gangway, News, Person, Poll, Report, Scan }
+
+// A long backlog is sent a part at a time, so that it doesn't flood a link that has just come back.
+const scans_per_reply = 100
+
+pub type Device {
+  pub readonly gangway: Gangway,
+  pub readonly scans: List<Scan> = [],
+  pub readonly answer: Answer? = none,  // to the newest request that it has heard of
+  last_boarding: Size = 0,
+}
+  // Scans are numbered in sequence, with no gaps.
+  claim every at, scan in @scans { scan.number == at + 1 and scan.gangway == @gangway }
+  claim is_last_boarding(@last_boarding, @scans)
+  claim if @answer is some(answer) { answer.final <= @scans.size }
+
+// Whether this is the number of the last boarding among a device's scans, or 0 if there's none.
+pub spec fn is_last_boarding(number: Int, scans: [Scan]) -> Bool {
+  0 <= number <= scans.size
+    and (number == 0 or scans[number - 1].direction == :boarding)
+    and every at in number..scans.size { scans[at].direction == :leaving }
+}
+
+pub fn Device.new(gangway: Gangway) -> Device {
+  claim result.gangway == gangway and result.scans.is_empty() and result.answer is none
+
+  Device { gangway }
+}
+
+// Whether a report says just what this device has done.
+pub spec fn Device.stands_by(self, report: Report) -> Bool {
+  report.gangway == @gangway
+    and is_last_boarding(report.last_boarding, @scans)
+    and match report.news {
+      :scan(scan) => @scans.get(scan.number - 1) == scan
+      :answer(answer) => @answer == answer
+    }
+}
+
+pub fn Device.scan(edit self, person: Person, direction: Direction, clock: Moment) -> Report {
+  // The scan is added to the others, and doesn't change a final number that's been given.
+  claim result.news is :scan(scan)
+    and scan.person == person
+    and scan.direction == direction
+    and scan.clock == clock
+    and @scans == old @scans + [scan]
+
+  claim @answer == old @answer and @gangway == old @gangway
+  claim @stands_by(result)
+
+  made = Scan { gangway: @gangway, number: @scans.size + 1, person, direction, clock }
+  @scans.push(made)
+  if direction is :boarding { @last_boarding = made.number }
+  @report(:scan(made))
+}
+
+// Whether the poll brings a request that's newer than any which this device has answered.
+pub fn Device.has_new_request(self, poll: Poll) -> Bool {
+  request = poll.request else return false
+  answer = @answer else return true
+  request > answer.request
+}
+
+// Replies with the device's answer, if it has been asked, and the first scans that haven't arrived.
+pub fn Device.reply(edit self, poll: Poll) -> List<Report> {
+  // A new request's final number covers every scan so far, and no repeated or late poll changes it.
+  claim if poll.request is some(request)
+      and (old @answer is none or (old @answer is some(last) and last.request < request)) {
+    @answer == Answer { request, final: @scans.size }
+  } else {
+    @answer == old @answer
+  }
+
+  claim @scans == old @scans and @gangway == old @gangway
+  claim every report in result { @stands_by(report) }
+
+  if @has_new_request(poll) and poll.request is some(request) {
+    @answer = Answer { request, final: @scans.size }
+  }
+
+  var reports = List<Report>()
+  if @answer is some(answer) { reports.push(@report(:answer(answer))) }
+  for at in poll.received..min(poll.received + scans_per_reply, @scans.size) {
+    invariant every report in reports { @stands_by(report) }
+
+    reports.push(@report(:scan(@scans[at])))
+  }
+
+  reports
+}
+
+fn Device.report(self, news: News) -> Report {
+  Report { gangway: @gangway, last_boarding: @last_boarding, news }
+}
