@@ -1,0 +1,101 @@
+// The rules for the coordinator, which keeps the manifest and grants the seal.
+import ./account { Account }
+import ./manifest { Manifest }
+import ./protocol { Gangway, Poll, Report, RequestNumber }
+
+pub type Seal = unasked | pending | sealed | void
+
+pub type Coordinator {
+  pub readonly accounts: List<Account>,  // one for each gangway
+  pub readonly request: RequestNumber? = none,
+  pub readonly manifest: Manifest = Manifest.new(),
+}
+  // Every scan that has arrived is in the manifest.
+  claim every account in @accounts {
+    every _, scan in account.scans { @manifest.recorded.has(scan) }
+  }
+
+  claim @request is not none or every account in @accounts { account.final is none }
+
+pub fn Coordinator.new(gangway_count: Size) -> Coordinator {
+  claim result.accounts.size == gangway_count and result.seal() == :unasked
+
+  Coordinator { accounts: List.filled(gangway_count, Account.new()) }
+}
+
+// The seal isn't stored, but worked out from facts that only grow until the next request. That's
+// why the order in which reports arrive can't matter, and why none of them can revive it.
+pub fn Coordinator.seal(self) -> Seal {
+  // It's sealed exactly when every device has answered, every scan up to its final number has
+  // arrived, and no later boarding is known.
+  claim (result == :sealed)
+    == (@request is not none and every account in @accounts {
+      account.final is some(final)
+        and account.last_boarding <= final
+        and every number in 1..=final { account.scans.has(number) }
+    })
+
+  claim (result == :void) == any account in @accounts {
+    account.final is some(final) and account.last_boarding > final
+  }
+
+  // The ship never sails on a seal that leaves out a boarding whose scan has arrived.
+  claim if result == :sealed {
+    every account in @accounts {
+      every _, scan in account.scans {
+        scan.direction == :leaving or (account.final is some(final) and scan.number <= final)
+      }
+    }
+  }
+
+  if @request is none { return :unasked }
+  if @accounts.any(account => account.has_later_boarding()) { return :void }
+  if @accounts.all(account => account.is_complete()) { :sealed } else { :pending }
+}
+
+// The officer asks for a seal. This replaces any earlier request, and any seal granted for it.
+pub fn Coordinator.ask_for_seal(edit self) {
+  claim @request is some(number) and number == (old @request else 0) + 1
+  claim every account in @accounts { account.final is none }
+  claim @accounts.size == old @accounts.size and identical(@manifest, old @manifest)
+
+  @request = (@request else 0) + 1
+  for edit account in @accounts { account.forget_answer() }
+}
+
+pub fn Coordinator.receive(edit self, report: Report) {
+  require report.gangway < @accounts.size
+
+  // No report revives a void seal, and only a void ends a granted one.
+  claim if (old self).seal() == :void { @seal() == :void }
+  claim if (old self).seal() == :sealed { @seal() is :sealed | :void }
+
+  // A later boarding voids the seal as soon as its scan, or any report sent after it, arrives.
+  claim if @accounts[report.gangway].final is some(final) {
+    if report.last_boarding > final
+        or (report.news is :scan(scan) and scan.direction == :boarding and scan.number > final) {
+      @seal() == :void
+    }
+  }
+
+  // A device counts as having answered only by its own answer to the current request.
+  claim @request == old @request and @accounts.size == old @accounts.size
+  claim every gangway, account in @accounts {
+    account.final == (old @accounts)[gangway].final
+      or (gangway == report.gangway
+        and report.news is :answer(answer)
+        and @request == answer.request
+        and account.final == answer.final)
+  }
+
+  claim if report.news is :scan(scan) { @manifest.recorded == old @manifest.recorded + [scan] }
+
+  @accounts[report.gangway].receive(report, @request)
+  if report.news is :scan(scan) { @manifest.record(scan) }
+}
+
+pub fn Coordinator.poll(self, gangway: Gangway) -> Poll {
+  require gangway < @accounts.size
+
+  Poll { request: @request, received: @accounts[gangway].received }
+}

@@ -1,0 +1,91 @@
+import ./protocol { Answer, Direction, Scan, ScanNumber }
+
+const fore = 0
+const aft = 1
+
+fn scan_report(gangway: Gangway, number: ScanNumber, direction: Direction) -> Report {
+  scan = Scan { gangway, number, person: "ann", direction, clock: Moment.epoch() }
+  Report {
+    gangway,
+    last_boarding: if direction is :boarding { number } else { 0 },
+    news: :scan(scan),
+  }
+}
+
+fn answer_report(gangway: Gangway, final: Size, request: RequestNumber = 1) -> Report {
+  Report { gangway, last_boarding: 0, news: :answer(Answer { request, final }) }
+}
+
+fn Coordinator.seal_after(edit self, reports: [Report]) -> Seal {
+  for report in reports { @receive(report) }
+  @seal()
+}
+
+fn asked() -> Coordinator {
+  var coordinator = Coordinator.new(2)
+  coordinator.ask_for_seal()
+  coordinator
+}
+
+// These complete the first request, with one boarding at the fore gangway.
+fn complete_reports() -> List<Report> {
+  [scan_report(fore, 1, :boarding), answer_report(fore, 1), answer_report(aft, 0)]
+}
+
+test "nothing is sealed unless the officer asks" {
+  var coordinator = Coordinator.new(2)
+  expect coordinator.seal_after(complete_reports()) == :unasked
+}
+
+test "the seal waits for every answer and every scan" {
+  var coordinator = asked(), reports = complete_reports()
+  missing = reports.remove(each(0..3))
+  expect coordinator.seal_after(reports + reports) == :pending
+  expect coordinator.seal_after([missing]) == :sealed
+}
+
+test "a gap holds up the seal, and polls ask for it" {
+  var coordinator = asked()
+  answers = [answer_report(fore, 3), answer_report(aft, 0)]
+  scans = [1, 3, 4].map(number => scan_report(fore, number, :leaving))
+  expect coordinator.seal_after(answers + scans) == :pending
+  expect coordinator.poll(fore) == Poll { request: 1, received: 1 }
+  expect coordinator.seal_after([scan_report(fore, 2, :leaving)]) == :sealed
+  expect coordinator.poll(fore).received == 4
+}
+
+test "a later boarding voids the seal, and nothing late revives it" {
+  var coordinator = asked()
+  expect coordinator.seal_after(complete_reports()) == :sealed
+  expect coordinator.seal_after([scan_report(aft, each(1, 5), :boarding)]) == :void
+  expect coordinator.seal_after(complete_reports() + [answer_report(aft, 5)]) == :void
+}
+
+test "a later boarding that overtakes the answer keeps the seal from being granted" {
+  var coordinator = asked()
+  expect coordinator.seal_after([scan_report(fore, 2, :boarding)]) == :pending
+  expect coordinator.seal_after([answer_report(fore, 1)]) == :void
+  expect coordinator.seal_after(complete_reports()) == :void
+}
+
+test "a later boarding voids the seal even if its own scan is lost" {
+  var coordinator = asked()
+  after_it = Report { ..scan_report(fore, 3, :leaving), last_boarding: 2 }
+  expect coordinator.seal_after(complete_reports() + [after_it]) == :void
+}
+
+test "someone who leaves later comes off the manifest, and the seal stands" {
+  var coordinator = asked()
+  expect coordinator.seal_after(complete_reports()) == :sealed
+  expect coordinator.manifest.presence("ann") == :aboard
+  expect coordinator.seal_after([scan_report(fore, 2, :leaving)]) == :sealed
+  expect coordinator.manifest.presence("ann") == :ashore
+}
+
+test "a new request needs new answers" {
+  var coordinator = asked()
+  expect coordinator.seal_after(complete_reports() + [scan_report(aft, 1, :boarding)]) == :void
+  coordinator.ask_for_seal()
+  expect coordinator.seal_after(complete_reports()) == :pending
+  expect coordinator.seal_after([answer_report(fore, 1, 2), answer_report(aft, 1, 2)]) == :sealed
+}
