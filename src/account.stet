@@ -28,6 +28,14 @@ pub fn Account.is_complete(self) -> Bool {
 
 pub fn Account.has_later_boarding(self) -> Bool { @final is some(final) and @last_boarding > final }
 
+// Whether `receive` would learn anything from this report.
+pub fn Account.is_news(self, report: Report, request: RequestNumber?) -> Bool {
+  boarding_told_by(report) > @last_boarding or match report.news {
+    :scan(scan) => not @scans.has(scan.number)
+    :answer(answer) => @final is none and request == answer.request
+  }
+}
+
 // Takes in a report from this account's device, while `request` is the officer's latest.
 pub fn Account.receive(edit self, report: Report, request: RequestNumber?) {
   // Only an answer to this request counts, and nothing replaces it.

@@ -1,4 +1,7 @@
 // The rules for the coordinator, which keeps the manifest and grants the seal.
+//
+// To survive a crash, whatever runs it adds each event that `must_save` to a journal on disk,
+// before it sends another poll or shows the seal. `recover` replays that journal.
 import ./account { Account }
 import ./manifest { Manifest }
 import ./protocol { Gangway, Poll, Report, RequestNumber }
@@ -54,7 +57,7 @@ pub fn Coordinator.seal(self) -> Seal {
 }
 
 // The officer asks for a seal. This replaces any earlier request, and any seal granted for it.
-pub fn Coordinator.ask_for_seal(edit self) {
+fn Coordinator.ask_for_seal(edit self) {
   claim @request is some(number) and number == (old @request else 0) + 1
   claim every account in @accounts { account.final is none }
   claim @accounts.size == old @accounts.size and identical(@manifest, old @manifest)
@@ -63,7 +66,7 @@ pub fn Coordinator.ask_for_seal(edit self) {
   for edit account in @accounts { account.forget_answer() }
 }
 
-pub fn Coordinator.receive(edit self, report: Report) {
+fn Coordinator.receive(edit self, report: Report) {
   require report.gangway < @accounts.size
 
   // No report revives a void seal, and only a void ends a granted one.
@@ -88,14 +91,47 @@ pub fn Coordinator.receive(edit self, report: Report) {
         and account.final == answer.final)
   }
 
-  claim if report.news is :scan(scan) { @manifest.recorded == old @manifest.recorded + [scan] }
+  // A scan goes into the manifest once, when it first arrives, and nothing else does.
+  claim if report.news is :scan(scan)
+      and not (old @accounts)[report.gangway].scans.has(scan.number) {
+    @manifest.recorded == old @manifest.recorded + [scan]
+  } else {
+    @manifest.recorded == old @manifest.recorded
+  }
 
-  @accounts[report.gangway].receive(report, @request)
-  if report.news is :scan(scan) { @manifest.record(scan) }
+  edit account = @accounts[report.gangway]
+  if not account.is_news(report, @request) { return }
+  if report.news is :scan(scan) and not account.scans.has(scan.number) { @manifest.record(scan) }
+  account.receive(report, @request)
 }
 
 pub fn Coordinator.poll(self, gangway: Gangway) -> Poll {
   require gangway < @accounts.size
 
   Poll { request: @request, received: @accounts[gangway].received }
+}
+
+pub type Event = seal_asked | arrived(Report)
+
+pub fn Coordinator.must_save(self, event: Event) -> Bool {
+  match event {
+    :seal_asked => true
+    :arrived(report) => @accounts[report.gangway].is_news(report, @request)
+  }
+}
+
+pub fn Coordinator.handle(edit self, event: Event) {
+  // An event that isn't saved leaves nothing for a crash to lose.
+  claim (old self).must_save(event) or identical(self, old self)
+
+  match event {
+    :seal_asked => @ask_for_seal()
+    :arrived(report) => @receive(report)
+  }
+}
+
+pub fn Coordinator.recover(gangway_count: Size, journal: [Event]) -> Coordinator {
+  var coordinator = Coordinator.new(gangway_count)
+  for event in journal { coordinator.handle(event) }
+  coordinator
 }

@@ -89,3 +89,27 @@ test "a new request needs new answers" {
   expect coordinator.seal_after(complete_reports()) == :pending
   expect coordinator.seal_after([answer_report(fore, 1, 2), answer_report(aft, 1, 2)]) == :sealed
 }
+
+// The numbers are small, so that reports often repeat each other or complete a request.
+type Side = Int where fore <= it <= aft
+type Small = Int where 1 <= it <= 3
+type Happening = ask | scan(Side, Small, Direction) | answer(Side, final: Small, request: Small)
+
+test "a coordinator that crashes comes back as it was" (happenings: List<Happening>) {
+  var coordinator = Coordinator.new(2), journal = List<Event>()
+  for happening in happenings {
+    event: Event = match happening {
+      :ask => :seal_asked
+      :scan(side, number, direction) => :arrived(scan_report(side, number, direction))
+      :answer(side, final, request) => :arrived(answer_report(side, final - 1, request))
+    }
+
+    if coordinator.must_save(event) { journal.push(event) }
+    coordinator.handle(event)
+
+    recovered = Coordinator.recover(2, journal)
+    expect recovered.accounts == coordinator.accounts and recovered.request == coordinator.request
+    expect recovered.seal() == coordinator.seal()
+    expect recovered.manifest.presence("ann") == coordinator.manifest.presence("ann")
+  }
+}

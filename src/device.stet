@@ -1,4 +1,7 @@
 // The rules for the device at one gangway. It needs no connection to scan.
+//
+// To survive a crash, whatever runs a device adds each event that `must_save` to a journal on disk,
+// before it sends the reports or lets the person through. `recover` replays that journal.
 import ./protocol { Answer, Direction, Gangway, News, Person, Poll, Report, Scan }
 
 // A long backlog is sent a part at a time, so that it doesn't flood a link that has just come back.
@@ -38,7 +41,7 @@ pub spec fn Device.stands_by(self, report: Report) -> Bool {
     }
 }
 
-pub fn Device.scan(edit self, person: Person, direction: Direction, clock: Moment) -> Report {
+fn Device.scan(edit self, person: Person, direction: Direction, clock: Moment) -> Report {
   // The scan is added to the others, and doesn't change a final number that's been given.
   claim result.news is :scan(scan)
     and scan.person == person
@@ -56,14 +59,14 @@ pub fn Device.scan(edit self, person: Person, direction: Direction, clock: Momen
 }
 
 // Whether the poll brings a request that's newer than any which this device has answered.
-pub fn Device.has_new_request(self, poll: Poll) -> Bool {
+fn Device.has_new_request(self, poll: Poll) -> Bool {
   request = poll.request else return false
   answer = @answer else return true
   request > answer.request
 }
 
 // Replies with the device's answer, if it has been asked, and the first scans that haven't arrived.
-pub fn Device.reply(edit self, poll: Poll) -> List<Report> {
+fn Device.reply(edit self, poll: Poll) -> List<Report> {
   // A new request's final number covers every scan so far, and no repeated or late poll changes it.
   claim if poll.request is some(request)
       and (old @answer is none or (old @answer is some(last) and last.request < request)) {
@@ -92,4 +95,31 @@ pub fn Device.reply(edit self, poll: Poll) -> List<Report> {
 
 fn Device.report(self, news: News) -> Report {
   Report { gangway: @gangway, last_boarding: @last_boarding, news }
+}
+
+pub type Event = crossed(person: Person, direction: Direction, clock: Moment) | polled(Poll)
+
+pub fn Device.must_save(self, event: Event) -> Bool {
+  match event {
+    :crossed(_, _, _) => true
+    :polled(poll) => @has_new_request(poll)
+  }
+}
+
+// Returns the reports to send.
+pub fn Device.handle(edit self, event: Event) -> List<Report> {
+  // An event that isn't saved leaves nothing for a crash to lose.
+  claim (old self).must_save(event) or identical(self, old self)
+
+  match event {
+    :crossed(person, direction, clock) => [@scan(person, direction, clock)]
+    :polled(poll) => @reply(poll)
+  }
+}
+
+// The reports aren't sent again. The next poll asks for any that are needed.
+pub fn Device.recover(gangway: Gangway, journal: [Event]) -> Device {
+  var device = Device.new(gangway)
+  for event in journal { _ = device.handle(event) }
+  device
 }

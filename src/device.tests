@@ -52,3 +52,12 @@ test "every report tells of the last boarding" {
   expect device.scan("ann", :leaving, Moment.epoch()).last_boarding == 2
   expect device.poll(1).all(report => report.last_boarding == 2)
 }
+
+test "a device that crashes comes back as it was" (events: List<Event>) {
+  var device = Device.new(2), journal = List<Event>()
+  for event in events {
+    if device.must_save(event) { journal.push(event) }
+    _ = device.handle(event)
+    expect Device.recover(2, journal) == device
+  }
+}
