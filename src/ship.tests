@@ -1,0 +1,103 @@
+import ./manifest { Presence }
+
+const fore = 0
+const aft = 1
+
+fn Ship.notices_from(edit self, steps: [Step]) -> List<Notice> {
+  var notices = List<Notice>()
+  for step in steps {
+    for (_, notice) in @run(step) { notices.push(notice) }
+  }
+
+  notices
+}
+
+fn Ship.presence(self, person: Person) -> Presence {
+  (@running_coordinator() else panic("the coordinator is down")).manifest.presence(person)
+}
+
+fn sealed_ship() -> Ship {
+  var ship = Ship.new(2, seed: 1)
+  expect ship.notices_from([:cross("ann", :boarding, fore), :ask_for_seal, :wait(1s)])
+    == [:seal_became(:pending), :seal_became(:sealed)]
+  ship
+}
+
+test "a disconnected device goes on scanning, and holds up the seal until it's back" {
+  var ship = Ship.new(2, seed: 1)
+  expect ship.notices_from([
+    :set_link(fore, :disconnected),
+    :cross("ann", :boarding, fore),
+    :cross("bo", :boarding, fore),
+    :wait(1m),
+    :cross("ann", :leaving, aft),
+    :ask_for_seal,
+    :wait(1h),
+  ]) == [:seal_became(:pending)]
+
+  expect ship.notices_from([:set_link(fore, :connected), :wait(10s)]) == [:seal_became(:sealed)]
+  expect ship.presence("ann") == :ashore and ship.presence("bo") == :aboard
+}
+
+test "a void outlasts a crash of the coordinator, even one just after it was saved" {
+  var ship = sealed_ship()
+  expect ship.notices_from([
+    :crash(:coordinator, :before_sending),
+    :cross("bo", :boarding, aft),
+    :wait(1s),
+    :set_link(aft, :disconnected),
+    :restart(:coordinator),
+  ]) == [:crashed(:coordinator), :seal_became(:void)]
+}
+
+test "a boarding that the coordinator crashed before saving is sent again" {
+  var ship = sealed_ship()
+  steps: List<Step> = [
+    :crash(:coordinator, :before_saving),
+    :cross("bo", :boarding, aft),
+    :wait(1s),
+  ]
+  expect ship.notices_from(steps + [:restart(:coordinator)]) == [:crashed(:coordinator)]
+  expect ship.notices_from([:wait(10s)]) == [:seal_became(:void)]
+}
+
+test "a boarding that a device saved just before it crashed still voids the seal" {
+  var ship = sealed_ship()
+  expect ship.notices_from([
+    :crash(:device(aft), :before_sending),
+    :cross("bo", :boarding, aft),
+    :restart(:device(aft)),
+    :wait(10s),
+  ]) == [:crashed(:device(aft)), :seal_became(:void)]
+  expect ship.presence("bo") == :aboard
+}
+
+test "nobody crosses at a device that can't save the scan" {
+  var ship = sealed_ship()
+  expect ship.notices_from([
+    :crash(:device(aft), each(:now, :before_saving)),
+    :cross("bo", :boarding, aft),
+    :restart(:device(aft)),
+    :wait(10s),
+  ]) == [:crashed(:device(aft)), :not_scanned("bo", aft)]
+  expect ship.presence("bo") == :ashore
+}
+
+test "a coordinator that's down can't be asked" {
+  var ship = sealed_ship()
+  expect ship.notices_from([:crash(:coordinator, :now), :ask_for_seal, :restart(:coordinator)])
+    == [:crashed(:coordinator), :not_asked]
+}
+
+test "a backlog of many replies gets through a bad network" {
+  var ship = Ship.new(2, seed: 1)
+  _ = ship.notices_from([:set_link(fore, :disconnected)])
+  _ = ship.notices_from(List.filled_by(350, at => Step.cross("p{at}", :boarding, fore)))
+  expect ship.notices_from([
+    :set_link(fore, :connected),
+    :set_faults(Faults { loss: 50, repeat: 20, delay: 20s }),
+    :ask_for_seal,
+    :wait(30m),
+  ]) == [:seal_became(:pending), :seal_became(:sealed)]
+  expect every at in 0..350 { ship.presence("p{at}") == :aboard }
+}
