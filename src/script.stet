@@ -1,0 +1,123 @@
+// Reads a script, which says what happens on the simulated ship. README.md lists the commands.
+import time
+import ./network { Faults, Percent, Span }
+import ./protocol { Gangway }
+import ./ship { CrashPoint, Node, Step }
+
+pub type Command = step(Step) | show
+
+pub data Script {
+  gangways: List<Text>,  // their names
+  seed: Int = 1,         // decides which messages the network's faults strike
+  commands: List<Command> = [],
+}
+
+pub data Mistake { line_number: Int, message: Text }
+
+data BadLine { message: Text }
+
+const no_gangways: Str = "a script has to begin by naming its gangways, as in: gangways fore aft"
+
+pub fn parse(text: Str) -> Script {
+  var script: Script? = none
+  for at, line in text.lines() {
+    words = line.cut('#').0.words().list()
+    if words.is_empty() { continue }
+
+    {
+      if edit script is some(begun) { begun.add_line(words) } else { script = begin(words) }
+    } catch e {
+      fail Mistake { line_number: at + 1, message: e.message }
+    }
+  }
+
+  script else fail Mistake { line_number: 1, message: no_gangways }
+}
+
+fn begin(words: [Str]) -> Script {
+  ["gangways", _, ..] = words else fail BadLine { message: no_gangways }
+  var names = List<Text>()
+  for word in words[1..] {
+    name = parse_name(word)
+    if name == "coordinator" or names.has(name) { fail BadLine { message: "{name} is taken" } }
+    names.push(name)
+  }
+
+  Script { gangways: names }
+}
+
+fn Script.add_line(edit self, words: [Str]) {
+  match words {
+    ["seed", number] => {
+      if not @commands.is_empty() {
+        fail BadLine { message: "the seed has to come before any step" }
+      }
+
+      @seed = number.to_int() else fail BadLine { message: "{number} isn't a whole number" }
+    }
+    ["show"] => @commands.push(:show)
+    else => @commands.push(:step(@parse_step(words)))
+  }
+}
+
+fn Script.parse_step(self, words: [Str]) -> Step {
+  match words {
+    ["board", person, name] => :cross(parse_name(person), :boarding, @gangway(name))
+    ["leave", person, name] => :cross(parse_name(person), :leaving, @gangway(name))
+    ["seal"] => :ask_for_seal
+    ["wait", span] => :wait(parse_span(span))
+    ["network", "loss", loss, "repeat", repeat, "delay", delay] => :set_faults(Faults {
+      loss: parse_percent(loss),
+      repeat: parse_percent(repeat),
+      delay: parse_span(delay),
+    })
+    ["connect", name] => :set_link(@gangway(name), :connected)
+    ["disconnect", name] => :set_link(@gangway(name), :disconnected)
+    ["hold", name] => :set_link(@gangway(name), :holding)
+    ["release", name] => :release(@gangway(name))
+    ["clock", name, offset] => :set_clock(@gangway(name), parse_duration(offset))
+    ["crash", name] => :crash(@node(name), :now)
+    ["crash", name, "before", "saving"] => :crash(@node(name), :before_saving)
+    ["crash", name, "before", "sending"] => :crash(@node(name), :before_sending)
+    ["restart", name] => :restart(@node(name))
+    else => fail BadLine { message: "this isn't a command: {words.join(" ")}" }
+  }
+}
+
+fn Script.gangway(self, name: Str) -> Gangway {
+  @gangways.find_where(known => known == name)
+    else fail BadLine { message: "there's no gangway called {name}" }
+}
+
+fn Script.node(self, name: Str) -> Node {
+  if name == "coordinator" { :coordinator } else { :device(@gangway(name)) }
+}
+
+pub fn Script.node_name(self, node: Node) -> Str {
+  match node {
+    :coordinator => "coordinator"
+    :device(gangway) => @gangways[gangway]
+  }
+}
+
+// Names are printed in the manifest, where a control character could hide or forge a line.
+fn parse_name(word: Str) -> Text {
+  if word.char_list().any(char => char.is_unsafe_to_print()) {
+    fail BadLine { message: "a name can't have a control character in it" }
+  }
+
+  word
+}
+
+fn parse_percent(word: Str) -> Percent {
+  if word.to_int() is some(number) and Percent.of(number) is some(percent) { return percent }
+  fail BadLine { message: "{word} isn't a percentage from 0 to 100" }
+}
+
+fn parse_duration(word: Str) -> Duration {
+  time.parse_duration(word) else fail BadLine { message: "{word} isn't a time such as 30s or 2m" }
+}
+
+fn parse_span(word: Str) -> Span {
+  Span.of(parse_duration(word)) else fail BadLine { message: "{word} is negative" }
+}

@@ -1,0 +1,56 @@
+test "comments and blank lines are skipped" {
+  expect parse("# A ferry\n\ngangways fore aft\nseed 7\n  board ann aft  # early\nshow\n")
+    == Script {
+      gangways: ["fore", "aft"],
+      seed: 7,
+      commands: [:step(:cross("ann", :boarding, 1)), :show],
+    }
+}
+
+fn step_of(line: Str) -> Step? {
+  [:step(step)] = parse("gangways fore aft\n{line}").commands else return none
+  step
+}
+
+test "each command is read" {
+  expect step_of("leave ann fore") == :cross("ann", :leaving, 0)
+  expect step_of("seal") == :ask_for_seal
+  expect step_of("wait 1m30s") == :wait(90s)
+  expect step_of("network loss 30 repeat 10 delay 2s")
+    == :set_faults(Faults { loss: 30, repeat: 10, delay: 2s })
+  expect step_of("connect aft") == :set_link(1, :connected)
+  expect step_of("disconnect aft") == :set_link(1, :disconnected)
+  expect step_of("hold aft") == :set_link(1, :holding)
+  expect step_of("release aft") == :release(1)
+  expect step_of("clock aft -3s") == :set_clock(1, -3s)
+  expect step_of("crash coordinator") == :crash(:coordinator, :now)
+  expect step_of("crash aft before saving") == :crash(:device(1), :before_saving)
+  expect step_of("crash aft before sending") == :crash(:device(1), :before_sending)
+  expect step_of("restart fore") == :restart(:device(0))
+}
+
+fn mistake_in(text: Str) -> Text {
+  _ = parse(text) catch e { return "{e.line_number}: {e.message}" }
+  "none"
+}
+
+test "a script has to name its gangways first, and differently" {
+  expect mistake_in(each("", "gangways", "seal")) == "1: {no_gangways}"
+  expect mistake_in("\ngangways fore fore") == "2: fore is taken"
+  expect mistake_in("gangways coordinator") == "1: coordinator is taken"
+}
+
+test "a mistake is reported with its line" {
+  (line, message) = each(
+    ("sail away", "this isn't a command: sail away"),
+    ("board ann", "this isn't a command: board ann"),
+    ("board ann aft", "there's no gangway called aft"),
+    ("board a\u{1b}nn fore", "a name can't have a control character in it"),
+    ("wait soon", "soon isn't a time such as 30s or 2m"),
+    ("wait -1s", "-1s is negative"),
+    ("network loss 101 repeat 0 delay 0s", "101 isn't a percentage from 0 to 100"),
+    ("seed 2", "the seed has to come before any step"),
+  )
+
+  expect mistake_in("gangways fore\nseal\n{line}") == "3: {message}"
+}
