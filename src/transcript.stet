@@ -1,0 +1,74 @@
+// Plays a script on a simulated ship, and describes what happens.
+import time
+import ./account { Account }
+import ./coordinator { Coordinator, Seal }
+import ./manifest { Presence }
+import ./script { Script }
+import ./ship { Notice, Ship }
+
+pub fn play(script: Script) -> Text {
+  var ship = Ship.new(script.gangways.size, script.seed), transcript = ""
+  for command in script.commands {
+    match command {
+      :step(step) => for (at, notice) in ship.run(step) {
+        transcript.add(timed(at, describe_notice(notice, script)))
+      }
+      :show => transcript.add(
+        if ship.running_coordinator() is some(coordinator) {
+          timed(ship.now, "manifest, {describe_seal(coordinator.seal())}")
+            + describe_manifest(coordinator, script)
+        } else {
+          timed(ship.now, "no manifest, since the coordinator is down")
+        }
+      )
+    }
+  }
+
+  transcript
+}
+
+fn timed(at: Moment, line: Str) -> Text { "[{time.format_duration(at - Moment.epoch())}] {line}\n" }
+
+table describe_seal(seal: Seal) -> Str {
+  :unasked => "no seal requested"
+  :pending => "seal pending"
+  :sealed  => "SEALED"
+  :void    => "seal VOID"
+}
+
+fn describe_notice(notice: Notice, script: Script) -> Text {
+  match notice {
+    :seal_became(seal) => describe_seal(seal)
+    :crashed(node) => "{script.node_name(node)} crashed"
+    :not_scanned(person, gangway) =>
+      "{person} can't cross, since {script.gangways[gangway]} is down"
+    :not_asked => "no seal can be requested, since the coordinator is down"
+  }
+}
+
+fn describe_manifest(coordinator: Coordinator, script: Script) -> Text {
+  var text = ""
+  if coordinator.request is not none {
+    for gangway, account in coordinator.accounts {
+      if obstacle(account) is some(reason) { text.add("  {script.gangways[gangway]} {reason}\n") }
+    }
+  }
+
+  for presence in Presence.all {
+    people = coordinator.manifest.people(presence)
+    if people.is_empty() and presence is not :aboard { continue }
+    text.add("  {presence.name} ({people.size})")
+    text.add(if people.is_empty() { "\n" } else { ": {people.join(" ")}\n" })
+  }
+
+  text
+}
+
+// Says why this device stands in the way of the seal, if it does.
+fn obstacle(account: Account) -> Text? {
+  final = account.final else return "hasn't answered"
+  if account.has_later_boarding() { return "had a boarding after its final number, {final}" }
+  if account.is_complete() { return none }
+  missing = final - account.scans.count((number, _) => number <= final)
+  "has {missing.with_noun("scan", "scans")} still to arrive"
+}
