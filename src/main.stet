@@ -11,6 +11,7 @@ type Command =
 
 Command is cli.Cli
 
+const rule_broken: u8 = 1
 const bad_input: u8 = 2
 const output_lost: u8 = 3
 
@@ -21,7 +22,8 @@ fn run(file: cli.File?) -> u8 {
     return report(bad_input, "line {e.line_number}: {e.message}")
   }
 
-  print(transcript.play(parsed), exit_code: 0)
+  played = transcript.play(parsed)
+  print(played.text, exit_code: if played.kept_rules { 0 } else { rule_broken })
 }
 
 fn print(text: Str, exit_code: u8) -> u8 {

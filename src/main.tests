@@ -67,6 +67,17 @@ test "nodes that are down say so" with scenarios {
   )
 }
 
+// Ordering scans across gangways relies on the clocks, so this is a way to see the audit object.
+test "a broken rule is reported, and the exit code is 1" with scenarios {
+  script = "gangways fore aft\nboard ann fore\nwait 1s\nclock aft -1h\nleave ann aft\nwait 1s"
+  with_tool(() => {
+    expect run_command("run", input: script) == CommandResult {
+      exit_code: 1,
+      stdout: "[1.01s] RULE BROKEN: someone was shown on the wrong side of the gangway\n",
+    }
+  })
+}
+
 test "a script that can't be read plays nothing" with scenarios {
   with_tool(() => {
     expect run_command("run", input: "gangways fore\nshow\nsail")

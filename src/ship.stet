@@ -1,5 +1,7 @@
 // A simulated ship, which runs the devices and the coordinator, carries their messages over the
 // simulated network, and crashes them when it's told to. Time passes only in a `wait`.
+// An audit judges the coordinator after every event.
+import ./audit { Audit, Breach }
 import ./coordinator { Coordinator, Seal }
 import ./device { Device }
 import ./network { Faults, Link, Message, Network, Span }
@@ -24,7 +26,12 @@ pub type Step =
   | restart(Node)
 
 // What someone watching would see.
-pub type Notice = seal_became(Seal) | crashed(Node) | not_scanned(Person, Gangway) | not_asked
+pub type Notice =
+  | seal_became(Seal)
+  | crashed(Node)
+  | not_scanned(Person, Gangway)
+  | not_asked
+  | breached(Breach)
 
 // The computer that a node runs on. A crash empties its memory, and leaves its journal.
 type Machine<Rules, Event> {
@@ -39,6 +46,8 @@ type Outcome = lost | saved_unsent | handled
 pub type Ship {
   pub readonly now: Moment = Moment.epoch(),
   pub readonly network: Network,
+  pub readonly breaches: List<Breach> = [],
+  audit: Audit,
   coordinator: Machine<Coordinator, coordinator.Event>,
   devices: List<Machine<Device, device.Event>>,
   clock_offsets: List<Duration>,
@@ -50,6 +59,7 @@ pub type Ship {
 pub fn Ship.new(gangway_count: Size, seed: Int) -> Ship {
   Ship {
     network: Network.new(gangway_count, seed),
+    audit: Audit.new(gangway_count),
     coordinator: Machine { memory: Coordinator.new(gangway_count) },
     devices: List.filled_by(gangway_count, gangway => Machine { memory: Device.new(gangway) }),
     clock_offsets: List.filled(gangway_count, 0s),
@@ -81,6 +91,8 @@ fn Ship.cross(edit self, person: Person, direction: Direction, gangway: Gangway)
   clock = @now + @clock_offsets[gangway]
   if @tell_device(gangway, :crossed(person, direction, clock)) is :lost {
     @notice(:not_scanned(person, gangway))
+  } else {
+    @audit.note_crossing(person, direction, gangway)
   }
 }
 
@@ -142,14 +154,22 @@ fn Ship.tell_coordinator(edit self, event: coordinator.Event) -> Outcome {
     :handled
   }
 
-  if outcome is :handled {
-    running.handle(event)
-    @show_seal(even_if_unchanged: event is :seal_asked)
-  } else {
-    @crash(:coordinator, :now)
+  if outcome is :handled { running.handle(event) } else { @crash(:coordinator, :now) }
+
+  if outcome is not :lost { @observe(event) }
+  outcome
+}
+
+fn Ship.observe(edit self, event: coordinator.Event) {
+  match event {
+    :seal_asked => @audit.note_request()
+    :arrived(report) => {
+      @record(@audit.note_arrival(report))
+      if report.news is :scan(scan) { @judge_presence(scan.person) }
+    }
   }
 
-  outcome
+  @show_seal(even_if_unchanged: event is :seal_asked)
 }
 
 // An entry is saved whole or not at all.
@@ -181,6 +201,7 @@ fn Ship.restart(edit self, node: Node) {
     :coordinator => {
       @coordinator.boot(Coordinator.recover(@devices.size, @coordinator.journal))
       @show_seal()
+      for person in @audit.people() { @judge_presence(person) }
     }
     :device(gangway) => @devices[gangway].boot(Device.recover(gangway, @devices[gangway].journal))
   }
@@ -195,6 +216,20 @@ fn Ship.show_seal(edit self, even_if_unchanged: Bool = false) {
   seal = (@coordinator.memory else return).seal()
   if seal != @shown_seal or even_if_unchanged { @notice(:seal_became(seal)) }
   @shown_seal = seal
+  @record(@audit.judge_seal(seal))
+}
+
+fn Ship.judge_presence(edit self, person: Person) {
+  shown = (@coordinator.memory else return).manifest.presence(person)
+  @record(@audit.judge_presence(person, shown))
+}
+
+// Each kind of breach is noticed only the first time.
+fn Ship.record(edit self, verdict: Breach?) {
+  breach = verdict else return
+  if @breaches.has(breach) { return }
+  @breaches.push(breach)
+  @notice(:breached(breach))
 }
 
 fn Ship.notice(edit self, notice: Notice) { @notices.push((@now, notice)) }

@@ -6,14 +6,16 @@ import ./manifest { Presence }
 import ./script { Script }
 import ./ship { Notice, Ship }
 
-pub fn play(script: Script) -> Text {
-  var ship = Ship.new(script.gangways.size, script.seed), transcript = ""
+pub data Transcript { text: Text, kept_rules: Bool }
+
+pub fn play(script: Script) -> Transcript {
+  var ship = Ship.new(script.gangways.size, script.seed), text = ""
   for command in script.commands {
     match command {
       :step(step) => for (at, notice) in ship.run(step) {
-        transcript.add(timed(at, describe_notice(notice, script)))
+        text.add(timed(at, describe_notice(notice, script)))
       }
-      :show => transcript.add(
+      :show => text.add(
         if ship.running_coordinator() is some(coordinator) {
           timed(ship.now, "manifest, {describe_seal(coordinator.seal())}")
             + describe_manifest(coordinator, script)
@@ -24,7 +26,7 @@ pub fn play(script: Script) -> Text {
     }
   }
 
-  transcript
+  Transcript { text, kept_rules: ship.breaches.is_empty() }
 }
 
 fn timed(at: Moment, line: Str) -> Text { "[{time.format_duration(at - Moment.epoch())}] {line}\n" }
@@ -43,6 +45,7 @@ fn describe_notice(notice: Notice, script: Script) -> Text {
     :not_scanned(person, gangway) =>
       "{person} can't cross, since {script.gangways[gangway]} is down"
     :not_asked => "no seal can be requested, since the coordinator is down"
+    :breached(breach) => "RULE BROKEN: {breach.description}"
   }
 }
 

@@ -1,0 +1,128 @@
+// Watches a simulation from outside, where the truth is known, and judges what the coordinator
+// shows against the rules in NOTES.md. It keeps its own records and calls none of the nodes' code.
+import ./coordinator { Seal }
+import ./manifest { Presence }
+import ./protocol { Direction, Gangway, Person, Report }
+
+pub table Breach  | description: Str {
+  sealed_early    | "the seal was granted with an answer or a scan missing"
+  boarding_missed | "the seal wasn't void after a later boarding was known"
+  revived         | "a void seal came back"
+  wrong_side      | "someone was shown on the wrong side of the gangway"
+  scan_changed    | "a scan arrived that isn't the one which was made"
+  seal_withheld   | "there was no seal, though nothing stood in its way"
+}
+
+data Crossing {
+  person: Person,
+  direction: Direction,
+  order: Int,          // its true place among the crossings at all gangways
+  last_boarding: Int,  // the number of this gangway's last boarding, up to and including this
+}
+
+data History {
+  crossings: List<Crossing> = [],
+  unarrived: Set<Int> = Set(),
+  highest_arrived: Int = 0,
+  count_when_asked: Int = 0,
+  final: Int? = none,
+}
+
+pub type Audit {
+  histories: List<History>,
+  crossing_count: Int = 0,
+  last_arrived: Map<Person, Crossing> = Map(),
+  request_count: Int = 0,
+  was_void: Bool = false,
+}
+
+pub fn Audit.new(gangway_count: Size) -> Audit {
+  Audit { histories: List.filled(gangway_count, History {}) }
+}
+
+pub fn Audit.note_crossing(edit self, person: Person, direction: Direction, gangway: Gangway) {
+  edit history = @histories[gangway]
+  number = history.crossings.size + 1
+  last_boarding = if direction is :boarding { number } else { history.last_boarding_by(number - 1) }
+  @crossing_count += 1
+  history.crossings.push(Crossing { person, direction, order: @crossing_count, last_boarding })
+  history.unarrived.add(number)
+}
+
+pub fn Audit.note_request(edit self) {
+  @request_count += 1
+  @was_void = false
+  for edit history in @histories {
+    history.count_when_asked = history.crossings.size
+    history.final = none
+  }
+}
+
+// A report has arrived once it's too late for the coordinator to lose it by crashing.
+pub fn Audit.note_arrival(edit self, report: Report) -> Breach? {
+  edit history = @histories[report.gangway]
+  match report.news {
+    :answer(answer) => if answer.request == @request_count and history.final is none {
+      history.final = answer.final
+    }
+    :scan(scan) => {
+      crossing = history.crossings.get(scan.number - 1) else return :scan_changed
+      if (scan.person, scan.direction) != (crossing.person, crossing.direction) {
+        return :scan_changed
+      }
+
+      history.unarrived.swap_remove(scan.number)
+      history.highest_arrived = max(history.highest_arrived, scan.number)
+      edit last = @last_arrived.get_or_insert(scan.person, crossing)
+      if crossing.order > last.order { last = copy crossing }
+    }
+  }
+
+  none
+}
+
+pub fn Audit.judge_seal(edit self, seal: Seal) -> Breach? {
+  if seal is :void {
+    @was_void = true
+  } else if @was_void {
+    return :revived
+  } else if @histories.any(history => history.boarded_later_by(history.highest_arrived)) {
+    return :boarding_missed
+  }
+
+  is_complete = @histories.all(history => history.is_complete())
+  if seal is :sealed {
+    return if is_complete { none } else { :sealed_early }
+  }
+
+  // A void needs a later boarding, though the coordinator may hear of it before any later scan.
+  is_withheld = if seal is :void {
+    not @histories.any(history => history.boarded_later_by(history.crossings.size))
+  } else {
+    is_complete
+  }
+
+  if is_withheld { :seal_withheld } else { none }
+}
+
+// Someone is judged by the truly last of their scans that have arrived.
+pub fn Audit.judge_presence(self, person: Person, shown: Presence) -> Breach? {
+  is_aboard = @last_arrived.get(person)?.direction == :boarding
+  if shown is :flagged or (shown is :aboard) == is_aboard { none } else { :wrong_side }
+}
+
+pub fn Audit.people(self) -> List<Person> { @last_arrived.keys() }
+
+// A final number that leaves out a scan from before the officer asked doesn't count as an answer.
+fn History.is_complete(self) -> Bool {
+  final = @final else return false
+  @count_when_asked <= final <= @crossings.size and @unarrived.all(number => number > final)
+}
+
+fn History.boarded_later_by(self, number: Int) -> Bool {
+  @final is some(final) and @last_boarding_by(number) > final
+}
+
+fn History.last_boarding_by(self, number: Int) -> Int {
+  if number == 0 { 0 } else { @crossings[number - 1].last_boarding }
+}

@@ -1,0 +1,75 @@
+// An audit that never objected would pass every simulation, so these show it each breach.
+import ./protocol { Answer, RequestNumber, Scan, ScanNumber }
+
+fn Audit.scan_arrives(edit self, number: ScanNumber, direction: Direction) -> Breach? {
+  scan = Scan { gangway: 0, number, person: "ann", direction, clock: Moment.epoch() }
+  @note_arrival(Report { gangway: 0, last_boarding: 0, news: :scan(scan) })
+}
+
+fn Audit.answer_arrives(edit self, request: RequestNumber, final: Size) {
+  _ = @note_arrival(Report {
+    gangway: 0,
+    last_boarding: 0,
+    news: :answer(Answer { request, final }),
+  })
+}
+
+// Ann has boarded, and the officer has asked for a seal. Nothing has arrived.
+fn asked() -> Audit {
+  var audit = Audit.new(1)
+  audit.note_crossing("ann", :boarding, 0)
+  audit.note_request()
+  audit
+}
+
+test "a seal is due just when the answer and the scan have arrived" {
+  var audit = asked()
+  expect audit.judge_seal(:sealed) == :sealed_early
+  audit.answer_arrives(1, final: 1)
+  expect audit.judge_seal(:sealed) == :sealed_early
+  expect audit.judge_seal(:pending) is none
+  expect audit.scan_arrives(1, :boarding) is none
+  expect audit.judge_seal(:sealed) is none
+  expect audit.judge_seal(each(:pending, :unasked, :void)) == :seal_withheld
+}
+
+test "an old answer, or one that leaves out an earlier scan, doesn't earn a seal" {
+  var audit = asked()
+  audit.note_request()
+  expect audit.scan_arrives(1, :boarding) is none
+  (request, final) = each((1, 1), (2, 0))
+  audit.answer_arrives(request, final)
+  expect audit.judge_seal(:sealed) is not none
+}
+
+test "a later boarding has to void the seal for good" {
+  var audit = asked()
+  audit.answer_arrives(1, final: 1)
+  expect audit.scan_arrives(1, :boarding) is none
+  audit.note_crossing("ann", :boarding, 0)
+  audit.note_crossing("ann", :leaving, 0)
+  expect audit.judge_seal(:sealed) is none
+  expect audit.scan_arrives(3, :leaving) is none
+  expect audit.judge_seal(:sealed) == :boarding_missed
+  expect audit.judge_seal(:void) is none
+  expect audit.judge_seal(:sealed) == :revived
+  audit.note_request()
+  expect audit.judge_seal(:pending) is none
+}
+
+test "someone is judged by their truly last scan" {
+  var audit = asked()
+  audit.note_crossing("ann", :leaving, 0)
+  expect audit.judge_presence("ann", :aboard) == :wrong_side
+  expect audit.scan_arrives(1, :boarding) is none
+  expect audit.judge_presence("ann", :ashore) == :wrong_side
+  expect audit.scan_arrives(2, :leaving) is none and audit.scan_arrives(1, :boarding) is none
+  expect audit.judge_presence("ann", :aboard) == :wrong_side
+  expect audit.judge_presence("ann", each(:ashore, :flagged)) is none
+}
+
+test "a scan has to arrive as it was made" {
+  var audit = asked()
+  expect audit.scan_arrives(1, :leaving) == :scan_changed
+  expect audit.scan_arrives(2, :boarding) == :scan_changed
+}
