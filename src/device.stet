@@ -5,7 +5,7 @@
 import ./protocol { Answer, Direction, Gangway, News, Person, Poll, Report, Scan }
 
 // A long backlog is sent a part at a time, so that it doesn't flood a link that has just come back.
-const scans_per_reply = 100
+pub const scans_per_reply = 100
 
 pub type Device {
   pub readonly gangway: Gangway,

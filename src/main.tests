@@ -87,6 +87,28 @@ test "a script that can't be read plays nothing" with scenarios {
   })
 }
 
+test "random voyages keep the rules, and a seed repeats them" with scenarios {
+  with_tool(() => {
+    first = run_command("simulate --voyages 2 --seed 5")
+    expect first.exit_code == 0 and first.stdout.starts_with("voyages:  2\n")
+    expect first.stdout.ends_with("Every rule held, and every voyage ended with a seal.\n")
+    expect run_command("simulate --voyages 2 --seed 5") == first
+    expect run_command("simulate --voyages 2 --seed 6") != first
+  })
+}
+
+test "an option that's out of range is refused" with scenarios {
+  option = each(
+    "--gangways 0",
+    "--gangways 9000000000000000000",
+    "--people 0",
+    "--voyages 0",
+    "--loss 101",
+    "--delay=-1s",
+  )
+  with_tool(() => { expect run_command("simulate {option}").exit_code == 2 })
+}
+
 test "a reader that goes away ends the tool with 141" with scenarios {
   with_tool(() => {
     process = start_command("run example")
