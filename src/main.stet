@@ -21,6 +21,7 @@ data Voyages {
   loss: Percent = 20,     // the percentage of messages that are lost
   repeat: Percent = 10,   // the percentage of the others that arrive twice
   delay: Span = 10s,      // the longest that a message is delayed
+  script: Bool,           // print the first voyage as a script for `run`, and play nothing
 }
 
 Command is cli.Cli
@@ -46,6 +47,10 @@ fn play_voyages(options: Voyages) -> u8 {
     people: options.people,
     crossings: options.crossings,
     faults: Faults { loss: options.loss, repeat: options.repeat, delay: options.delay },
+  }
+
+  if options.script {
+    return print(voyage.make_up(plan, options.seed).source(), exit_code: 0)
   }
 
   var totals = Totals {}

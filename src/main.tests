@@ -97,6 +97,15 @@ test "random voyages keep the rules, and a seed repeats them" with scenarios {
   })
 }
 
+test "a voyage can be printed and played again" with scenarios {
+  with_tool(() => {
+    played = run_command("run", input: run_command("simulate --seed 5 --script").stdout)
+    expect played.exit_code == 0 and played.stdout.contains("manifest, SEALED")
+    expect run_command("simulate --seed 5 --voyages 1").stdout
+      .contains("seals:    {played.stdout.count("] SEALED")} granted")
+  })
+}
+
 test "an option that's out of range is refused" with scenarios {
   option = each(
     "--gangways 0",

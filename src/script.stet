@@ -1,4 +1,4 @@
-// Reads a script, which says what happens on the simulated ship. README.md lists the commands.
+// Reads and writes scripts, which say what happens on the ship. README.md lists the commands.
 import time
 import ./network { Faults, Percent, Span }
 import ./protocol { Gangway }
@@ -120,4 +120,37 @@ fn parse_duration(word: Str) -> Duration {
 
 fn parse_span(word: Str) -> Span {
   Span.of(parse_duration(word)) else fail BadLine { message: "{word} is negative" }
+}
+
+// Writes the script in the form that `parse` reads.
+pub fn Script.source(self) -> Text {
+  var text = "gangways {@gangways.join(" ")}\nseed {@seed}\n"
+  for command in @commands {
+    text.add(match command {
+      :step(step) => "{@step_source(step)}\n"
+      :show => "show\n"
+    })
+  }
+
+  text
+}
+
+fn Script.step_source(self, step: Step) -> Text {
+  match step {
+    :cross(person, :boarding, gangway) => "board {person} {@gangways[gangway]}"
+    :cross(person, :leaving, gangway) => "leave {person} {@gangways[gangway]}"
+    :ask_for_seal => "seal"
+    :wait(span) => "wait {time.format_duration(span)}"
+    :set_faults(faults) =>
+      "network loss {faults.loss} repeat {faults.repeat} delay {time.format_duration(faults.delay)}"
+    :set_link(gangway, :connected) => "connect {@gangways[gangway]}"
+    :set_link(gangway, :disconnected) => "disconnect {@gangways[gangway]}"
+    :set_link(gangway, :holding) => "hold {@gangways[gangway]}"
+    :release(gangway) => "release {@gangways[gangway]}"
+    :set_clock(gangway, offset) => "clock {@gangways[gangway]} {time.format_duration(offset)}"
+    :crash(node, :now) => "crash {@node_name(node)}"
+    :crash(node, :before_saving) => "crash {@node_name(node)} before saving"
+    :crash(node, :before_sending) => "crash {@node_name(node)} before sending"
+    :restart(node) => "restart {@node_name(node)}"
+  }
 }

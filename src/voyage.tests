@@ -34,3 +34,8 @@ test "a summary names the seed of each broken rule" {
   summary = Totals { breaches: [(7, :revived)] }.summary()
   expect summary.ends_with("\nRULE BROKEN with --seed 7: a void seal came back\n")
 }
+
+test "a voyage's script reads back as the same voyage" (seed: Int, faults: Faults) {
+  made = make_up(Plan { gangways: 3, people: 5, crossings: 100, faults }, seed)
+  expect script.parse(made.source()) == made
+}
