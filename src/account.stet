@@ -33,6 +33,7 @@ pub fn Account.is_news(self, report: Report, request: RequestNumber?) -> Bool {
   boarding_told_by(report) > @last_boarding or match report.news {
     :scan(scan) => not @scans.has(scan.number)
     :answer(answer) => @final is none and request == answer.request
+    :nothing => false
   }
 }
 
@@ -67,6 +68,7 @@ pub fn Account.receive(edit self, report: Report, request: RequestNumber?) {
       }
     }
     :answer(answer) => if @final is none and request == answer.request { @final = answer.final }
+    :nothing => {}
   }
 }
 

@@ -62,6 +62,7 @@ pub fn Audit.note_request(edit self) {
 pub fn Audit.note_arrival(edit self, report: Report) -> Breach? {
   edit history = @histories[report.gangway]
   match report.news {
+    :nothing => {}
     :answer(answer) => if answer.request == @request_count and history.final is none {
       history.final = answer.final
     }

@@ -4,7 +4,7 @@
 // before it sends another poll or shows the seal. `recover` replays that journal.
 import ./account { Account }
 import ./manifest { Manifest }
-import ./protocol { Gangway, Poll, Report, RequestNumber }
+import ./protocol { Gangway, Poll, Report, RequestNumber, clock_tolerance }
 
 pub type Seal = unasked | pending | sealed | void
 
@@ -105,18 +105,27 @@ fn Coordinator.receive(edit self, report: Report) {
   account.receive(report, @request)
 }
 
-pub fn Coordinator.poll(self, gangway: Gangway) -> Poll {
+pub fn Coordinator.poll(self, gangway: Gangway, now: Moment) -> Poll {
   require gangway < @accounts.size
 
-  Poll { request: @request, received: @accounts[gangway].received }
+  Poll { request: @request, received: @accounts[gangway].received, sent_at: now }
 }
 
-pub type Event = seal_asked | arrived(Report)
+// Whether a report that arrives at this time proves that its device's clock is out of tolerance.
+// However slow the network is, a reply is written after its poll is sent and before it arrives.
+fn shows_wrong_clock(report: Report, now: Moment) -> Bool {
+  if report.news is :scan(scan) and scan.clock - now > clock_tolerance { return true }
+  reading = report.reading else return false
+  reading.clock - now > clock_tolerance or reading.poll_sent_at - reading.clock > clock_tolerance
+}
+
+pub type Event = seal_asked | arrived(report: Report, at: Moment)
 
 pub fn Coordinator.must_save(self, event: Event) -> Bool {
   match event {
     :seal_asked => true
-    :arrived(report) => @accounts[report.gangway].is_news(report, @request)
+    :arrived(report, at) => @accounts[report.gangway].is_news(report, @request)
+      or (shows_wrong_clock(report, at) and not @manifest.wrong_clocks.has(report.gangway))
   }
 }
 
@@ -124,9 +133,15 @@ pub fn Coordinator.handle(edit self, event: Event) {
   // An event that isn't saved leaves nothing for a crash to lose.
   claim (old self).must_save(event) or identical(self, old self)
 
+  // Only the officer can end a void.
+  claim if (old self).seal() == :void and event is not :seal_asked { @seal() == :void }
+
   match event {
     :seal_asked => @ask_for_seal()
-    :arrived(report) => @receive(report)
+    :arrived(report, at) => {
+      @receive(report)
+      if shows_wrong_clock(report, at) { @manifest.distrust_clock(report.gangway) }
+    }
   }
 }
 

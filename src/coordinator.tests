@@ -1,7 +1,8 @@
-import ./protocol { Answer, Direction, Scan, ScanNumber }
+import ./protocol { Answer, ClockReading, Direction, Scan, ScanNumber }
 
 const fore = 0
 const aft = 1
+const start = Moment.epoch()
 
 fn scan_report(gangway: Gangway, number: ScanNumber, direction: Direction) -> Report {
   scan = Scan { gangway, number, person: "ann", direction, clock: Moment.epoch() }
@@ -49,9 +50,9 @@ test "a gap holds up the seal, and polls ask for it" {
   answers = [answer_report(fore, 3), answer_report(aft, 0)]
   scans = [1, 3, 4].map(number => scan_report(fore, number, :leaving))
   expect coordinator.seal_after(answers + scans) == :pending
-  expect coordinator.poll(fore) == Poll { request: 1, received: 1 }
+  expect coordinator.poll(fore, start) == Poll { request: 1, received: 1, sent_at: start }
   expect coordinator.seal_after([scan_report(fore, 2, :leaving)]) == :sealed
-  expect coordinator.poll(fore).received == 4
+  expect coordinator.poll(fore, start).received == 4
 }
 
 test "a later boarding voids the seal, and nothing late revives it" {
@@ -90,18 +91,43 @@ test "a new request needs new answers" {
   expect coordinator.seal_after([answer_report(fore, 1, 2), answer_report(aft, 1, 2)]) == :sealed
 }
 
+// A reply to a poll that was sent at the start.
+fn clock_report(gangway: Gangway, clock: Duration) -> Report {
+  reading = ClockReading { poll_sent_at: start, clock: start + clock }
+  Report { gangway, last_boarding: 0, news: :nothing, reading }
+}
+
+test "a clock is distrusted only if no delay could explain its reading" {
+  (clock, is_wrong) = each((-5001ms, true), (-5s, false), (65s, false), (65001ms, true))
+  var coordinator = asked()
+  coordinator.handle(:arrived(clock_report(aft, clock), start + 1m))
+  expect coordinator.manifest.wrong_clocks.keys() == if is_wrong { [aft] } else { List<Size>() }
+}
+
+test "a scan from the future gives its clock away" {
+  var coordinator = asked()
+  coordinator.handle(:arrived(scan_report(fore, 1, :boarding), start - 6s))
+  expect coordinator.manifest.wrong_clocks.has(fore)
+}
+
 // The numbers are small, so that reports often repeat each other or complete a request.
 type Side = Int where fore <= it <= aft
 type Small = Int where 1 <= it <= 3
-type Happening = ask | scan(Side, Small, Direction) | answer(Side, final: Small, request: Small)
+
+type Happening =
+  | ask
+  | scan(Side, Small, Direction)
+  | answer(Side, final: Small, request: Small)
+  | clock(Side, Duration)
 
 test "a coordinator that crashes comes back as it was" (happenings: List<Happening>) {
   var coordinator = Coordinator.new(2), journal = List<Event>()
   for happening in happenings {
     event: Event = match happening {
       :ask => :seal_asked
-      :scan(side, number, direction) => :arrived(scan_report(side, number, direction))
-      :answer(side, final, request) => :arrived(answer_report(side, final - 1, request))
+      :scan(side, number, direction) => :arrived(scan_report(side, number, direction), start)
+      :answer(side, final, request) => :arrived(answer_report(side, final - 1, request), start)
+      :clock(side, clock) => :arrived(clock_report(side, clock), start)
     }
 
     if coordinator.must_save(event) { journal.push(event) }
@@ -109,6 +135,7 @@ test "a coordinator that crashes comes back as it was" (happenings: List<Happeni
 
     recovered = Coordinator.recover(2, journal)
     expect recovered.accounts == coordinator.accounts and recovered.request == coordinator.request
+    expect recovered.manifest.wrong_clocks == coordinator.manifest.wrong_clocks
     expect recovered.seal() == coordinator.seal()
     expect recovered.manifest.presence("ann") == coordinator.manifest.presence("ann")
   }

@@ -2,7 +2,7 @@
 //
 // To survive a crash, whatever runs a device adds each event that `must_save` to a journal on disk,
 // before it sends the reports or lets the person through. `recover` replays that journal.
-import ./protocol { Answer, Direction, Gangway, News, Person, Poll, Report, Scan }
+import ./protocol { Answer, ClockReading, Direction, Gangway, News, Person, Poll, Report, Scan }
 
 // A long backlog is sent a part at a time, so that it doesn't flood a link that has just come back.
 pub const scans_per_reply = 100
@@ -38,6 +38,7 @@ pub spec fn Device.stands_by(self, report: Report) -> Bool {
     and match report.news {
       :scan(scan) => @scans.get(scan.number - 1) == scan
       :answer(answer) => @answer == answer
+      :nothing => true
     }
 }
 
@@ -66,7 +67,8 @@ fn Device.has_new_request(self, poll: Poll) -> Bool {
 }
 
 // Replies with the device's answer, if it has been asked, and the first scans that haven't arrived.
-fn Device.reply(edit self, poll: Poll) -> List<Report> {
+// There's always some reply, so that the coordinator can check the device's clock.
+fn Device.reply(edit self, poll: Poll, clock: Moment) -> List<Report> {
   // A new request's final number covers every scan so far, and no repeated or late poll changes it.
   claim if poll.request is some(request)
       and (old @answer is none or (old @answer is some(last) and last.request < request)) {
@@ -82,27 +84,31 @@ fn Device.reply(edit self, poll: Poll) -> List<Report> {
     @answer = Answer { request, final: @scans.size }
   }
 
+  reading = ClockReading { poll_sent_at: poll.sent_at, clock }
   var reports = List<Report>()
-  if @answer is some(answer) { reports.push(@report(:answer(answer))) }
+  if @answer is some(answer) { reports.push(@report(:answer(answer), reading)) }
   for at in poll.received..min(poll.received + scans_per_reply, @scans.size) {
     invariant every report in reports { @stands_by(report) }
 
-    reports.push(@report(:scan(@scans[at])))
+    reports.push(@report(:scan(@scans[at]), reading))
   }
 
+  if reports.is_empty() { reports.push(@report(:nothing, reading)) }
   reports
 }
 
-fn Device.report(self, news: News) -> Report {
-  Report { gangway: @gangway, last_boarding: @last_boarding, news }
+fn Device.report(self, news: News, reading: ClockReading? = none) -> Report {
+  Report { gangway: @gangway, last_boarding: @last_boarding, news, reading }
 }
 
-pub type Event = crossed(person: Person, direction: Direction, clock: Moment) | polled(Poll)
+pub type Event =
+  | crossed(person: Person, direction: Direction, clock: Moment)
+  | polled(poll: Poll, clock: Moment)
 
 pub fn Device.must_save(self, event: Event) -> Bool {
   match event {
     :crossed(_, _, _) => true
-    :polled(poll) => @has_new_request(poll)
+    :polled(poll, _) => @has_new_request(poll)
   }
 }
 
@@ -113,7 +119,7 @@ pub fn Device.handle(edit self, event: Event) -> List<Report> {
 
   match event {
     :crossed(person, direction, clock) => [@scan(person, direction, clock)]
-    :polled(poll) => @reply(poll)
+    :polled(poll, clock) => @reply(poll, clock)
   }
 }
 

@@ -5,7 +5,8 @@ fn device_after(directions: [Direction]) -> Device {
 }
 
 fn Device.poll(edit self, request: Size?, received: Size = 0) -> List<Report> {
-  @reply(Poll { request: request.map(number => number), received })
+  poll = Poll { request: request.map(number => number), received, sent_at: Moment.epoch() }
+  @reply(poll, Moment.epoch() + 1s)
 }
 
 fn scan_numbers(reports: [Report]) -> List<Int> {
@@ -51,6 +52,13 @@ test "every report tells of the last boarding" {
   var device = device_after([:boarding, :boarding])
   expect device.scan("ann", :leaving, Moment.epoch()).last_boarding == 2
   expect device.poll(1).all(report => report.last_boarding == 2)
+}
+
+test "every poll gets a reply, with a reading of the clock" {
+  var device = device_after(List.filled(each(0, 2), Direction.boarding))
+  reports = device.poll(each(none, 1))
+  reading = ClockReading { poll_sent_at: Moment.epoch(), clock: Moment.epoch() + 1s }
+  expect not reports.is_empty() and reports.all(report => report.reading == reading)
 }
 
 test "a device that crashes comes back as it was" (events: List<Event>) {

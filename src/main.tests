@@ -41,6 +41,19 @@ test "a flag is shown with the seal" with scenarios {
   )
 }
 
+test "a wrong clock leads to a flag, and not to a wrong answer" with scenarios {
+  clock = "clock aft {each("-1h", "1h", "30000y", "-30000y")}"
+  expect_transcript(
+    ["gangways fore aft", clock, "board ann fore", "wait 1m", "leave ann aft", "wait 1s", "show"],
+    [
+      "[1m1s] manifest, no seal requested",
+      "  aft has a wrong clock",
+      "  aboard (0)",
+      "  flagged (1): ann",
+    ],
+  )
+}
+
 test "the officer is told how many scans are missing" with scenarios {
   boardings = List.filled(102, "board ann fore").join("\n")
   expect_transcript(
@@ -67,7 +80,7 @@ test "nodes that are down say so" with scenarios {
   )
 }
 
-// Ordering scans across gangways relies on the clocks, so this is a way to see the audit object.
+// This clock goes wrong just before a scan, and no poll has had the chance to catch it.
 test "a broken rule is reported, and the exit code is 1" with scenarios {
   script = "gangways fore aft\nboard ann fore\nwait 1s\nclock aft -1h\nleave ann aft\nwait 1s"
   with_tool(() => {

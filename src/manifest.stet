@@ -1,7 +1,8 @@
 // Merges scans from every gangway into the list of who is aboard.
 //
 // A person is where their last scan put them. One gangway's scans are ordered by their numbers, and
-// different gangways' by their clocks, where those are far enough apart to be sure.
+// different gangways' by their clocks, where those are far enough apart to be sure and neither
+// has been caught telling the wrong time.
 import ./protocol { Direction, Gangway, Person, Scan, clock_tolerance }
 
 pub type Presence = aboard | ashore | flagged
@@ -9,6 +10,7 @@ pub type Presence = aboard | ashore | flagged
 pub type Manifest {
   // Each gangway's last scan of each person. Its earlier ones can't be the last of all.
   latest: Map<Person, Map<Gangway, Scan>> = Map(),
+  pub readonly wrong_clocks: Set<Gangway> = Set(),
   pub readonly recorded: ProofOnly<List<Scan>> = proof_only([]),
 }
   claim every scan in @recorded {
@@ -30,19 +32,26 @@ spec fn kept_scan(
 }
 
 pub fn Manifest.new() -> Manifest {
-  claim result.recorded.is_empty()
+  claim result.recorded.is_empty() and result.wrong_clocks.is_empty()
 
   Manifest {}
 }
 
 // Scans may be recorded in any order, and any number of times.
 pub fn Manifest.record(edit self, scan: Scan) {
-  claim @recorded == old @recorded + [scan]
+  claim @recorded == old @recorded + [scan] and identical(@wrong_clocks, old @wrong_clocks)
 
   edit scans = @latest.get_or_insert(scan.person, Map())
   is_newer = if scans.get(scan.gangway) is some(kept) { kept.number < scan.number } else { true }
   if is_newer { scans[scan.gangway] = scan }
   @recorded = proof_only(@recorded + [scan])
+}
+
+// There's no telling when a clock went wrong, so this covers all of its scans, before and after.
+pub fn Manifest.distrust_clock(edit self, gangway: Gangway) {
+  claim @recorded == old @recorded and @wrong_clocks.has(gangway)
+
+  @wrong_clocks.add(gangway)
 }
 
 // Whether `last` may really have been its person's last scan, for all that the recorded scans show.
@@ -54,6 +63,8 @@ pub spec fn Manifest.may_be_last(self, last: Scan) -> Bool {
         other.number < last.number
       } else {
         other.clock - last.clock <= 10s
+          or @wrong_clocks.has(other.gangway)
+          or @wrong_clocks.has(last.gangway)
       }
     }
   }
@@ -79,8 +90,8 @@ pub fn Manifest.presence(self, person: Person) -> Presence {
     or any scan in @recorded { scan.person == person and scan.direction == :boarding }
 
   scans = @latest.get(person) else return :ashore
-  if not may_end_with(scans, :boarding) { return :ashore }
-  if may_end_with(scans, :leaving) { :flagged } else { :aboard }
+  if not @may_end_with(scans, :boarding) { return :ashore }
+  if @may_end_with(scans, :leaving) { :flagged } else { :aboard }
 }
 
 pub spec fn Manifest.is_clearly_last(self, last: Scan) -> Bool {
@@ -90,20 +101,24 @@ pub spec fn Manifest.is_clearly_last(self, last: Scan) -> Bool {
         other.number < last.number
       } else {
         last.clock - other.clock > 10s
+          and not @wrong_clocks.has(other.gangway)
+          and not @wrong_clocks.has(last.gangway)
       }
     }
   }
 }
 
 // Whether one person's last scan of all may have been in this direction.
-fn may_end_with(scans: Map<Gangway, Scan>, direction: Direction) -> Bool {
+fn Manifest.may_end_with(self, scans: Map<Gangway, Scan>, direction: Direction) -> Bool {
   scans.any((_, scan) => {
-    scan.direction == direction and not scans.any((_, other) => is_clearly_before(scan, other))
+    scan.direction == direction and not scans.any((_, other) => @is_clearly_before(scan, other))
   })
 }
 
-fn is_clearly_before(first: Scan, second: Scan) -> Bool {
+fn Manifest.is_clearly_before(self, first: Scan, second: Scan) -> Bool {
   second.clock - first.clock > clock_tolerance * 2
+    and not @wrong_clocks.has(first.gangway)
+    and not @wrong_clocks.has(second.gangway)
 }
 
 // Lists the people who have been scanned and have this presence, sorted by name.

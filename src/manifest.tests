@@ -50,6 +50,16 @@ test "at one gangway the numbers decide, even if its clock went backward" {
   expect ann_after(scans) == :ashore
 }
 
+test "a wrong clock orders nothing, and a scan at its own gangway clears the flag" {
+  var manifest = Manifest.new()
+  manifest.record(scan_of_ann(fore, 1, :boarding, 0s))
+  manifest.record(scan_of_ann(aft, 1, :leaving, each(-1h, 1h)))
+  manifest.distrust_clock(aft)
+  expect manifest.presence("ann") == :flagged
+  manifest.record(scan_of_ann(aft, 2, :boarding, 0s))
+  expect manifest.presence("ann") == :aboard
+}
+
 test "people are listed once each, by name" {
   var manifest = Manifest.new()
   for at, person in ["cy", "ann", "bo", "ann"] {

@@ -30,6 +30,7 @@ pub type RequestNumber = Size where it >= 1
 pub data Poll {
   request: RequestNumber?,  // the officer's latest request
   received: Size,           // all of the device's scans up to this number have arrived
+  sent_at: Moment,          // by the coordinator's clock, which is ship's time
 }
 
 // A device's final scan number for a request, which is 0 if it had made no scans.
@@ -42,6 +43,10 @@ pub data Report {
   // a seal as soon as anything sent after it arrives, even if its own scan was lost.
   last_boarding: Size,
   news: News,
+  reading: ClockReading? = none,  // in a reply to a poll
 }
 
-pub type News = scan(Scan) | answer(Answer)
+pub type News = scan(Scan) | answer(Answer) | nothing
+
+// What the device's clock said when a poll arrived.
+pub data ClockReading { poll_sent_at: Moment, clock: Moment }

@@ -88,13 +88,14 @@ pub fn Ship.run(edit self, step: Step) -> List<(Moment, Notice)> {
 
 // Nobody crosses without a saved scan.
 fn Ship.cross(edit self, person: Person, direction: Direction, gangway: Gangway) {
-  clock = @now + @clock_offsets[gangway]
-  if @tell_device(gangway, :crossed(person, direction, clock)) is :lost {
+  if @tell_device(gangway, :crossed(person, direction, @clock(gangway))) is :lost {
     @notice(:not_scanned(person, gangway))
   } else {
     @audit.note_crossing(person, direction, gangway)
   }
 }
+
+fn Ship.clock(self, gangway: Gangway) -> Moment { @now + @clock_offsets[gangway] }
 
 fn Ship.ask_for_seal(edit self) {
   if @tell_coordinator(:seal_asked) is :lost { return @notice(:not_asked) }
@@ -115,8 +116,8 @@ fn Ship.deliver_until(edit self, end: Moment) {
   while @network.next_arrival(end) is some((at, message)) {
     @now = at
     _ = match message {
-      :poll(gangway, poll) => @tell_device(gangway, :polled(poll))
-      :report(report) => @tell_coordinator(:arrived(report))
+      :poll(gangway, poll) => @tell_device(gangway, :polled(poll, @clock(gangway)))
+      :report(report) => @tell_coordinator(:arrived(report, @now))
     }
   }
 
@@ -125,7 +126,9 @@ fn Ship.deliver_until(edit self, end: Moment) {
 
 fn Ship.send_polls(edit self) {
   running = @coordinator.memory else return
-  for gangway in 0..@devices.size { @network.send(:poll(gangway, running.poll(gangway)), @now) }
+  for gangway in 0..@devices.size {
+    @network.send(:poll(gangway, running.poll(gangway, @now)), @now)
+  }
 }
 
 fn Ship.tell_device(edit self, gangway: Gangway, event: device.Event) -> Outcome {
@@ -163,7 +166,7 @@ fn Ship.tell_coordinator(edit self, event: coordinator.Event) -> Outcome {
 fn Ship.observe(edit self, event: coordinator.Event) {
   match event {
     :seal_asked => @audit.note_request()
-    :arrived(report) => {
+    :arrived(report, _) => {
       @record(@audit.note_arrival(report))
       if report.news is :scan(scan) { @judge_presence(scan.person) }
     }

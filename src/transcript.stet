@@ -57,6 +57,10 @@ fn describe_manifest(coordinator: Coordinator, script: Script) -> Text {
     }
   }
 
+  for gangway, name in script.gangways {
+    if coordinator.manifest.wrong_clocks.has(gangway) { text.add("  {name} has a wrong clock\n") }
+  }
+
   for presence in Presence.all {
     people = coordinator.manifest.people(presence)
     if people.is_empty() and presence is not :aboard { continue }

@@ -30,6 +30,16 @@ test "voyages meet every kind of trouble, and get seals in the middle of it" {
   expect 0 < totals.flagged < totals.people / 2
 }
 
+test "no clock that's within tolerance is distrusted" (seed: Int) {
+  faults = Faults { loss: 20, repeat: 10, delay: 1m }
+  var ship = Ship.new(2, seed)
+  for command in make_up(Plan { gangways: 2, people: 2, crossings: 50, faults }, seed).commands {
+    if command is :step(step) { _ = ship.run(step) }
+  }
+
+  expect ship.running_coordinator()?.manifest.wrong_clocks.size == 0
+}
+
 test "a summary names the seed of each broken rule" {
   summary = Totals { breaches: [(7, :revived)] }.summary()
   expect summary.ends_with("\nRULE BROKEN with --seed 7: a void seal came back\n")
