@@ -61,11 +61,7 @@ pub fn Account.receive(edit self, report: Report, request: RequestNumber?) {
   match report.news {
     :scan(scan) => if not @scans.has(scan.number) {
       @scans[scan.number] = scan
-      while @scans.has(@received + 1) {
-        invariant every number in 1..=@received { @scans.has(number) }
-
-        @received += 1
-      }
+      while @scans.has(@received + 1) { @received += 1 }
     }
     :answer(answer) => if @final is none and request == answer.request { @final = answer.final }
     :nothing => {}

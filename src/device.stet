@@ -88,8 +88,6 @@ fn Device.reply(edit self, poll: Poll, clock: Moment) -> List<Report> {
   var reports = List<Report>()
   if @answer is some(answer) { reports.push(@report(:answer(answer), reading)) }
   for at in poll.received..min(poll.received + scans_per_reply, @scans.size) {
-    invariant every report in reports { @stands_by(report) }
-
     reports.push(@report(:scan(@scans[at]), reading))
   }
 

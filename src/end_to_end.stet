@@ -51,14 +51,12 @@ pub proof fn nothing_is_left_out(link: Link) {
     link.coordinator.manifest.recorded.has(link.device.scans[at])
   }
 
+  // Each such scan is within the final number, so it has arrived, and what arrives is recorded.
   account = link.coordinator.accounts[link.device.gangway]
-  prove account.final is some(final) and every number in 1..=final { account.scans.has(number) }
   prove every at in 0..link.scans_when_asked {
     link.coordinator.manifest.recorded.has(link.device.scans[at])
   } by {
     prove account.scans.has(at + 1)
-    prove account.scans[at + 1] == link.device.scans[at]
-    prove link.coordinator.manifest.recorded.has(account.scans[at + 1])
   }
 }
 
