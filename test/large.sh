@@ -1,0 +1,26 @@
+#!/bin/sh
+# Runs the built program, $PROGRAM, at the size of the largest cruise ships.
+set -eu
+
+# 10,000 people go on, off and on again by different gangways, all of them disconnected. Then the
+# scans come in over a bad network, and the coordinator crashes in the middle.
+awk 'BEGIN {
+  print "gangways g0 g1 g2 g3 g4 g5 g6 g7"
+  for (g = 0; g < 8; g++) print "disconnect g" g
+  for (trip = 0; trip < 3; trip++) {
+    for (p = 0; p < 10000; p++) print (trip == 1 ? "leave" : "board"), "p" p, "g" (p + trip) % 8
+    print "wait 1h"
+  }
+  print "network loss 30 repeat 20 delay 30s"
+  for (g = 0; g < 8; g++) print "connect g" g
+  print "seal\nwait 10m\ncrash coordinator before sending\nwait 1m\nrestart coordinator\nwait 2h\nshow"
+}' > script
+"$PROGRAM" run script > out
+grep -q 'coordinator crashed' out
+grep -q 'manifest, SEALED' out
+grep -q 'aboard (10000)' out
+
+"$PROGRAM" simulate --voyages 5000 > out
+grep -q 'Every rule held' out
+"$PROGRAM" simulate --voyages 1 --gangways 8 --people 3000 --crossings 10000 > out
+grep -q 'Every rule held' out
