@@ -21,3 +21,19 @@
    whichever scan arrived first, or flagged if there's no telling which was last.
 5. No scan is lost, renumbered or counted twice, whatever happens to messages and nodes.
 6. When boarding has stopped and every node can be reached, the officer gets a seal.
+
+Rule 4 relies on the clocks, as README.md says under "What's assumed".
+
+## Other rules
+- Everyone starts ashore. Someone whose only scan is a leaving is ashore, and isn't flagged.
+- Being scanned the same way twice is allowed, and counts once. After a seal, a repeated boarding
+  voids it like any other.
+- A flag is cleared by scanning that person again, more than 10 seconds later by the clocks. If a
+  wrong clock is involved, the gangways' last scans of that person have to be made to agree.
+- A clock that's been caught isn't trusted again, even if it's corrected.
+- Asking for a seal again withdraws the one that stands, until the new one is granted.
+- The set of gangways is fixed. A device that never comes back blocks the seal, with no override.
+- Nobody crosses at a device that's down. A scan that was saved counts as a crossing, even if the
+  device crashed before sending it.
+- A request made while the coordinator is down is refused, and isn't queued.
+- A script with a mistake in any line plays nothing.
