@@ -146,7 +146,30 @@ pub fn Coordinator.handle(edit self, event: Event) {
 }
 
 pub fn Coordinator.recover(gangway_count: Size, journal: [Event]) -> Coordinator {
+  claim identical(replayed(gangway_count, journal), result)
+
   var coordinator = Coordinator.new(gangway_count)
-  for event in journal { coordinator.handle(event) }
+  for at, event in journal {
+    invariant identical(replayed(gangway_count, journal[..at]), coordinator)
+
+    coordinator.handle(event)
+  }
+
   coordinator
+}
+
+// What a new coordinator is like once it has handled these events.
+pub spec fn replayed(gangway_count: Size, events: [Event]) -> Coordinator? {
+  last = events.last() else return fresh(gangway_count)
+  (try replayed(gangway_count, events[..events.size - 1])).after(last)
+}
+
+// These are `new` and `handle` in a form that a claim can call. To a proof, they're none where
+// those would panic.
+fn fresh(gangway_count: Size) -> Coordinator? { Coordinator.new(gangway_count) }
+
+pub fn Coordinator.after(self, event: Event) -> Coordinator? {
+  var next = copy self
+  next.handle(event)
+  next
 }

@@ -123,7 +123,27 @@ pub fn Device.handle(edit self, event: Event) -> List<Report> {
 
 // The reports aren't sent again. The next poll asks for any that are needed.
 pub fn Device.recover(gangway: Gangway, journal: [Event]) -> Device {
+  claim identical(replayed(gangway, journal), result)
+
   var device = Device.new(gangway)
-  for event in journal { _ = device.handle(event) }
+  for at, event in journal {
+    invariant identical(replayed(gangway, journal[..at]), device)
+
+    _ = device.handle(event)
+  }
+
   device
+}
+
+// What a new device is like once it has handled these events.
+pub spec fn replayed(gangway: Gangway, events: [Event]) -> Device? {
+  last = events.last() else return Device.new(gangway)
+  (try replayed(gangway, events[..events.size - 1])).after(last)
+}
+
+// This is `handle` in a form that a claim can call. To a proof, it's none if `handle` panics.
+pub fn Device.after(self, event: Event) -> Device? {
+  var next = copy self
+  _ = next.handle(event)
+  next
 }
