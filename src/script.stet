@@ -2,7 +2,7 @@
 import time
 import ./network { Faults, Percent, Span }
 import ./protocol { Gangway }
-import ./ship { CrashPoint, Node, Step }
+import ./ship { Node, Step }
 
 pub type Command = step(Step) | show
 

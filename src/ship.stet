@@ -3,16 +3,14 @@
 // An audit judges the coordinator after every event.
 import ./audit { Audit, Breach }
 import ./coordinator { Coordinator, Seal }
-import ./device { Device }
+import ./device
+import ./machine { CoordinatorMachine, CrashPoint, DeviceMachine, Outcome }
 import ./network { Faults, Link, Message, Network, Span }
 import ./protocol { Direction, Gangway, Person }
 
 pub const poll_interval = 5s
 
 pub type Node = coordinator | device(Gangway)
-
-// The last two strike when the node next has something to save.
-pub type CrashPoint = now | before_saving | before_sending
 
 pub type Step =
   | cross(Person, Direction, Gangway)
@@ -33,23 +31,13 @@ pub type Notice =
   | not_asked
   | breached(Breach)
 
-// The computer that a node runs on. A crash empties its memory, and leaves its journal.
-type Machine<Rules, Event> {
-  memory: Rules?,
-  journal: List<Event> = [],
-  planned_crash: CrashPoint? = none,
-}
-
-// What became of an event: whether it took effect, and whether the node lived to send anything.
-type Outcome = lost | saved_unsent | handled
-
 pub type Ship {
   pub readonly now: Moment = Moment.epoch(),
   pub readonly network: Network,
   pub readonly breaches: List<Breach> = [],
   audit: Audit,
-  coordinator: Machine<Coordinator, coordinator.Event>,
-  devices: List<Machine<Device, device.Event>>,
+  coordinator: CoordinatorMachine,
+  devices: List<DeviceMachine>,
   clock_offsets: List<Duration>,
   next_poll: Moment = Moment.epoch() + poll_interval,
   shown_seal: Seal = :unasked,
@@ -60,8 +48,8 @@ pub fn Ship.new(gangway_count: Size, seed: Int) -> Ship {
   Ship {
     network: Network.new(gangway_count, seed),
     audit: Audit.new(gangway_count),
-    coordinator: Machine { memory: Coordinator.new(gangway_count) },
-    devices: List.filled_by(gangway_count, gangway => Machine { memory: Device.new(gangway) }),
+    coordinator: CoordinatorMachine.new(gangway_count),
+    devices: List.filled_by(gangway_count, gangway => DeviceMachine.new(gangway)),
     clock_offsets: List.filled(gangway_count, 0s),
   }
 }
@@ -88,17 +76,17 @@ pub fn Ship.run(edit self, step: Step) -> List<(Moment, Notice)> {
 
 // Nobody crosses without a saved scan.
 fn Ship.cross(edit self, person: Person, direction: Direction, gangway: Gangway) {
-  if @tell_device(gangway, :crossed(person, direction, @clock(gangway))) is :lost {
-    @notice(:not_scanned(person, gangway))
-  } else {
+  if @tell_device(gangway, :crossed(person, direction, @clock(gangway))).took_effect {
     @audit.note_crossing(person, direction, gangway)
+  } else {
+    @notice(:not_scanned(person, gangway))
   }
 }
 
 fn Ship.clock(self, gangway: Gangway) -> Moment { @now + @clock_offsets[gangway] }
 
 fn Ship.ask_for_seal(edit self) {
-  if @tell_coordinator(:seal_asked) is :lost { return @notice(:not_asked) }
+  if not @tell_coordinator(:seal_asked).took_effect { return @notice(:not_asked) }
   @send_polls()
 }
 
@@ -132,34 +120,16 @@ fn Ship.send_polls(edit self) {
 }
 
 fn Ship.tell_device(edit self, gangway: Gangway, event: device.Event) -> Outcome {
-  edit machine = @devices[gangway]
-  edit running = machine.memory else return :lost
-  outcome = if running.must_save(event) {
-    save(edit machine.journal, event, machine.planned_crash)
-  } else {
-    :handled
-  }
-
-  if outcome is :handled {
-    for report in running.handle(event) { @network.send(:report(report), @now) }
-  } else {
-    @crash(:device(gangway), :now)
-  }
-
+  (outcome, reports) = @devices[gangway].handle(event)
+  if outcome.has_crashed { @notice(:crashed(:device(gangway))) }
+  for report in take reports { @network.send(:report(report), @now) }
   outcome
 }
 
 fn Ship.tell_coordinator(edit self, event: coordinator.Event) -> Outcome {
-  edit running = @coordinator.memory else return :lost
-  outcome = if running.must_save(event) {
-    save(edit @coordinator.journal, event, @coordinator.planned_crash)
-  } else {
-    :handled
-  }
-
-  if outcome is :handled { running.handle(event) } else { @crash(:coordinator, :now) }
-
-  if outcome is not :lost { @observe(event) }
+  outcome = @coordinator.handle(event)
+  if outcome.has_crashed { @notice(:crashed(:coordinator)) }
+  if outcome.took_effect { @observe(event) }
   outcome
 }
 
@@ -175,13 +145,6 @@ fn Ship.observe(edit self, event: coordinator.Event) {
   @show_seal(even_if_unchanged: event is :seal_asked)
 }
 
-// An entry is saved whole or not at all.
-fn save<Event>(edit journal: List<Event>, take event: Event, crash: CrashPoint?) -> Outcome {
-  if crash == :before_saving { return :lost }
-  journal.push(event)
-  if crash == :before_sending { :saved_unsent } else { :handled }
-}
-
 fn Ship.crash(edit self, node: Node, point: CrashPoint) {
   has_crashed = match node {
     :coordinator => @coordinator.crash(point)
@@ -191,28 +154,16 @@ fn Ship.crash(edit self, node: Node, point: CrashPoint) {
   if has_crashed { @notice(:crashed(node)) }
 }
 
-// Returns whether this stopped the machine.
-fn Machine.crash(edit self, point: CrashPoint) -> Bool {
-  if point is :now { return @memory.take() is not none }
-  @planned_crash = point
-  false
-}
-
 // A node that's running is rebooted. Either way, it has only its journal to go on.
 fn Ship.restart(edit self, node: Node) {
   match node {
     :coordinator => {
-      @coordinator.boot(Coordinator.recover(@devices.size, @coordinator.journal))
+      @coordinator.restart()
       @show_seal()
       for person in @audit.people() { @judge_presence(person) }
     }
-    :device(gangway) => @devices[gangway].boot(Device.recover(gangway, @devices[gangway].journal))
+    :device(gangway) => @devices[gangway].restart()
   }
-}
-
-fn Machine.boot(edit self, take recovered: Rules) {
-  @memory = recovered
-  @planned_crash = none
 }
 
 fn Ship.show_seal(edit self, even_if_unchanged: Bool = false) {

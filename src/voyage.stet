@@ -2,11 +2,12 @@
 import random
 import ./audit { Breach }
 import ./device
+import ./machine { CrashPoint }
 import ./manifest
 import ./network { Faults }
 import ./protocol { Direction, Gangway, Person, clock_tolerance }
 import ./script { Script }
-import ./ship { CrashPoint, Ship, Step }
+import ./ship { Ship, Step }
 
 pub type Count = u32 where it >= 1
 

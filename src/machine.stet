@@ -1,0 +1,128 @@
+// The computers that the nodes run on. A crash empties a machine's memory, and leaves its journal.
+//
+// Each machine's `state` is what its node was like after the last event that took effect. It's only
+// for proofs, which show that the journal always leads back to it.
+import ./coordinator { Coordinator }
+import ./device { Device }
+import ./protocol { Gangway, Report }
+
+// The last two strike when the node next has something to save.
+pub type CrashPoint = now | before_saving | before_sending
+
+// What became of an event.
+pub table Outcome | took_effect: Bool | has_crashed: Bool {
+  was_down        | false             | false
+  unsaved         | false             | true
+  saved_unsent    | true              | true
+  handled         | true              | false
+}
+
+pub type DeviceMachine {
+  pub readonly gangway: Gangway,
+  pub readonly memory: Device?,
+  pub readonly state: ProofOnly<Device>,
+  journal: List<device.Event> = [],
+  planned_crash: CrashPoint? = none,
+}
+  claim identical(device.replayed(@gangway, @journal), @state)
+  claim if @memory is some(running) { identical(running, @state) }
+
+pub fn DeviceMachine.new(gangway: Gangway) -> DeviceMachine {
+  running = Device.new(gangway)
+  DeviceMachine { gangway, memory: running, state: proof_only(running) }
+}
+
+// Also returns the reports to send.
+pub fn DeviceMachine.handle(edit self, event: device.Event) -> (Outcome, List<Report>) {
+  claim identical(@state, if result.0.took_effect { (old @state).after(event) } else { old @state })
+  claim if old @memory is not none and old @planned_crash is none { result.0 == :handled }
+
+  // Nothing is sent that a restart would take back.
+  claim every report in result.1 { @state.stands_by(report) }
+
+  edit running = @memory else return (:was_down, [])
+  outcome = if running.must_save(event) {
+    save(edit @journal, event, @planned_crash)
+  } else {
+    :handled
+  }
+
+  reports: List<Report> = if outcome.took_effect { running.handle(event) } else { [] }
+  @state = proof_only(running)
+  if not outcome.has_crashed { return (outcome, reports) }
+  @memory = none
+  (outcome, [])
+}
+
+// Returns whether this stopped the machine.
+pub fn DeviceMachine.crash(edit self, point: CrashPoint) -> Bool {
+  claim identical(@state, old @state)
+
+  if point is :now { return @memory.take() is not none }
+  @planned_crash = point
+  false
+}
+
+pub fn DeviceMachine.restart(edit self) {
+  // The device comes back exactly as it was, with every scan and with its answer.
+  claim identical(@memory, old @state) and identical(@state, old @state)
+
+  @memory = Device.recover(@gangway, @journal)
+  @planned_crash = none
+}
+
+pub type CoordinatorMachine {
+  gangway_count: Size,
+  pub readonly memory: Coordinator?,
+  pub readonly state: ProofOnly<Coordinator>,
+  journal: List<coordinator.Event> = [],
+  planned_crash: CrashPoint? = none,
+}
+  claim identical(coordinator.replayed(@gangway_count, @journal), @state)
+  claim if @memory is some(running) { identical(running, @state) }
+
+pub fn CoordinatorMachine.new(gangway_count: Size) -> CoordinatorMachine {
+  running = Coordinator.new(gangway_count)
+  CoordinatorMachine { gangway_count, memory: running, state: proof_only(running) }
+}
+
+pub fn CoordinatorMachine.handle(edit self, event: coordinator.Event) -> Outcome {
+  claim identical(@state, if result.took_effect { (old @state).after(event) } else { old @state })
+  claim if old @memory is not none and old @planned_crash is none { result == :handled }
+
+  edit running = @memory else return :was_down
+  outcome = if running.must_save(event) {
+    save(edit @journal, event, @planned_crash)
+  } else {
+    :handled
+  }
+
+  if outcome.took_effect { running.handle(event) }
+  @state = proof_only(running)
+  if outcome.has_crashed { @memory = none }
+  outcome
+}
+
+// Returns whether this stopped the machine.
+pub fn CoordinatorMachine.crash(edit self, point: CrashPoint) -> Bool {
+  claim identical(@state, old @state)
+
+  if point is :now { return @memory.take() is not none }
+  @planned_crash = point
+  false
+}
+
+pub fn CoordinatorMachine.restart(edit self) {
+  // The coordinator comes back exactly as it was, with its seal, manifest and distrusted clocks.
+  claim identical(@memory, old @state) and identical(@state, old @state)
+
+  @memory = Coordinator.recover(@gangway_count, @journal)
+  @planned_crash = none
+}
+
+// An entry is saved whole or not at all.
+fn save<Event>(edit journal: List<Event>, take event: Event, crash: CrashPoint?) -> Outcome {
+  if crash == :before_saving { return :unsaved }
+  journal.push(event)
+  if crash == :before_sending { :saved_unsent } else { :handled }
+}
