@@ -61,6 +61,10 @@ fn Coordinator.ask_for_seal(edit self) {
   claim @request is some(number) and number == (old @request else 0) + 1
   claim every account in @accounts { account.final is none }
   claim @accounts.size == old @accounts.size and identical(@manifest, old @manifest)
+  claim every gangway, account in @accounts {
+    identical(account.scans, (old @accounts)[gangway].scans)
+      and account.last_boarding == (old @accounts)[gangway].last_boarding
+  }
 
   @request = (@request else 0) + 1
   for edit account in @accounts { account.forget_answer() }
