@@ -23,7 +23,7 @@ data Crossing {
 data History {
   crossings: List<Crossing> = [],
   unarrived: Set<Int> = Set(),
-  highest_arrived: Int = 0,
+  heard_up_to: Int = 0,  // how many had been made when the newest report to arrive was sent
   count_when_asked: Int = 0,
   final: Int? = none,
 }
@@ -49,6 +49,8 @@ pub fn Audit.note_crossing(edit self, person: Person, direction: Direction, gang
   history.unarrived.add(number)
 }
 
+pub fn Audit.scan_count(self, gangway: Gangway) -> Size { @histories[gangway].crossings.size }
+
 pub fn Audit.note_request(edit self) {
   @request_count += 1
   @was_void = false
@@ -59,8 +61,9 @@ pub fn Audit.note_request(edit self) {
 }
 
 // A report has arrived once it's too late for the coordinator to lose it by crashing.
-pub fn Audit.note_arrival(edit self, report: Report) -> Breach? {
+pub fn Audit.note_arrival(edit self, report: Report, scans_when_sent: Size) -> Breach? {
   edit history = @histories[report.gangway]
+  history.heard_up_to = max(history.heard_up_to, scans_when_sent)
   match report.news {
     :nothing => {}
     :answer(answer) => if answer.request == @request_count and history.final is none {
@@ -73,7 +76,6 @@ pub fn Audit.note_arrival(edit self, report: Report) -> Breach? {
       }
 
       history.unarrived.swap_remove(scan.number)
-      history.highest_arrived = max(history.highest_arrived, scan.number)
       edit last = @last_arrived.get_or_insert(scan.person, crossing)
       if crossing.order > last.order { last = copy crossing }
     }
@@ -83,27 +85,18 @@ pub fn Audit.note_arrival(edit self, report: Report) -> Breach? {
 }
 
 pub fn Audit.judge_seal(edit self, seal: Seal) -> Breach? {
+  must_be_void = @histories.any(history => history.has_told_of_later_boarding())
   if seal is :void {
     @was_void = true
-  } else if @was_void {
-    return :revived
-  } else if @histories.any(history => history.boarded_later_by(history.highest_arrived)) {
-    return :boarding_missed
+    return if must_be_void { none } else { :seal_withheld }
   }
+
+  if @was_void { return :revived }
+  if must_be_void { return :boarding_missed }
 
   is_complete = @histories.all(history => history.is_complete())
-  if seal is :sealed {
-    return if is_complete { none } else { :sealed_early }
-  }
-
-  // A void needs a later boarding, though the coordinator may hear of it before any later scan.
-  is_withheld = if seal is :void {
-    not @histories.any(history => history.boarded_later_by(history.crossings.size))
-  } else {
-    is_complete
-  }
-
-  if is_withheld { :seal_withheld } else { none }
+  if (seal is :sealed) == is_complete { return none }
+  if is_complete { :seal_withheld } else { :sealed_early }
 }
 
 // Someone is judged by the truly last of their scans that have arrived.
@@ -120,8 +113,9 @@ fn History.is_complete(self) -> Bool {
   @count_when_asked <= final <= @crossings.size and @unarrived.all(number => number > final)
 }
 
-fn History.boarded_later_by(self, number: Int) -> Bool {
-  @final is some(final) and @last_boarding_by(number) > final
+// This goes by when the reports were sent, and not by what they say, so it counts for any report.
+fn History.has_told_of_later_boarding(self) -> Bool {
+  @final is some(final) and @last_boarding_by(@heard_up_to) > final
 }
 
 fn History.last_boarding_by(self, number: Int) -> Int {

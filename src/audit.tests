@@ -1,17 +1,14 @@
 // An audit that never objected would pass every simulation, so these show it each breach.
-import ./protocol { Answer, RequestNumber, Scan, ScanNumber }
+import ./protocol { Answer, News, RequestNumber, Scan, ScanNumber }
 
 fn Audit.scan_arrives(edit self, number: ScanNumber, direction: Direction) -> Breach? {
   scan = Scan { gangway: 0, number, person: "ann", direction, clock: Moment.epoch() }
-  @note_arrival(Report { gangway: 0, last_boarding: 0, news: :scan(scan) })
+  @note_arrival(Report { gangway: 0, last_boarding: 0, news: :scan(scan) }, number)
 }
 
 fn Audit.answer_arrives(edit self, request: RequestNumber, final: Size) {
-  _ = @note_arrival(Report {
-    gangway: 0,
-    last_boarding: 0,
-    news: :answer(Answer { request, final }),
-  })
+  news: News = :answer(Answer { request, final })
+  _ = @note_arrival(Report { gangway: 0, last_boarding: 0, news }, scans_when_sent: final)
 }
 
 // Ann has boarded, and the officer has asked for a seal. Nothing has arrived.
@@ -55,6 +52,24 @@ test "a later boarding has to void the seal for good" {
   expect audit.judge_seal(:sealed) == :revived
   audit.note_request()
   expect audit.judge_seal(:pending) is none
+}
+
+test "an answer or an empty reply voids the seal, just if it was sent after a later boarding" {
+  var audit = asked()
+  audit.answer_arrives(1, final: 1)
+  expect audit.scan_arrives(1, :boarding) is none
+  audit.note_crossing("bo", :boarding, 0)
+  news = each(News.nothing, News.answer(Answer { request: 1, final: 1 }))
+  report = Report { gangway: 0, last_boarding: 0, news }
+
+  expect audit.note_arrival(report, scans_when_sent: 1) is none
+  expect audit.judge_seal(:sealed) is none
+  var too_soon = copy audit
+  expect too_soon.judge_seal(:void) == :seal_withheld
+
+  expect audit.note_arrival(report, scans_when_sent: 2) is none
+  expect audit.judge_seal(each(:sealed, :pending)) == :boarding_missed
+  expect audit.judge_seal(:void) is none
 }
 
 test "someone is judged by their truly last scan" {

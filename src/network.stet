@@ -2,7 +2,10 @@
 import random
 import ./protocol { Gangway, Poll, Report }
 
-pub type Message = poll(Gangway, Poll) | report(Report)
+// `scans_when_sent` is how many scans had really been made at the report's gangway. It's for the
+// audit, and the coordinator never sees it.
+pub type Message = poll(Gangway, Poll) | report(Report, scans_when_sent: Size)
+
 pub type Percent = Int where 0 <= it <= 100
 pub type Span = Duration where it >= 0s, "can't be negative"
 
@@ -43,11 +46,11 @@ pub fn Network.new(gangway_count: Size, seed: Int) -> Network {
 pub fn Network.send(edit self, message: Message, now: Moment) {
   gangway = match message {
     :poll(to, _) => to
-    :report(report) => report.gangway
+    :report(report, _) => report.gangway
   }
 
   @traffic.sent += 1
-  if @links[gangway] is :holding and message is :report(_) {
+  if @links[gangway] is :holding and message is :report(_, _) {
     @held[gangway].push(message)
   } else if @links[gangway] is :disconnected or @happens(@faults.loss) {
     @traffic.lost += 1

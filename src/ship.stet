@@ -4,9 +4,9 @@
 import ./audit { Audit, Breach }
 import ./coordinator { Coordinator, Seal }
 import ./device
-import ./machine { CoordinatorMachine, CrashPoint, DeviceMachine, Outcome }
+import ./machine { CoordinatorMachine, CrashPoint, DeviceMachine }
 import ./network { Faults, Link, Message, Network, Span }
-import ./protocol { Direction, Gangway, Person }
+import ./protocol { Direction, Gangway, Person, Report }
 
 pub const poll_interval = 5s
 
@@ -76,9 +76,7 @@ pub fn Ship.run(edit self, step: Step) -> List<(Moment, Notice)> {
 
 // Nobody crosses without a saved scan.
 fn Ship.cross(edit self, person: Person, direction: Direction, gangway: Gangway) {
-  if @tell_device(gangway, :crossed(person, direction, @clock(gangway))).took_effect {
-    @audit.note_crossing(person, direction, gangway)
-  } else {
+  if not @tell_device(gangway, :crossed(person, direction, @clock(gangway))) {
     @notice(:not_scanned(person, gangway))
   }
 }
@@ -86,7 +84,9 @@ fn Ship.cross(edit self, person: Person, direction: Direction, gangway: Gangway)
 fn Ship.clock(self, gangway: Gangway) -> Moment { @now + @clock_offsets[gangway] }
 
 fn Ship.ask_for_seal(edit self) {
-  if not @tell_coordinator(:seal_asked).took_effect { return @notice(:not_asked) }
+  if not @tell_coordinator(:seal_asked) { return @notice(:not_asked) }
+  @audit.note_request()
+  @show_seal(even_if_unchanged: true)
   @send_polls()
 }
 
@@ -103,9 +103,9 @@ fn Ship.wait_until(edit self, end: Moment) {
 fn Ship.deliver_until(edit self, end: Moment) {
   while @network.next_arrival(end) is some((at, message)) {
     @now = at
-    _ = match message {
-      :poll(gangway, poll) => @tell_device(gangway, :polled(poll, @clock(gangway)))
-      :report(report) => @tell_coordinator(:arrived(report, @now))
+    match message {
+      :poll(gangway, poll) => _ = @tell_device(gangway, :polled(poll, @clock(gangway)))
+      :report(report, scans_when_sent) => @deliver_report(report, scans_when_sent)
     }
   }
 
@@ -119,30 +119,33 @@ fn Ship.send_polls(edit self) {
   }
 }
 
-fn Ship.tell_device(edit self, gangway: Gangway, event: device.Event) -> Outcome {
+fn Ship.deliver_report(edit self, report: Report, scans_when_sent: Size) {
+  if not @tell_coordinator(:arrived(report, @now)) { return }
+  @record(@audit.note_arrival(report, scans_when_sent))
+  if report.news is :scan(scan) { @judge_presence(scan.person) }
+  @show_seal()
+}
+
+// Returns whether the event took effect.
+fn Ship.tell_device(edit self, gangway: Gangway, event: device.Event) -> Bool {
   (outcome, reports) = @devices[gangway].handle(event)
   if outcome.has_crashed { @notice(:crashed(:device(gangway))) }
-  for report in take reports { @network.send(:report(report), @now) }
-  outcome
-}
-
-fn Ship.tell_coordinator(edit self, event: coordinator.Event) -> Outcome {
-  outcome = @coordinator.handle(event)
-  if outcome.has_crashed { @notice(:crashed(:coordinator)) }
-  if outcome.took_effect { @observe(event) }
-  outcome
-}
-
-fn Ship.observe(edit self, event: coordinator.Event) {
-  match event {
-    :seal_asked => @audit.note_request()
-    :arrived(report, _) => {
-      @record(@audit.note_arrival(report))
-      if report.news is :scan(scan) { @judge_presence(scan.person) }
-    }
+  if outcome.took_effect and event is :crossed(person, direction, _) {
+    @audit.note_crossing(person, direction, gangway)
   }
 
-  @show_seal(even_if_unchanged: event is :seal_asked)
+  for report in take reports {
+    @network.send(:report(report, @audit.scan_count(gangway)), @now)
+  }
+
+  outcome.took_effect
+}
+
+// Returns whether the event took effect.
+fn Ship.tell_coordinator(edit self, event: coordinator.Event) -> Bool {
+  outcome = @coordinator.handle(event)
+  if outcome.has_crashed { @notice(:crashed(:coordinator)) }
+  outcome.took_effect
 }
 
 fn Ship.crash(edit self, node: Node, point: CrashPoint) {
