@@ -10,6 +10,7 @@ pub table Breach  | description: Str {
   revived         | "a void seal came back"
   wrong_side      | "someone was shown on the wrong side of the gangway"
   scan_changed    | "a scan arrived that isn't the one which was made"
+  answer_changed  | "a device gave two final numbers for one request"
   seal_withheld   | "there was no seal, though nothing stood in its way"
 }
 
@@ -26,6 +27,7 @@ data History {
   heard_up_to: Int = 0,  // how many had been made when the newest report to arrive was sent
   count_when_asked: Int = 0,
   final: Int? = none,
+  finals_sent: Map<Int, Int> = Map(),  // by request
 }
 
 pub type Audit {
@@ -58,6 +60,13 @@ pub fn Audit.note_request(edit self) {
     history.count_when_asked = history.crossings.size
     history.final = none
   }
+}
+
+// A changed answer would make a later boarding pass for an earlier one, if the first were lost.
+pub fn Audit.note_sending(edit self, report: Report) -> Breach? {
+  :answer(answer) = report.news else return none
+  first = @histories[report.gangway].finals_sent.get_or_insert(answer.request, answer.final)
+  if answer.final == first { none } else { :answer_changed }
 }
 
 // A report has arrived once it's too late for the coordinator to lose it by crashing.

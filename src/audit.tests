@@ -6,9 +6,12 @@ fn Audit.scan_arrives(edit self, number: ScanNumber, direction: Direction) -> Br
   @note_arrival(Report { gangway: 0, last_boarding: 0, news: :scan(scan) }, number)
 }
 
+fn answer_report(request: RequestNumber, final: Size) -> Report {
+  Report { gangway: 0, last_boarding: 0, news: :answer(Answer { request, final }) }
+}
+
 fn Audit.answer_arrives(edit self, request: RequestNumber, final: Size) {
-  news: News = :answer(Answer { request, final })
-  _ = @note_arrival(Report { gangway: 0, last_boarding: 0, news }, scans_when_sent: final)
+  _ = @note_arrival(answer_report(request, final), scans_when_sent: final)
 }
 
 // Ann has boarded, and the officer has asked for a seal. Nothing has arrived.
@@ -87,4 +90,12 @@ test "a scan has to arrive as it was made" {
   var audit = asked()
   expect audit.scan_arrives(1, :leaving) == :scan_changed
   expect audit.scan_arrives(2, :boarding) == :scan_changed
+}
+
+test "a device has to keep to its final number, even if that never arrived" {
+  var audit = asked()
+  expect audit.note_sending(answer_report(1, final: 1)) is none
+  expect audit.note_sending(answer_report(1, final: 1)) is none
+  expect audit.note_sending(answer_report(2, final: 2)) is none
+  expect audit.note_sending(answer_report(1, final: 2)) == :answer_changed
 }

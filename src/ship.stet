@@ -135,6 +135,7 @@ fn Ship.tell_device(edit self, gangway: Gangway, event: device.Event) -> Bool {
   }
 
   for report in take reports {
+    @record(@audit.note_sending(report))
     @network.send(:report(report, @audit.scan_count(gangway)), @now)
   }
 

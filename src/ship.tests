@@ -72,6 +72,19 @@ test "a boarding that a device saved just before it crashed still voids the seal
   expect ship.presence("bo") == :aboard
 }
 
+test "a boarding after an answer that was lost is still a later one when the device restarts" {
+  var ship = Ship.new(2, seed: 1)
+  expect ship.notices_from([
+    :set_link(aft, :holding),
+    :ask_for_seal,
+    :wait(1s),
+    :cross("bo", :boarding, aft),
+    :restart(:device(aft)),
+    :set_link(aft, :connected),
+    :wait(10s),
+  ]) == [:seal_became(:pending), :seal_became(:void)]
+}
+
 test "nobody crosses at a device that can't save the scan" {
   var ship = sealed_ship()
   expect ship.notices_from([
