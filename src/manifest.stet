@@ -7,28 +7,47 @@ import ./protocol { Direction, Gangway, Person, Scan, clock_tolerance }
 
 pub type Presence = aboard | ashore | flagged
 
+// What matters of one person's scans at one gangway.
+data Sighting {
+  last: Scan,            // the earlier ones can't be their last of all
+  latest_clock: Moment,  // an earlier one's, if the clock has been set back since
+}
+
 pub type Manifest {
-  // Each gangway's last scan of each person. Its earlier ones can't be the last of all.
-  latest: Map<Person, Map<Gangway, Scan>> = Map(),
+  sightings: Map<Person, Map<Gangway, Sighting>> = Map(),
   pub readonly wrong_clocks: Set<Gangway> = Set(),
   pub readonly recorded: ProofOnly<List<Scan>> = proof_only([]),
 }
   claim every scan in @recorded {
-    kept_scan(@latest, scan.person, scan.gangway) is some(kept) and kept.number >= scan.number
+    sighting_of(@sightings, scan.person, scan.gangway) is some(kept)
+      and kept.last.number >= scan.number
+      and kept.latest_clock >= scan.clock
   }
 
   claim every person: Person, gangway: Gangway {
-    if kept_scan(@latest, person, gangway) is some(kept) {
-      kept.person == person and kept.gangway == gangway and @recorded.has(kept)
+    if sighting_of(@sightings, person, gangway) is some(kept) {
+      kept.last.person == person and kept.last.gangway == gangway and @recorded.has(kept.last)
     }
   }
 
-spec fn kept_scan(
-  latest: Map<Person, Map<Gangway, Scan>>,
+  claim every person: Person, gangway: Gangway {
+    if sighting_of(@sightings, person, gangway) is some(kept) {
+      any scan in @recorded {
+        scan.person == person and scan.gangway == gangway and scan.clock == kept.latest_clock
+      }
+    }
+  }
+
+spec fn sighting_of(
+  sightings: Map<Person, Map<Gangway, Sighting>>,
   person: Person,
   gangway: Gangway,
-) -> Scan? {
-  if latest.has(person) and latest[person].has(gangway) { latest[person][gangway] } else { none }
+) -> Sighting? {
+  if sightings.has(person) and sightings[person].has(gangway) {
+    sightings[person][gangway]
+  } else {
+    none
+  }
 }
 
 pub fn Manifest.new() -> Manifest {
@@ -41,9 +60,14 @@ pub fn Manifest.new() -> Manifest {
 pub fn Manifest.record(edit self, scan: Scan) {
   claim @recorded == old @recorded + [scan] and identical(@wrong_clocks, old @wrong_clocks)
 
-  edit scans = @latest.get_or_insert(scan.person, Map())
-  is_newer = if scans.get(scan.gangway) is some(kept) { kept.number < scan.number } else { true }
-  if is_newer { scans[scan.gangway] = scan }
+  edit sightings = @sightings.get_or_insert(scan.person, Map())
+  if edit sightings.get(scan.gangway) is some(kept) {
+    if kept.last.number < scan.number { kept.last = scan }
+    kept.latest_clock = max(kept.latest_clock, scan.clock)
+  } else {
+    sightings[scan.gangway] = Sighting { last: scan, latest_clock: scan.clock }
+  }
+
   @recorded = proof_only(@recorded + [scan])
 }
 
@@ -89,9 +113,57 @@ pub fn Manifest.presence(self, person: Person) -> Presence {
   claim result == :ashore
     or any scan in @recorded { scan.person == person and scan.direction == :boarding }
 
-  scans = @latest.get(person) else return :ashore
-  if not @may_end_with(scans, :boarding) { return :ashore }
-  if @may_end_with(scans, :leaving) { :flagged } else { :aboard }
+  // Someone is flagged exactly when the scans that may have been their last disagree. If the clocks
+  // leave no such scan, one of them is wrong, and each gangway's last scan counts.
+  claim if @has_unique_numbers() {
+    if @may_have_ended(person, :boarding) or @may_have_ended(person, :leaving) {
+      is_verdict(result, @may_have_ended(person, :boarding), @may_have_ended(person, :leaving))
+    } else {
+      is_verdict(
+        result,
+        @ended_at_a_gangway(person, :boarding),
+        @ended_at_a_gangway(person, :leaving),
+      )
+    }
+  }
+
+  if not @has_last_scan(person, :boarding) { return :ashore }
+  if not @has_last_scan(person, :leaving) { return :aboard }
+
+  may_be_aboard = @may_end_with(person, :boarding)
+  if may_be_aboard == @may_end_with(person, :leaving) { return :flagged }
+  if may_be_aboard { :aboard } else { :ashore }
+}
+
+pub spec fn is_verdict(presence: Presence, may_be_aboard: Bool, may_be_ashore: Bool) -> Bool {
+  match presence {
+    :aboard => may_be_aboard and not may_be_ashore
+    :ashore => not may_be_aboard
+    :flagged => may_be_aboard and may_be_ashore
+  }
+}
+
+// No device gives two scans the same number.
+pub spec fn Manifest.has_unique_numbers(self) -> Bool {
+  every a in @recorded {
+    every b in @recorded {
+      if a.gangway == b.gangway and a.number == b.number { a == b }
+    }
+  }
+}
+
+pub spec fn Manifest.may_have_ended(self, person: Person, direction: Direction) -> Bool {
+  any last in @recorded {
+    last.person == person and last.direction == direction and @may_be_last(last)
+  }
+}
+
+pub spec fn Manifest.ended_at_a_gangway(self, person: Person, direction: Direction) -> Bool {
+  any last in @recorded {
+    last.person == person and last.direction == direction and every other in @recorded {
+      if other.person == person and other.gangway == last.gangway { other.number <= last.number }
+    }
+  }
 }
 
 pub spec fn Manifest.is_clearly_last(self, last: Scan) -> Bool {
@@ -108,17 +180,33 @@ pub spec fn Manifest.is_clearly_last(self, last: Scan) -> Bool {
   }
 }
 
-// Whether one person's last scan of all may have been in this direction.
-fn Manifest.may_end_with(self, scans: Map<Gangway, Scan>, direction: Direction) -> Bool {
-  scans.any((_, scan) => {
-    scan.direction == direction and not scans.any((_, other) => @is_clearly_before(scan, other))
+// Whether this person's last scan at some gangway was in this direction.
+fn Manifest.has_last_scan(self, person: Person, direction: Direction) -> Bool {
+  claim if result { @ended_at_a_gangway(person, direction) }
+  claim if @has_unique_numbers() and @ended_at_a_gangway(person, direction) { result }
+  claim if @may_have_ended(person, direction) { result }
+
+  sightings = @sightings.get(person) else return false
+  sightings.any((_, kept) => kept.last.direction == direction)
+}
+
+// Whether this person's last scan of all may have been in this direction.
+fn Manifest.may_end_with(self, person: Person, direction: Direction) -> Bool {
+  claim if @may_have_ended(person, direction) { result }
+  claim if @has_unique_numbers() and result { @may_have_ended(person, direction) }
+
+  sightings = @sightings.get(person) else return false
+  sightings.any((_, kept) => {
+    kept.last.direction == direction
+      and not sightings.any((_, other) => @is_clearly_before(kept.last, other))
   })
 }
 
-fn Manifest.is_clearly_before(self, first: Scan, second: Scan) -> Bool {
-  second.clock - first.clock > clock_tolerance * 2
-    and not @wrong_clocks.has(first.gangway)
-    and not @wrong_clocks.has(second.gangway)
+fn Manifest.is_clearly_before(self, scan: Scan, other: Sighting) -> Bool {
+  scan.gangway != other.last.gangway
+    and other.latest_clock - scan.clock > clock_tolerance * 2
+    and not @wrong_clocks.has(scan.gangway)
+    and not @wrong_clocks.has(other.last.gangway)
 }
 
 // Lists the people who have been scanned and have this presence, sorted by name.
@@ -128,5 +216,5 @@ pub fn Manifest.people(self, presence: Presence) -> List<Person> {
     if @presence(scan.person) == presence { result.has(scan.person) }
   }
 
-  @latest.keys().filter(person => @presence(person) == presence).sorted()
+  @sightings.keys().filter(person => @presence(person) == presence).sorted()
 }

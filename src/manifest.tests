@@ -50,6 +50,21 @@ test "at one gangway the numbers decide, even if its clock went backward" {
   expect ann_after(scans) == :ashore
 }
 
+// Both clocks can be within tolerance here: Ann boards at 5s, and is scanned aft at 6s and 7s.
+test "a scan that's clearly before an earlier scan at another gangway wasn't the last" {
+  expect ann_after([
+    scan_of_ann(fore, 1, :boarding, 0s),
+    scan_of_ann(aft, 1, :leaving, 11s),
+    scan_of_ann(aft, 2, :leaving, 2s),
+  ]) == :ashore
+}
+
+test "if the clocks leave no scan that could be last, the gangways have to agree" {
+  backward = [scan_of_ann(fore, 1, :leaving, 2h), scan_of_ann(fore, 2, :boarding, 0s)]
+  expect ann_after(backward + [scan_of_ann(aft, 1, :leaving, 1h)]) == :flagged
+  expect ann_after(backward + [scan_of_ann(aft, 1, :boarding, 1h)]) == :aboard
+}
+
 test "a wrong clock orders nothing, and a scan at its own gangway clears the flag" {
   var manifest = Manifest.new()
   manifest.record(scan_of_ann(fore, 1, :boarding, 0s))
