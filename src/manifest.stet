@@ -135,6 +135,25 @@ pub fn Manifest.presence(self, person: Person) -> Presence {
   if may_be_aboard { :aboard } else { :ashore }
 }
 
+// Neither the order in which scans arrive nor their repeats make any difference, even to a flag.
+pub proof fn arrival_order_is_ignored(a: Manifest, b: Manifest, person: Person) {
+  require every scan in a.recorded { b.recorded.has(scan) }
+  require every scan in b.recorded { a.recorded.has(scan) }
+  require a.wrong_clocks == b.wrong_clocks and a.has_unique_numbers()
+
+  claim a.presence(person) == b.presence(person)
+
+  prove b.has_unique_numbers()
+  prove every scan in a.recorded { a.may_be_last(scan) == b.may_be_last(scan) }
+  prove every direction: Direction {
+    a.may_have_ended(person, direction) == b.may_have_ended(person, direction)
+  }
+
+  prove every direction: Direction {
+    a.ended_at_a_gangway(person, direction) == b.ended_at_a_gangway(person, direction)
+  }
+}
+
 pub spec fn is_verdict(presence: Presence, may_be_aboard: Bool, may_be_ashore: Bool) -> Bool {
   match presence {
     :aboard => may_be_aboard and not may_be_ashore
