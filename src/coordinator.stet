@@ -4,7 +4,7 @@
 // before it sends another poll or shows the seal. `recover` replays that journal.
 import ./account { Account }
 import ./manifest { Manifest }
-import ./protocol { Gangway, Poll, Report, RequestNumber, clock_tolerance }
+import ./protocol { Gangway, Poll, Report, RequestNumber, clock_tolerance, is_on_time }
 
 pub type Seal = unasked | pending | sealed | void
 
@@ -118,9 +118,38 @@ pub fn Coordinator.poll(self, gangway: Gangway, now: Moment) -> Poll {
 // Whether a report that arrives at this time proves that its device's clock is out of tolerance.
 // However slow the network is, a reply is written after its poll is sent and before it arrives.
 fn shows_wrong_clock(report: Report, now: Moment) -> Bool {
+  // A clock is blamed exactly when no delays could explain what it said.
+  claim if (report.reading?.poll_sent_at else now) <= now {
+    result == not (scan_is_explained(report, now) and reading_is_explained(report, now))
+  }
+
+  // If any times explain it, the nearest possible ones do.
+  prove if report.news is :scan(scan) and scan.clock - now <= 5s {
+    is_on_time(scan.clock, min(scan.clock, now))
+  }
+
+  prove if report.reading is some(said)
+      and said.poll_sent_at <= now
+      and said.clock - now <= 5s
+      and said.poll_sent_at - said.clock <= 5s {
+    is_on_time(said.clock, max(said.poll_sent_at, min(said.clock, now)))
+  }
+
   if report.news is :scan(scan) and scan.clock - now > clock_tolerance { return true }
   reading = report.reading else return false
   reading.clock - now > clock_tolerance or reading.poll_sent_at - reading.clock > clock_tolerance
+}
+
+spec fn scan_is_explained(report: Report, now: Moment) -> Bool {
+  :scan(scan) = report.news else return true
+  any made_at: Moment { made_at <= now and is_on_time(scan.clock, made_at) }
+}
+
+spec fn reading_is_explained(report: Report, now: Moment) -> Bool {
+  reading = report.reading else return true
+  any read_at: Moment {
+    reading.poll_sent_at <= read_at <= now and is_on_time(reading.clock, read_at)
+  }
 }
 
 pub type Event = seal_asked | arrived(report: Report, at: Moment)
@@ -139,6 +168,15 @@ pub fn Coordinator.handle(edit self, event: Event) {
 
   // Only the officer can end a void.
   claim if (old self).seal() == :void and event is not :seal_asked { @seal() == :void }
+
+  // A clock is distrusted from the first report that shows it to be wrong, and for good.
+  claim every gangway: Gangway {
+    @manifest.wrong_clocks.has(gangway)
+      == ((old @manifest).wrong_clocks.has(gangway)
+        or (event is :arrived(report, at)
+          and report.gangway == gangway
+          and shows_wrong_clock(report, at)))
+  }
 
   match event {
     :seal_asked => @ask_for_seal()

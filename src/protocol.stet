@@ -22,6 +22,11 @@ pub data Scan {
 // How far a device's clock may be from ship's time, in either direction.
 pub const clock_tolerance = 5s
 
+// The claims spell the tolerance out, so that they notice a change to the constant.
+pub spec fn is_on_time(clock: Moment, ships_time: Moment) -> Bool {
+  -5s <= clock - ships_time <= 5s
+}
+
 // The officer's requests for a seal are numbered from 1, so that a late answer to one of them can't
 // be taken for an answer to the next.
 pub type RequestNumber = Size where it >= 1
