@@ -78,7 +78,9 @@ fn Device.reply(edit self, poll: Poll, clock: Moment) -> List<Report> {
   }
 
   claim @scans == old @scans and @gangway == old @gangway
-  claim every report in result { @stands_by(report) }
+  claim every report in result {
+    @stands_by(report) and report.reading == ClockReading { poll_sent_at: poll.sent_at, clock }
+  }
 
   if @has_new_request(poll) and poll.request is some(request) {
     @answer = Answer { request, final: @scans.size }

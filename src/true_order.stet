@@ -1,0 +1,184 @@
+// Proves that the manifest agrees with the order in which people really crossed. The program
+// doesn't run this.
+//
+// A `World` is the coordinator, every device and every message, with ship's time and the true list
+// of crossings, which no node can see. Any message may be delivered at any time after it's sent, as
+// often as the network likes or never. Any machine may crash, and a clock may say anything.
+import ./machine { CoordinatorMachine, CrashPoint, DeviceMachine }
+import ./manifest { Presence }
+import ./protocol { Direction, Gangway, Person, Poll, Report, Scan, is_on_time }
+
+data Crossing { scan: Scan, ships_time: Moment }
+
+pub type World {
+  coordinator: CoordinatorMachine,
+  devices: List<DeviceMachine>,
+  polls: List<Poll> = [],
+  reports: List<Report> = [],
+
+  // What really happened, whatever the nodes believe.
+  now: Moment,
+  crossings: List<Crossing> = [],  // at all gangways, in their true order
+  // The gangways whose clocks were out of tolerance at some scan or poll.
+  ever_wrong: ProofOnly<List<Gangway>> = proof_only([]),
+}
+  claim every gangway, machine in @devices { machine.state.gangway == gangway }
+  claim every crossing in @crossings {
+    crossing.ships_time <= @now
+      and crossing.scan.gangway < @devices.size
+      and crossing.scan.number <= @devices[crossing.scan.gangway].state.scans.size
+      and (is_on_time(crossing.scan.clock, crossing.ships_time)
+        or @ever_wrong.has(crossing.scan.gangway))
+  }
+
+  // Ship's time and each device's numbers follow the true order.
+  claim every later in 0..@crossings.size {
+    every earlier in 0..later { may_precede(@crossings[earlier], @crossings[later]) }
+  }
+
+  // Every scan that's on a device, in a report or in the manifest is of a real crossing.
+  claim every machine in @devices {
+    every scan in machine.state.scans { is_real(scan, @crossings) }
+  }
+  claim every report in @reports {
+    if report.news is :scan(scan) { scan.gangway == report.gangway and is_real(scan, @crossings) }
+  }
+  claim every scan in @coordinator.state.manifest.recorded { is_real(scan, @crossings) }
+
+  // A clock that has always been within tolerance is never distrusted.
+  claim every poll in @polls { poll.sent_at <= @now }
+  claim every report in @reports {
+    if report.reading is some(reading) and not @ever_wrong.has(report.gangway) {
+      reading.clock - @now <= 5s and reading.poll_sent_at - reading.clock <= 5s
+    }
+  }
+  claim every gangway: Gangway {
+    if @coordinator.state.manifest.wrong_clocks.has(gangway) { @ever_wrong.has(gangway) }
+  }
+
+spec fn may_precede(earlier: Crossing, later: Crossing) -> Bool {
+  earlier.ships_time <= later.ships_time
+    and (earlier.scan.gangway != later.scan.gangway or earlier.scan.number < later.scan.number)
+}
+
+spec fn is_real(scan: Scan, crossings: [Crossing]) -> Bool {
+  any crossing in crossings { crossing.scan == scan }
+}
+
+spec fn World.has_arrived(self, crossing: Crossing, person: Person) -> Bool {
+  crossing.scan.person == person and @coordinator.state.manifest.recorded.has(crossing.scan)
+}
+
+// Whether this is truly the last of the person's crossings whose scans have arrived.
+spec fn World.is_last(self, last: Int, person: Person) -> Bool {
+  0 <= last < @crossings.size
+    and @has_arrived(@crossings[last], person)
+    and every at in last + 1..@crossings.size { not @has_arrived(@crossings[at], person) }
+}
+
+spec fn side_after(crossing: Crossing) -> Presence {
+  if crossing.scan.direction is :boarding { :aboard } else { :ashore }
+}
+
+// Nobody is shown on the wrong side, as long as each clock that scanned them was within 5 seconds
+// of ship's time, or has been caught.
+pub proof fn nobody_is_on_the_wrong_side(world: World, person: Person, last: Int) {
+  require world.is_last(last, person)
+  require every crossing in world.crossings {
+    if world.has_arrived(crossing, person) {
+      is_on_time(crossing.scan.clock, crossing.ships_time)
+        or world.coordinator.state.manifest.wrong_clocks.has(crossing.scan.gangway)
+    }
+  }
+
+  claim world.coordinator.state.manifest.presence(person) == side_after(world.crossings[last])
+    or world.coordinator.state.manifest.presence(person) == :flagged
+
+  prove world.coordinator.state.manifest.may_be_last(world.crossings[last].scan)
+}
+
+// While the clocks keep within tolerance, nobody is flagged who took more than 20 seconds to get
+// from any other gangway to their last one.
+pub proof fn no_hurry_no_flag(world: World, person: Person, last: Int) {
+  require world.is_last(last, person) and world.ever_wrong.is_empty()
+  require every crossing in world.crossings {
+    if world.has_arrived(crossing, person)
+        and crossing.scan.gangway != world.crossings[last].scan.gangway {
+      world.crossings[last].ships_time - crossing.ships_time > 20s
+    }
+  }
+
+  claim world.coordinator.state.manifest.presence(person) == side_after(world.crossings[last])
+
+  prove world.coordinator.state.manifest.is_clearly_last(world.crossings[last].scan)
+}
+
+// The manifest's claims about flags suppose this.
+pub proof fn numbers_are_unique(world: World) {
+  claim world.coordinator.state.manifest.has_unique_numbers()
+}
+
+pub fn World.new(gangway_count: Size, now: Moment) -> World {
+  World {
+    coordinator: CoordinatorMachine.new(gangway_count),
+    devices: List.filled_by(gangway_count, gangway => DeviceMachine.new(gangway)),
+    now,
+  }
+}
+
+pub fn World.wait_until(edit self, end: Moment) { @now = max(@now, end) }
+
+pub fn World.cross(
+  edit self,
+  person: Person,
+  direction: Direction,
+  gangway: Gangway,
+  clock: Moment,
+) {
+  require gangway < @devices.size
+
+  number = (@devices[gangway].memory else return).scans.size + 1
+  @note_clock(gangway, clock)
+  (outcome, reports) = @devices[gangway].handle(:crossed(person, direction, clock))
+  if outcome.took_effect {
+    scan = Scan { gangway, number, person, direction, clock }
+    @crossings.push(Crossing { scan, ships_time: @now })
+  }
+
+  @reports.append(reports)
+}
+
+pub fn World.ask_for_seal(edit self) { _ = @coordinator.handle(:seal_asked) }
+
+pub fn World.send_poll(edit self, gangway: Gangway) {
+  running = @coordinator.memory else return
+  @polls.push(running.poll(gangway, @now))
+}
+
+pub fn World.deliver_poll(edit self, at: Size, gangway: Gangway, clock: Moment) {
+  require at < @polls.size and gangway < @devices.size
+
+  @note_clock(gangway, clock)
+  @reports.append(@devices[gangway].handle(:polled(@polls[at], clock)).1)
+}
+
+pub fn World.deliver_report(edit self, at: Size) {
+  require at < @reports.size
+
+  _ = @coordinator.handle(:arrived(@reports[at], @now))
+}
+
+pub fn World.crash_device(edit self, gangway: Gangway, point: CrashPoint) {
+  _ = @devices[gangway].crash(point)
+}
+
+pub fn World.restart_device(edit self, gangway: Gangway) { @devices[gangway].restart() }
+
+pub fn World.crash_coordinator(edit self, point: CrashPoint) { _ = @coordinator.crash(point) }
+
+pub fn World.restart_coordinator(edit self) { @coordinator.restart() }
+
+fn World.note_clock(edit self, gangway: Gangway, clock: Moment) {
+  @ever_wrong =
+    proof_only(if is_on_time(clock, @now) { @ever_wrong } else { @ever_wrong + [gangway] })
+}
