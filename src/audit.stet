@@ -11,8 +11,13 @@ pub table Breach  | description: Str {
   wrong_side      | "someone was shown on the wrong side of the gangway"
   scan_changed    | "a scan arrived that isn't the one which was made"
   answer_changed  | "a device gave two final numbers for one request"
+  clock_missed    | "a clock was trusted after a report had proved it wrong"
+  clock_blamed    | "a clock was distrusted with no proof that it was wrong"
   seal_withheld   | "there was no seal, though nothing stood in its way"
 }
+
+// This is from NOTES.md, and is kept apart from the nodes' own constant.
+const tolerance = 5s
 
 data Crossing {
   person: Person,
@@ -28,6 +33,8 @@ data History {
   count_when_asked: Int = 0,
   final: Int? = none,
   finals_sent: Map<Int, Int> = Map(),  // by request
+  was_clock_wrong: Bool = false,
+  is_clock_caught: Bool = false,  // by a report that has arrived
 }
 
 pub type Audit {
@@ -53,6 +60,11 @@ pub fn Audit.note_crossing(edit self, person: Person, direction: Direction, gang
 
 pub fn Audit.scan_count(self, gangway: Gangway) -> Size { @histories[gangway].crossings.size }
 
+// `error` is how far this gangway's clock is from ship's time.
+pub fn Audit.note_clock(edit self, gangway: Gangway, error: Duration) {
+  if not (-tolerance <= error <= tolerance) { @histories[gangway].was_clock_wrong = true }
+}
+
 pub fn Audit.note_request(edit self) {
   @request_count += 1
   @was_void = false
@@ -70,9 +82,15 @@ pub fn Audit.note_sending(edit self, report: Report) -> Breach? {
 }
 
 // A report has arrived once it's too late for the coordinator to lose it by crashing.
-pub fn Audit.note_arrival(edit self, report: Report, scans_when_sent: Size) -> Breach? {
+pub fn Audit.note_arrival(
+  edit self,
+  report: Report,
+  scans_when_sent: Size,
+  now: Moment,
+) -> Breach? {
   edit history = @histories[report.gangway]
   history.heard_up_to = max(history.heard_up_to, scans_when_sent)
+  if not is_plausible(report, now) { history.is_clock_caught = true }
   match report.news {
     :nothing => {}
     :answer(answer) => if answer.request == @request_count and history.final is none {
@@ -91,6 +109,22 @@ pub fn Audit.note_arrival(edit self, report: Report, scans_when_sent: Size) -> B
   }
 
   none
+}
+
+// Whether a clock that's within tolerance could have written a report that arrives now.
+fn is_plausible(report: Report, now: Moment) -> Bool {
+  if report.news is :scan(scan) and scan.clock > now + tolerance { return false }
+  reading = report.reading else return true
+  reading.poll_sent_at - tolerance <= reading.clock <= now + tolerance
+}
+
+pub fn Audit.judge_clock(self, gangway: Gangway, is_distrusted: Bool) -> Breach? {
+  history = @histories[gangway]
+  if not is_distrusted {
+    return if history.is_clock_caught { :clock_missed } else { none }
+  }
+
+  if history.is_clock_caught and history.was_clock_wrong { none } else { :clock_blamed }
 }
 
 pub fn Audit.judge_seal(edit self, seal: Seal) -> Breach? {

@@ -1,9 +1,11 @@
 // An audit that never objected would pass every simulation, so these show it each breach.
-import ./protocol { Answer, News, RequestNumber, Scan, ScanNumber }
+import ./protocol { Answer, ClockReading, News, RequestNumber, Scan, ScanNumber }
+
+const start = Moment.epoch()
 
 fn Audit.scan_arrives(edit self, number: ScanNumber, direction: Direction) -> Breach? {
-  scan = Scan { gangway: 0, number, person: "ann", direction, clock: Moment.epoch() }
-  @note_arrival(Report { gangway: 0, last_boarding: 0, news: :scan(scan) }, number)
+  scan = Scan { gangway: 0, number, person: "ann", direction, clock: start }
+  @note_arrival(Report { gangway: 0, last_boarding: 0, news: :scan(scan) }, number, start)
 }
 
 fn answer_report(request: RequestNumber, final: Size) -> Report {
@@ -11,7 +13,7 @@ fn answer_report(request: RequestNumber, final: Size) -> Report {
 }
 
 fn Audit.answer_arrives(edit self, request: RequestNumber, final: Size) {
-  _ = @note_arrival(answer_report(request, final), scans_when_sent: final)
+  _ = @note_arrival(answer_report(request, final), scans_when_sent: final, now: start)
 }
 
 // Ann has boarded, and the officer has asked for a seal. Nothing has arrived.
@@ -65,12 +67,12 @@ test "an answer or an empty reply voids the seal, just if it was sent after a la
   news = each(News.nothing, News.answer(Answer { request: 1, final: 1 }))
   report = Report { gangway: 0, last_boarding: 0, news }
 
-  expect audit.note_arrival(report, scans_when_sent: 1) is none
+  expect audit.note_arrival(report, scans_when_sent: 1, now: start) is none
   expect audit.judge_seal(:sealed) is none
   var too_soon = copy audit
   expect too_soon.judge_seal(:void) == :seal_withheld
 
-  expect audit.note_arrival(report, scans_when_sent: 2) is none
+  expect audit.note_arrival(report, scans_when_sent: 2, now: start) is none
   expect audit.judge_seal(each(:sealed, :pending)) == :boarding_missed
   expect audit.judge_seal(:void) is none
 }
@@ -98,4 +100,30 @@ test "a device has to keep to its final number, even if that never arrived" {
   expect audit.note_sending(answer_report(1, final: 1)) is none
   expect audit.note_sending(answer_report(2, final: 2)) is none
   expect audit.note_sending(answer_report(1, final: 2)) == :answer_changed
+}
+
+// The poll was sent at the start, and the reply arrives a minute later.
+fn Audit.reading_arrives(edit self, gangway: Gangway, clock: Duration) {
+  reading = ClockReading { poll_sent_at: start, clock: start + clock }
+  _ = @note_arrival(Report { gangway, last_boarding: 0, news: :nothing, reading }, 0, start + 1m)
+}
+
+test "a wrong clock has to be distrusted just when a report has proved it wrong" {
+  (plausible, impossible) = each((-5s, -5001ms), (65s, 65001ms))
+  var audit = asked()
+  audit.note_clock(0, error: 1h)
+  audit.reading_arrives(0, plausible)
+  expect audit.judge_clock(0, is_distrusted: false) is none
+  expect audit.judge_clock(0, is_distrusted: true) == :clock_blamed
+  audit.reading_arrives(0, impossible)
+  audit.reading_arrives(0, plausible)
+  expect audit.judge_clock(0, is_distrusted: false) == :clock_missed
+  expect audit.judge_clock(0, is_distrusted: true) is none
+}
+
+test "a clock that was always within tolerance isn't to blame, whatever a report says" {
+  var audit = asked()
+  audit.note_clock(0, error: each(-5s, 5s))
+  audit.reading_arrives(0, 1h)
+  expect audit.judge_clock(0, is_distrusted: true) == :clock_blamed
 }

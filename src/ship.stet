@@ -66,7 +66,10 @@ pub fn Ship.run(edit self, step: Step) -> List<(Moment, Notice)> {
     :set_faults(faults) => @network.faults = faults
     :set_link(gangway, link) => @network.links[gangway] = link
     :release(gangway) => @network.release(gangway, @now)
-    :set_clock(gangway, offset) => @clock_offsets[gangway] = offset
+    :set_clock(gangway, offset) => {
+      @clock_offsets[gangway] = offset
+      @audit.note_clock(gangway, error: offset)
+    }
     :crash(node, point) => @crash(node, point)
     :restart(node) => @restart(node)
   }
@@ -121,7 +124,8 @@ fn Ship.send_polls(edit self) {
 
 fn Ship.deliver_report(edit self, report: Report, scans_when_sent: Size) {
   if not @tell_coordinator(:arrived(report, @now)) { return }
-  @record(@audit.note_arrival(report, scans_when_sent))
+  @record(@audit.note_arrival(report, scans_when_sent, @now))
+  @judge_clock(report.gangway)
   if report.news is :scan(scan) { @judge_presence(scan.person) }
   @show_seal()
 }
@@ -164,6 +168,7 @@ fn Ship.restart(edit self, node: Node) {
     :coordinator => {
       @coordinator.restart()
       @show_seal()
+      for gangway in 0..@devices.size { @judge_clock(gangway) }
       for person in @audit.people() { @judge_presence(person) }
     }
     :device(gangway) => @devices[gangway].restart()
@@ -175,6 +180,11 @@ fn Ship.show_seal(edit self, even_if_unchanged: Bool = false) {
   if seal != @shown_seal or even_if_unchanged { @notice(:seal_became(seal)) }
   @shown_seal = seal
   @record(@audit.judge_seal(seal))
+}
+
+fn Ship.judge_clock(edit self, gangway: Gangway) {
+  is_distrusted = (@coordinator.memory else return).manifest.wrong_clocks.has(gangway)
+  @record(@audit.judge_clock(gangway, is_distrusted))
 }
 
 fn Ship.judge_presence(edit self, person: Person) {
