@@ -96,6 +96,20 @@ test "nobody crosses at a device that can't save the scan" {
   expect ship.presence("bo") == :ashore
 }
 
+test "a clock that was caught, and then corrected, is still distrusted after a crash" {
+  var ship = sealed_ship()
+  expect ship.notices_from([
+    :set_clock(aft, -1h),
+    :crash(:coordinator, :before_sending),
+    :wait(10s),
+    :cross("ann", :leaving, aft),
+    :set_clock(aft, 0s),
+    :restart(:coordinator),
+    :wait(10s),
+  ]) == [:crashed(:coordinator)]
+  expect ship.presence("ann") == :flagged
+}
+
 test "a coordinator that's down can't be asked" {
   var ship = sealed_ship()
   expect ship.notices_from([:crash(:coordinator, :now), :ask_for_seal, :restart(:coordinator)])

@@ -17,6 +17,7 @@ type Author {
   plan: Plan,
   rng: random.Rng,
   aboard: Set<Person> = Set(),
+  caught_clocks: Set<Gangway> = Set(),
   steps: List<Step> = [],
   unrepaired: List<Step> = [],
 }
@@ -25,7 +26,12 @@ pub fn make_up(plan: Plan, seed: Int) -> Script {
   // The network has its own stream of this seed.
   var author = Author { plan, rng: random.stream(seed, 1) }
   author.steps.push(:set_faults(plan.faults))
-  for _ in 0..plan.crossings { author.add_episode() }
+  for _ in 0..plan.crossings {
+    // A caught clock orders nothing ever again, so this happens in only about a third of voyages.
+    if author.one_in(plan.crossings * 3) { author.add_wrong_clock() }
+    author.add_episode()
+  }
+
   author.add_calm_ending()
   Script {
     gangways: List.filled_by(plan.gangways, at => "g{at + 1}"),
@@ -68,11 +74,36 @@ fn Author.add_trouble(edit self) {
     2 => :release(gangway)
     3 => :crash(:device(gangway), point)
     4 => :crash(:coordinator, point)
-    else => :set_clock(gangway, clock_tolerance * @rng.between(-5, 5) / 5)
+    else => :set_clock(gangway, @any_clock_error(gangway))
   }
 
   @steps.push(step)
   if step is not :release(_) | :set_clock(_, _) { @unrepaired.push(step) }
+}
+
+// A clock goes wrong, and may be caught in the middle of other trouble. Until it is, it could put
+// someone on the wrong side with no node at fault, so nobody crosses before a calm spell has made
+// sure of it. From then on, that clock may say anything.
+fn Author.add_wrong_clock(edit self) {
+  gangway = @any_gangway()
+  error = clock_tolerance + if @one_in(2) { 1s } else { @rng.between(1, 3600) * 1s }
+  set_wrong: Step = :set_clock(gangway, if @one_in(2) { error } else { -error })
+  for _ in 0..3 {
+    @add_trouble()
+    @steps.push(set_wrong)  // The trouble may have been to correct it.
+    @add_wait(up_to: 10s)
+  }
+
+  @repair_all()
+  @steps.push(:set_faults(Faults {}))
+  @steps.push(:wait(ship.poll_interval * 2))
+  @steps.push(:set_faults(@plan.faults))
+  @caught_clocks.add(gangway)
+}
+
+fn Author.any_clock_error(edit self, gangway: Gangway) -> Duration {
+  limit = if @caught_clocks.has(gangway) and @one_in(2) { 1h } else { clock_tolerance }
+  limit * @rng.between(-5, 5) / 5
 }
 
 // Held reports stay held, so that they can turn up much later.
@@ -110,6 +141,7 @@ pub data Totals {
   lost: Int = 0,
   repeated: Int = 0,
   crashes: Int = 0,
+  caught_clocks: Int = 0,
   granted: Int = 0,
   voided: Int = 0,
   people: Int = 0,                     // on the voyages' last manifests
@@ -139,6 +171,7 @@ pub fn Totals.add_voyage(edit self, plan: Plan, seed: Int) {
   @messages += ship.network.traffic.sent
   @lost += ship.network.traffic.lost
   @repeated += ship.network.traffic.repeated
+  @caught_clocks += coordinator.manifest.wrong_clocks.size
   @people += manifest.Presence.all.sum(presence => coordinator.manifest.people(presence).size)
   @flagged += coordinator.manifest.people(:flagged).size
 }
@@ -149,6 +182,7 @@ pub fn Totals.summary(self) -> Text {
     scans:    {@scans}
     messages: {@messages} sent, {@lost} lost, {@repeated} repeated
     crashes:  {@crashes}
+    clocks:   {@caught_clocks} caught out of tolerance
     seals:    {@granted} granted, {@voided} seals or requests voided
     people:   {@people} on the last manifests, {@flagged} flagged
 

@@ -26,18 +26,50 @@ test "voyages meet every kind of trouble, and get seals in the middle of it" {
 
   expect totals.breaches.is_empty()
   expect totals.lost > 0 and totals.repeated > 0 and totals.crashes > 100
+  expect 2 < totals.caught_clocks < totals.voyages
   expect totals.granted > 2 * totals.voyages and totals.voided > 100
   expect 0 < totals.flagged < totals.people / 2
 }
 
-test "no clock that's within tolerance is distrusted" (seed: Int) {
+test "a voyage ends with every wrong clock distrusted, and no other" (seed: Int) {
   faults = Faults { loss: 20, repeat: 10, delay: 1m }
-  var ship = Ship.new(2, seed)
+  var ship = Ship.new(2, seed), wrong = Set<Gangway>()
   for command in make_up(Plan { gangways: 2, people: 2, crossings: 50, faults }, seed).commands {
-    if command is :step(step) { _ = ship.run(step) }
+    :step(step) = command else continue
+    _ = ship.run(step)
+    if step is :set_clock(gangway, error) and not (-5s <= error <= 5s) { wrong.add(gangway) }
   }
 
-  expect ship.running_coordinator()?.manifest.wrong_clocks.size == 0
+  expect ship.running_coordinator()?.manifest.wrong_clocks == wrong
+}
+
+// A voyage lets nobody cross by a wrong clock until it's been caught, and this does.
+test "a clock that goes wrong at any moment misleads only until it's caught" (seed: Int) {
+  faults = Faults { loss: 30, repeat: 10, delay: 20s }
+  var ship = Ship.new(3, seed), rng = random.stream(seed, 2)
+  var errors = List.filled(3, 0s), misleading = Set<Gangway>()
+  for command in make_up(Plan { gangways: 3, people: 3, crossings: 60, faults }, seed).commands {
+    :step(step) = command else continue
+    if step is :set_clock(gangway, error) { errors[gangway] = error }
+    if step is :cross(_, _, gangway) {
+      if rng.below(10) == 0 {
+        errors[gangway] = rng.between(-60, 60) * 1s
+        _ = ship.run(:set_clock(gangway, errors[gangway]))
+      }
+
+      if not (-5s <= errors[gangway] <= 5s) { misleading.add(gangway) }
+    }
+
+    if ship.running_coordinator() is some(running) {
+      misleading = misleading.difference(running.manifest.wrong_clocks)
+    }
+
+    for (_, notice) in ship.run(step) {
+      if notice is :breached(breach) { expect breach == :wrong_side and not misleading.is_empty() }
+    }
+  }
+
+  expect ship.running_coordinator()?.seal() == :sealed
 }
 
 test "a summary names the seed of each broken rule" {
