@@ -9,6 +9,7 @@ pub table Breach  | description: Str {
   boarding_missed | "the seal wasn't void after a later boarding was known"
   revived         | "a void seal came back"
   wrong_side      | "someone was shown on the wrong side of the gangway"
+  needless_flag   | "someone was flagged, though their scans showed which side they were on"
   scan_changed    | "a scan arrived that isn't the one which was made"
   answer_changed  | "a device gave two final numbers for one request"
   clock_missed    | "a clock was trusted after a report had proved it wrong"
@@ -22,9 +23,13 @@ const tolerance = 5s
 data Crossing {
   person: Person,
   direction: Direction,
+  clock: Moment,
   order: Int,          // its true place among the crossings at all gangways
   last_boarding: Int,  // the number of this gangway's last boarding, up to and including this
 }
+
+// One person's crossings at one gangway, of those whose scans have arrived.
+data Visits { gangway: Gangway, last: Crossing, highest_clock: Moment }
 
 data History {
   crossings: List<Crossing> = [],
@@ -40,7 +45,7 @@ data History {
 pub type Audit {
   histories: List<History>,
   crossing_count: Int = 0,
-  last_arrived: Map<Person, Crossing> = Map(),
+  visits: Map<Person, List<Visits>> = Map(),
   request_count: Int = 0,
   was_void: Bool = false,
 }
@@ -49,12 +54,25 @@ pub fn Audit.new(gangway_count: Size) -> Audit {
   Audit { histories: List.filled(gangway_count, History {}) }
 }
 
-pub fn Audit.note_crossing(edit self, person: Person, direction: Direction, gangway: Gangway) {
+pub fn Audit.note_crossing(
+  edit self,
+  person: Person,
+  direction: Direction,
+  gangway: Gangway,
+  clock: Moment,
+) {
   edit history = @histories[gangway]
   number = history.crossings.size + 1
   last_boarding = if direction is :boarding { number } else { history.last_boarding_by(number - 1) }
   @crossing_count += 1
-  history.crossings.push(Crossing { person, direction, order: @crossing_count, last_boarding })
+  history.crossings.push(Crossing {
+    person,
+    direction,
+    clock,
+    order: @crossing_count,
+    last_boarding,
+  })
+
   history.unarrived.add(number)
 }
 
@@ -98,17 +116,26 @@ pub fn Audit.note_arrival(
     }
     :scan(scan) => {
       crossing = history.crossings.get(scan.number - 1) else return :scan_changed
-      if (scan.person, scan.direction) != (crossing.person, crossing.direction) {
+      if scan.person != crossing.person
+          or scan.direction != crossing.direction
+          or scan.clock != crossing.clock {
         return :scan_changed
       }
 
       history.unarrived.swap_remove(scan.number)
-      edit last = @last_arrived.get_or_insert(scan.person, crossing)
-      if crossing.order > last.order { last = copy crossing }
+      add_visit(edit @visits.get_or_insert(scan.person, []), report.gangway, crossing)
     }
   }
 
   none
+}
+
+fn add_visit(edit visits: List<Visits>, gangway: Gangway, crossing: Crossing) {
+  edit here = visits.first_where(known => known.gangway == gangway)
+    else return visits.push(Visits { gangway, last: crossing, highest_clock: crossing.clock })
+
+  if crossing.order > here.last.order { here.last = crossing }
+  here.highest_clock = max(here.highest_clock, crossing.clock)
 }
 
 // Whether a clock that's within tolerance could have written a report that arrives now.
@@ -144,11 +171,30 @@ pub fn Audit.judge_seal(edit self, seal: Seal) -> Breach? {
 
 // Someone is judged by the truly last of their scans that have arrived.
 pub fn Audit.judge_presence(self, person: Person, shown: Presence) -> Breach? {
-  is_aboard = @last_arrived.get(person)?.direction == :boarding
-  if shown is :flagged or (shown is :aboard) == is_aboard { none } else { :wrong_side }
+  visits = @visits.get(person) else return if shown is :ashore { none } else { :wrong_side }
+  if shown is :flagged {
+    return if @is_in_doubt(visits) { none } else { :needless_flag }
+  }
+
+  is_aboard = visits.max_by(here => here.last.order)?.last.direction == :boarding
+  if (shown is :aboard) == is_aboard { none } else { :wrong_side }
 }
 
-pub fn Audit.people(self) -> List<Person> { @last_arrived.keys() }
+// Whether the scans that may have been last disagree, going only by what the coordinator can know.
+fn Audit.is_in_doubt(self, visits: [Visits]) -> Bool {
+  var possible = visits.filter(here => {
+    @histories[here.gangway].is_clock_caught or visits.all(there => {
+      there.gangway == here.gangway
+        or @histories[there.gangway].is_clock_caught
+        or there.highest_clock - tolerance <= here.last.clock + tolerance
+    })
+  })
+
+  if possible.is_empty() { possible = copy visits }
+  possible.any(here => here.last.direction != possible[0].last.direction)
+}
+
+pub fn Audit.people(self) -> List<Person> { @visits.keys() }
 
 // A final number that leaves out a scan from before the officer asked doesn't count as an answer.
 fn History.is_complete(self) -> Bool {

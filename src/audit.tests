@@ -19,7 +19,7 @@ fn Audit.answer_arrives(edit self, request: RequestNumber, final: Size) {
 // Ann has boarded, and the officer has asked for a seal. Nothing has arrived.
 fn asked() -> Audit {
   var audit = Audit.new(1)
-  audit.note_crossing("ann", :boarding, 0)
+  audit.note_crossing("ann", :boarding, 0, start)
   audit.note_request()
   audit
 }
@@ -48,8 +48,8 @@ test "a later boarding has to void the seal for good" {
   var audit = asked()
   audit.answer_arrives(1, final: 1)
   expect audit.scan_arrives(1, :boarding) is none
-  audit.note_crossing("ann", :boarding, 0)
-  audit.note_crossing("ann", :leaving, 0)
+  audit.note_crossing("ann", :boarding, 0, start)
+  audit.note_crossing("ann", :leaving, 0, start)
   expect audit.judge_seal(:sealed) is none
   expect audit.scan_arrives(3, :leaving) is none
   expect audit.judge_seal(:sealed) == :boarding_missed
@@ -63,7 +63,7 @@ test "an answer or an empty reply voids the seal, just if it was sent after a la
   var audit = asked()
   audit.answer_arrives(1, final: 1)
   expect audit.scan_arrives(1, :boarding) is none
-  audit.note_crossing("bo", :boarding, 0)
+  audit.note_crossing("bo", :boarding, 0, start)
   news = each(News.nothing, News.answer(Answer { request: 1, final: 1 }))
   report = Report { gangway: 0, last_boarding: 0, news }
 
@@ -79,18 +79,21 @@ test "an answer or an empty reply voids the seal, just if it was sent after a la
 
 test "someone is judged by their truly last scan" {
   var audit = asked()
-  audit.note_crossing("ann", :leaving, 0)
+  audit.note_crossing("ann", :leaving, 0, start)
   expect audit.judge_presence("ann", :aboard) == :wrong_side
   expect audit.scan_arrives(1, :boarding) is none
   expect audit.judge_presence("ann", :ashore) == :wrong_side
   expect audit.scan_arrives(2, :leaving) is none and audit.scan_arrives(1, :boarding) is none
   expect audit.judge_presence("ann", :aboard) == :wrong_side
-  expect audit.judge_presence("ann", each(:ashore, :flagged)) is none
+  expect audit.judge_presence("ann", :ashore) is none
+  expect audit.judge_presence("ann", :flagged) == :needless_flag
 }
 
 test "a scan has to arrive as it was made" {
   var audit = asked()
   expect audit.scan_arrives(1, :leaving) == :scan_changed
+  expect audit.scan_arrives(2, :boarding) == :scan_changed
+  audit.note_crossing("ann", :boarding, 0, start + 1s)
   expect audit.scan_arrives(2, :boarding) == :scan_changed
 }
 
@@ -126,4 +129,38 @@ test "a clock that was always within tolerance isn't to blame, whatever a report
   audit.note_clock(0, error: each(-5s, 5s))
   audit.reading_arrives(0, 1h)
   expect audit.judge_clock(0, is_distrusted: true) == :clock_blamed
+}
+
+// Ann makes these crossings, each with its gangway and its clock, and their scans arrive.
+fn after_crossings(crossings: [(Gangway, Direction, Duration)]) -> Audit {
+  var audit = Audit.new(2)
+  for (gangway, direction, time) in crossings {
+    clock = start + time
+    audit.note_crossing("ann", direction, gangway, clock)
+    number = audit.scan_count(gangway)
+    news: News = :scan(Scan { gangway, number, person: "ann", direction, clock })
+    expect audit.note_arrival(Report { gangway, last_boarding: 0, news }, number, clock) is none
+  }
+
+  audit
+}
+
+fn flag_after(crossings: [(Gangway, Direction, Duration)]) -> Breach? {
+  after_crossings(crossings).judge_presence("ann", :flagged)
+}
+
+test "a flag needs possible last scans that disagree" {
+  expect flag_after([(0, :boarding, 0s), (1, :leaving, 10s)]) is none
+  expect flag_after([(0, :boarding, 0s), (1, :leaving, 10001ms)]) == :needless_flag
+  expect flag_after([(0, :boarding, 0s), (1, :boarding, 0s)]) == :needless_flag
+  expect flag_after([(0, :boarding, 0s), (1, :leaving, 11s), (1, :leaving, 2s)]) == :needless_flag
+  expect flag_after([(0, :leaving, 2h), (0, :boarding, 0s), (1, :leaving, 1h)]) is none
+}
+
+test "a caught clock is a reason for a flag, but only if the gangways disagree" {
+  direction = each(Direction.all)
+  var audit = after_crossings([(0, :boarding, 0s), (1, direction, 1h)])
+  audit.reading_arrives(each(0, 1), -1h)
+  expect audit.judge_presence("ann", :flagged)
+    == if direction is :leaving { none } else { Breach.needless_flag }
 }

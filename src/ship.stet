@@ -134,8 +134,8 @@ fn Ship.deliver_report(edit self, report: Report, scans_when_sent: Size) {
 fn Ship.tell_device(edit self, gangway: Gangway, event: device.Event) -> Bool {
   (outcome, reports) = @devices[gangway].handle(event)
   if outcome.has_crashed { @notice(:crashed(:device(gangway))) }
-  if outcome.took_effect and event is :crossed(person, direction, _) {
-    @audit.note_crossing(person, direction, gangway)
+  if outcome.took_effect and event is :crossed(person, direction, clock) {
+    @audit.note_crossing(person, direction, gangway, clock)
   }
 
   for report in take reports {
