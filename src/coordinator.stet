@@ -123,16 +123,9 @@ fn shows_wrong_clock(report: Report, now: Moment) -> Bool {
     result == not (scan_is_explained(report, now) and reading_is_explained(report, now))
   }
 
-  // If any times explain it, the nearest possible ones do.
+  // If any time explains a scan, the nearest possible one does.
   prove if report.news is :scan(scan) and scan.clock - now <= 5s {
     is_on_time(scan.clock, min(scan.clock, now))
-  }
-
-  prove if report.reading is some(said)
-      and said.poll_sent_at <= now
-      and said.clock - now <= 5s
-      and said.poll_sent_at - said.clock <= 5s {
-    is_on_time(said.clock, max(said.poll_sent_at, min(said.clock, now)))
   }
 
   if report.news is :scan(scan) and scan.clock - now > clock_tolerance { return true }

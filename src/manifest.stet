@@ -144,7 +144,6 @@ pub proof fn arrival_order_is_ignored(a: Manifest, b: Manifest, person: Person) 
   claim a.presence(person) == b.presence(person)
 
   prove b.has_unique_numbers()
-  prove every scan in a.recorded { a.may_be_last(scan) == b.may_be_last(scan) }
   prove every direction: Direction {
     a.may_have_ended(person, direction) == b.may_have_ended(person, direction)
   }
