@@ -14,12 +14,14 @@
 ## Rules that must always hold
 1. The manifest isn't sealed until every device has answered this request, and every scan up to its
    final number has arrived.
-2. Once the coordinator knows of a boarding after a device's final number, the seal is void.
+2. Once the coordinator knows of a boarding after a device's final number, the seal is void. Any
+   report that the device sent after that boarding makes it known.
 3. A void seal stays void, whatever arrives late and whoever crashes. Only a new request from the
    officer can lead to a new seal.
 4. Nobody is shown on the wrong side of the gangway. They're where their last scan put them,
    whichever scan arrived first, or flagged if there's no telling which was last.
-5. No scan is lost, renumbered or counted twice, whatever happens to messages and nodes.
+5. No scan is lost, renumbered or counted twice, and no final number is changed, whatever happens to
+   messages and nodes.
 6. When boarding has stopped and every node can be reached, the officer gets a seal.
 
 Rule 4 relies on the clocks, as README.md says under "What's assumed".
@@ -31,7 +33,8 @@ Rule 4 relies on the clocks, as README.md says under "What's assumed".
 - A flag is cleared by scanning that person again, more than 10 seconds later by the clocks. If a
   wrong clock is involved, the gangways' last scans of that person have to be made to agree.
 - Only a person's own scans are compared to tell which was their last. If their clocks rule out
-  every one of them, some clock is wrong, and they're flagged unless each gangway's last scan agrees.
+  every one of them, some clock is wrong, and they're flagged unless the gangways' last scans
+  agree.
 - A clock that's been caught isn't trusted again, even if it's corrected.
 - Asking for a seal again withdraws the one that stands, until the new one is granted.
 - The set of gangways is fixed. A device that never comes back blocks the seal, with no override.

@@ -29,6 +29,7 @@ the output couldn't be written. NOTES.md has the rules, and the open questions a
   memory, and it restarts from that journal.
 
 The rules are in src/protocol, device, coordinator, account and manifest, and do no input or output.
+Saving, crashing and restarting are in src/machine.
 
 ## Scripts
 A script has a command on each line, and `#` starts a comment. A name is one word. Time passes only
@@ -52,26 +53,58 @@ in `wait`, so nothing arrives until then. A NODE is a gangway or `coordinator`.
 | `restart NODE` | It starts again from its journal. |
 
 ## What's proved
+These hold however messages are lost, delayed or repeated, and whenever either kind of node crashes.
+
+**Crashes** (src/machine.stet)
+- A node that restarts is exactly as it was after the last event that took effect. So it keeps its
+  scans, its final number, a void and the clocks that it has caught.
+- A device sends nothing that a restart would take back.
+
+**The seal** (src/end_to_end.stet, and the nodes' own claims)
 - The manifest is sealed exactly when every device has answered the current request, every scan up
   to its final number has arrived, and no later boarding is known.
-- A sealed manifest has every scan that was made before the officer asked, however messages are
-  lost, delayed or repeated (src/end_to_end.stet).
-- A later boarding voids the seal when its scan, or any report that tells of it, arrives. No report
-  revives a void seal.
-- A device numbers its scans without gaps, every report tells of its last boarding, and a repeated
-  or late poll doesn't change a final number. The coordinator takes in each scan once.
-- Nobody is shown on the opposite side from the last of their scans that have arrived, provided
-  that the clocks are within 5 seconds of ship's time or have been caught. Nobody is flagged if one
-  of their scans is clearly after all of the others.
-- An event that a node doesn't save doesn't change it.
+- A sealed manifest has every scan that was made before the officer asked.
+- Once any report that a device sent after a later boarding has arrived, the manifest isn't sealed.
+  The seal is void as soon as that device's answer has arrived too, and nothing else voids it.
+- A void seal stays void until the officer asks again.
+- A device numbers its scans without gaps, and gives one final number for the current request. The
+  coordinator takes in each scan once, and only scans that were really made.
 
-Those proofs are about nodes that keep running. These are only tested:
-- that a node comes back from its journal as it was, and so that the rules hold through crashes
+**Who is aboard** (src/true_order.stet and src/manifest.stet)
+- People are shown where the truly last of their scans that have arrived put them, or are flagged.
+  That's provided each of those scans was made by a clock that was within 5 seconds of ship's time,
+  or that has been caught.
+- Someone is flagged exactly when the scans that may have been their last disagree. NOTES.md has the
+  case where the clocks leave no such scan.
+- While no clock has been out of tolerance, nobody is flagged whose last scan to have arrived was
+  really made more than 20 seconds after their scans at other gangways.
+- Given the same scans and the same caught clocks, the order of arrival makes no difference.
+
+**Clocks** (src/coordinator.stet and src/true_order.stet)
+- A clock is distrusted, for good, exactly when a scan or a reading arrives with a time that no
+  delay could explain. Each time is judged by itself, and isn't compared with the clock's others.
+- A clock that has always been within tolerance is never distrusted.
+
+### Where the proofs stop
+They say what can't go wrong, and not that a message ever gets through. They cover calls that
+return, so they don't rule out a panic or running out of memory. The two end-to-end proofs run the
+simulation's own nodes and machines, but over a network that may do anything, in place of
+src/ship.stet and src/network.stet.
+
+## What's only tested
 - that the officer gets a seal once boarding has stopped and the nodes can be reached
-- that flags don't depend on the order of arrival, and that wrong clocks are caught
-- the simulation, scripts and printing
+- that a clock which stays wrong is caught once the network is calm
+- the simulation, the audit, scripts and printing
 
-Every run is also audited as it goes, by code that knows what really happened.
+## What's checked as it runs
+Every run is audited by code that knows what really happened. It objects to a seal or a void that's
+early, late or taken back, a changed scan or final number, someone on the wrong side, a needless
+flag, and a clock that's wrongly trusted or distrusted. It doesn't object to a missing flag if the
+side that's shown is the true one.
+
+About a third of random voyages put a clock out of tolerance. Nobody crosses until a calm spell has
+made sure that it's caught, so any wrong side there is the nodes' fault. A script needn't wait, and
+then `run` reports a wrong side even if an uncaught clock is to blame.
 
 ## What's assumed
 A crash leaves a node's disk intact, and each journal entry is saved whole or not at all. Messages

@@ -118,7 +118,7 @@ pub fn Coordinator.poll(self, gangway: Gangway, now: Moment) -> Poll {
 // Whether a report that arrives at this time proves that its device's clock is out of tolerance.
 // However slow the network is, a reply is written after its poll is sent and before it arrives.
 fn shows_wrong_clock(report: Report, now: Moment) -> Bool {
-  // A clock is blamed exactly when no delays could explain what it said.
+  // A clock is blamed exactly when no delay could explain its scan's time, or none its reading.
   claim if (report.reading?.poll_sent_at else now) <= now {
     result == not (scan_is_explained(report, now) and reading_is_explained(report, now))
   }
