@@ -54,6 +54,25 @@ test "a wrong clock leads to a flag, and not to a wrong answer" with scenarios {
   )
 }
 
+// No poll sees the wrong time, and the scans arrive too late for theirs to look wrong.
+test "a clock that was wrong only while disconnected is given away by its scans" with scenarios {
+  offline = each(
+    "board bo aft\nboard ann fore\nwait 1m\nclock aft -50y\nleave ann aft\nclock aft 0s",
+    "clock aft 10m\nboard ann aft\nclock aft 0s\nwait 1m\nboard bo aft\nleave ann fore",
+  )
+  expect_transcript(
+    ["gangways fore aft", "disconnect aft", offline, "wait 1h\nconnect aft\nseal\nwait 1s\nshow"],
+    [
+      "[1h1m0s] seal pending",
+      "[1h1m0.02s] SEALED",
+      "[1h1m1s] manifest, SEALED",
+      "  aft has a wrong clock",
+      "  aboard (1): bo",
+      "  flagged (1): ann",
+    ],
+  )
+}
+
 test "the officer is told how many scans are missing" with scenarios {
   boardings = List.filled(102, "board ann fore").join("\n")
   expect_transcript(
