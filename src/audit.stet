@@ -38,6 +38,8 @@ data History {
   count_when_asked: Int = 0,
   final: Int? = none,
   finals_sent: Map<Int, Int> = Map(),  // by request
+  highest_clock: Moment? = none,       // of these crossings
+  set_back_at: Int? = none,            // the first of them that was impossibly far behind that
   was_clock_wrong: Bool = false,
   is_clock_caught: Bool = false,  // by a report that has arrived
 }
@@ -74,6 +76,13 @@ pub fn Audit.note_crossing(
   })
 
   history.unarrived.add(number)
+
+  highest = history.highest_clock else clock
+  if clock + tolerance < highest - tolerance {
+    history.set_back_at = history.set_back_at else number
+  }
+
+  history.highest_clock = max(highest, clock)
 }
 
 pub fn Audit.scan_count(self, gangway: Gangway) -> Size { @histories[gangway].crossings.size }
@@ -108,7 +117,8 @@ pub fn Audit.note_arrival(
 ) -> Breach? {
   edit history = @histories[report.gangway]
   history.heard_up_to = max(history.heard_up_to, scans_when_sent)
-  if not is_plausible(report, now) { history.is_clock_caught = true }
+  is_after_set_back = history.set_back_at is some(number) and number <= scans_when_sent
+  if is_after_set_back or not is_plausible(report, now) { history.is_clock_caught = true }
   match report.news {
     :nothing => {}
     :answer(answer) => if answer.request == @request_count and history.final is none {

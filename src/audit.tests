@@ -145,6 +145,24 @@ fn after_crossings(crossings: [(Gangway, Direction, Duration)]) -> Audit {
   audit
 }
 
+test "a clock has to be distrusted once its scans have gone back by more than 10 seconds" {
+  (last, is_wrong) = each((0s, false), (-1ms, true))
+  var audit = after_crossings([(0, :boarding, 10s), (0, :leaving, 5s), (0, :boarding, last)])
+  audit.note_clock(0, error: 1h)
+  expect audit.judge_clock(0, is_distrusted: is_wrong) is none
+  expect audit.judge_clock(0, is_distrusted: not is_wrong) is not none
+}
+
+test "only a report that was sent after a clock went back has to give it away" {
+  var audit = asked()
+  audit.note_clock(0, error: -1h)
+  audit.note_crossing("bo", :boarding, 0, start - 1h)
+  audit.answer_arrives(1, final: 1)
+  expect audit.judge_clock(0, is_distrusted: false) is none
+  audit.answer_arrives(2, final: 2)
+  expect audit.judge_clock(0, is_distrusted: false) == :clock_missed
+}
+
 fn flag_after(crossings: [(Gangway, Direction, Duration)]) -> Breach? {
   after_crossings(crossings).judge_presence("ann", :flagged)
 }

@@ -113,6 +113,17 @@ pub proof fn no_hurry_no_flag(world: World, person: Person, last: Int) {
   prove world.coordinator.state.manifest.is_clearly_last(world.crossings[last].scan)
 }
 
+// A gangway's times can't go back by more than 10 seconds unless its clock was wrong. No such scan
+// is ever in the manifest with its clock still trusted, even if the earlier scan hasn't arrived.
+pub proof fn set_back_clock_is_caught(world: World, earlier: Int, later: Int) {
+  require 0 <= earlier < later < world.crossings.size
+  require world.crossings[earlier].scan.gangway == world.crossings[later].scan.gangway
+  require world.crossings[earlier].scan.clock - world.crossings[later].scan.clock > 10s
+  require world.coordinator.state.manifest.recorded.has(world.crossings[later].scan)
+
+  claim world.coordinator.state.manifest.wrong_clocks.has(world.crossings[later].scan.gangway)
+}
+
 // The manifest's claims about flags suppose this.
 pub proof fn numbers_are_unique(world: World) {
   claim world.coordinator.state.manifest.has_unique_numbers()
