@@ -32,9 +32,7 @@ Rule 4 relies on the clocks, as README.md says under "What's assumed".
   voids it like any other.
 - A flag is cleared by scanning that person again, more than 10 seconds later by the clocks. If a
   wrong clock is involved, the gangways' last scans of that person have to be made to agree.
-- Only a person's own scans are compared to tell which was their last. If their clocks rule out
-  every one of them, some clock is wrong, and they're flagged unless the gangways' last scans
-  agree.
+- Only a person's own scans are compared to tell which was their last.
 - A clock that's been caught isn't trusted again, even if it's corrected.
 - Asking for a seal again withdraws the one that stands, until the new one is granted.
 - The set of gangways is fixed. A device that never comes back blocks the seal, with no override.

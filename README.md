@@ -25,6 +25,8 @@ the output couldn't be written. NOTES.md has the rules, and the open questions a
   their numbers. Different gangways' are ordered by their clocks, if those are more than 10 seconds
   apart and neither has been caught more than 5 seconds off ship's time. If the scans that may have
   been someone's last disagree, that person is flagged.
+- **Wrong clocks.** A clock is caught by a time that no delay could explain, or by its own scans
+  going back in time by more than 10 seconds. The device tells of that in every report from then on.
 - **Crashes.** A node saves each event that changes it before it sends anything. A crash wipes its
   memory, and it restarts from that journal.
 
@@ -74,15 +76,16 @@ These hold however messages are lost, delayed or repeated, and whenever either k
 - People are shown where the truly last of their scans that have arrived put them, or are flagged.
   That's provided each of those scans was made by a clock that was within 5 seconds of ship's time,
   or that has been caught.
-- Someone is flagged exactly when the scans that may have been their last disagree. NOTES.md has the
-  case where the clocks leave no such scan.
+- Someone is flagged exactly when the scans that may have been their last disagree. If the trusted
+  clocks left no such scan, each gangway's last would count.
 - While no clock has been out of tolerance, nobody is flagged whose last scan to have arrived was
   really made more than 20 seconds after their scans at other gangways.
 - Given the same scans and the same caught clocks, the order of arrival makes no difference.
 
-**Clocks** (src/coordinator.stet and src/true_order.stet)
-- A clock is distrusted, for good, exactly when a scan or a reading arrives with a time that no
-  delay could explain. Each time is judged by itself, and isn't compared with the clock's others.
+**Clocks** (src/coordinator.stet, src/device.stet and src/true_order.stet)
+- A clock is distrusted, for good, exactly when a report arrives with a time that no delay could
+  explain, or was sent after that device's scans had gone back by more than 10 seconds.
+- A scan that went back that far is never in the manifest with its clock still trusted.
 - A clock that has always been within tolerance is never distrusted.
 
 ### Where the proofs stop
@@ -109,6 +112,8 @@ then `run` reports a wrong side even if an uncaught clock is to blame.
 ## What's assumed
 A crash leaves a node's disk intact, and each journal entry is saved whole or not at all. Messages
 aren't forged or corrupted. Someone whose last crossing wasn't scanned is shown where their last
-scan put them. A clock that's out of tolerance is caught only when a report proves it, so until then
-it can put someone on the wrong side. That goes unnoticed for good if the clock is corrected first,
-or if its error is smaller than the network's delays.
+scan put them.
+
+**A wrong clock that hasn't been caught can put someone on the wrong side, with no flag, even on a
+sealed manifest.** It may never be caught if its error is smaller than the network's delays, or if
+it's corrected before a poll sees it and its scans don't go back in time.

@@ -192,7 +192,7 @@ pub fn Audit.judge_presence(self, person: Person, shown: Presence) -> Breach? {
 
 // Whether the scans that may have been last disagree, going only by what the coordinator can know.
 fn Audit.is_in_doubt(self, visits: [Visits]) -> Bool {
-  var possible = visits.filter(here => {
+  possible = visits.filter(here => {
     @histories[here.gangway].is_clock_caught or visits.all(there => {
       there.gangway == here.gangway
         or @histories[there.gangway].is_clock_caught
@@ -200,7 +200,6 @@ fn Audit.is_in_doubt(self, visits: [Visits]) -> Bool {
     })
   })
 
-  if possible.is_empty() { possible = copy visits }
   possible.any(here => here.last.direction != possible[0].last.direction)
 }
 

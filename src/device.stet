@@ -2,7 +2,9 @@
 //
 // To survive a crash, whatever runs a device adds each event that `must_save` to a journal on disk,
 // before it sends the reports or lets the person through. `recover` replays that journal.
-import ./protocol { Answer, ClockReading, Direction, Gangway, News, Person, Poll, Report, Scan }
+import ./protocol {
+  Answer, ClockReading, Direction, Gangway, News, Person, Poll, Report, Scan, clock_tolerance,
+}
 
 // A long backlog is sent a part at a time, so that it doesn't flood a link that has just come back.
 pub const scans_per_reply = 100
@@ -12,17 +14,32 @@ pub type Device {
   pub readonly scans: List<Scan> = [],
   pub readonly answer: Answer? = none,  // to the newest request that it has heard of
   last_boarding: Size = 0,
+  highest_clock: Moment? = none,  // of its scans
+  clock_went_back: Bool = false,
 }
   // Scans are numbered in sequence, with no gaps.
   claim every at, scan in @scans { scan.number == at + 1 and scan.gangway == @gangway }
   claim is_last_boarding(@last_boarding, @scans)
   claim if @answer is some(answer) { answer.final <= @scans.size }
+  claim if @highest_clock is some(highest) {
+    @scans.all(scan => scan.clock <= highest) and @scans.any(scan => scan.clock == highest)
+  } else {
+    @scans.is_empty()
+  }
+  claim @clock_went_back == times_go_back(@scans)
 
 // Whether this is the number of the last boarding among a device's scans, or 0 if there's none.
 pub spec fn is_last_boarding(number: Int, scans: [Scan]) -> Bool {
   0 <= number <= scans.size
     and (number == 0 or scans[number - 1].direction == :boarding)
     and every at in number..scans.size { scans[at].direction == :leaving }
+}
+
+// Whether a device's scans go back in time by more than a clock that's within 5 seconds could.
+pub spec fn times_go_back(scans: [Scan]) -> Bool {
+  any later in 0..scans.size {
+    any earlier in 0..later { scans[earlier].clock - scans[later].clock > 10s }
+  }
 }
 
 pub fn Device.new(gangway: Gangway) -> Device {
@@ -35,6 +52,7 @@ pub fn Device.new(gangway: Gangway) -> Device {
 pub spec fn Device.stands_by(self, report: Report) -> Bool {
   report.gangway == @gangway
     and is_last_boarding(report.last_boarding, @scans)
+    and report.clock_went_back == times_go_back(@scans)
     and match report.news {
       :scan(scan) => @scans.get(scan.number - 1) == scan
       :answer(answer) => @answer == answer
@@ -56,6 +74,10 @@ fn Device.scan(edit self, person: Person, direction: Direction, clock: Moment) -
   made = Scan { gangway: @gangway, number: @scans.size + 1, person, direction, clock }
   @scans.push(made)
   if direction is :boarding { @last_boarding = made.number }
+
+  highest = @highest_clock else clock
+  if highest - clock > clock_tolerance * 2 { @clock_went_back = true }
+  @highest_clock = max(highest, clock)
   @report(:scan(made))
 }
 
@@ -98,7 +120,13 @@ fn Device.reply(edit self, poll: Poll, clock: Moment) -> List<Report> {
 }
 
 fn Device.report(self, news: News, reading: ClockReading? = none) -> Report {
-  Report { gangway: @gangway, last_boarding: @last_boarding, news, reading }
+  Report {
+    gangway: @gangway,
+    last_boarding: @last_boarding,
+    news,
+    reading,
+    clock_went_back: @clock_went_back,
+  }
 }
 
 pub type Event =

@@ -61,6 +61,14 @@ test "every poll gets a reply, with a reading of the clock" {
   expect not reports.is_empty() and reports.all(report => report.reading == reading)
 }
 
+test "once its scans have gone back by more than 10 seconds, every report says so" {
+  (last, went_back) = each((0s, false), (-1ms, true))
+  var device = Device.new(2)
+  reports = [10s, 5s, last, 1h].map(time => device.scan("ann", :boarding, Moment.epoch() + time))
+  expect reports.map(report => report.clock_went_back) == [false, false, went_back, went_back]
+  expect device.poll(1).all(report => report.clock_went_back == went_back)
+}
+
 test "a device that crashes comes back as it was" (events: List<Event>) {
   var device = Device.new(2), journal = List<Event>()
   for event in events {

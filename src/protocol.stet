@@ -49,6 +49,9 @@ pub data Report {
   last_boarding: Size,
   news: News,
   reading: ClockReading? = none,  // in a reply to a poll
+  // Whether the times of the device's scans have ever gone back by more than the tolerance allows.
+  // A clock may be wrong only while the device is disconnected, where no poll can see it.
+  clock_went_back: Bool = false,
 }
 
 pub type News = scan(Scan) | answer(Answer) | nothing

@@ -4,6 +4,7 @@
 // A `World` is the coordinator, every device and every message, with ship's time and the true list
 // of crossings, which no node can see. Any message may be delivered at any time after it's sent, as
 // often as the network likes or never. Any machine may crash, and a clock may say anything.
+import ./device { times_go_back }
 import ./machine { CoordinatorMachine, CrashPoint, DeviceMachine }
 import ./manifest { Presence }
 import ./protocol { Direction, Gangway, Person, Poll, Report, Scan, is_on_time }
@@ -26,7 +27,7 @@ pub type World {
   claim every crossing in @crossings {
     crossing.ships_time <= @now
       and crossing.scan.gangway < @devices.size
-      and crossing.scan.number <= @devices[crossing.scan.gangway].state.scans.size
+      and @devices[crossing.scan.gangway].state.scans.get(crossing.scan.number - 1) == crossing.scan
       and (is_on_time(crossing.scan.clock, crossing.ships_time)
         or @ever_wrong.has(crossing.scan.gangway))
   }
@@ -45,7 +46,18 @@ pub type World {
   }
   claim every scan in @coordinator.state.manifest.recorded { is_real(scan, @crossings) }
 
+  // A scan that went back in time says so in its report, and gets its clock distrusted.
+  claim every report in @reports {
+    if report.news is :scan(scan) and is_set_back(scan, @crossings) { report.clock_went_back }
+  }
+  claim every scan in @coordinator.state.manifest.recorded {
+    if is_set_back(scan, @crossings) { @coordinator.state.manifest.wrong_clocks.has(scan.gangway) }
+  }
+
   // A clock that has always been within tolerance is never distrusted.
+  claim every report in @reports {
+    if report.clock_went_back { @ever_wrong.has(report.gangway) }
+  }
   claim every poll in @polls { poll.sent_at <= @now }
   claim every report in @reports {
     if report.reading is some(reading) and not @ever_wrong.has(report.gangway) {
@@ -63,6 +75,14 @@ spec fn may_precede(earlier: Crossing, later: Crossing) -> Bool {
 
 spec fn is_real(scan: Scan, crossings: [Crossing]) -> Bool {
   any crossing in crossings { crossing.scan == scan }
+}
+
+spec fn is_set_back(scan: Scan, crossings: [Crossing]) -> Bool {
+  any earlier in crossings {
+    earlier.scan.gangway == scan.gangway
+      and earlier.scan.number < scan.number
+      and earlier.scan.clock - scan.clock > 10s
+  }
 }
 
 spec fn World.has_arrived(self, crossing: Crossing, person: Person) -> Bool {
@@ -124,6 +144,12 @@ pub proof fn set_back_clock_is_caught(world: World, earlier: Int, later: Int) {
   claim world.coordinator.state.manifest.wrong_clocks.has(world.crossings[later].scan.gangway)
 }
 
+proof fn only_wrong_clocks_go_back(world: World, gangway: Gangway) {
+  require gangway < world.devices.size
+
+  claim if times_go_back(world.devices[gangway].state.scans) { world.ever_wrong.has(gangway) }
+}
+
 // The manifest's claims about flags suppose this.
 pub proof fn numbers_are_unique(world: World) {
   claim world.coordinator.state.manifest.has_unique_numbers()
@@ -156,6 +182,7 @@ pub fn World.cross(
     @crossings.push(Crossing { scan, ships_time: @now })
   }
 
+  proof only_wrong_clocks_go_back(self, gangway)
   @reports.append(reports)
 }
 
