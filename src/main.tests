@@ -86,6 +86,13 @@ test "the officer is told how many scans are missing" with scenarios {
   )
 }
 
+test "gangways whose names differ after a # are different gangways" with scenarios {
+  expect_transcript(
+    ["gangways gate#1 gate#2", "board ann gate#1", "leave ann gate#2", "wait 1s", "show"],
+    ["[1s] manifest, no seal requested", "  aboard (0)", "  flagged (1): ann"],
+  )
+}
+
 test "nodes that are down say so" with scenarios {
   expect_transcript(
     ["gangways fore", "crash fore", "board ann fore", "crash coordinator", "seal", "show"],
