@@ -7,6 +7,14 @@ test "comments and blank lines are skipped" {
     }
 }
 
+test "names are read whole, whatever printable characters follow the first" {
+  mark = Char(u8(each(33..127)))
+  (one, two) = each(("a{mark}1", "a{mark}2"), ("a{mark}", "a{mark}{mark}"))
+  comment = each("", " # why", "\t#why")
+  expect parse("gangways {one} {two}{comment}\nboard {one} {two}{comment}")
+    == Script { gangways: [one, two], commands: [:step(:cross(one, :boarding, 1))] }
+}
+
 fn step_of(line: Str) -> Step? {
   [:step(step)] = parse("gangways fore aft\n{line}").commands else return none
   step
