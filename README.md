@@ -34,8 +34,9 @@ The rules are in src/protocol, device, coordinator, account and manifest, and do
 Saving, crashing and restarting are in src/machine.
 
 ## Scripts
-A script has a command on each line, and `#` starts a comment. A name is one word. Time passes only
-in `wait`, so nothing arrives until then. A NODE is a gangway or `coordinator`.
+A script has a command on each line, and a word that begins with `#` starts a comment. A name is one
+word. Time passes only in `wait`, so nothing arrives until then. A NODE is a gangway or
+`coordinator`.
 
 | Command | What happens |
 |-|-|

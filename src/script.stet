@@ -21,7 +21,7 @@ const no_gangways: Str = "a script has to begin by naming its gangways, as in: g
 pub fn parse(text: Str) -> Script {
   var script: Script? = none
   for at, line in text.lines() {
-    words = line.cut('#').0.words().list()
+    words = words_before_comment(line)
     if words.is_empty() { continue }
 
     {
@@ -32,6 +32,13 @@ pub fn parse(text: Str) -> Script {
   }
 
   script else fail Mistake { line_number: 1, message: no_gangways }
+}
+
+// A # inside a word, as in gate#2, is part of it.
+fn words_before_comment(line: Str) -> List<Str> {
+  var words = line.words().list()
+  if words.find_where(word => word.starts_with("#")) is some(comment) { words.truncate(comment) }
+  words
 }
 
 fn begin(words: [Str]) -> Script {
