@@ -82,6 +82,7 @@ These hold however messages are lost, delayed or repeated, and whenever either k
 - While no clock has been out of tolerance, nobody is flagged whose last scan to have arrived was
   really made more than 20 seconds after their scans at other gangways.
 - Given the same scans and the same caught clocks, the order of arrival makes no difference.
+- Everyone whose scan has arrived is listed, and counted, exactly once.
 
 **Clocks** (src/coordinator.stet, src/device.stet and src/true_order.stet)
 - A clock is distrusted, for good, exactly when a report arrives with a time that no delay could

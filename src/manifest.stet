@@ -234,5 +234,8 @@ pub fn Manifest.people(self, presence: Presence) -> List<Person> {
     if @presence(scan.person) == presence { result.has(scan.person) }
   }
 
+  // The headcount is the size of this list, so nobody is in it twice.
+  claim every person in result { result.count(listed => listed == person) == 1 }
+
   @sightings.keys().filter(person => @presence(person) == presence).sorted()
 }
