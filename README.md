@@ -48,12 +48,16 @@ word. Time passes only in `wait`, so nothing arrives until then. A NODE is a gan
 | `show` | Prints the manifest, the seal and what stands in its way. |
 | `network loss 30 repeat 10 delay 20s` | Sets the percentages lost and repeated, and the longest delay. |
 | `disconnect fore`, `connect fore` | Messages sent to or from a device are lost, or get through again. |
-| `hold fore` | The device's reports are kept back, until its next `connect` or `disconnect`. |
+| `hold fore` | Reports that it sends before its next `connect` or `disconnect` are kept back. |
 | `release fore` | The reports that were kept back arrive, newest first. |
 | `clock aft -3s` | Sets how far a device's clock is from ship's time. |
 | `crash NODE` | It stops now. |
 | `crash NODE before saving`, `crash NODE before sending` | It stops at that point of the next event that it has to save. |
-| `restart NODE` | It starts again from its journal. |
+| `restart NODE` | It starts again from its journal. A crash that hasn't struck yet is called off. |
+
+A run's time grows with the length of its waits, at about 2 seconds for a year. Held reports take
+memory, up to 400 MB for a day. Each restart replays a whole journal, so a random voyage's time grows
+with the square of its crossings: about 1 second for 10,000, and 15 for 40,000.
 
 ## What's proved
 These hold however messages are lost, delayed or repeated, and whenever either kind of node crashes.
@@ -66,7 +70,8 @@ These hold however messages are lost, delayed or repeated, and whenever either k
 **The seal** (src/end_to_end.stet, and the nodes' own claims)
 - The manifest is sealed exactly when every device has answered the current request, every scan up
   to its final number has arrived, and no later boarding is known.
-- A sealed manifest has every scan that was made before the officer asked.
+- A sealed manifest has every scan that was made before the officer asked. It may lack a later
+  boarding that the coordinator hasn't heard of.
 - Once any report that a device sent after a later boarding has arrived, the manifest isn't sealed.
   The seal is void as soon as that device's answer has arrived too, and nothing else voids it.
 - A void seal stays void until the officer asks again.
@@ -113,8 +118,8 @@ then `run` reports a wrong side even if an uncaught clock is to blame.
 
 ## What's assumed
 A crash leaves a node's disk intact, and each journal entry is saved whole or not at all. Messages
-aren't forged or corrupted. Someone whose last crossing wasn't scanned is shown where their last
-scan put them.
+aren't forged or corrupted. The coordinator's clock is ship's time, and never jumps. Someone whose
+last crossing wasn't scanned is shown where their last scan put them.
 
 **A wrong clock that hasn't been caught can put someone on the wrong side, with no flag, even on a
 sealed manifest.** It may never be caught if its error is smaller than the network's delays, or if
