@@ -56,8 +56,9 @@ word. Time passes only in `wait`, so nothing arrives until then. A NODE is a gan
 | `restart NODE` | It starts again from its journal. A crash that hasn't struck yet is called off. |
 
 A run's time grows with the length of its waits, at about 2 seconds for a year. Held reports take
-memory, up to 400 MB for a day. Each restart replays a whole journal, so a random voyage's time grows
-with the square of its crossings: about 1 second for 10,000, and 15 for 40,000.
+memory, about 400 MB a day for a device with a long backlog. Each restart replays a whole journal,
+so a random voyage's time grows with the square of its crossings: about 1 second for 10,000, and 15
+for 40,000.
 
 ## What's proved
 These hold however messages are lost, delayed or repeated, and whenever either kind of node crashes.
