@@ -1,26 +1,9 @@
 # Notes
 
 ## Open questions
-- **Can the devices' clocks be relied on?** Scans at different gangways are ordered by them, and
-  each is taken to be within 5 seconds of ship's time until it's caught. Say that Ann boards fore,
-  and a minute later leaves aft, whose device is disconnected and 2 minutes slow. If that clock is
-  corrected before it reconnects, and it has no recent scan to contradict it, the sealed manifest
-  shows her aboard, with no flag. The alternative is also to count her boardings against her
-  leavings, and flag her if the two methods disagree. That would flag many double scans too.
-- **Should a seal lapse when a device goes quiet?** A device that has answered can be disconnected,
-  and go on boarding people. The spec voids the seal only once that's known, so it stands for as
-  long as the link is down, with no warning. The alternative is to warn after a few missed polls.
-  Until then, the officer should ask again once the gangways are closed.
-- **Should a caught clock be forgiven?** One that's 6 seconds off for one poll is distrusted for all
-  of its scans, before and after. That flags everyone whose last scan there disagrees with their
-  last at another gangway, such as all who left aft and came back fore. A standing seal stands, and
-  only `show` tells of the flags. The alternative is to trust scans from between two good readings.
-- **Should someone leaving void the seal?** The spec names only boardings. So the seal stands, and
-  the manifest takes that person off as soon as the scan arrives.
-- **Should a flagged person hold up the seal?** The spec's conditions are about scans, so it's
-  granted, and the flags are shown with it. The officer has to read both.
-- **What if a later boarding is known before the seal is granted?** That request is void too, and
-  the officer has to ask again. It's never granted, not even for a moment.
+- **Should anything else have a limit?** Only `simulate --gangways` has one. A huge `--crossings`
+  can still run out of memory, and a script may name any number of gangways. The alternative is to
+  cap those too.
 
 ## Rules that must always hold
 1. The manifest isn't sealed until every device has answered this request, and every scan up to its
@@ -34,7 +17,13 @@
 5. No scan is lost, renumbered or counted twice, and no final number is changed, whatever happens to
    messages and nodes.
 6. When boarding has stopped and every node can be reached, the officer gets a seal.
+7. Once any report has arrived that a device sent after saving a jump of its clock, that clock is
+   never trusted again. A clock that has always been within 5 seconds of ship's time is never
+   distrusted.
+8. A plain `SEALED` is shown only when nobody is flagged, no later scan has arrived, and every device
+   is in touch. A reply to a poll that's 30 seconds old or more never puts a device back in touch.
 
+A jump is one change that moves a running device's clock by more than 10 seconds, either way.
 Rule 4 relies on the clocks, as README.md says under "What's assumed".
 
 ## Other rules
@@ -43,8 +32,20 @@ Rule 4 relies on the clocks, as README.md says under "What's assumed".
   voids it like any other.
 - A flag is cleared by scanning that person again, more than 10 seconds later by the clocks. If a
   wrong clock is involved, the gangways' last scans of that person have to be made to agree.
-- Only a person's own scans are compared to tell which was their last.
-- A clock that's been caught isn't trusted again, even if it's corrected.
+- Only a person's own scans are compared to tell which was their last. Their boardings aren't counted
+  against their leavings.
+- A clock that's been caught isn't forgiven, even if it's corrected. That covers its earlier scans.
+- A clock's first jump is an event that its device has to save, so a planned crash strikes there,
+  even if the clock was caught before. The clock changes whether or not the device saves that.
+- A quiet device, a later leaving and a flagged person only warn. They never hold up, void or revive
+  a seal. Someone who leaves later comes off the manifest as soon as the scan arrives.
+- The polls that go out when the officer asks can put a device in touch. They aren't a 5-second
+  round, so no device goes out of touch then.
+- After the coordinator restarts, a reply to a poll from before the restart counts like any other.
+- A later boarding that's known before the seal is granted voids that request. It's never granted,
+  not even for a moment.
+- `simulate` counts a seal once, however often its warnings change. It refuses more than 1000
+  gangways.
 - Asking for a seal again withdraws the one that stands, until the new one is granted.
 - The set of gangways is fixed. A device that never comes back blocks the seal, with no override.
 - Nobody crosses at a device that's down. A scan that was saved counts as a crossing, even if the
