@@ -73,6 +73,81 @@ test "a clock that was wrong only while disconnected is given away by its scans"
   )
 }
 
+// In these two, no poll sees the wrong time, and no scan goes back.
+test "someone who left by a clock that jumped isn't shown aboard" with scenarios {
+  expect_transcript(
+    [
+      "gangways fore aft", "wait 10m", "disconnect aft", "clock aft -2m", "board ann fore",
+      "wait 1m", "leave ann aft", "clock aft 0s", "connect aft", "wait 1m", "seal", "wait 1s",
+      "show",
+    ],
+    [
+      "[12m0s] seal pending",
+      "[12m0.02s] SEALED",
+      "[12m1s] manifest, SEALED",
+      "  aft has a wrong clock",
+      "  aboard (0)",
+      "  flagged (1): ann",
+    ],
+  )
+}
+
+test "someone who came back after leaving by a clock that jumped isn't shown ashore"
+    with scenarios {
+  expect_transcript(
+    [
+      "gangways fore aft", "board ann fore", "wait 1m", "disconnect aft", "clock aft 1h",
+      "leave ann aft", "clock aft 0s", "wait 10m", "board ann fore", "crash aft", "restart aft",
+      "wait 1h", "connect aft", "seal", "wait 1s", "show",
+    ],
+    [
+      "[11m0s] aft crashed",
+      "[1h11m0s] seal pending",
+      "[1h11m0.02s] SEALED",
+      "[1h11m1s] manifest, SEALED",
+      "  aft has a wrong clock",
+      "  aboard (0)",
+      "  flagged (1): ann",
+    ],
+  )
+}
+
+test "a running device notices a change of more than 10 seconds, and tells of it when polled"
+    with scenarios {
+  expect_transcript(
+    [
+      "gangways fore mid aft low",
+      "clock fore -5s",
+      "clock fore 5s",
+      "clock mid -5s",
+      "clock mid 5001ms",
+      "clock mid 0s",
+      "crash aft",
+      "clock aft 1m",
+      "clock aft 0s",
+      "restart aft",
+      "crash low before sending",
+      "clock low 1m",
+      "clock low 0s",
+      "restart low",
+      "wait 1s",
+      "show",
+      "wait 5s",
+      "show",
+    ],
+    [
+      "[0s] aft crashed",
+      "[0s] low crashed",
+      "[1s] manifest, no seal requested",
+      "  aboard (0)",
+      "[6s] manifest, no seal requested",
+      "  mid has a wrong clock",
+      "  low has a wrong clock",
+      "  aboard (0)",
+    ],
+  )
+}
+
 test "the officer is told how many scans are missing" with scenarios {
   boardings = List.filled(102, "board ann fore").join("\n")
   expect_transcript(
