@@ -41,6 +41,7 @@ data History {
   highest_clock: Moment? = none,       // of these crossings
   set_back_at: Int? = none,            // the first of them that was impossibly far behind that
   was_clock_wrong: Bool = false,
+  has_jumped: Bool = false,       // in a change that the device noticed
   is_clock_caught: Bool = false,  // by a report that has arrived
 }
 
@@ -92,6 +93,13 @@ pub fn Audit.note_clock(edit self, gangway: Gangway, error: Duration) {
   if not (-tolerance <= error <= tolerance) { @histories[gangway].was_clock_wrong = true }
 }
 
+// The device was running when its clock was moved by this much, and didn't crash before saving.
+pub fn Audit.note_noticed_change(edit self, gangway: Gangway, change: Duration) {
+  if not (-10s <= change <= 10s) { @histories[gangway].has_jumped = true }
+}
+
+pub fn Audit.has_jumped(self, gangway: Gangway) -> Bool { @histories[gangway].has_jumped }
+
 pub fn Audit.note_request(edit self) {
   @request_count += 1
   @was_void = false
@@ -114,11 +122,15 @@ pub fn Audit.note_arrival(
   report: Report,
   scans_when_sent: Size,
   now: Moment,
+  is_after_jump: Bool = false,
 ) -> Breach? {
   edit history = @histories[report.gangway]
   history.heard_up_to = max(history.heard_up_to, scans_when_sent)
   is_after_set_back = history.set_back_at is some(number) and number <= scans_when_sent
-  if is_after_set_back or not is_plausible(report, now) { history.is_clock_caught = true }
+  if is_after_jump or is_after_set_back or not is_plausible(report, now) {
+    history.is_clock_caught = true
+  }
+
   match report.news {
     :nothing => {}
     :answer(answer) => if answer.request == @request_count and history.final is none {

@@ -163,6 +163,18 @@ test "only a report that was sent after a clock went back has to give it away" {
   expect audit.judge_clock(0, is_distrusted: false) == :clock_missed
 }
 
+test "a report that was sent after a change of more than 10 seconds has to give the clock away" {
+  (change, is_jump) = each((-10001ms, true), (-10s, false), (10s, false), (10001ms, true))
+  var audit = asked()
+  audit.note_clock(0, error: change)
+  audit.note_noticed_change(0, change)
+  audit.answer_arrives(1, final: 1)
+  expect audit.judge_clock(0, is_distrusted: false) is none
+  expect audit.note_arrival(answer_report(1, final: 1), 1, start, audit.has_jumped(0)) is none
+  expect audit.judge_clock(0, is_distrusted: is_jump) is none
+  expect audit.judge_clock(0, is_distrusted: not is_jump) is not none
+}
+
 fn flag_after(crossings: [(Gangway, Direction, Duration)]) -> Breach? {
   after_crossings(crossings).judge_presence("ann", :flagged)
 }

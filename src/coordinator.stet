@@ -165,6 +165,17 @@ pub fn Coordinator.handle(edit self, event: Event) {
   // Only the officer can end a void.
   claim if (old self).seal() == :void and event is not :seal_asked { @seal() == :void }
 
+  // A device's account gains a scan only from that device's report of it.
+  claim @accounts.size == old @accounts.size
+  claim every gangway, account in @accounts {
+    every number, scan in account.scans {
+      (old @accounts)[gangway].scans.get(number) == scan
+        or (event is :arrived(report, _)
+          and report.gangway == gangway
+          and report.news == :scan(scan))
+    }
+  }
+
   // A clock is distrusted from the first report that shows it to be wrong, and for good.
   claim every gangway: Gangway {
     @manifest.wrong_clocks.has(gangway)

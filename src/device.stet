@@ -132,11 +132,13 @@ fn Device.report(self, news: News, reading: ClockReading? = none) -> Report {
 pub type Event =
   | crossed(person: Person, direction: Direction, clock: Moment)
   | polled(poll: Poll, clock: Moment)
+  | clock_moved(by: Duration)
 
 pub fn Device.must_save(self, event: Event) -> Bool {
   match event {
     :crossed(_, _, _) => true
     :polled(poll, _) => @has_new_request(poll)
+    :clock_moved(_) => false
   }
 }
 
@@ -148,6 +150,7 @@ pub fn Device.handle(edit self, event: Event) -> List<Report> {
   match event {
     :crossed(person, direction, clock) => [@scan(person, direction, clock)]
     :polled(poll, clock) => @reply(poll, clock)
+    :clock_moved(_) => []
   }
 }
 

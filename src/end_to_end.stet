@@ -8,7 +8,7 @@ import ./coordinator { Coordinator }
 import ./machine { CoordinatorMachine, CrashPoint, DeviceMachine }
 import ./protocol { Answer, Direction, Gangway, Person, Poll, Report, Scan }
 
-data Sent { report: Report, scans_when_sent: Size }
+data Sent { report: Report, scans_when_sent: Size, is_after_jump: Bool }
 
 pub type Link {
   coordinator: CoordinatorMachine,
@@ -19,8 +19,10 @@ pub type Link {
   // What really happened, whatever the nodes believe.
   scan_count: Size = 0,
   scans_when_asked: Size = 0,  // how many had been made when the officer last asked
-  heard_up_to: Size = 0,       // and when the newest report that has arrived was sent
-  newest_answered: Size = 0,   // the newest request whose answer has arrived, or 0
+  heard_up_to: Size = 0,  // and when the newest report that has arrived was sent
+  newest_answered: Size = 0,  // the newest request whose answer has arrived, or 0
+  scans_before_jump: Size? = none,  // once the device has noticed its clock move by more than 10 s
+  has_heard_after_jump: Bool = false,  // whether a report that it sent after that has arrived
 }
   claim @device.state.gangway == @device.gangway
   claim @device.gangway < @coordinator.state.accounts.size
@@ -71,6 +73,18 @@ pub type Link {
       and @newest_answered == answer.request
   } else {
     @coordinator.state.request is none or @newest_answered < (@coordinator.state.request else 0)
+  }
+
+  // Once any report has arrived that was sent after a jump, that clock is never trusted again.
+  claim if @has_heard_after_jump {
+    @coordinator.state.manifest.wrong_clocks.has(@device.gangway)
+  }
+
+  // So nobody is put on either side by the time of a scan that was made after a jump.
+  claim every number, _ in @coordinator.state.accounts[@device.gangway].scans {
+    if @scans_before_jump is some(count) and number > count {
+      @coordinator.state.manifest.wrong_clocks.has(@device.gangway)
+    }
   }
 
   // A void seal stays void until the officer asks again, whatever arrives and whoever crashes.
@@ -146,7 +160,19 @@ pub fn Link.new(gangway_count: Size, gangway: Gangway) -> Link {
 pub fn Link.cross(edit self, person: Person, direction: Direction, clock: Moment) {
   (outcome, reports) = @device.handle(:crossed(person, direction, clock))
   if outcome.took_effect { @scan_count += 1 }
-  @reports.append(reports.map(report => Sent { report, scans_when_sent: @scan_count }))
+  @reports.append(reports.map(report => Sent {
+    report,
+    scans_when_sent: @scan_count,
+    is_after_jump: @scans_before_jump is not none,
+  }))
+}
+
+pub fn Link.move_clock(edit self, by: Duration) {
+  (outcome, reports) = @device.handle(:clock_moved(by))
+  prove reports.is_empty()
+  if outcome.took_effect and (by < -10s or by > 10s) {
+    @scans_before_jump = @scans_before_jump else @scan_count
+  }
 }
 
 pub fn Link.ask_for_seal(edit self) {
@@ -162,7 +188,11 @@ pub fn Link.deliver_poll(edit self, at: Size, clock: Moment) {
   require at < @polls.size
 
   (_, reports) = @device.handle(:polled(@polls[at], clock))
-  @reports.append(reports.map(report => Sent { report, scans_when_sent: @scan_count }))
+  @reports.append(reports.map(report => Sent {
+    report,
+    scans_when_sent: @scan_count,
+    is_after_jump: @scans_before_jump is not none,
+  }))
 }
 
 pub fn Link.deliver_report(edit self, at: Size, now: Moment) {
@@ -172,6 +202,7 @@ pub fn Link.deliver_report(edit self, at: Size, now: Moment) {
   sent = @reports[at]
   if not @coordinator.handle(:arrived(sent.report, now)).took_effect { return }
   @heard_up_to = max(@heard_up_to, sent.scans_when_sent)
+  if sent.is_after_jump { @has_heard_after_jump = true }
   if sent.report.news is :answer(answer) {
     @newest_answered = max(@newest_answered, answer.request)
   }

@@ -2,9 +2,10 @@
 import random
 import ./protocol { Gangway, Poll, Report }
 
-// `scans_when_sent` is how many scans had really been made at the report's gangway. It's for the
-// audit, and the coordinator never sees it.
-pub type Message = poll(Gangway, Poll) | report(Report, scans_when_sent: Size)
+// `scans_when_sent` is how many scans had really been made at the report's gangway, and
+// `is_after_jump` is whether its device had saved a jump of its clock. They're for the audit, and
+// the coordinator never sees them.
+pub type Message = poll(Gangway, Poll) | report(Report, scans_when_sent: Size, is_after_jump: Bool)
 
 pub type Percent = Int where 0 <= it <= 100
 pub type Span = Duration where it >= 0s, "can't be negative"
@@ -46,11 +47,11 @@ pub fn Network.new(gangway_count: Size, seed: Int) -> Network {
 pub fn Network.send(edit self, message: Message, now: Moment) {
   gangway = match message {
     :poll(to, _) => to
-    :report(report, _) => report.gangway
+    :report(report, _, _) => report.gangway
   }
 
   @traffic.sent += 1
-  if @links[gangway] is :holding and message is :report(_, _) {
+  if @links[gangway] is :holding and message is :report(_, _, _) {
     @held[gangway].push(message)
   } else if @links[gangway] is :disconnected or @happens(@faults.loss) {
     @traffic.lost += 1

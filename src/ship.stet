@@ -66,10 +66,7 @@ pub fn Ship.run(edit self, step: Step) -> List<(Moment, Notice)> {
     :set_faults(faults) => @network.faults = faults
     :set_link(gangway, link) => @network.links[gangway] = link
     :release(gangway) => @network.release(gangway, @now)
-    :set_clock(gangway, offset) => {
-      @clock_offsets[gangway] = offset
-      @audit.note_clock(gangway, error: offset)
-    }
+    :set_clock(gangway, offset) => @set_clock(gangway, offset)
     :crash(node, point) => @crash(node, point)
     :restart(node) => @restart(node)
   }
@@ -85,6 +82,13 @@ fn Ship.cross(edit self, person: Person, direction: Direction, gangway: Gangway)
 }
 
 fn Ship.clock(self, gangway: Gangway) -> Moment { @now + @clock_offsets[gangway] }
+
+// The clock changes even if its device is down, or crashes before it has saved that.
+fn Ship.set_clock(edit self, gangway: Gangway, offset: Duration) {
+  change = offset - replace(edit @clock_offsets[gangway], offset)
+  @audit.note_clock(gangway, error: offset)
+  if @tell_device(gangway, :clock_moved(change)) { @audit.note_noticed_change(gangway, change) }
+}
 
 fn Ship.ask_for_seal(edit self) {
   if not @tell_coordinator(:seal_asked) { return @notice(:not_asked) }
@@ -108,7 +112,8 @@ fn Ship.deliver_until(edit self, end: Moment) {
     @now = at
     match message {
       :poll(gangway, poll) => _ = @tell_device(gangway, :polled(poll, @clock(gangway)))
-      :report(report, scans_when_sent) => @deliver_report(report, scans_when_sent)
+      :report(report, scans_when_sent, is_after_jump) =>
+        @deliver_report(report, scans_when_sent, is_after_jump)
     }
   }
 
@@ -122,9 +127,9 @@ fn Ship.send_polls(edit self) {
   }
 }
 
-fn Ship.deliver_report(edit self, report: Report, scans_when_sent: Size) {
+fn Ship.deliver_report(edit self, report: Report, scans_when_sent: Size, is_after_jump: Bool) {
   if not @tell_coordinator(:arrived(report, @now)) { return }
-  @record(@audit.note_arrival(report, scans_when_sent, @now))
+  @record(@audit.note_arrival(report, scans_when_sent, @now, is_after_jump))
   @judge_clock(report.gangway)
   if report.news is :scan(scan) { @judge_presence(scan.person) }
   @show_seal()
@@ -140,7 +145,7 @@ fn Ship.tell_device(edit self, gangway: Gangway, event: device.Event) -> Bool {
 
   for report in take reports {
     @record(@audit.note_sending(report))
-    @network.send(:report(report, @audit.scan_count(gangway)), @now)
+    @network.send(:report(report, @audit.scan_count(gangway), @audit.has_jumped(gangway)), @now)
   }
 
   outcome.took_effect
