@@ -25,8 +25,9 @@ the output couldn't be written. NOTES.md has the rules, and the open questions a
   their numbers. Different gangways' are ordered by their clocks, if those are more than 10 seconds
   apart and neither has been caught more than 5 seconds off ship's time. If the scans that may have
   been someone's last disagree, that person is flagged.
-- **Wrong clocks.** A clock is caught by a time that no delay could explain, or by its own scans
-  going back in time by more than 10 seconds. The device tells of that in every report from then on.
+- **Wrong clocks.** A clock is caught by a time that no delay could explain, by its own scans going
+  back in time by more than 10 seconds, or by a jump: one change of more than 10 seconds, either way,
+  while its device is running. The device tells of those last two in every report from then on.
 - **Crashes.** A node saves each event that changes it before it sends anything. A crash wipes its
   memory, and it restarts from that journal.
 
@@ -50,7 +51,7 @@ word. Time passes only in `wait`, so nothing arrives until then. A NODE is a gan
 | `disconnect fore`, `connect fore` | Messages sent to or from a device are lost, or get through again. |
 | `hold fore` | Reports that it sends before its next `connect` or `disconnect` are kept back. |
 | `release fore` | The reports that were kept back arrive, newest first. |
-| `clock aft -3s` | Sets how far a device's clock is from ship's time. |
+| `clock aft -3s` | Sets how far a device's clock is from ship's time. A running device notices the change. |
 | `crash NODE` | It stops now. |
 | `crash NODE before saving`, `crash NODE before sending` | It stops at that point of the next event that it has to save. |
 | `restart NODE` | It starts again from its journal. A crash that hasn't struck yet is called off. |
@@ -65,7 +66,7 @@ These hold however messages are lost, delayed or repeated, and whenever either k
 
 **Crashes** (src/machine.stet)
 - A node that restarts is exactly as it was after the last event that took effect. So it keeps its
-  scans, its final number, a void and the clocks that it has caught.
+  scans, its final number, its clock's jump, a void and the clocks that it has caught.
 - A device sends nothing that a restart would take back.
 
 **The seal** (src/end_to_end.stet, and the nodes' own claims)
@@ -90,10 +91,12 @@ These hold however messages are lost, delayed or repeated, and whenever either k
 - Given the same scans and the same caught clocks, the order of arrival makes no difference.
 - Everyone whose scan has arrived is listed, and counted, exactly once.
 
-**Clocks** (src/coordinator.stet, src/device.stet and src/true_order.stet)
+**Clocks** (src/coordinator.stet, src/device.stet, src/end_to_end.stet and src/true_order.stet)
 - A clock is distrusted, for good, exactly when a report arrives with a time that no delay could
-  explain, or was sent after that device's scans had gone back by more than 10 seconds.
-- A scan that went back that far is never in the manifest with its clock still trusted.
+  explain, or was sent after that device had saved a jump, or after its scans had gone back by more
+  than 10 seconds.
+- A scan that went back that far, or was made after a saved jump, is never in the manifest with its
+  clock still trusted.
 - A clock that has always been within tolerance is never distrusted.
 
 ### Where the proofs stop
@@ -123,5 +126,7 @@ aren't forged or corrupted. The coordinator's clock is ship's time, and never ju
 last crossing wasn't scanned is shown where their last scan put them.
 
 **A wrong clock that hasn't been caught can put someone on the wrong side, with no flag, even on a
-sealed manifest.** It may never be caught if its error is smaller than the network's delays, or if
-it's corrected before a poll sees it and its scans don't go back in time.
+sealed manifest that says a plain `SEALED`.** A device doesn't notice a change that's made while it's
+down, one that it loses by crashing before saving, or changes of 10 seconds or less, however many
+add up. A clock that goes wrong and comes right only in those ways may never be caught, if its scans
+don't go back in time, and either no poll sees it or its error is smaller than the network's delays.

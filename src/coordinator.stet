@@ -118,10 +118,12 @@ pub fn Coordinator.poll(self, gangway: Gangway, now: Moment) -> Poll {
 // Whether a report that arrives at this time proves that its device's clock is out of tolerance.
 // However slow the network is, a reply is written after its poll is sent and before it arrives.
 fn shows_wrong_clock(report: Report, now: Moment) -> Bool {
-  // A clock is blamed exactly when it went back, or no delay could explain its scan or its reading.
+  // A clock is blamed exactly when it jumped or went back, or no delay could explain its scan or
+  // its reading.
   claim if (report.reading?.poll_sent_at else now) <= now {
     result
-      == (report.clock_went_back
+      == (report.clock_jumped
+        or report.clock_went_back
         or not (scan_is_explained(report, now) and reading_is_explained(report, now)))
   }
 
@@ -130,7 +132,7 @@ fn shows_wrong_clock(report: Report, now: Moment) -> Bool {
     is_on_time(scan.clock, min(scan.clock, now))
   }
 
-  if report.clock_went_back { return true }
+  if report.clock_jumped or report.clock_went_back { return true }
   if report.news is :scan(scan) and scan.clock - now > clock_tolerance { return true }
   reading = report.reading else return false
   reading.clock - now > clock_tolerance or reading.poll_sent_at - reading.clock > clock_tolerance

@@ -16,6 +16,7 @@ pub type Device {
   last_boarding: Size = 0,
   highest_clock: Moment? = none,  // of its scans
   clock_went_back: Bool = false,
+  pub readonly clock_jumped: Bool = false,
 }
   // Scans are numbered in sequence, with no gaps.
   claim every at, scan in @scans { scan.number == at + 1 and scan.gangway == @gangway }
@@ -44,6 +45,7 @@ pub spec fn times_go_back(scans: [Scan]) -> Bool {
 
 pub fn Device.new(gangway: Gangway) -> Device {
   claim result.gangway == gangway and result.scans.is_empty() and result.answer is none
+  claim not result.clock_jumped
 
   Device { gangway }
 }
@@ -53,6 +55,7 @@ pub spec fn Device.stands_by(self, report: Report) -> Bool {
   report.gangway == @gangway
     and is_last_boarding(report.last_boarding, @scans)
     and report.clock_went_back == times_go_back(@scans)
+    and report.clock_jumped == @clock_jumped
     and match report.news {
       :scan(scan) => @scans.get(scan.number - 1) == scan
       :answer(answer) => @answer == answer
@@ -68,7 +71,7 @@ fn Device.scan(edit self, person: Person, direction: Direction, clock: Moment) -
     and scan.clock == clock
     and @scans == old @scans + [scan]
 
-  claim @answer == old @answer and @gangway == old @gangway
+  claim @answer == old @answer and @gangway == old @gangway and @clock_jumped == old @clock_jumped
   claim @stands_by(result)
 
   made = Scan { gangway: @gangway, number: @scans.size + 1, person, direction, clock }
@@ -99,7 +102,7 @@ fn Device.reply(edit self, poll: Poll, clock: Moment) -> List<Report> {
     @answer == old @answer
   }
 
-  claim @scans == old @scans and @gangway == old @gangway
+  claim @scans == old @scans and @gangway == old @gangway and @clock_jumped == old @clock_jumped
   claim every report in result {
     @stands_by(report) and report.reading == ClockReading { poll_sent_at: poll.sent_at, clock }
   }
@@ -126,8 +129,12 @@ fn Device.report(self, news: News, reading: ClockReading? = none) -> Report {
     news,
     reading,
     clock_went_back: @clock_went_back,
+    clock_jumped: @clock_jumped,
   }
 }
+
+// No change this large could both start and end within the tolerance.
+fn is_jump(change: Duration) -> Bool { change.abs() > clock_tolerance * 2 }
 
 pub type Event =
   | crossed(person: Person, direction: Direction, clock: Moment)
@@ -138,7 +145,7 @@ pub fn Device.must_save(self, event: Event) -> Bool {
   match event {
     :crossed(_, _, _) => true
     :polled(poll, _) => @has_new_request(poll)
-    :clock_moved(_) => false
+    :clock_moved(by) => is_jump(by) and not @clock_jumped
   }
 }
 
@@ -147,10 +154,18 @@ pub fn Device.handle(edit self, event: Event) -> List<Report> {
   // An event that isn't saved leaves nothing for a crash to lose.
   claim (old self).must_save(event) or identical(self, old self)
 
+  // A jump is one change of more than 10 seconds, either way, and it's never forgotten.
+  claim @clock_jumped
+    == (old @clock_jumped or (event is :clock_moved(by) and (by < -10s or by > 10s)))
+  claim if event is :clock_moved(_) { result.is_empty() }
+
   match event {
     :crossed(person, direction, clock) => [@scan(person, direction, clock)]
     :polled(poll, clock) => @reply(poll, clock)
-    :clock_moved(_) => []
+    :clock_moved(by) => {
+      if is_jump(by) { @clock_jumped = true }
+      []
+    }
   }
 }
 

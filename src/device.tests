@@ -69,6 +69,17 @@ test "once its scans have gone back by more than 10 seconds, every report says s
   expect device.poll(1).all(report => report.clock_went_back == went_back)
 }
 
+test "only the first jump has to be saved, and it sends nothing, but every later report says so" {
+  (change, jumped) = each((-10001ms, true), (-10s, false), (10s, false), (10001ms, true))
+  var device = device_after([:boarding])
+  expect device.must_save(:clock_moved(change)) == jumped
+  expect device.handle(:clock_moved(change)).is_empty()
+  expect not device.must_save(:clock_moved(-change))
+  expect device.handle(:clock_moved(-change)).is_empty()
+  expect device.scan("ann", :leaving, Moment.epoch()).clock_jumped == jumped
+  expect device.poll(1).all(report => report.clock_jumped == jumped)
+}
+
 test "a device that crashes comes back as it was" (events: List<Event>) {
   var device = Device.new(2), journal = List<Event>()
   for event in events {

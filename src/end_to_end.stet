@@ -75,6 +75,15 @@ pub type Link {
     @coordinator.state.request is none or @newest_answered < (@coordinator.state.request else 0)
   }
 
+  // The device keeps a jump through any crash, and tells of it in every later report.
+  claim @device.state.clock_jumped == (@scans_before_jump is not none)
+  claim every sent in @reports {
+    sent.report.clock_jumped == sent.is_after_jump
+      and if @scans_before_jump is some(count) and sent.scans_when_sent > count {
+        sent.is_after_jump
+      }
+  }
+
   // Once any report has arrived that was sent after a jump, that clock is never trusted again.
   claim if @has_heard_after_jump {
     @coordinator.state.manifest.wrong_clocks.has(@device.gangway)
@@ -168,8 +177,7 @@ pub fn Link.cross(edit self, person: Person, direction: Direction, clock: Moment
 }
 
 pub fn Link.move_clock(edit self, by: Duration) {
-  (outcome, reports) = @device.handle(:clock_moved(by))
-  prove reports.is_empty()
+  (outcome, _) = @device.handle(:clock_moved(by))
   if outcome.took_effect and (by < -10s or by > 10s) {
     @scans_before_jump = @scans_before_jump else @scan_count
   }

@@ -19,3 +19,14 @@ test "a link gets a seal and voids it, through crashes" {
   expect link.reports[1].report.news is :answer(_) and link.heard_up_to == 1
   expect link.coordinator.memory?.seal() == :void
 }
+
+test "a link hears of a jump, through a crash" {
+  now = Moment.epoch()
+  var link = Link.new(1, gangway: 0)
+  link.crash_device(:before_sending)
+  link.move_clock(-1m)
+  link.restart_device()
+  link.cross("ann", :boarding, now)
+  link.deliver_report(0, now)
+  expect link.has_heard_after_jump and link.coordinator.memory?.manifest.wrong_clocks.has(0) == true
+}

@@ -59,6 +59,9 @@ test "a clock that was wrong only while disconnected is given away by its scans"
   offline = each(
     "board bo aft\nboard ann fore\nwait 1m\nclock aft -50y\nleave ann aft\nclock aft 0s",
     "clock aft 10m\nboard ann aft\nclock aft 0s\nwait 1m\nboard bo aft\nleave ann fore",
+    // No one change here is large enough for the device to notice.
+    "wait 1m\nboard bo aft\nboard ann fore\nclock aft -8s\nclock aft -16s\nleave ann aft\n"
+      + "clock aft -8s\nclock aft 0s",
   )
   expect_transcript(
     ["gangways fore aft", "disconnect aft", offline, "wait 1h\nconnect aft\nseal\nwait 1s\nshow"],
@@ -181,13 +184,14 @@ test "nodes that are down say so" with scenarios {
   )
 }
 
-// This clock goes wrong just before a scan, and no poll has had the chance to catch it.
+// This clock goes wrong while its device is down, and no poll catches it before the next scan.
 test "a broken rule is reported, and the exit code is 1" with scenarios {
-  script = "gangways fore aft\nboard ann fore\nwait 1s\nclock aft -1h\nleave ann aft\nwait 1s"
+  script = "gangways fore aft\nboard ann fore\nwait 1s\n"
+    + "crash aft\nclock aft -1h\nrestart aft\nleave ann aft\nwait 1s"
   with_tool(() => {
     expect run_command("run", input: script) == CommandResult {
       exit_code: 1,
-      stdout: "[1.01s] RULE BROKEN: someone was shown on the wrong side of the gangway\n",
+      stdout: "[1s] aft crashed\n[1.01s] RULE BROKEN: someone was shown on the wrong side of the gangway\n",
     }
   })
 }

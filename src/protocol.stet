@@ -52,6 +52,9 @@ pub data Report {
   // Whether the times of the device's scans have ever gone back by more than the tolerance allows.
   // A clock may be wrong only while the device is disconnected, where no poll can see it.
   clock_went_back: Bool = false,
+  // Whether the device has ever noticed one change move its clock by more than the tolerance
+  // allows.
+  clock_jumped: Bool = false,
 }
 
 pub type News = scan(Scan) | answer(Answer) | nothing

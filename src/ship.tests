@@ -99,7 +99,7 @@ test "nobody crosses at a device that can't save the scan" {
 test "a clock that was caught, and then corrected, is still distrusted after a crash" {
   var ship = sealed_ship()
   expect ship.notices_from([
-    :set_clock(aft, -1h),
+    :set_clock(aft, each(-1h, -10s)),  // The device notices only the first, and a poll sees both.
     :crash(:coordinator, :before_sending),
     :wait(10s),
     :cross("ann", :leaving, aft),
@@ -108,6 +108,19 @@ test "a clock that was caught, and then corrected, is still distrusted after a c
     :wait(10s),
   ]) == [:crashed(:coordinator)]
   expect ship.presence("ann") == :flagged
+}
+
+test "a jump goes unnoticed just if the device was down, or crashed before saving it" {
+  point = each(CrashPoint.all)
+  var ship = sealed_ship()
+  expect ship.notices_from([
+    :crash(:device(aft), point),
+    :set_clock(aft, 1h),
+    :set_clock(aft, 0s),
+    :restart(:device(aft)),
+    :wait(10s),
+  ]) == [:crashed(:device(aft))]
+  expect ship.running_coordinator()?.manifest.wrong_clocks.has(aft) == (point is :before_sending)
 }
 
 test "a coordinator that's down can't be asked" {

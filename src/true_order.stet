@@ -20,7 +20,8 @@ pub type World {
   // What really happened, whatever the nodes believe.
   now: Moment,
   crossings: List<Crossing> = [],  // at all gangways, in their true order
-  // The gangways whose clocks were out of tolerance at some scan or poll.
+  // The gangways whose clocks were out of tolerance at some scan or poll, or either side of a
+  // change.
   ever_wrong: ProofOnly<List<Gangway>> = proof_only([]),
 }
   claim every gangway, machine in @devices { machine.state.gangway == gangway }
@@ -55,8 +56,11 @@ pub type World {
   }
 
   // A clock that has always been within tolerance is never distrusted.
+  claim every gangway, machine in @devices {
+    if machine.state.clock_jumped { @ever_wrong.has(gangway) }
+  }
   claim every report in @reports {
-    if report.clock_went_back { @ever_wrong.has(report.gangway) }
+    if report.clock_jumped or report.clock_went_back { @ever_wrong.has(report.gangway) }
   }
   claim every poll in @polls { poll.sent_at <= @now }
   claim every report in @reports {
@@ -184,6 +188,14 @@ pub fn World.cross(
 
   proof only_wrong_clocks_go_back(self, gangway)
   @reports.append(reports)
+}
+
+pub fn World.move_clock(edit self, gangway: Gangway, from: Moment, to: Moment) {
+  require gangway < @devices.size
+
+  @note_clock(gangway, from)
+  @note_clock(gangway, to)
+  _ = @devices[gangway].handle(:clock_moved(to - from))
 }
 
 pub fn World.ask_for_seal(edit self) { _ = @coordinator.handle(:seal_asked) }

@@ -45,6 +45,7 @@ test "a voyage ends with every wrong clock distrusted, and no other" (seed: Int)
 
 // A voyage lets nobody cross by a wrong clock until it's been caught, and this does.
 test "a clock that goes wrong at any moment misleads only until it's caught" (seed: Int) {
+  is_unnoticed = each(false, true)  // whether its device is down when it changes
   faults = Faults { loss: 30, repeat: 10, delay: 20s }
   var ship = Ship.new(3, seed), rng = random.stream(seed, 2)
   var errors = List.filled(3, 0s), misleading = Set<Gangway>()
@@ -54,7 +55,9 @@ test "a clock that goes wrong at any moment misleads only until it's caught" (se
     if step is :cross(_, _, gangway) {
       if rng.below(10) == 0 {
         errors[gangway] = rng.between(-60, 60) * 1s
+        if is_unnoticed { _ = ship.run(:crash(:device(gangway), :now)) }
         _ = ship.run(:set_clock(gangway, errors[gangway]))
+        if is_unnoticed { _ = ship.run(:restart(:device(gangway))) }
       }
 
       if not (-5s <= errors[gangway] <= 5s) { misleading.add(gangway) }
