@@ -236,6 +236,14 @@ test "an option that's out of range is refused" with scenarios {
   with_tool(() => { expect run_command("simulate {option}").exit_code == 2 })
 }
 
+test "a voyage can have 1000 gangways, and no more" with scenarios {
+  with_tool(() => {
+    refused = run_command("simulate --gangways 1001 --script")
+    expect refused.exit_code == 2 and refused.stdout == "" and refused.stderr.contains("gangways")
+    expect run_command("simulate --gangways 1000 --script").stdout.contains(" g1000\n")
+  })
+}
+
 test "a reader that goes away ends the tool with 141" with scenarios {
   with_tool(() => {
     process = start_command("run example")
