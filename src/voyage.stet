@@ -10,8 +10,9 @@ import ./script { Script }
 import ./ship { Ship, Step }
 
 pub type Count = u32 where it >= 1
+pub type GangwayCount = u32 where 1 <= it <= 1000
 
-pub data Plan { gangways: Count, people: Count, crossings: Size, faults: Faults }
+pub data Plan { gangways: GangwayCount, people: Count, crossings: Size, faults: Faults }
 
 type Author {
   plan: Plan,
