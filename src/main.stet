@@ -5,7 +5,7 @@ import system
 import ./network { Faults, Percent, Span }
 import ./script
 import ./transcript
-import ./voyage { Count, Plan, Totals }
+import ./voyage { Count, GangwayCount, Plan, Totals }
 
 // Simulates a ship's gangway devices, and the coordinator that seals their manifest.
 type Command =
@@ -15,7 +15,7 @@ type Command =
 data Voyages {
   voyages: Count = 100,  // how many to play
   seed: u32 = 1,         // of the first voyage, and one more for each after it
-  gangways: Count = 3,
+  gangways: GangwayCount = 3,
   people: Count = 20,
   crossings: Size = 200,  // in each voyage
   loss: Percent = 20,     // the percentage of messages that are lost
