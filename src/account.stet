@@ -28,6 +28,13 @@ pub fn Account.is_complete(self) -> Bool {
 
 pub fn Account.has_later_boarding(self) -> Bool { @final is some(final) and @last_boarding > final }
 
+// How many scans have arrived that are above the final number.
+pub fn Account.later_scan_count(self) -> Size {
+  require @is_complete()
+
+  @scans.size - (@final else panic("a complete account has a final number"))
+}
+
 // Whether `receive` would learn anything from this report.
 pub fn Account.is_news(self, report: Report, request: RequestNumber?) -> Bool {
   boarding_told_by(report) > @last_boarding or match report.news {

@@ -2,9 +2,10 @@
 //
 // Each machine's `state` is what its node was like after the last event that took effect. It's only
 // for proofs, which show that the journal always leads back to it.
-import ./coordinator { Coordinator }
+import ./coordinator { Coordinator, Seal }
 import ./device { Device }
 import ./protocol { Gangway, Report }
+import ./watch { Warnings, Watch }
 
 // The last two strike when the node next has something to save.
 pub type CrashPoint = now | before_saving | before_sending
@@ -75,6 +76,7 @@ pub type CoordinatorMachine {
   gangway_count: Size,
   pub readonly memory: Coordinator?,
   pub readonly state: ProofOnly<Coordinator>,
+  watch: Watch,  // means nothing while the machine is down, and is made anew when it restarts
   journal: List<coordinator.Event> = [],
   planned_crash: CrashPoint? = none,
 }
@@ -83,7 +85,12 @@ pub type CoordinatorMachine {
 
 pub fn CoordinatorMachine.new(gangway_count: Size) -> CoordinatorMachine {
   running = Coordinator.new(gangway_count)
-  CoordinatorMachine { gangway_count, memory: running, state: proof_only(running) }
+  CoordinatorMachine {
+    gangway_count,
+    memory: running,
+    state: proof_only(running),
+    watch: Watch.new(running),
+  }
 }
 
 pub fn CoordinatorMachine.handle(edit self, event: coordinator.Event) -> Outcome {
@@ -97,10 +104,20 @@ pub fn CoordinatorMachine.handle(edit self, event: coordinator.Event) -> Outcome
     :handled
   }
 
-  if outcome.took_effect { running.handle(event) }
+  if outcome.took_effect {
+    running.handle(event)
+    @watch.note(event, running)
+  }
+
   @state = proof_only(running)
   if outcome.has_crashed { @memory = none }
   outcome
+}
+
+// Returns the seal and the warnings that go with it, or none while the machine is down.
+pub fn CoordinatorMachine.status(self) -> (Seal, Warnings)? {
+  running = try @memory
+  (running.seal(), @watch.warnings(running))
 }
 
 // Returns whether this stopped the machine.
@@ -116,7 +133,9 @@ pub fn CoordinatorMachine.restart(edit self) {
   // The coordinator comes back exactly as it was, with its seal, manifest and distrusted clocks.
   claim identical(@memory, old @state) and identical(@state, old @state)
 
-  @memory = Coordinator.recover(@gangway_count, @journal)
+  running = Coordinator.recover(@gangway_count, @journal)
+  @watch = Watch.new(running)
+  @memory = running
   @planned_crash = none
 }
 

@@ -33,8 +33,8 @@ test "a flag is shown with the seal" with scenarios {
     ["gangways fore aft", "board ann fore", "leave ann aft", "seal", "wait 1s", "show"],
     [
       "[0s] seal pending",
-      "[20ms] SEALED",
-      "[1s] manifest, SEALED",
+      "[20ms] SEALED, but 1 flagged",
+      "[1s] manifest, SEALED, but 1 flagged",
       "  aboard (0)",
       "  flagged (1): ann",
     ],
@@ -67,8 +67,8 @@ test "a clock that was wrong only while disconnected is given away by its scans"
     ["gangways fore aft", "disconnect aft", offline, "wait 1h\nconnect aft\nseal\nwait 1s\nshow"],
     [
       "[1h1m0s] seal pending",
-      "[1h1m0.02s] SEALED",
-      "[1h1m1s] manifest, SEALED",
+      "[1h1m0.02s] SEALED, but 1 flagged",
+      "[1h1m1s] manifest, SEALED, but 1 flagged",
       "  aft has a wrong clock",
       "  aboard (1): bo",
       "  flagged (1): ann",
@@ -86,8 +86,8 @@ test "someone who left by a clock that jumped isn't shown aboard" with scenarios
     ],
     [
       "[12m0s] seal pending",
-      "[12m0.02s] SEALED",
-      "[12m1s] manifest, SEALED",
+      "[12m0.02s] SEALED, but 1 flagged",
+      "[12m1s] manifest, SEALED, but 1 flagged",
       "  aft has a wrong clock",
       "  aboard (0)",
       "  flagged (1): ann",
@@ -106,8 +106,8 @@ test "someone who came back after leaving by a clock that jumped isn't shown ash
     [
       "[11m0s] aft crashed",
       "[1h11m0s] seal pending",
-      "[1h11m0.02s] SEALED",
-      "[1h11m1s] manifest, SEALED",
+      "[1h11m0.02s] SEALED, but 1 flagged",
+      "[1h11m1s] manifest, SEALED, but 1 flagged",
       "  aft has a wrong clock",
       "  aboard (0)",
       "  flagged (1): ann",
@@ -149,6 +149,38 @@ test "a running device notices a change of more than 10 seconds, and tells of it
       "  aboard (0)",
     ],
   )
+}
+
+test "a seal is printed again whenever its flags or later leavings change" with scenarios {
+  expect_transcript(
+    [
+      "gangways fore aft", "board ann fore", "board bo fore", "board cy fore", "wait 5s",
+      "leave ann aft", "seal", "wait 20s", "leave bo aft", "wait 1s", "leave ann fore", "wait 1s",
+      "show", "seal", "wait 1s", "show",
+    ],
+    [
+      "[5s] seal pending",
+      "[5.02s] SEALED, but 1 flagged",
+      "[25.01s] SEALED, but 1 flagged, 1 later leaving",
+      "[26.01s] SEALED, but 2 later leavings",
+      "[27s] manifest, SEALED, but 2 later leavings",
+      "  aboard (1): cy",
+      "  ashore (2): ann bo",
+      "[27s] seal pending",
+      "[27.02s] SEALED",
+      "[28s] manifest, SEALED",
+      "  aboard (1): cy",
+      "  ashore (2): ann bo",
+    ],
+  )
+}
+
+test "a large count in a warning is written in plain digits" with scenarios {
+  leavings = List.filled(1000, "leave ann fore").join("\n")
+  with_tool(() => {
+    expect run_command("run", input: "gangways fore\nseal\nwait 1s\n{leavings}\nwait 1s").stdout
+      .ends_with("[1.01s] SEALED, but 1000 later leavings\n")
+  })
 }
 
 test "the officer is told how many scans are missing" with scenarios {
@@ -219,8 +251,18 @@ test "a voyage can be printed and played again" with scenarios {
   with_tool(() => {
     played = run_command("run", input: run_command("simulate --seed 5 --script").stdout)
     expect played.exit_code == 0 and played.stdout.contains("manifest, SEALED")
+
+    // A seal is printed again when its warnings change, but it's granted only once.
+    lines =
+      played.stdout.lines().filter(line => line.contains("] SEALED") or line.contains("] seal "))
+    var granted = 0
+    for at in 1..lines.size {
+      if lines[at].contains("SEALED") and not lines[at - 1].contains("SEALED") { granted += 1 }
+    }
+
+    expect 0 < granted < played.stdout.count("] SEALED")
     expect run_command("simulate --seed 5 --voyages 1").stdout
-      .contains("seals:    {played.stdout.count("] SEALED")} granted")
+      .contains("seals:    {granted} granted")
   })
 }
 

@@ -7,6 +7,7 @@ import ./device
 import ./machine { CoordinatorMachine, CrashPoint, DeviceMachine }
 import ./network { Faults, Link, Message, Network, Span }
 import ./protocol { Direction, Gangway, Person, Report }
+import ./watch { Warnings }
 
 pub const poll_interval = 5s
 
@@ -25,7 +26,8 @@ pub type Step =
 
 // What someone watching would see.
 pub type Notice =
-  | seal_became(Seal)
+  | seal_became(Seal, Warnings)
+  | warnings_became(Warnings)  // under the same seal
   | crashed(Node)
   | not_scanned(Person, Gangway)
   | not_asked
@@ -41,6 +43,7 @@ pub type Ship {
   clock_offsets: List<Duration>,
   next_poll: Moment = Moment.epoch() + poll_interval,
   shown_seal: Seal = :unasked,
+  shown_warnings: Warnings = Warnings {},
   notices: List<(Moment, Notice)> = [],
 }
 
@@ -56,6 +59,8 @@ pub fn Ship.new(gangway_count: Size, seed: Int) -> Ship {
 
 // Returns none while the coordinator is down.
 pub fn Ship.running_coordinator(self) -> read Coordinator? { @coordinator.memory }
+
+pub fn Ship.status(self) -> (Seal, Warnings)? { @coordinator.status() }
 
 // Takes one step, and returns what happened and when.
 pub fn Ship.run(edit self, step: Step) -> List<(Moment, Notice)> {
@@ -181,9 +186,15 @@ fn Ship.restart(edit self, node: Node) {
 }
 
 fn Ship.show_seal(edit self, even_if_unchanged: Bool = false) {
-  seal = (@coordinator.memory else return).seal()
-  if seal != @shown_seal or even_if_unchanged { @notice(:seal_became(seal)) }
+  (seal, warnings) = @status() else return
+  if seal != @shown_seal or even_if_unchanged {
+    @notice(:seal_became(seal, warnings))
+  } else if warnings != @shown_warnings {
+    @notice(:warnings_became(warnings))
+  }
+
   @shown_seal = seal
+  @shown_warnings = warnings
   @record(@audit.judge_seal(seal))
 }
 

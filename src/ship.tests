@@ -2,6 +2,7 @@ import ./manifest { Presence }
 
 const fore = 0
 const aft = 1
+const plain = Warnings {}
 
 fn Ship.notices_from(edit self, steps: [Step]) -> List<Notice> {
   var notices = List<Notice>()
@@ -19,7 +20,7 @@ fn Ship.presence(self, person: Person) -> Presence {
 fn sealed_ship() -> Ship {
   var ship = Ship.new(2, seed: 1)
   expect ship.notices_from([:cross("ann", :boarding, fore), :ask_for_seal, :wait(1s)])
-    == [:seal_became(:pending), :seal_became(:sealed)]
+    == [:seal_became(:pending, plain), :seal_became(:sealed, plain)]
   ship
 }
 
@@ -33,9 +34,10 @@ test "a disconnected device goes on scanning, and holds up the seal until it's b
     :cross("ann", :leaving, aft),
     :ask_for_seal,
     :wait(1h),
-  ]) == [:seal_became(:pending)]
+  ]) == [:seal_became(:pending, plain)]
 
-  expect ship.notices_from([:set_link(fore, :connected), :wait(10s)]) == [:seal_became(:sealed)]
+  expect ship.notices_from([:set_link(fore, :connected), :wait(10s)])
+    == [:seal_became(:sealed, plain)]
   expect ship.presence("ann") == :ashore and ship.presence("bo") == :aboard
 }
 
@@ -47,7 +49,7 @@ test "a void outlasts a crash of the coordinator, even one just after it was sav
     :wait(1s),
     :set_link(aft, :disconnected),
     :restart(:coordinator),
-  ]) == [:crashed(:coordinator), :seal_became(:void)]
+  ]) == [:crashed(:coordinator), :seal_became(:void, plain)]
 }
 
 test "a boarding that the coordinator crashed before saving is sent again" {
@@ -58,7 +60,7 @@ test "a boarding that the coordinator crashed before saving is sent again" {
     :wait(1s),
   ]
   expect ship.notices_from(steps + [:restart(:coordinator)]) == [:crashed(:coordinator)]
-  expect ship.notices_from([:wait(10s)]) == [:seal_became(:void)]
+  expect ship.notices_from([:wait(10s)]) == [:seal_became(:void, plain)]
 }
 
 test "a boarding that a device saved just before it crashed still voids the seal" {
@@ -68,7 +70,7 @@ test "a boarding that a device saved just before it crashed still voids the seal
     :cross("bo", :boarding, aft),
     :restart(:device(aft)),
     :wait(10s),
-  ]) == [:crashed(:device(aft)), :seal_became(:void)]
+  ]) == [:crashed(:device(aft)), :seal_became(:void, plain)]
   expect ship.presence("bo") == :aboard
 }
 
@@ -82,7 +84,7 @@ test "a boarding after an answer that was lost is still a later one when the dev
     :restart(:device(aft)),
     :set_link(aft, :connected),
     :wait(10s),
-  ]) == [:seal_became(:pending), :seal_became(:void)]
+  ]) == [:seal_became(:pending, plain), :seal_became(:void, plain)]
 }
 
 test "nobody crosses at a device that can't save the scan" {
@@ -106,7 +108,7 @@ test "a clock that was caught, and then corrected, is still distrusted after a c
     :set_clock(aft, 0s),
     :restart(:coordinator),
     :wait(10s),
-  ]) == [:crashed(:coordinator)]
+  ]) == [:crashed(:coordinator), :warnings_became(Warnings { flagged: 1, later_leavings: 1 })]
   expect ship.presence("ann") == :flagged
 }
 
@@ -121,6 +123,16 @@ test "a jump goes unnoticed just if the device was down, or crashed before savin
     :wait(10s),
   ]) == [:crashed(:device(aft))]
   expect ship.running_coordinator()?.manifest.wrong_clocks.has(aft) == (point is :before_sending)
+}
+
+test "a seal that's void or pending has no warnings" {
+  (step, seal) =
+    each((Step.cross("bo", :boarding, fore), Seal.void), (Step.ask_for_seal, Seal.pending))
+  var ship = sealed_ship()
+  expect ship.notices_from([:cross("ann", :leaving, aft), :wait(1s)])
+    == [:warnings_became(Warnings { flagged: 1, later_leavings: 1 })]
+  expect ship.notices_from([:set_link(aft, :disconnected), step, :wait(1m)])
+    == [:seal_became(seal, plain)]
 }
 
 test "a coordinator that's down can't be asked" {
@@ -138,6 +150,6 @@ test "a backlog of many replies gets through a bad network" {
     :set_faults(Faults { loss: 50, repeat: 20, delay: 20s }),
     :ask_for_seal,
     :wait(30m),
-  ]) == [:seal_became(:pending), :seal_became(:sealed)]
+  ]) == [:seal_became(:pending, plain), :seal_became(:sealed, plain)]
   expect every at in 0..350 { ship.presence("p{at}") == :aboard }
 }

@@ -5,6 +5,7 @@ import ./coordinator { Coordinator, Seal }
 import ./manifest { Presence }
 import ./script { Script }
 import ./ship { Notice, Ship }
+import ./watch { Warnings }
 
 pub data Transcript { text: Text, kept_rules: Bool }
 
@@ -16,8 +17,9 @@ pub fn play(script: Script) -> Transcript {
         text.add(timed(at, describe_notice(notice, script)))
       }
       :show => text.add(
-        if ship.running_coordinator() is some(coordinator) {
-          timed(ship.now, "manifest, {describe_seal(coordinator.seal())}")
+        if ship.running_coordinator() is some(coordinator)
+            and ship.status() is some((seal, warnings)) {
+          timed(ship.now, "manifest, {describe_status(seal, warnings)}")
             + describe_manifest(coordinator, script)
         } else {
           timed(ship.now, "no manifest, since the coordinator is down")
@@ -38,9 +40,22 @@ table describe_seal(seal: Seal) -> Str {
   :void    => "seal VOID"
 }
 
+fn describe_status(seal: Seal, warnings: Warnings) -> Text {
+  var parts = List<Text>()
+  if warnings.flagged > 0 { parts.push("{warnings.flagged} flagged") }
+  if warnings.later_leavings == 1 { parts.push("1 later leaving") }
+  if warnings.later_leavings > 1 { parts.push("{warnings.later_leavings} later leavings") }
+  if parts.is_empty() {
+    describe_seal(seal)
+  } else {
+    "{describe_seal(seal)}, but {parts.join(", ")}"
+  }
+}
+
 fn describe_notice(notice: Notice, script: Script) -> Text {
   match notice {
-    :seal_became(seal) => describe_seal(seal)
+    :seal_became(seal, warnings) => describe_status(seal, warnings)
+    :warnings_became(warnings) => describe_status(:sealed, warnings)
     :crashed(node) => "{script.node_name(node)} crashed"
     :not_scanned(person, gangway) =>
       "{person} can't cross, since {script.gangways[gangway]} is down"

@@ -156,8 +156,8 @@ pub fn Totals.add_voyage(edit self, plan: Plan, seed: Int) {
     :step(step) = command else continue
     for (_, notice) in ship.run(step) {
       match notice {
-        :seal_became(:sealed) => @granted += 1
-        :seal_became(:void) => @voided += 1
+        :seal_became(:sealed, _) => @granted += 1
+        :seal_became(:void, _) => @voided += 1
         :crashed(_) => @crashes += 1
         :breached(breach) => @breaches.push((seed, breach))
         else => {}
