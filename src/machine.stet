@@ -114,6 +114,9 @@ pub fn CoordinatorMachine.handle(edit self, event: coordinator.Event) -> Outcome
   outcome
 }
 
+// It's time for a regular round of polls.
+pub fn CoordinatorMachine.note_round(edit self, now: Moment) { @watch.note_round(now) }
+
 // Returns the seal and the warnings that go with it, or none while the machine is down.
 pub fn CoordinatorMachine.status(self) -> (Seal, Warnings)? {
   running = try @memory

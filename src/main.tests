@@ -175,6 +175,86 @@ test "a seal is printed again whenever its flags or later leavings change" with 
   )
 }
 
+test "a device that's cut off goes out of touch, and can still void the seal" with scenarios {
+  expect_transcript(
+    [
+      "gangways fore aft", "board ann fore", "seal", "wait 6s", "disconnect aft", "board bo aft",
+      "wait 28s", "show", "wait 1s", "show", "wait 1m", "connect aft", "wait 6s", "show",
+    ],
+    [
+      "[0s] seal pending",
+      "[20ms] SEALED",
+      "[34s] manifest, SEALED",
+      "  aboard (1): ann",
+      "[35s] SEALED, but aft out of touch",
+      "[35s] manifest, SEALED, but aft out of touch",
+      "  aboard (1): ann",
+      "[1m40.02s] seal VOID",
+      "[1m41s] manifest, seal VOID",
+      "  aft had a boarding after its final number, 0",
+      "  aboard (2): ann bo",
+    ],
+  )
+}
+
+test "old replies and a scan that was sent unasked don't put a device back in touch"
+    with scenarios {
+  expect_transcript(
+    [
+      "gangways fore aft", "board ann aft", "seal", "wait 1s", "hold aft", "wait 10s",
+      "disconnect aft", "wait 30s", "release aft", "wait 1s", "connect aft", "leave ann aft",
+      "wait 1s", "show", "wait 3s", "show",
+    ],
+    [
+      "[0s] seal pending",
+      "[20ms] SEALED",
+      "[30s] SEALED, but aft out of touch",
+      "[42.01s] SEALED, but 1 later leaving, aft out of touch",
+      "[43s] manifest, SEALED, but 1 later leaving, aft out of touch",
+      "  aboard (0)",
+      "  ashore (1): ann",
+      "[45.02s] SEALED, but 1 later leaving",
+      "[46s] manifest, SEALED, but 1 later leaving",
+      "  aboard (0)",
+      "  ashore (1): ann",
+    ],
+  )
+}
+
+test "a restart puts every device out of touch, and a caught clock can flag someone under a seal"
+    with scenarios {
+  expect_transcript(
+    [
+      "gangways fore aft",
+      "board ann fore",
+      "wait 1m",
+      "leave ann aft",
+      "seal",
+      "wait 1s",
+      "crash coordinator",
+      "wait 1s",
+      "restart coordinator",
+      "wait 4s",
+      "clock aft 6s",
+      "wait 5s",
+      "show",
+    ],
+    [
+      "[1m0s] seal pending",
+      "[1m0.02s] SEALED",
+      "[1m1s] coordinator crashed",
+      "[1m2s] SEALED, but fore out of touch, aft out of touch",
+      "[1m5.02s] SEALED, but aft out of touch",
+      "[1m5.02s] SEALED",
+      "[1m10.02s] SEALED, but 1 flagged",
+      "[1m11s] manifest, SEALED, but 1 flagged",
+      "  aft has a wrong clock",
+      "  aboard (0)",
+      "  flagged (1): ann",
+    ],
+  )
+}
+
 test "a large count in a warning is written in plain digits" with scenarios {
   leavings = List.filled(1000, "leave ann fore").join("\n")
   with_tool(() => {

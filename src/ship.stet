@@ -105,6 +105,8 @@ fn Ship.ask_for_seal(edit self) {
 fn Ship.wait_until(edit self, end: Moment) {
   while @next_poll <= end {
     @deliver_until(@next_poll)
+    @coordinator.note_round(@now)
+    @show_seal()
     @send_polls()
     @next_poll += poll_interval
   }

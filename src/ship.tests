@@ -17,6 +17,8 @@ fn Ship.presence(self, person: Person) -> Presence {
   (@running_coordinator() else panic("the coordinator is down")).manifest.presence(person)
 }
 
+const restarted: Notice = :warnings_became(Warnings { out_of_touch: [fore, aft] })
+
 fn sealed_ship() -> Ship {
   var ship = Ship.new(2, seed: 1)
   expect ship.notices_from([:cross("ann", :boarding, fore), :ask_for_seal, :wait(1s)])
@@ -59,8 +61,9 @@ test "a boarding that the coordinator crashed before saving is sent again" {
     :cross("bo", :boarding, aft),
     :wait(1s),
   ]
-  expect ship.notices_from(steps + [:restart(:coordinator)]) == [:crashed(:coordinator)]
-  expect ship.notices_from([:wait(10s)]) == [:seal_became(:void, plain)]
+  expect ship.notices_from(steps + [:restart(:coordinator)]) == [:crashed(:coordinator), restarted]
+  expect ship.notices_from([:wait(10s)])
+    == [:warnings_became(Warnings { out_of_touch: [aft] }), :seal_became(:void, plain)]
 }
 
 test "a boarding that a device saved just before it crashed still voids the seal" {
@@ -108,7 +111,14 @@ test "a clock that was caught, and then corrected, is still distrusted after a c
     :set_clock(aft, 0s),
     :restart(:coordinator),
     :wait(10s),
-  ]) == [:crashed(:coordinator), :warnings_became(Warnings { flagged: 1, later_leavings: 1 })]
+  ])
+    == [
+      :crashed(:coordinator),
+      restarted,
+      :warnings_became(Warnings { flagged: 1, later_leavings: 1, out_of_touch: [fore, aft] }),
+      :warnings_became(Warnings { flagged: 1, later_leavings: 1, out_of_touch: [aft] }),
+      :warnings_became(Warnings { flagged: 1, later_leavings: 1 }),
+    ]
   expect ship.presence("ann") == :flagged
 }
 
@@ -135,10 +145,32 @@ test "a seal that's void or pending has no warnings" {
     == [:seal_became(seal, plain)]
 }
 
+test "a device goes out of touch only at a regular round" {
+  var ship = Ship.new(2, seed: 1)
+  _ = ship.notices_from([:wait(1s), :ask_for_seal, :wait(1s), :set_link(aft, :holding), :wait(31s)])
+
+  // Aft's newest reply is to a poll that's 32 seconds old.
+  expect ship.status() == (Seal.sealed, plain)
+  expect ship.run(:wait(1m))
+    == [(Moment.epoch() + 35s, Notice.warnings_became(Warnings { out_of_touch: [aft] }))]
+}
+
+test "a reply to a poll from before a restart puts a device in touch, and needn't be saved" {
+  var ship = sealed_ship()
+  expect ship.notices_from([
+    :set_link(aft, :holding),
+    :wait(5s),
+    :restart(:coordinator),
+    :crash(:coordinator, :before_saving),
+    :release(aft),
+    :wait(1s),
+  ]) == [restarted, :warnings_became(Warnings { out_of_touch: [fore] })]
+}
+
 test "a coordinator that's down can't be asked" {
   var ship = sealed_ship()
   expect ship.notices_from([:crash(:coordinator, :now), :ask_for_seal, :restart(:coordinator)])
-    == [:crashed(:coordinator), :not_asked]
+    == [:crashed(:coordinator), :not_asked, restarted]
 }
 
 test "a backlog of many replies gets through a bad network" {
@@ -150,6 +182,7 @@ test "a backlog of many replies gets through a bad network" {
     :set_faults(Faults { loss: 50, repeat: 20, delay: 20s }),
     :ask_for_seal,
     :wait(30m),
-  ]) == [:seal_became(:pending, plain), :seal_became(:sealed, plain)]
+  ]).filter(notice => notice is not :warnings_became(_))
+    == [:seal_became(:pending, plain), :seal_became(:sealed, plain)]
   expect every at in 0..350 { ship.presence("p{at}") == :aboard }
 }

@@ -19,7 +19,7 @@ pub fn play(script: Script) -> Transcript {
       :show => text.add(
         if ship.running_coordinator() is some(coordinator)
             and ship.status() is some((seal, warnings)) {
-          timed(ship.now, "manifest, {describe_status(seal, warnings)}")
+          timed(ship.now, "manifest, {describe_status(seal, warnings, script)}")
             + describe_manifest(coordinator, script)
         } else {
           timed(ship.now, "no manifest, since the coordinator is down")
@@ -40,11 +40,12 @@ table describe_seal(seal: Seal) -> Str {
   :void    => "seal VOID"
 }
 
-fn describe_status(seal: Seal, warnings: Warnings) -> Text {
+fn describe_status(seal: Seal, warnings: Warnings, script: Script) -> Text {
   var parts = List<Text>()
   if warnings.flagged > 0 { parts.push("{warnings.flagged} flagged") }
   if warnings.later_leavings == 1 { parts.push("1 later leaving") }
   if warnings.later_leavings > 1 { parts.push("{warnings.later_leavings} later leavings") }
+  for gangway in warnings.out_of_touch { parts.push("{script.gangways[gangway]} out of touch") }
   if parts.is_empty() {
     describe_seal(seal)
   } else {
@@ -54,8 +55,8 @@ fn describe_status(seal: Seal, warnings: Warnings) -> Text {
 
 fn describe_notice(notice: Notice, script: Script) -> Text {
   match notice {
-    :seal_became(seal, warnings) => describe_status(seal, warnings)
-    :warnings_became(warnings) => describe_status(:sealed, warnings)
+    :seal_became(seal, warnings) => describe_status(seal, warnings, script)
+    :warnings_became(warnings) => describe_status(:sealed, warnings, script)
     :crashed(node) => "{script.node_name(node)} crashed"
     :not_scanned(person, gangway) =>
       "{person} can't cross, since {script.gangways[gangway]} is down"

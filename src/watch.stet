@@ -1,12 +1,15 @@
 // The rules for the warnings that go with a seal. They never hold one up, void it or revive it.
 //
 // The coordinator keeps its watch only in memory, so nothing here is ever saved.
+import ./contact { Contact }
 import ./coordinator { Coordinator, Event }
-import ./protocol { Person }
+import ./protocol { Gangway, Person }
 
-pub data Warnings { flagged: Size = 0, later_leavings: Size = 0 }
+pub data Warnings { flagged: Size = 0, later_leavings: Size = 0, out_of_touch: List<Gangway> = [] }
 
 pub type Watch {
+  contacts: List<Contact>,  // one for each gangway
+
   // This is kept up to date so that a large manifest isn't gone through after every report.
   flagged: Set<Person>,
   wrong_clock_count: Size,  // when everyone's flag was last worked out
@@ -15,6 +18,7 @@ pub type Watch {
 // For a coordinator that has just started or restarted.
 pub fn Watch.new(coordinator: Coordinator) -> Watch {
   Watch {
+    contacts: List.filled(coordinator.accounts.size, Contact.new()),
     flagged: Set.of(coordinator.manifest.people(:flagged)),
     wrong_clock_count: coordinator.manifest.wrong_clocks.size,
   }
@@ -22,7 +26,9 @@ pub fn Watch.new(coordinator: Coordinator) -> Watch {
 
 // The coordinator has just handled this event.
 pub fn Watch.note(edit self, event: Event, coordinator: Coordinator) {
-  :arrived(report, _) = event else return
+  :arrived(report, at) = event else return
+  @contacts[report.gangway].note_report(report, at)
+
   manifest = coordinator.manifest
   if manifest.wrong_clocks.size != @wrong_clock_count {
     @flagged = Set.of(manifest.people(:flagged))
@@ -36,11 +42,22 @@ pub fn Watch.note(edit self, event: Event, coordinator: Coordinator) {
   }
 }
 
+pub fn Watch.note_round(edit self, now: Moment) {
+  for edit contact in @contacts { contact.note_round(now) }
+}
+
 // Only a seal that stands has warnings.
 pub fn Watch.warnings(self, coordinator: Coordinator) -> Warnings {
   if coordinator.seal() is not :sealed { return Warnings {} }
+
+  var out_of_touch = List<Gangway>()
+  for gangway, contact in @contacts {
+    if not contact.is_in_touch { out_of_touch.push(gangway) }
+  }
+
   Warnings {
     flagged: @flagged.size,
     later_leavings: coordinator.accounts.sum(account => account.later_scan_count()),
+    out_of_touch,
   }
 }
