@@ -3,6 +3,7 @@
 import ./coordinator { Seal }
 import ./manifest { Presence }
 import ./protocol { Direction, Gangway, Person, Report }
+import ./watch { Warnings }
 
 pub table Breach  | description: Str {
   sealed_early    | "the seal was granted with an answer or a scan missing"
@@ -15,10 +16,12 @@ pub table Breach  | description: Str {
   clock_missed    | "a clock was trusted after a report had proved it wrong"
   clock_blamed    | "a clock was distrusted with no proof that it was wrong"
   seal_withheld   | "there was no seal, though nothing stood in its way"
+  warnings_wrong  | "a warning was missing, needless or miscounted"
 }
 
-// This is from NOTES.md, and is kept apart from the nodes' own constant.
+// These are from NOTES.md, and are kept apart from the nodes' own constants.
 const tolerance = 5s
+const stale_age = 30s
 
 data Crossing {
   person: Person,
@@ -43,6 +46,8 @@ data History {
   was_clock_wrong: Bool = false,
   has_jumped: Bool = false,       // in a change that the device noticed
   is_clock_caught: Bool = false,  // by a report that has arrived
+  // When the newest poll was sent whose reply came in time, since the coordinator last started.
+  newest_timely_poll: Moment? = none,
 }
 
 pub type Audit {
@@ -51,6 +56,8 @@ pub type Audit {
   visits: Map<Person, List<Visits>> = Map(),
   request_count: Int = 0,
   was_void: Bool = false,
+  people_in_doubt: Set<Person> = Set(),
+  last_round: Moment = Moment.epoch(),
 }
 
 pub fn Audit.new(gangway_count: Size) -> Audit {
@@ -109,6 +116,12 @@ pub fn Audit.note_request(edit self) {
   }
 }
 
+pub fn Audit.note_round(edit self, now: Moment) { @last_round = now }
+
+pub fn Audit.note_coordinator_restart(edit self) {
+  for edit history in @histories { history.newest_timely_poll = none }
+}
+
 // A changed answer would make a later boarding pass for an earlier one, if the first were lost.
 pub fn Audit.note_sending(edit self, report: Report) -> Breach? {
   :answer(answer) = report.news else return none
@@ -124,11 +137,16 @@ pub fn Audit.note_arrival(
   now: Moment,
   is_after_jump: Bool = false,
 ) -> Breach? {
+  is_after_set_back =
+    @histories[report.gangway].set_back_at is some(number) and number <= scans_when_sent
+  if is_after_jump or is_after_set_back or not is_plausible(report, now) {
+    @catch_clock(report.gangway)
+  }
+
   edit history = @histories[report.gangway]
   history.heard_up_to = max(history.heard_up_to, scans_when_sent)
-  is_after_set_back = history.set_back_at is some(number) and number <= scans_when_sent
-  if is_after_jump or is_after_set_back or not is_plausible(report, now) {
-    history.is_clock_caught = true
+  if report.reading?.poll_sent_at is some(sent_at) and now < sent_at + stale_age {
+    history.newest_timely_poll = max(history.newest_timely_poll else sent_at, sent_at)
   }
 
   match report.news {
@@ -144,12 +162,27 @@ pub fn Audit.note_arrival(
         return :scan_changed
       }
 
-      history.unarrived.swap_remove(scan.number)
+      if not history.unarrived.swap_remove(scan.number) { return none }
       add_visit(edit @visits.get_or_insert(scan.person, []), report.gangway, crossing)
+      @review_doubt(scan.person)
     }
   }
 
   none
+}
+
+fn Audit.catch_clock(edit self, gangway: Gangway) {
+  if @histories[gangway].is_clock_caught { return }
+  @histories[gangway].is_clock_caught = true
+  for person in @people() { @review_doubt(person) }
+}
+
+fn Audit.review_doubt(edit self, person: Person) {
+  if @is_in_doubt(@visits[person]) {
+    @people_in_doubt.add(person)
+  } else {
+    @people_in_doubt.swap_remove(person)
+  }
 }
 
 fn add_visit(edit visits: List<Visits>, gangway: Gangway, crossing: Crossing) {
@@ -191,6 +224,21 @@ pub fn Audit.judge_seal(edit self, seal: Seal) -> Breach? {
   if is_complete { :seal_withheld } else { :sealed_early }
 }
 
+pub fn Audit.judge_warnings(self, seal: Seal, shown: Warnings) -> Breach? {
+  var due = Warnings {}
+  if seal is :sealed {
+    due.flagged = @people_in_doubt.size
+    for gangway, history in @histories {
+      due.later_leavings += history.later_arrival_count()
+      is_in_touch =
+        history.newest_timely_poll is some(sent_at) and @last_round < sent_at + stale_age
+      if not is_in_touch { due.out_of_touch.push(gangway) }
+    }
+  }
+
+  if shown == due { none } else { :warnings_wrong }
+}
+
 // Someone is judged by the truly last of their scans that have arrived.
 pub fn Audit.judge_presence(self, person: Person, shown: Presence) -> Breach? {
   visits = @visits.get(person) else return if shown is :ashore { none } else { :wrong_side }
@@ -221,6 +269,13 @@ pub fn Audit.people(self) -> List<Person> { @visits.keys() }
 fn History.is_complete(self) -> Bool {
   final = @final else return false
   @count_when_asked <= final <= @crossings.size and @unarrived.all(number => number > final)
+}
+
+// How many of the scans after the final number have arrived. A false answer has none after it.
+fn History.later_arrival_count(self) -> Size {
+  final = @final else return 0
+  if final > @crossings.size { return 0 }
+  @crossings.size - final - @unarrived.count(number => number > final)
 }
 
 // This goes by when the reports were sent, and not by what they say, so it counts for any report.

@@ -194,3 +194,41 @@ test "a caught clock is a reason for a flag, but only if the gangways disagree" 
   expect audit.judge_presence("ann", :flagged)
     == if direction is :leaving { none } else { Breach.needless_flag }
 }
+
+test "a seal has to warn of just the flags and the later leavings, and nothing else may warn" {
+  var audit = after_crossings([(0, :boarding, 0s), (1, :leaving, 1m), (1, :leaving, 2m)])
+  audit.note_request()
+  audit.answer_arrives(1, final: 0)
+  audit.note_crossing("ann", :leaving, 0, start)  // This one doesn't arrive.
+  due = Warnings { later_leavings: 1, out_of_touch: [0, 1] }
+  expect audit.judge_warnings(:sealed, due) is none
+  expect audit.judge_warnings(:sealed, Warnings { ..due, later_leavings: each(0, 2) })
+    == :warnings_wrong
+  expect audit.judge_warnings(:sealed, Warnings { ..due, flagged: 1 }) == :warnings_wrong
+  expect audit.judge_warnings(:void, due) == :warnings_wrong
+  expect audit.judge_warnings(:void, Warnings {}) is none
+
+  audit.reading_arrives(1, -1h)
+  expect audit.judge_warnings(:sealed, due) == :warnings_wrong
+  expect audit.judge_warnings(:sealed, Warnings { ..due, flagged: 1 }) is none
+}
+
+fn Audit.accepts_plain_seal(self) -> Bool {
+  is_accepted = @judge_warnings(:sealed, Warnings {}) is none
+  expect is_accepted != (@judge_warnings(:sealed, Warnings { out_of_touch: [0] }) is none)
+  is_accepted
+}
+
+test "a device is in touch from a timely reply, until a restart or a round that finds it old" {
+  reading = ClockReading { poll_sent_at: start, clock: start }
+  reply = Report { gangway: 0, last_boarding: 0, news: :nothing, reading }
+  var audit = asked()
+  expect audit.note_arrival(reply, 0, start + 30s) is none and not audit.accepts_plain_seal()
+
+  audit = asked()
+  expect audit.note_arrival(reply, 0, start + 29999ms) is none
+  audit.note_round(start + 29999ms)
+  expect audit.accepts_plain_seal()
+  if each(true, false) { audit.note_round(start + 30s) } else { audit.note_coordinator_restart() }
+  expect not audit.accepts_plain_seal()
+}

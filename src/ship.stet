@@ -106,6 +106,7 @@ fn Ship.wait_until(edit self, end: Moment) {
   while @next_poll <= end {
     @deliver_until(@next_poll)
     @coordinator.note_round(@now)
+    @audit.note_round(@now)
     @show_seal()
     @send_polls()
     @next_poll += poll_interval
@@ -179,6 +180,7 @@ fn Ship.restart(edit self, node: Node) {
   match node {
     :coordinator => {
       @coordinator.restart()
+      @audit.note_coordinator_restart()
       @show_seal()
       for gangway in 0..@devices.size { @judge_clock(gangway) }
       for person in @audit.people() { @judge_presence(person) }
@@ -198,6 +200,7 @@ fn Ship.show_seal(edit self, even_if_unchanged: Bool = false) {
   @shown_seal = seal
   @shown_warnings = warnings
   @record(@audit.judge_seal(seal))
+  @record(@audit.judge_warnings(seal, warnings))
 }
 
 fn Ship.judge_clock(edit self, gangway: Gangway) {

@@ -1,4 +1,5 @@
 import ./network { Percent }
+import ./watch { Warnings }
 
 type Few = u32 where 1 <= it <= 4
 
@@ -83,4 +84,26 @@ test "a summary names the seed of each broken rule" {
 test "a voyage's script reads back as the same voyage" (seed: Int, faults: Faults) {
   made = make_up(Plan { gangways: 3, people: 5, crossings: 100, faults }, seed)
   expect script.parse(made.source()) == made
+}
+
+// The audit judges each of these, so this shows that it has them to judge.
+test "voyages meet every kind of warning" {
+  plan = Plan { gangways: 3, people: 5, crossings: 200, faults: Faults { loss: 20, delay: 10s } }
+  var changes = List<Warnings>()
+  for seed in 1..=10 {
+    var ship = Ship.new(plan.gangways, seed)
+    for command in make_up(plan, seed).commands {
+      :step(step) = command else continue
+      for (_, notice) in ship.run(step) {
+        if notice is :warnings_became(warnings) { changes.push(warnings) }
+      }
+    }
+
+    expect ship.breaches.is_empty()
+  }
+
+  expect changes.has(Warnings {})
+  expect changes.any(warnings => warnings.flagged > 0)
+  expect changes.any(warnings => warnings.later_leavings > 0)
+  expect changes.any(warnings => not warnings.out_of_touch.is_empty())
 }
