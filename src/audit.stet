@@ -224,19 +224,24 @@ pub fn Audit.judge_seal(edit self, seal: Seal) -> Breach? {
   if is_complete { :seal_withheld } else { :sealed_early }
 }
 
+// This supposes that `seal` is right. Then every scan that hasn't arrived is a later one.
 pub fn Audit.judge_warnings(self, seal: Seal, shown: Warnings) -> Breach? {
-  var due = Warnings {}
-  if seal is :sealed {
-    due.flagged = @people_in_doubt.size
-    for gangway, history in @histories {
-      due.later_leavings += history.later_arrival_count()
-      is_in_touch =
-        history.newest_timely_poll is some(sent_at) and @last_round < sent_at + stale_age
-      if not is_in_touch { due.out_of_touch.push(gangway) }
-    }
+  if seal is not :sealed {
+    return if shown == Warnings {} { none } else { :warnings_wrong }
   }
 
-  if shown == due { none } else { :warnings_wrong }
+  var later_leavings = 0, out_of_touch = List<Gangway>()
+  for gangway, history in @histories {
+    final = history.final else return :sealed_early
+    later_leavings += history.crossings.size - history.unarrived.size - final
+    is_in_touch = history.newest_timely_poll is some(sent_at) and @last_round - sent_at < stale_age
+    if not is_in_touch { out_of_touch.push(gangway) }
+  }
+
+  is_right = shown.flagged == @people_in_doubt.size
+    and shown.later_leavings == later_leavings
+    and shown.out_of_touch == out_of_touch
+  if is_right { none } else { :warnings_wrong }
 }
 
 // Someone is judged by the truly last of their scans that have arrived.
@@ -269,13 +274,6 @@ pub fn Audit.people(self) -> List<Person> { @visits.keys() }
 fn History.is_complete(self) -> Bool {
   final = @final else return false
   @count_when_asked <= final <= @crossings.size and @unarrived.all(number => number > final)
-}
-
-// How many of the scans after the final number have arrived. A false answer has none after it.
-fn History.later_arrival_count(self) -> Size {
-  final = @final else return 0
-  if final > @crossings.size { return 0 }
-  @crossings.size - final - @unarrived.count(number => number > final)
 }
 
 // This goes by when the reports were sent, and not by what they say, so it counts for any report.

@@ -198,7 +198,8 @@ test "a caught clock is a reason for a flag, but only if the gangways disagree" 
 test "a seal has to warn of just the flags and the later leavings, and nothing else may warn" {
   var audit = after_crossings([(0, :boarding, 0s), (1, :leaving, 1m), (1, :leaving, 2m)])
   audit.note_request()
-  audit.answer_arrives(1, final: 0)
+  audit.answer_arrives(1, final: 1)
+  _ = audit.note_arrival(Report { ..answer_report(1, final: 1), gangway: 1 }, 1, start)
   audit.note_crossing("ann", :leaving, 0, start)  // This one doesn't arrive.
   due = Warnings { later_leavings: 1, out_of_touch: [0, 1] }
   expect audit.judge_warnings(:sealed, due) is none
@@ -221,11 +222,12 @@ fn Audit.accepts_plain_seal(self) -> Bool {
 
 test "a device is in touch from a timely reply, until a restart or a round that finds it old" {
   reading = ClockReading { poll_sent_at: start, clock: start }
-  reply = Report { gangway: 0, last_boarding: 0, news: :nothing, reading }
-  var audit = asked()
-  expect audit.note_arrival(reply, 0, start + 30s) is none and not audit.accepts_plain_seal()
+  reply = Report { ..answer_report(1, final: 0), reading }
+  var audit = Audit.new(1)
+  audit.note_request()
+  var late = copy audit
+  expect late.note_arrival(reply, 0, start + 30s) is none and not late.accepts_plain_seal()
 
-  audit = asked()
   expect audit.note_arrival(reply, 0, start + 29999ms) is none
   audit.note_round(start + 29999ms)
   expect audit.accepts_plain_seal()

@@ -118,10 +118,7 @@ pub fn CoordinatorMachine.handle(edit self, event: coordinator.Event) -> Outcome
 pub fn CoordinatorMachine.note_round(edit self, now: Moment) { @watch.note_round(now) }
 
 // Returns the seal and the warnings that go with it, or none while the machine is down.
-pub fn CoordinatorMachine.status(self) -> (Seal, Warnings)? {
-  running = try @memory
-  (running.seal(), @watch.warnings(running))
-}
+pub fn CoordinatorMachine.status(self) -> (Seal, Warnings)? { @watch.status(try @memory) }
 
 // Returns whether this stopped the machine.
 pub fn CoordinatorMachine.crash(edit self, point: CrashPoint) -> Bool {

@@ -199,8 +199,7 @@ fn Ship.show_seal(edit self, even_if_unchanged: Bool = false) {
 
   @shown_seal = seal
   @shown_warnings = warnings
-  @record(@audit.judge_seal(seal))
-  @record(@audit.judge_warnings(seal, warnings))
+  @record(@audit.judge_seal(seal) else @audit.judge_warnings(seal, warnings))
 }
 
 fn Ship.judge_clock(edit self, gangway: Gangway) {

@@ -2,7 +2,7 @@
 //
 // The coordinator keeps its watch only in memory, so nothing here is ever saved.
 import ./contact { Contact }
-import ./coordinator { Coordinator, Event }
+import ./coordinator { Coordinator, Event, Seal }
 import ./protocol { Gangway, Person }
 
 pub data Warnings { flagged: Size = 0, later_leavings: Size = 0, out_of_touch: List<Gangway> = [] }
@@ -46,18 +46,16 @@ pub fn Watch.note_round(edit self, now: Moment) {
   for edit contact in @contacts { contact.note_round(now) }
 }
 
-// Only a seal that stands has warnings.
-pub fn Watch.warnings(self, coordinator: Coordinator) -> Warnings {
-  if coordinator.seal() is not :sealed { return Warnings {} }
+// Returns the seal and its warnings. Only a seal that stands has any.
+pub fn Watch.status(self, coordinator: Coordinator) -> (Seal, Warnings) {
+  seal = coordinator.seal()
+  if seal is not :sealed { return (seal, Warnings {}) }
 
   var out_of_touch = List<Gangway>()
   for gangway, contact in @contacts {
     if not contact.is_in_touch { out_of_touch.push(gangway) }
   }
 
-  Warnings {
-    flagged: @flagged.size,
-    later_leavings: coordinator.accounts.sum(account => account.later_scan_count()),
-    out_of_touch,
-  }
+  later_leavings = coordinator.accounts.sum(account => account.later_scan_count())
+  (seal, Warnings { flagged: @flagged.size, later_leavings, out_of_touch })
 }
