@@ -32,7 +32,28 @@ pub fn Account.has_later_boarding(self) -> Bool { @final is some(final) and @las
 pub fn Account.later_scan_count(self) -> Size {
   require @is_complete()
 
+  claim @final is some(final) and result == @scans.keys().count(number => number > final)
+
+  proof count_above(self, @final else 0)
   @scans.size - (@final else panic("a complete account has a final number"))
+}
+
+proof fn count_above(account: Account, last: Int) {
+  require 0 <= last <= account.received
+
+  claim account.scans.keys().count(number => number > last) == account.scans.size - last
+
+  numbers = account.scans.keys()
+  if last > 0 {
+    count_above(account, last - 1)
+    prove numbers.has(last)
+    count_differs_at(
+      numbers,
+      numbers.find(last) else 0,
+      number => number > last,
+      number => number > last - 1,
+    )
+  }
 }
 
 // Whether `receive` would learn anything from this report.

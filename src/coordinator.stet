@@ -4,7 +4,7 @@
 // before it sends another poll or shows the seal. `recover` replays that journal.
 import ./account { Account }
 import ./manifest { Manifest }
-import ./protocol { Gangway, Poll, Report, RequestNumber, clock_tolerance, is_on_time }
+import ./protocol { Gangway, Person, Poll, Report, RequestNumber, clock_tolerance, is_on_time }
 
 pub type Seal = unasked | pending | sealed | void
 
@@ -103,10 +103,19 @@ fn Coordinator.receive(edit self, report: Report) {
     @manifest.recorded == old @manifest.recorded
   }
 
+  claim identical(@manifest.wrong_clocks, (old @manifest).wrong_clocks)
+  claim every person: Person {
+    is_scan_of(report, person) or @manifest.presence(person) == (old @manifest).presence(person)
+  }
+
   edit account = @accounts[report.gangway]
   if not account.is_news(report, @request) { return }
   if report.news is :scan(scan) and not account.scans.has(scan.number) { @manifest.record(scan) }
   account.receive(report, @request)
+}
+
+pub spec fn is_scan_of(report: Report, person: Person) -> Bool {
+  report.news is :scan(scan) and scan.person == person
 }
 
 pub fn Coordinator.poll(self, gangway: Gangway, now: Moment) -> Poll {
@@ -185,6 +194,15 @@ pub fn Coordinator.handle(edit self, event: Event) {
         or (event is :arrived(report, at)
           and report.gangway == gangway
           and shows_wrong_clock(report, at)))
+  }
+
+  // Someone's presence is changed only by a scan of their own, or by a clock that's newly caught.
+  claim if event is :seal_asked { identical(@manifest, old @manifest) }
+  claim if event is :arrived(report, _)
+      and @manifest.wrong_clocks.size == (old @manifest).wrong_clocks.size {
+    every person: Person {
+      is_scan_of(report, person) or @manifest.presence(person) == (old @manifest).presence(person)
+    }
   }
 
   match event {

@@ -2,9 +2,10 @@
 //
 // Each machine's `state` is what its node was like after the last event that took effect. It's only
 // for proofs, which show that the journal always leads back to it.
+import ./contact { is_fresh_reply }
 import ./coordinator { Coordinator, Seal }
 import ./device { Device }
-import ./protocol { Gangway, Report }
+import ./protocol { Gangway, Person, Report }
 import ./watch { Warnings, Watch }
 
 // The last two strike when the node next has something to save.
@@ -76,14 +77,18 @@ pub type CoordinatorMachine {
   gangway_count: Size,
   pub readonly memory: Coordinator?,
   pub readonly state: ProofOnly<Coordinator>,
-  watch: Watch,  // means nothing while the machine is down, and is made anew when it restarts
+  // means nothing while the machine is down, and is made anew when it restarts
+  pub readonly watch: Watch,
   journal: List<coordinator.Event> = [],
   planned_crash: CrashPoint? = none,
 }
   claim identical(coordinator.replayed(@gangway_count, @journal), @state)
+  claim if @memory is some(running) { @watch.is_up_to_date(running) }
   claim if @memory is some(running) { identical(running, @state) }
 
 pub fn CoordinatorMachine.new(gangway_count: Size) -> CoordinatorMachine {
+  claim every contact in result.watch.contacts { not contact.is_in_touch }
+
   running = Coordinator.new(gangway_count)
   CoordinatorMachine {
     gangway_count,
@@ -96,6 +101,30 @@ pub fn CoordinatorMachine.new(gangway_count: Size) -> CoordinatorMachine {
 pub fn CoordinatorMachine.handle(edit self, event: coordinator.Event) -> Outcome {
   claim identical(@state, if result.took_effect { (old @state).after(event) } else { old @state })
   claim if old @memory is not none and old @planned_crash is none { result == :handled }
+
+  // A device is in touch as soon as a fresh reply of its own arrives, and no other event changes
+  // that.
+  claim @watch.contacts.size == (old @watch).contacts.size
+  claim every gangway, contact in @watch.contacts {
+    contact.is_in_touch
+      == ((old @watch).contacts[gangway].is_in_touch
+        or (result.took_effect
+          and event is :arrived(report, at)
+          and report.gangway == gangway
+          and is_fresh_reply(report, at)))
+  }
+
+  // Its contact keeps the poll of each of its replies, and no other.
+  claim every gangway, contact in @watch.contacts {
+    if result.took_effect
+        and event is :arrived(report, _)
+        and report.gangway == gangway
+        and report.reading is some(reading) {
+      contact.polls == (old @watch).contacts[gangway].polls + [reading.poll_sent_at]
+    } else {
+      contact.polls == (old @watch).contacts[gangway].polls
+    }
+  }
 
   edit running = @memory else return :was_down
   outcome = if running.must_save(event) {
@@ -115,10 +144,47 @@ pub fn CoordinatorMachine.handle(edit self, event: coordinator.Event) -> Outcome
 }
 
 // It's time for a regular round of polls.
-pub fn CoordinatorMachine.note_round(edit self, now: Moment) { @watch.note_round(now) }
+pub fn CoordinatorMachine.note_round(edit self, now: Moment) {
+  claim identical(@state, old @state) and @watch.contacts.size == (old @watch).contacts.size
+  claim every gangway, contact in @watch.contacts {
+    contact.is_in_touch
+      == ((old @watch).contacts[gangway].is_in_touch
+        and contact.polls.any(sent_at => now - sent_at < 30s))
+  }
+
+  @watch.note_round(now)
+}
 
 // Returns the seal and the warnings that go with it, or none while the machine is down.
-pub fn CoordinatorMachine.status(self) -> (Seal, Warnings)? { @watch.status(try @memory) }
+pub fn CoordinatorMachine.status(self) -> (Seal, Warnings)? {
+  // Warnings never hold up, void or revive a seal, and the other states have none.
+  claim (result is none) == (@memory is none)
+  claim if result is some((seal, warnings)) {
+    seal == @state.seal() and (seal == :sealed or warnings == Warnings {})
+  }
+
+  claim if result is some((:sealed, warnings)) {
+    (warnings.flagged > 0) == any person: Person { @state.manifest.presence(person) == :flagged }
+  }
+
+  claim if result is some((:sealed, warnings)) {
+    every gangway, contact in @watch.contacts {
+      warnings.out_of_touch.has(gangway) == not contact.is_in_touch
+    }
+  }
+
+  // A seal with no warnings hides no flag, no later scan and no device that's out of touch.
+  claim if result is some((:sealed, warnings)) and warnings == Warnings {} {
+    every person: Person { @state.manifest.presence(person) != :flagged }
+      and every gangway, account in @state.accounts {
+        @watch.contacts[gangway].is_in_touch
+          and account.final is some(final)
+          and every number, _ in account.scans { number <= final }
+      }
+  }
+
+  @watch.status(try @memory)
+}
 
 // Returns whether this stopped the machine.
 pub fn CoordinatorMachine.crash(edit self, point: CrashPoint) -> Bool {
@@ -132,6 +198,7 @@ pub fn CoordinatorMachine.crash(edit self, point: CrashPoint) -> Bool {
 pub fn CoordinatorMachine.restart(edit self) {
   // The coordinator comes back exactly as it was, with its seal, manifest and distrusted clocks.
   claim identical(@memory, old @state) and identical(@state, old @state)
+  claim every contact in @watch.contacts { not contact.is_in_touch }
 
   running = Coordinator.recover(@gangway_count, @journal)
   @watch = Watch.new(running)

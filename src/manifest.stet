@@ -59,6 +59,11 @@ pub fn Manifest.new() -> Manifest {
 // Scans may be recorded in any order, and any number of times.
 pub fn Manifest.record(edit self, scan: Scan) {
   claim @recorded == old @recorded + [scan] and identical(@wrong_clocks, old @wrong_clocks)
+  claim every other: Person {
+    if other != scan.person { @presence(other) == (old self).presence(other) }
+  } by {
+    only_own_scans_count(self, old self, other)
+  }
 
   edit sightings = @sightings.get_or_insert(scan.person, Map())
   if edit sightings.get(scan.gangway) is some(kept) {
@@ -71,9 +76,17 @@ pub fn Manifest.record(edit self, scan: Scan) {
   @recorded = proof_only(@recorded + [scan])
 }
 
+proof fn only_own_scans_count(a: Manifest, b: Manifest, person: Person) {
+  claim if identical(a.sightings.get(person), b.sightings.get(person))
+      and identical(a.wrong_clocks, b.wrong_clocks) {
+    a.presence(person) == b.presence(person)
+  }
+}
+
 // There's no telling when a clock went wrong, so this covers all of its scans, before and after.
 pub fn Manifest.distrust_clock(edit self, gangway: Gangway) {
   claim @recorded == old @recorded and @wrong_clocks.has(gangway)
+  claim identical(self, old self) or @wrong_clocks.size > old @wrong_clocks.size
 
   @wrong_clocks.add(gangway)
 }

@@ -41,6 +41,9 @@ table describe_seal(seal: Seal) -> Str {
 }
 
 fn describe_status(seal: Seal, warnings: Warnings, script: Script) -> Text {
+  // The bare word never stands for anything but a seal with no warnings.
+  claim (result == "SEALED") == (seal == :sealed and warnings == Warnings {})
+
   var parts = List<Text>()
   if warnings.flagged > 0 { parts.push("{warnings.flagged} flagged") }
   if warnings.later_leavings == 1 { parts.push("1 later leaving") }

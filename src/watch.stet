@@ -1,22 +1,33 @@
 // The rules for the warnings that go with a seal. They never hold one up, void it or revive it.
 //
 // The coordinator keeps its watch only in memory, so nothing here is ever saved.
-import ./contact { Contact }
+import ./contact { Contact, is_fresh_reply }
 import ./coordinator { Coordinator, Event, Seal }
 import ./protocol { Gangway, Person }
 
 pub data Warnings { flagged: Size = 0, later_leavings: Size = 0, out_of_touch: List<Gangway> = [] }
 
 pub type Watch {
-  contacts: List<Contact>,  // one for each gangway
+  pub readonly contacts: List<Contact>,  // one for each gangway
 
   // This is kept up to date so that a large manifest isn't gone through after every report.
   flagged: Set<Person>,
   wrong_clock_count: Size,  // when everyone's flag was last worked out
 }
 
+pub spec fn Watch.is_up_to_date(self, coordinator: Coordinator) -> Bool {
+  @contacts.size == coordinator.accounts.size
+    and @wrong_clock_count == coordinator.manifest.wrong_clocks.size
+    and every person: Person {
+      @flagged.has(person) == (coordinator.manifest.presence(person) == :flagged)
+    }
+}
+
 // For a coordinator that has just started or restarted.
 pub fn Watch.new(coordinator: Coordinator) -> Watch {
+  claim result.is_up_to_date(coordinator)
+  claim every contact in result.contacts { not contact.is_in_touch }
+
   Watch {
     contacts: List.filled(coordinator.accounts.size, Contact.new()),
     flagged: Set.of(coordinator.manifest.people(:flagged)),
