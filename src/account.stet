@@ -47,12 +47,6 @@ proof fn count_above(account: Account, last: Int) {
   if last > 0 {
     count_above(account, last - 1)
     prove numbers.has(last)
-    count_differs_at(
-      numbers,
-      numbers.find(last) else 0,
-      number => number > last,
-      number => number > last - 1,
-    )
   }
 }
 
