@@ -20,7 +20,20 @@ grep -q 'coordinator crashed' out
 grep -q 'manifest, SEALED' out
 grep -q 'aboard (10000)' out
 
+# They all leave under a seal, too soon to be sure of, and each one changes its warnings.
+awk 'BEGIN {
+  print "gangways fore aft"
+  for (p = 0; p < 10000; p++) print "board p" p, "fore"
+  print "seal\nwait 1s"
+  for (p = 0; p < 10000; p++) print "leave p" p, "aft"
+  print "wait 1s\ndisconnect aft\nwait 24h\nshow"
+}' > script
+"$PROGRAM" run script > out
+grep -q 'manifest, SEALED, but 10000 flagged, 10000 later leavings, aft out of touch$' out
+
 "$PROGRAM" simulate --voyages 5000 > out
 grep -q 'Every rule held' out
 "$PROGRAM" simulate --voyages 1 --gangways 8 --people 3000 --crossings 10000 > out
+grep -q 'Every rule held' out
+"$PROGRAM" simulate --voyages 1 --gangways 1000 > out
 grep -q 'Every rule held' out
