@@ -39,11 +39,11 @@ Rule 4 relies on the clocks, as README.md says under "What's assumed".
   even if the clock was caught before. The clock changes whether or not the device saves that.
 - A quiet device, a later leaving and a flagged person only warn. They never hold up, void or revive
   a seal. Someone who leaves later comes off the manifest as soon as the scan arrives.
-- The polls that go out when the officer asks can put a device in touch. They aren't a 5-second
-  round, so no device goes out of touch then.
+- The polls that go out when the officer asks can put a device in touch, like any others.
 - After the coordinator restarts, a reply to a poll from before the restart counts like any other.
 - A later boarding that's known before the seal is granted voids that request. It's never granted,
   not even for a moment.
+- A number in a warning has no commas, as in `1000 later leavings`.
 - `simulate` counts a seal once, however often its warnings change. It refuses more than 1000
   gangways.
 - Asking for a seal again withdraws the one that stands, until the new one is granted.

@@ -11,7 +11,7 @@ delayed and repeated, and any node can crash.
     tmp/main simulate --seed 7 --script | tmp/main run   # follows one voyage
 
 The exit code is 0 if the rules held, 1 if one was broken, 2 for a bad script or option, and 3 if
-the output couldn't be written. NOTES.md has the rules, and the open questions about the spec.
+the output couldn't be written. NOTES.md has the rules, and any open question about the spec.
 
 ## The protocol
 - **Scans.** A device numbers each scan, saves it and sends it. Every 5 seconds the coordinator
@@ -28,11 +28,18 @@ the output couldn't be written. NOTES.md has the rules, and the open questions a
 - **Wrong clocks.** A clock is caught by a time that no delay could explain, by its own scans going
   back in time by more than 10 seconds, or by a jump: one change of more than 10 seconds, either way,
   while its device is running. The device tells of those last two in every report from then on.
+- **Warnings.** A seal that stands warns of flagged people, of scans that have arrived above their
+  device's final number, and of devices that are out of touch, as in
+  `SEALED, but 1 flagged, 2 later leavings, aft out of touch`. The line is printed again whenever it
+  changes.
+- **In touch.** A device is in touch once a reply arrives to a poll that's less than 30 seconds old.
+  It goes out of touch at the first 5-second round of polls at which every poll that it's known to
+  have replied to is 30 seconds old or more, and whenever the coordinator starts or restarts.
 - **Crashes.** A node saves each event that changes it before it sends anything. A crash wipes its
-  memory, and it restarts from that journal.
+  memory, and it restarts from that journal. Only who is in touch isn't saved.
 
-The rules are in src/protocol, device, coordinator, account and manifest, and do no input or output.
-Saving, crashing and restarting are in src/machine.
+The rules are in src/protocol, device, coordinator, account, manifest, watch and contact, and do no
+input or output. Saving, crashing and restarting are in src/machine.
 
 ## Scripts
 A script has a command on each line, and a word that begins with `#` starts a comment. A name is one
@@ -46,7 +53,7 @@ word. Time passes only in `wait`, so nothing arrives until then. A NODE is a gan
 | `board ann fore`, `leave ann aft` | Someone is scanned on or off. |
 | `seal` | The officer asks for a seal. |
 | `wait 30s` | Time passes. A message takes 10 ms, plus any delay. |
-| `show` | Prints the manifest, the seal and what stands in its way. |
+| `show` | Prints the manifest, the seal, and its warnings or what stands in its way. |
 | `network loss 30 repeat 10 delay 20s` | Sets the percentages lost and repeated, and the longest delay. |
 | `disconnect fore`, `connect fore` | Messages sent to or from a device are lost, or get through again. |
 | `hold fore` | Reports that it sends before its next `connect` or `disconnect` are kept back. |
@@ -59,14 +66,16 @@ word. Time passes only in `wait`, so nothing arrives until then. A NODE is a gan
 A run's time grows with the length of its waits, at about 2 seconds for a year. Held reports take
 memory, about 400 MB a day for a device with a long backlog. Each restart replays a whole journal,
 so a random voyage's time grows with the square of its crossings: about 1 second for 10,000, and 15
-for 40,000.
+for 40,000. Each report takes a pass over the gangways, so a voyage with 1000 of them, which is the
+most that `simulate` takes, needs about a second.
 
 ## What's proved
 These hold however messages are lost, delayed or repeated, and whenever either kind of node crashes.
 
 **Crashes** (src/machine.stet)
-- A node that restarts is exactly as it was after the last event that took effect. So it keeps its
-  scans, its final number, its clock's jump, a void and the clocks that it has caught.
+- A node that restarts is exactly as it was after the last event that took effect, apart from who is
+  in touch. So it keeps its scans, its final number, its clock's jump, a void and the clocks that it
+  has caught.
 - A device sends nothing that a restart would take back.
 
 **The seal** (src/end_to_end.stet, and the nodes' own claims)
@@ -79,6 +88,14 @@ These hold however messages are lost, delayed or repeated, and whenever either k
 - A void seal stays void until the officer asks again.
 - A device numbers its scans without gaps, and gives one final number for the current request. The
   coordinator takes in each scan once, and only scans that were really made.
+
+**Warnings** (src/machine.stet, src/contact.stet and src/transcript.stet)
+- A seal has no warnings only when nobody is flagged, no scan above a final number has arrived, and
+  every device is in touch. Nothing else is described as a plain `SEALED`.
+- Warnings make no difference to the seal, and only a seal that stands has any.
+- A device comes into touch exactly when its reply arrives to a poll that's less than 30 seconds old.
+- It goes out of touch exactly at a round at which every poll that it's known to have replied to is
+  30 seconds old or more, or when the coordinator restarts. It starts out of touch.
 
 **Who is aboard** (src/true_order.stet and src/manifest.stet)
 - People are shown where the truly last of their scans that have arrived put them, or are flagged.
@@ -108,13 +125,16 @@ src/ship.stet and src/network.stet.
 ## What's only tested
 - that the officer gets a seal once boarding has stopped and the nodes can be reached
 - that a clock which stays wrong is caught once the network is calm
+- the numbers in a warning, that a round comes every 5 seconds, and that each change is printed
+- that a running device is told of each change to its clock
 - the simulation, the audit, scripts and printing
 
 ## What's checked as it runs
 Every run is audited by code that knows what really happened. It objects to a seal or a void that's
 early, late or taken back, a changed scan or final number, someone on the wrong side, a needless
-flag, and a clock that's wrongly trusted or distrusted. It doesn't object to a missing flag if the
-side that's shown is the true one.
+flag, a clock that's wrongly trusted or distrusted, and a warning that's missing, needless or
+miscounted. Unless it changes a seal's warning, it doesn't object to a missing flag if the side
+that's shown is the true one.
 
 About a third of random voyages put a clock out of tolerance. Nobody crosses until a calm spell has
 made sure that it's caught, so any wrong side there is the nodes' fault. A script needn't wait, and
@@ -124,6 +144,9 @@ then `run` reports a wrong side even if an uncaught clock is to blame.
 A crash leaves a node's disk intact, and each journal entry is saved whole or not at all. Messages
 aren't forged or corrupted. The coordinator's clock is ship's time, and never jumps. Someone whose
 last crossing wasn't scanned is shown where their last scan put them.
+
+A plain `SEALED` tells only of what has arrived. It can stand for up to 35 seconds after a device is
+cut off, and people may be crossing there.
 
 **A wrong clock that hasn't been caught can put someone on the wrong side, with no flag, even on a
 sealed manifest that says a plain `SEALED`.** A device doesn't notice a change that's made while it's
