@@ -20,8 +20,9 @@
 7. Once any report has arrived that a device sent after saving a jump of its clock, that clock is
    never trusted again. A clock that has always been within 5 seconds of ship's time is never
    distrusted.
-8. A plain `SEALED` is shown only when nobody is flagged, no later scan has arrived, and every device
-   is in touch. A reply to a poll that's 30 seconds old or more never puts a device back in touch.
+8. A plain `SEALED` is shown only when nobody is flagged, no later scan has arrived, and every
+   device is in touch. A reply to a poll that's 30 seconds old or more never puts a device back in
+   touch.
 
 A jump is one change that moves a running device's clock by more than 10 seconds, either way.
 Rule 4 relies on the clocks, as README.md says under "What's assumed".
@@ -32,8 +33,8 @@ Rule 4 relies on the clocks, as README.md says under "What's assumed".
   voids it like any other.
 - A flag is cleared by scanning that person again, more than 10 seconds later by the clocks. If a
   wrong clock is involved, the gangways' last scans of that person have to be made to agree.
-- Only a person's own scans are compared to tell which was their last. Their boardings aren't counted
-  against their leavings.
+- Only a person's own scans are compared to tell which was their last. Their boardings aren't
+  counted against their leavings.
 - A clock that's been caught isn't forgiven, even if it's corrected. That covers its earlier scans.
 - A clock's first jump is an event that its device has to save, so a planned crash strikes there,
   even if the clock was caught before. The clock changes whether or not the device saves that.

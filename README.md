@@ -26,8 +26,8 @@ the output couldn't be written. NOTES.md has the rules, and any open question ab
   apart and neither has been caught more than 5 seconds off ship's time. If the scans that may have
   been someone's last disagree, that person is flagged.
 - **Wrong clocks.** A clock is caught by a time that no delay could explain, by its own scans going
-  back in time by more than 10 seconds, or by a jump: one change of more than 10 seconds, either way,
-  while its device is running. The device tells of those last two in every report from then on.
+  back in time by more than 10 seconds, or by a jump: one change of more than 10 seconds, either
+  way, while its device is running. The device tells of those last two in every report from then on.
 - **Warnings.** A seal that stands warns of flagged people, of scans that have arrived above their
   device's final number, and of devices that are out of touch, as in
   `SEALED, but 1 flagged, 2 later leavings, aft out of touch`. The line is printed again whenever it
@@ -93,7 +93,8 @@ These hold however messages are lost, delayed or repeated, and whenever either k
 - A seal has no warnings only when nobody is flagged, no scan above a final number has arrived, and
   every device is in touch. Nothing else is described as a plain `SEALED`.
 - Warnings make no difference to the seal, and only a seal that stands has any.
-- A device comes into touch exactly when its reply arrives to a poll that's less than 30 seconds old.
+- A device comes into touch exactly when its reply arrives to a poll that's less than 30 seconds
+  old.
 - It goes out of touch exactly at a round at which every poll that it's known to have replied to is
   30 seconds old or more, or when the coordinator restarts. It starts out of touch.
 
@@ -149,7 +150,8 @@ A plain `SEALED` tells only of what has arrived. It can stand for up to 35 secon
 cut off, and people may be crossing there.
 
 **A wrong clock that hasn't been caught can put someone on the wrong side, with no flag, even on a
-sealed manifest that says a plain `SEALED`.** A device doesn't notice a change that's made while it's
-down, one that it loses by crashing before saving, or changes of 10 seconds or less, however many
-add up. A clock that goes wrong and comes right only in those ways may never be caught, if its scans
-don't go back in time, and either no poll sees it or its error is smaller than the network's delays.
+sealed manifest that says a plain `SEALED`.** A device doesn't notice a change that's made while
+it's down, one that it loses by crashing before saving, or changes of 10 seconds or less, however
+many add up. A clock that goes wrong and comes right only in those ways may never be caught, if its
+scans don't go back in time, and either no poll sees it or its error is smaller than the network's
+delays.

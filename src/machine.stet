@@ -77,8 +77,7 @@ pub type CoordinatorMachine {
   gangway_count: Size,
   pub readonly memory: Coordinator?,
   pub readonly state: ProofOnly<Coordinator>,
-  // means nothing while the machine is down, and is made anew when it restarts
-  pub readonly watch: Watch,
+  pub readonly watch: Watch,  // in memory too, so a restart makes it anew
   journal: List<coordinator.Event> = [],
   planned_crash: CrashPoint? = none,
 }
@@ -102,8 +101,7 @@ pub fn CoordinatorMachine.handle(edit self, event: coordinator.Event) -> Outcome
   claim identical(@state, if result.took_effect { (old @state).after(event) } else { old @state })
   claim if old @memory is not none and old @planned_crash is none { result == :handled }
 
-  // A device is in touch as soon as a fresh reply of its own arrives, and no other event changes
-  // that.
+  // A device comes into touch when a fresh reply of its own arrives, and by no other event.
   claim @watch.contacts.size == (old @watch).contacts.size
   claim every gangway, contact in @watch.contacts {
     contact.is_in_touch
@@ -188,7 +186,7 @@ pub fn CoordinatorMachine.status(self) -> (Seal, Warnings)? {
 
 // Returns whether this stopped the machine.
 pub fn CoordinatorMachine.crash(edit self, point: CrashPoint) -> Bool {
-  claim identical(@state, old @state)
+  claim identical(@state, old @state) and identical(@watch, old @watch)
 
   if point is :now { return @memory.take() is not none }
   @planned_crash = point

@@ -52,8 +52,7 @@ pub data Report {
   // Whether the times of the device's scans have ever gone back by more than the tolerance allows.
   // A clock may be wrong only while the device is disconnected, where no poll can see it.
   clock_went_back: Bool = false,
-  // Whether the device has ever noticed one change move its clock by more than the tolerance
-  // allows.
+  // Whether the device ever noticed a change to its clock that was too large for the tolerance.
   clock_jumped: Bool = false,
 }
 

@@ -20,8 +20,7 @@ pub type World {
   // What really happened, whatever the nodes believe.
   now: Moment,
   crossings: List<Crossing> = [],  // at all gangways, in their true order
-  // The gangways whose clocks were out of tolerance at some scan or poll, or either side of a
-  // change.
+  // The gangways whose clocks were out of tolerance at some scan, poll or change.
   ever_wrong: ProofOnly<List<Gangway>> = proof_only([]),
 }
   claim every gangway, machine in @devices { machine.state.gangway == gangway }

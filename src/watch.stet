@@ -1,7 +1,7 @@
 // The rules for the warnings that go with a seal. They never hold one up, void it or revive it.
 //
 // The coordinator keeps its watch only in memory, so nothing here is ever saved.
-import ./contact { Contact, is_fresh_reply }
+import ./contact { Contact }
 import ./coordinator { Coordinator, Event, Seal }
 import ./protocol { Gangway, Person }
 
