@@ -1,19 +1,19 @@
 # Notes
 
 ## Open questions
-- **Should anything else have a limit?** Only `simulate --gangways` has one. A huge `--crossings`
-  can still run out of memory, and a script may name any number of gangways. The alternative is to
-  cap those too.
+None.
 
 ## Rules that must always hold
 1. The manifest isn't sealed until every device has answered this request, and every scan up to its
    final number has arrived.
 2. Once the coordinator knows of a boarding after a device's final number, the seal is void. Any
    report that the device sent after that boarding makes it known.
-3. A void seal stays void, whatever arrives late and whoever crashes. Only a new request from the
-   officer can lead to a new seal.
-4. Nobody is shown on the wrong side of the gangway. They're where their last scan put them,
-   whichever scan arrived first, or flagged if there's no telling which was last.
+3. A void seal stays void, whatever is confirmed or arrives late, and whoever crashes. That goes for
+   one that a confirmation voided too. Only a new request from the officer can lead to a new seal.
+4. Nobody is shown on the wrong side of the gangway. They're where the truly last of their
+   confirmations and arrived scans put them, whichever scan arrived first, or flagged if there's no
+   telling which was last. A delayed older scan never puts them on the other side, and a
+   confirmation never hides a later crossing.
 5. No scan is lost, renumbered or counted twice, and no final number is changed, whatever happens to
    messages and nodes.
 6. When boarding has stopped and every node can be reached, the officer gets a seal.
@@ -23,6 +23,8 @@
 8. A plain `SEALED` is shown only when nobody is flagged, no later scan has arrived, and every
    device is in touch. A reply to a poll that's 30 seconds old or more never puts a device back in
    touch.
+9. Straight after a confirmation, everyone named is shown on that side. No crash loses a saved
+   confirmation, or keeps part of one.
 
 A jump is one change that moves a running device's clock by more than 10 seconds, either way.
 Rule 4 relies on the clocks, as README.md says under "What's assumed".
@@ -31,8 +33,17 @@ Rule 4 relies on the clocks, as README.md says under "What's assumed".
 - Everyone starts ashore. Someone whose only scan is a leaving is ashore, and isn't flagged.
 - Being scanned the same way twice is allowed, and counts once. After a seal, a repeated boarding
   voids it like any other.
-- A flag is cleared by scanning that person again, more than 10 seconds later by the clocks. If a
-  wrong clock is involved, the gangways' last scans of that person have to be made to agree.
+- A flag is cleared by confirming that person, or by scanning them again, more than 10 seconds later
+  by the clocks. If a wrong clock is involved, scans clear it only once each gangway's last scan of
+  that person that isn't set aside agrees with the others, and with any confirmation that may have
+  been last.
+- Setting a scan aside changes only where its person is shown. The seal still waits for it, and if
+  it's above its device's final number, it still voids the seal or counts as a later leaving.
+- What a confirmation does to the seal goes by where people are shown at that moment, and no scan
+  that arrives afterward undoes it. So it voids the seal even if the person's boarding was on its
+  way, and a later leaving that's confirmed before its scan arrives counts twice.
+- Every confirmation is saved, even one that moves nobody, so a planned crash strikes there. One
+  that was saved just before a crash has succeeded, and the seal's line is printed at the restart.
 - Only a person's own scans are compared to tell which was their last. Their boardings aren't
   counted against their leavings.
 - A clock that's been caught isn't forgiven, even if it's corrected. That covers its earlier scans.
@@ -46,12 +57,12 @@ Rule 4 relies on the clocks, as README.md says under "What's assumed".
   not even for a moment.
 - A number in a warning has no commas, as in `1000 later leavings`.
 - `simulate` counts a seal once, however often its warnings change. It refuses more than 1000
-  gangways.
+  gangways. Nothing else has a limit.
 - Asking for a seal again withdraws the one that stands, until the new one is granted.
 - The set of gangways is fixed. A device that never comes back blocks the seal, with no override.
 - Nobody crosses at a device that's down. A scan that was saved counts as a crossing, even if the
   device crashed before sending it.
-- A request made while the coordinator is down is refused, and isn't queued.
+- A request or a confirmation made while the coordinator is down is refused, and isn't queued.
 - Names are compared byte for byte, so `Ann` and `ann` are two people, and so are two encodings of
   the same accented name.
 - A script with a mistake in any line plays nothing.
