@@ -2,26 +2,51 @@
 //
 // A person is where their last scan put them. One gangway's scans are ordered by their numbers, and
 // different gangways' by their clocks, where those are far enough apart to be sure and neither
-// has been caught telling the wrong time.
+// has been caught telling the wrong time. The officer's latest confirmation of them sets aside the
+// scans that are known to have come before it, and is ordered among the others by ship's time.
 import ./protocol { Direction, Gangway, Person, Scan, clock_tolerance }
 
 pub type Presence = aboard | ashore | flagged
 
 // What matters of one person's scans at one gangway.
 data Sighting {
-  last: Scan,            // the earlier ones can't be their last of all
-  latest_clock: Moment,  // an earlier one's, if the clock has been set back since
+  last: Scan,  // the earlier ones can't be their last of all
+  // Of those that aren't set aside, or none if they all are. It's an earlier one's, if the clock
+  // has been set back since.
+  latest_clock: Moment?,
+}
+
+// The highest number to have arrived from each gangway. A muster's confirmations share one copy.
+type HighestNumbers = Frozen<Map<Gangway, Size>>
+
+// The officer found someone on the side that a crossing in this direction leads to.
+pub data Confirmation { direction: Direction, at: Moment, arrived: HighestNumbers }
+
+// A device numbers its scans in order, so such a scan was made before this, even if it comes later.
+fn Confirmation.sets_aside(self, scan: Scan) -> Bool {
+  @arrived.value.get(scan.gangway) is some(highest) and scan.number <= highest
+}
+
+pub spec fn is_within(scan: Scan, numbers: HighestNumbers) -> Bool {
+  numbers.value.has(scan.gangway) and scan.number <= numbers.value[scan.gangway]
+}
+
+spec fn is_set_aside(scan: Scan, confirmations: Map<Person, Confirmation>) -> Bool {
+  confirmations.has(scan.person) and is_within(scan, confirmations[scan.person].arrived)
 }
 
 pub type Manifest {
   sightings: Map<Person, Map<Gangway, Sighting>> = Map(),
+  pub readonly confirmations: Map<Person, Confirmation> = Map(),  // each person's latest
+  arrived: HighestNumbers = Frozen.of(Map()),
   pub readonly wrong_clocks: Set<Gangway> = Set(),
   pub readonly recorded: ProofOnly<List<Scan>> = proof_only([]),
 }
   claim every scan in @recorded {
     sighting_of(@sightings, scan.person, scan.gangway) is some(kept)
       and kept.last.number >= scan.number
-      and kept.latest_clock >= scan.clock
+      and (is_set_aside(scan, @confirmations)
+        or (kept.latest_clock is some(latest) and latest >= scan.clock))
   }
 
   claim every person: Person, gangway: Gangway {
@@ -31,9 +56,13 @@ pub type Manifest {
   }
 
   claim every person: Person, gangway: Gangway {
-    if sighting_of(@sightings, person, gangway) is some(kept) {
+    if sighting_of(@sightings, person, gangway) is some(kept)
+        and kept.latest_clock is some(latest) {
       any scan in @recorded {
-        scan.person == person and scan.gangway == gangway and scan.clock == kept.latest_clock
+        scan.person == person
+          and scan.gangway == gangway
+          and scan.clock == latest
+          and not is_set_aside(scan, @confirmations)
       }
     }
   }
@@ -65,19 +94,37 @@ pub fn Manifest.record(edit self, scan: Scan) {
     only_own_scans_count(self, old self, other)
   }
 
+  counts = not (@confirmations.get(scan.person) is some(confirmed) and confirmed.sets_aside(scan))
   edit sightings = @sightings.get_or_insert(scan.person, Map())
   if edit sightings.get(scan.gangway) is some(kept) {
     if kept.last.number < scan.number { kept.last = scan }
-    kept.latest_clock = max(kept.latest_clock, scan.clock)
+    if counts {
+      kept.latest_clock = max(kept.latest_clock else scan.clock, scan.clock)
+    }
   } else {
-    sightings[scan.gangway] = Sighting { last: scan, latest_clock: scan.clock }
+    sightings[scan.gangway] = Sighting {
+      last: scan,
+      latest_clock: if counts { scan.clock } else { none },
+    }
+  }
+
+  if scan.number > (@arrived.value.get(scan.gangway) else 0) {
+    @arrived.edit_value(highest => { highest[scan.gangway] = scan.number })
   }
 
   @recorded = proof_only(@recorded + [scan])
 }
 
+// The officer says where someone is at this moment of ship's time.
+pub fn Manifest.confirm(edit self, person: Person, direction: Direction, at: Moment) {
+  @confirmations[person] = Confirmation { direction, at, arrived: @arrived }
+  edit sightings = @sightings.get_or_insert(person, Map())
+  for _, edit kept in sightings { kept.latest_clock = none }
+}
+
 proof fn only_own_scans_count(a: Manifest, b: Manifest, person: Person) {
   claim if identical(a.sightings.get(person), b.sightings.get(person))
+      and identical(a.confirmations.get(person), b.confirmations.get(person))
       and identical(a.wrong_clocks, b.wrong_clocks) {
     a.presence(person) == b.presence(person)
   }
@@ -91,11 +138,20 @@ pub fn Manifest.distrust_clock(edit self, gangway: Gangway) {
   @wrong_clocks.add(gangway)
 }
 
-// Whether `last` may really have been its person's last scan, for all that the recorded scans show.
-// Two clocks that are each within 5 seconds of ship's time can differ by 10.
+pub spec fn Manifest.counts(self, scan: Scan) -> Bool { not is_set_aside(scan, @confirmations) }
+
+// Whether `last` may really have come after its person's other scans and their confirmation, for
+// all that's recorded. Two clocks that are each within 5 seconds of ship's time can differ by 10.
 pub spec fn Manifest.may_be_last(self, last: Scan) -> Bool {
+  if not @counts(last) { return false }
+  if @confirmations.get(last.person) is some(confirmed)
+      and confirmed.at - last.clock > 5s
+      and not @wrong_clocks.has(last.gangway) {
+    return false
+  }
+
   every other in @recorded {
-    if other.person == last.person and other != last {
+    if other.person == last.person and other != last and @counts(other) {
       if other.gangway == last.gangway {
         other.number < last.number
       } else {
@@ -103,6 +159,19 @@ pub spec fn Manifest.may_be_last(self, last: Scan) -> Bool {
           or @wrong_clocks.has(other.gangway)
           or @wrong_clocks.has(last.gangway)
       }
+    }
+  }
+}
+
+pub spec fn Manifest.is_confirmed(self, person: Person, direction: Direction) -> Bool {
+  @confirmations.has(person) and @confirmations[person].direction == direction
+}
+
+// Whether the person has a confirmation that may really have come after all of their scans.
+pub spec fn Manifest.confirmation_may_be_last(self, person: Person) -> Bool {
+  @confirmations.has(person) and every scan in @recorded {
+    if scan.person == person and @counts(scan) {
+      scan.clock - @confirmations[person].at <= 5s or @wrong_clocks.has(scan.gangway)
     }
   }
 }
@@ -122,29 +191,34 @@ pub fn Manifest.presence(self, person: Person) -> Presence {
     }
   }
 
-  // Nobody is listed who wasn't scanned aboard.
+  // Nobody is listed who wasn't scanned or confirmed aboard.
   claim result == :ashore
+    or @is_confirmed(person, :boarding)
     or any scan in @recorded { scan.person == person and scan.direction == :boarding }
 
-  // Someone is flagged exactly when the scans that may have been their last disagree. If the clocks
-  // leave no such scan, one of them is wrong, and each gangway's last scan counts.
+  // Someone is flagged exactly when the scans and the confirmation that may have been their last
+  // disagree. If the clocks leave none of those, one of them is wrong, and the confirmation and
+  // each gangway's last scan count.
   claim if @has_unique_numbers() {
     if @may_have_ended(person, :boarding) or @may_have_ended(person, :leaving) {
       is_verdict(result, @may_have_ended(person, :boarding), @may_have_ended(person, :leaving))
     } else {
       is_verdict(
         result,
-        @ended_at_a_gangway(person, :boarding),
-        @ended_at_a_gangway(person, :leaving),
+        @is_confirmed(person, :boarding) or @ended_at_a_gangway(person, :boarding),
+        @is_confirmed(person, :leaving) or @ended_at_a_gangway(person, :leaving),
       )
     }
   }
 
-  if not @has_last_scan(person, :boarding) { return :ashore }
-  if not @has_last_scan(person, :leaving) { return :aboard }
+  confirmed = @confirmations.get(person)?.direction
+  if confirmed != :boarding and not @has_last_scan(person, :boarding) { return :ashore }
+  if confirmed != :leaving and not @has_last_scan(person, :leaving) { return :aboard }
 
-  may_be_aboard = @may_end_with(person, :boarding)
-  if may_be_aboard == @may_end_with(person, :leaving) { return :flagged }
+  standing = if @may_end_with_confirmation(person) { confirmed } else { none }
+  may_be_aboard = standing == :boarding or @may_end_with(person, :boarding)
+  may_be_ashore = standing == :leaving or @may_end_with(person, :leaving)
+  if may_be_aboard == may_be_ashore { return :flagged }
   if may_be_aboard { :aboard } else { :ashore }
 }
 
@@ -153,6 +227,7 @@ pub proof fn arrival_order_is_ignored(a: Manifest, b: Manifest, person: Person) 
   require every scan in a.recorded { b.recorded.has(scan) }
   require every scan in b.recorded { a.recorded.has(scan) }
   require a.wrong_clocks == b.wrong_clocks and a.has_unique_numbers()
+  require identical(a.confirmations.get(person), b.confirmations.get(person))
 
   claim a.presence(person) == b.presence(person)
 
@@ -184,6 +259,11 @@ pub spec fn Manifest.has_unique_numbers(self) -> Bool {
 }
 
 pub spec fn Manifest.may_have_ended(self, person: Person, direction: Direction) -> Bool {
+  @scan_may_be_last(person, direction)
+    or (@is_confirmed(person, direction) and @confirmation_may_be_last(person))
+}
+
+pub spec fn Manifest.scan_may_be_last(self, person: Person, direction: Direction) -> Bool {
   any last in @recorded {
     last.person == person and last.direction == direction and @may_be_last(last)
   }
@@ -191,15 +271,24 @@ pub spec fn Manifest.may_have_ended(self, person: Person, direction: Direction) 
 
 pub spec fn Manifest.ended_at_a_gangway(self, person: Person, direction: Direction) -> Bool {
   any last in @recorded {
-    last.person == person and last.direction == direction and every other in @recorded {
-      if other.person == person and other.gangway == last.gangway { other.number <= last.number }
-    }
+    last.person == person
+      and last.direction == direction
+      and @counts(last)
+      and every other in @recorded {
+        if other.person == person and other.gangway == last.gangway { other.number <= last.number }
+      }
   }
 }
 
 pub spec fn Manifest.is_clearly_last(self, last: Scan) -> Bool {
+  if not @counts(last) { return false }
+  if @confirmations.get(last.person) is some(confirmed)
+      and (last.clock - confirmed.at <= 5s or @wrong_clocks.has(last.gangway)) {
+    return false
+  }
+
   every other in @recorded {
-    if other.person == last.person and other != last {
+    if other.person == last.person and other != last and @counts(other) {
       if other.gangway == last.gangway {
         other.number < last.number
       } else {
@@ -211,36 +300,61 @@ pub spec fn Manifest.is_clearly_last(self, last: Scan) -> Bool {
   }
 }
 
-// Whether this person's last scan at some gangway was in this direction.
+// Whether this person's last scan at some gangway was in this direction, and isn't set aside.
 fn Manifest.has_last_scan(self, person: Person, direction: Direction) -> Bool {
   claim if result { @ended_at_a_gangway(person, direction) }
   claim if @has_unique_numbers() and @ended_at_a_gangway(person, direction) { result }
-  claim if @may_have_ended(person, direction) { result }
+  claim if @scan_may_be_last(person, direction) { result }
 
   sightings = @sightings.get(person) else return false
-  sightings.any((_, kept) => kept.last.direction == direction)
+  sightings.any((_, kept) => kept.ends_with(direction))
 }
 
-// Whether this person's last scan of all may have been in this direction.
+// Whether a scan in this direction may have come after all else that's known of this person.
 fn Manifest.may_end_with(self, person: Person, direction: Direction) -> Bool {
-  claim if @may_have_ended(person, direction) { result }
-  claim if @has_unique_numbers() and result { @may_have_ended(person, direction) }
+  claim if @scan_may_be_last(person, direction) { result }
+  claim if @has_unique_numbers() and result { @scan_may_be_last(person, direction) }
 
   sightings = @sightings.get(person) else return false
   sightings.any((_, kept) => {
-    kept.last.direction == direction
+    kept.ends_with(direction)
+      and not @is_clearly_before_confirmation(kept.last)
       and not sightings.any((_, other) => @is_clearly_before(kept.last, other))
   })
 }
 
+// Whether this person has a confirmation, and none of their scans is clearly after it.
+fn Manifest.may_end_with_confirmation(self, person: Person) -> Bool {
+  claim result == @confirmation_may_be_last(person)
+
+  confirmed = @confirmations.get(person) else return false
+  sightings = @sightings.get(person) else return true
+  not sightings.any((gangway, kept) => {
+    kept.latest_clock is some(latest)
+      and latest - confirmed.at > clock_tolerance
+      and not @wrong_clocks.has(gangway)
+  })
+}
+
+fn Sighting.ends_with(self, direction: Direction) -> Bool {
+  @latest_clock is not none and @last.direction == direction
+}
+
+fn Manifest.is_clearly_before_confirmation(self, scan: Scan) -> Bool {
+  @confirmations.get(scan.person) is some(confirmed)
+    and confirmed.at - scan.clock > clock_tolerance
+    and not @wrong_clocks.has(scan.gangway)
+}
+
 fn Manifest.is_clearly_before(self, scan: Scan, other: Sighting) -> Bool {
   scan.gangway != other.last.gangway
-    and other.latest_clock - scan.clock > clock_tolerance * 2
+    and other.latest_clock is some(latest)
+    and latest - scan.clock > clock_tolerance * 2
     and not @wrong_clocks.has(scan.gangway)
     and not @wrong_clocks.has(other.last.gangway)
 }
 
-// Lists the people who have been scanned and have this presence, sorted by name.
+// Lists the people who have been scanned or confirmed and have this presence, sorted by name.
 pub fn Manifest.people(self, presence: Presence) -> List<Person> {
   claim every person in result { @presence(person) == presence }
   claim every scan in @recorded {

@@ -112,3 +112,59 @@ test "Ann is where she really is or flagged, however her scans arrive" (
   expect shown == ann_after(scans)
   expect shown == truth or (shown == :flagged and not is_clear)
 }
+
+// Ann is confirmed aboard at 1m, between these two lots of arrivals. Returns where she is then,
+// which has to be the same if the second lot arrives backward.
+fn confirmed_ann(before: [Scan], after: [Scan], wrong_clock: Gangway? = none) -> Presence {
+  var forward = Manifest.new()
+  for scan in before { forward.record(scan) }
+  if wrong_clock is some(gangway) { forward.distrust_clock(gangway) }
+  forward.confirm("ann", :boarding, Moment.epoch() + 1m)
+  expect forward.presence("ann") == :aboard and forward.people(:aboard).has("ann")
+
+  var backward = copy forward
+  for scan in after { forward.record(scan) }
+  for scan in reverse after { backward.record(scan) }
+  expect forward.presence("ann") == backward.presence("ann")
+  forward.presence("ann")
+}
+
+test "a confirmation sets aside scans up to anyone's highest number, whatever their clocks say" {
+  bo = Scan { ..scan_of_ann(aft, 2, :boarding, 0s), person: "bo" }
+  off = scan_of_ann(aft, 1, :leaving, each(0s, 1m, 1h))
+  expect confirmed_ann([off], [off]) == :aboard
+  expect confirmed_ann([bo], [off], wrong_clock: each(fore, aft)) == :aboard
+  expect confirmed_ann([bo], [off, scan_of_ann(aft, 3, :leaving, 1h)]) == :ashore
+  expect confirmed_ann([bo], [off, scan_of_ann(fore, 1, :leaving, 1h)]) == :ashore
+}
+
+test "another scan is ordered against a confirmation by a trusted clock that's over 5 seconds off" {
+  (at, shown) = each(
+    (54999ms, Presence.aboard),
+    (55s, Presence.flagged),
+    (65s, Presence.flagged),
+    (65001ms, Presence.ashore),
+  )
+  expect confirmed_ann([], [scan_of_ann(aft, 1, :leaving, at)]) == shown
+  expect confirmed_ann([], [scan_of_ann(aft, 1, :leaving, at)], wrong_clock: aft) == :flagged
+  expect confirmed_ann([], [scan_of_ann(aft, 1, :boarding, at)], each(fore, aft)) == :aboard
+}
+
+test "the time of a scan that's set aside orders nothing" {
+  aside = scan_of_ann(aft, 1, :leaving, 1h)
+  expect confirmed_ann([aside], [aside, scan_of_ann(aft, 2, :leaving, 1m)]) == :flagged
+  later = [scan_of_ann(aft, 2, :boarding, 2m), scan_of_ann(fore, 1, :leaving, 3m)]
+  expect confirmed_ann([aside], later) == :ashore
+}
+
+test "a scan is after a confirmation if an earlier one at its gangway clearly is" {
+  scans = [scan_of_ann(aft, 1, :boarding, 66s), scan_of_ann(aft, 2, :leaving, 58s)]
+  expect confirmed_ann([], scans) == :ashore
+}
+
+test "only the latest confirmation counts" {
+  var manifest = Manifest.new()
+  manifest.confirm("ann", :boarding, Moment.epoch())
+  manifest.confirm("ann", :leaving, Moment.epoch())
+  expect manifest.people(:ashore) == ["ann"] and manifest.people(:aboard).is_empty()
+}
