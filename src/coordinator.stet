@@ -4,7 +4,9 @@
 // before it sends another poll or shows the seal. `recover` replays that journal.
 import ./account { Account }
 import ./manifest { Manifest }
-import ./protocol { Gangway, Person, Poll, Report, RequestNumber, clock_tolerance, is_on_time }
+import ./protocol {
+  Direction, Gangway, Person, Poll, Report, RequestNumber, clock_tolerance, is_on_time,
+}
 
 pub type Seal = unasked | pending | sealed | void
 
@@ -12,6 +14,10 @@ pub type Coordinator {
   pub readonly accounts: List<Account>,  // one for each gangway
   pub readonly request: RequestNumber? = none,
   pub readonly manifest: Manifest = Manifest.new(),
+
+  // What confirmations have changed since the officer's latest request.
+  pub readonly found_aboard: Set<Person> = Set(),  // who had been shown ashore
+  pub readonly found_ashore_count: Size = 0,       // how often someone had been shown aboard
 }
   // Every scan that has arrived is in the manifest.
   claim every account in @accounts {
@@ -19,6 +25,7 @@ pub type Coordinator {
   }
 
   claim @request is not none or every account in @accounts { account.final is none }
+  claim @request is not none or (@found_aboard.is_empty() and @found_ashore_count == 0)
 
 pub fn Coordinator.new(gangway_count: Size) -> Coordinator {
   claim result.accounts.size == gangway_count and result.seal() == :unasked
@@ -32,15 +39,16 @@ pub fn Coordinator.seal(self) -> Seal {
   // It's sealed exactly when every device has answered, every scan up to its final number has
   // arrived, and no later boarding is known.
   claim (result == :sealed)
-    == (@request is not none and every account in @accounts {
+    == (@request is not none and @found_aboard.is_empty() and every account in @accounts {
       account.final is some(final)
         and account.last_boarding <= final
         and every number in 1..=final { account.scans.has(number) }
     })
 
-  claim (result == :void) == any account in @accounts {
-    account.final is some(final) and account.last_boarding > final
-  }
+  claim (result == :void)
+    == (not @found_aboard.is_empty() or any account in @accounts {
+      account.final is some(final) and account.last_boarding > final
+    })
 
   // The ship never sails on a seal that leaves out a boarding whose scan has arrived.
   claim if result == :sealed {
@@ -52,6 +60,7 @@ pub fn Coordinator.seal(self) -> Seal {
   }
 
   if @request is none { return :unasked }
+  if not @found_aboard.is_empty() { return :void }
   if @accounts.any(account => account.has_later_boarding()) { return :void }
   if @accounts.all(account => account.is_complete()) { :sealed } else { :pending }
 }
@@ -68,6 +77,19 @@ fn Coordinator.ask_for_seal(edit self) {
 
   @request = (@request else 0) + 1
   for edit account in @accounts { account.forget_answer() }
+  @found_aboard.clear()
+  @found_ashore_count = 0
+}
+
+// The officer says where someone is. They're then shown there, so a repeat changes nothing.
+fn Coordinator.confirm(edit self, person: Person, direction: Direction, at: Moment) {
+  if @request is not none {
+    shown = @manifest.presence(person)
+    if shown is :ashore and direction is :boarding { @found_aboard.add(person) }
+    if shown is :aboard and direction is :leaving { @found_ashore_count += 1 }
+  }
+
+  @manifest.confirm(person, direction, at)
 }
 
 fn Coordinator.receive(edit self, report: Report) {
@@ -159,11 +181,14 @@ spec fn reading_is_explained(report: Report, now: Moment) -> Bool {
   }
 }
 
-pub type Event = seal_asked | arrived(report: Report, at: Moment)
+pub type Event =
+  | seal_asked
+  | confirmed(people: List<Person>, direction: Direction, at: Moment)
+  | arrived(report: Report, at: Moment)
 
 pub fn Coordinator.must_save(self, event: Event) -> Bool {
   match event {
-    :seal_asked => true
+    :seal_asked | :confirmed(_, _, _) => true
     :arrived(report, at) => @accounts[report.gangway].is_news(report, @request)
       or (shows_wrong_clock(report, at) and not @manifest.wrong_clocks.has(report.gangway))
   }
@@ -196,7 +221,8 @@ pub fn Coordinator.handle(edit self, event: Event) {
           and shows_wrong_clock(report, at)))
   }
 
-  // Someone's presence is changed only by a scan of their own, or by a clock that's newly caught.
+  // Someone's presence is changed only by a scan or a confirmation of their own, or by a clock
+  // that's newly caught.
   claim if event is :seal_asked { identical(@manifest, old @manifest) }
   claim if event is :arrived(report, _)
       and @manifest.wrong_clocks.size == (old @manifest).wrong_clocks.size {
@@ -207,6 +233,7 @@ pub fn Coordinator.handle(edit self, event: Event) {
 
   match event {
     :seal_asked => @ask_for_seal()
+    :confirmed(people, direction, at) => for person in people { @confirm(person, direction, at) }
     :arrived(report, at) => {
       @receive(report)
       if shows_wrong_clock(report, at) { @manifest.distrust_clock(report.gangway) }

@@ -91,6 +91,35 @@ test "a new request needs new answers" {
   expect coordinator.seal_after([answer_report(fore, 1, 2), answer_report(aft, 1, 2)]) == :sealed
 }
 
+test "finding someone aboard voids a seal or a request, until the next request" {
+  var coordinator = asked()
+  _ = coordinator.seal_after(complete_reports().first_items(each(1, 3)))
+  coordinator.handle(:confirmed(["zed", "ann", "zed"], :boarding, start))
+  coordinator.handle(:confirmed(["zed"], :leaving, start))
+  expect coordinator.seal_after(complete_reports()) == :void
+  expect coordinator.found_aboard.keys() == ["zed"]
+  coordinator.ask_for_seal()
+  expect coordinator.seal() == :pending and coordinator.found_ashore_count == 0
+}
+
+test "finding someone ashore counts once, and the seal stands" {
+  var coordinator = asked()
+  expect coordinator.seal_after(complete_reports()) == :sealed
+  coordinator.handle(:confirmed(["ann", "zed", "ann"], :leaving, start))
+  expect coordinator.seal() == :sealed and coordinator.found_ashore_count == 1
+}
+
+test "confirming a flagged person, or anyone before a request, does nothing to the seal" {
+  var coordinator = Coordinator.new(2)
+  coordinator.handle(:confirmed(["zed"], :boarding, start))
+  expect coordinator.seal() == :unasked
+  coordinator.ask_for_seal()
+  expect coordinator.seal_after(complete_reports() + [scan_report(aft, 1, :leaving)]) == :sealed
+  expect coordinator.manifest.presence("ann") == :flagged
+  coordinator.handle(:confirmed(["ann"], each(Direction.all), start))
+  expect coordinator.seal() == :sealed and coordinator.found_ashore_count == 0
+}
+
 // A reply to a poll that was sent at the start.
 fn clock_report(gangway: Gangway, clock: Duration) -> Report {
   reading = ClockReading { poll_sent_at: start, clock: start + clock }
@@ -119,6 +148,7 @@ type Happening =
   | scan(Side, Small, Direction)
   | answer(Side, final: Small, request: Small)
   | clock(Side, Duration)
+  | confirm(Direction)
 
 test "a coordinator that crashes comes back as it was" (happenings: List<Happening>) {
   var coordinator = Coordinator.new(2), journal = List<Event>()
@@ -128,6 +158,7 @@ test "a coordinator that crashes comes back as it was" (happenings: List<Happeni
       :scan(side, number, direction) => :arrived(scan_report(side, number, direction), start)
       :answer(side, final, request) => :arrived(answer_report(side, final - 1, request), start)
       :clock(side, clock) => :arrived(clock_report(side, clock), start)
+      :confirm(direction) => :confirmed(["ann", "bo"], direction, start)
     }
 
     if coordinator.must_save(event) { journal.push(event) }
@@ -136,6 +167,8 @@ test "a coordinator that crashes comes back as it was" (happenings: List<Happeni
     recovered = Coordinator.recover(2, journal)
     expect recovered.accounts == coordinator.accounts and recovered.request == coordinator.request
     expect recovered.manifest.wrong_clocks == coordinator.manifest.wrong_clocks
+    expect recovered.found_aboard == coordinator.found_aboard
+    expect recovered.found_ashore_count == coordinator.found_ashore_count
     expect recovered.seal() == coordinator.seal()
     expect recovered.manifest.presence("ann") == coordinator.manifest.presence("ann")
   }

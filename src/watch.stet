@@ -37,6 +37,10 @@ pub fn Watch.new(coordinator: Coordinator) -> Watch {
 
 // The coordinator has just handled this event.
 pub fn Watch.note(edit self, event: Event, coordinator: Coordinator) {
+  if event is :confirmed(people, _, _) {
+    for person in people { @flagged.swap_remove(person) }
+  }
+
   :arrived(report, at) = event else return
   @contacts[report.gangway].note_report(report, at)
 
@@ -67,6 +71,7 @@ pub fn Watch.status(self, coordinator: Coordinator) -> (Seal, Warnings) {
     if not contact.is_in_touch { out_of_touch.push(gangway) }
   }
 
-  later_leavings = coordinator.accounts.sum(account => account.later_scan_count())
+  later_leavings =
+    coordinator.accounts.sum(account => account.later_scan_count()) + coordinator.found_ashore_count
   (seal, Warnings { flagged: @flagged.size, later_leavings, out_of_touch })
 }
