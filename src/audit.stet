@@ -31,12 +31,21 @@ data Crossing {
   last_boarding: Int,  // the number of this gangway's last boarding, up to and including this
 }
 
-// One person's crossings at one gangway, of those whose scans have arrived.
+// One person's crossings at one gangway, of those whose scans have arrived and aren't set aside.
 data Visits { gangway: Gangway, last: Crossing, highest_clock: Moment }
+
+data Confirmation {
+  direction: Direction,
+  at: Moment,
+  number: Int,            // among all confirmations, from 1
+  crossings_before: Int,  // at all gangways
+}
 
 data History {
   crossings: List<Crossing> = [],
   unarrived: Set<Int> = Set(),
+  // For each crossing, how many confirmations came before its scan or a later one first arrived.
+  confirmations_before_known: List<Int> = [],
   heard_up_to: Int = 0,  // how many had been made when the newest report to arrive was sent
   count_when_asked: Int = 0,
   final: Int? = none,
@@ -54,7 +63,11 @@ pub type Audit {
   histories: List<History>,
   crossing_count: Int = 0,
   visits: Map<Person, List<Visits>> = Map(),
+  confirmation_count: Int = 0,
+  confirmations: Map<Person, Confirmation> = Map(),  // each person's latest
   request_count: Int = 0,
+  was_anyone_found_aboard: Bool = false,  // since the latest request
+  found_ashore_count: Int = 0,            // likewise
   was_void: Bool = false,
   people_in_doubt: Set<Person> = Set(),
   last_round: Moment = Moment.epoch(),
@@ -110,9 +123,35 @@ pub fn Audit.has_jumped(self, gangway: Gangway) -> Bool { @histories[gangway].ha
 pub fn Audit.note_request(edit self) {
   @request_count += 1
   @was_void = false
+  @was_anyone_found_aboard = false
+  @found_ashore_count = 0
   for edit history in @histories {
     history.count_when_asked = history.crossings.size
     history.final = none
+  }
+}
+
+// The coordinator has saved this, and it's taken as the truth.
+pub fn Audit.note_confirmation(edit self, people: [Person], direction: Direction, now: Moment) {
+  @confirmation_count += 1
+  for person in Set.of(people) {
+    if @request_count > 0 and not @may_end_with(person, direction) {
+      if direction is :boarding {
+        @was_anyone_found_aboard = true
+      } else {
+        @found_ashore_count += 1
+      }
+    }
+
+    @confirmations[person] = Confirmation {
+      direction,
+      at: now,
+      number: @confirmation_count,
+      crossings_before: @crossing_count,
+    }
+
+    @visits[person] = []
+    @people_in_doubt.swap_remove(person)
   }
 }
 
@@ -163,6 +202,10 @@ pub fn Audit.note_arrival(
       }
 
       if not history.unarrived.swap_remove(scan.number) { return none }
+      history.confirmations_before_known.grow_to(scan.number, @confirmation_count)
+      is_set_aside = @confirmations.get(scan.person) is some(confirmed)
+        and history.confirmations_before_known[scan.number - 1] < confirmed.number
+      if is_set_aside { return none }
       add_visit(edit @visits.get_or_insert(scan.person, []), report.gangway, crossing)
       @review_doubt(scan.person)
     }
@@ -178,7 +221,7 @@ fn Audit.catch_clock(edit self, gangway: Gangway) {
 }
 
 fn Audit.review_doubt(edit self, person: Person) {
-  if @is_in_doubt(@visits[person]) {
+  if @is_in_doubt(person) {
     @people_in_doubt.add(person)
   } else {
     @people_in_doubt.swap_remove(person)
@@ -210,7 +253,8 @@ pub fn Audit.judge_clock(self, gangway: Gangway, is_distrusted: Bool) -> Breach?
 }
 
 pub fn Audit.judge_seal(edit self, seal: Seal) -> Breach? {
-  must_be_void = @histories.any(history => history.has_told_of_later_boarding())
+  must_be_void =
+    @was_anyone_found_aboard or @histories.any(history => history.has_told_of_later_boarding())
   if seal is :void {
     @was_void = true
     return if must_be_void { none } else { :seal_withheld }
@@ -230,7 +274,7 @@ pub fn Audit.judge_warnings(self, seal: Seal, shown: Warnings) -> Breach? {
     return if shown == Warnings {} { none } else { :warnings_wrong }
   }
 
-  var later_leavings = 0, out_of_touch = List<Gangway>()
+  var later_leavings = @found_ashore_count, out_of_touch = List<Gangway>()
   for gangway, history in @histories {
     final = history.final else return :sealed_early
     later_leavings += history.crossings.size - history.unarrived.size - final
@@ -244,28 +288,51 @@ pub fn Audit.judge_warnings(self, seal: Seal, shown: Warnings) -> Breach? {
   if is_right { none } else { :warnings_wrong }
 }
 
-// Someone is judged by the truly last of their scans that have arrived.
+// Someone is judged by the truly last of their confirmations and their scans that have arrived.
 pub fn Audit.judge_presence(self, person: Person, shown: Presence) -> Breach? {
   visits = @visits.get(person) else return if shown is :ashore { none } else { :wrong_side }
   if shown is :flagged {
-    return if @is_in_doubt(visits) { none } else { :needless_flag }
+    return if @is_in_doubt(person) { none } else { :needless_flag }
   }
 
-  is_aboard = visits.max_by(here => here.last.order)?.last.direction == :boarding
+  last = visits.max_by(here => here.last.order)?.last
+  is_aboard = if @confirmations.get(person) is some(confirmed)
+      and (last?.order else 0) <= confirmed.crossings_before {
+    confirmed.direction == :boarding
+  } else {
+    last?.direction == :boarding
+  }
+
   if (shown is :aboard) == is_aboard { none } else { :wrong_side }
 }
 
-// Whether the scans that may have been last disagree, going only by what the coordinator can know.
-fn Audit.is_in_doubt(self, visits: [Visits]) -> Bool {
-  possible = visits.filter(here => {
-    @histories[here.gangway].is_clock_caught or visits.all(there => {
-      there.gangway == here.gangway
-        or @histories[there.gangway].is_clock_caught
-        or there.highest_clock - tolerance <= here.last.clock + tolerance
-    })
-  })
+fn Audit.is_in_doubt(self, person: Person) -> Bool {
+  @may_end_with(person, :boarding) and @may_end_with(person, :leaving)
+}
 
-  possible.any(here => here.last.direction != possible[0].last.direction)
+// Whether someone may be on the side that this direction leads to, going only by what the
+// coordinator can know.
+fn Audit.may_end_with(self, person: Person, direction: Direction) -> Bool {
+  visits = @visits.get(person) else return direction is :leaving
+  confirmation = @confirmations.get(person)
+  if confirmation is some(confirmed)
+      and confirmed.direction == direction
+      and visits.all(there => @may_be_over_by(there, confirmed.at)) {
+    return true
+  }
+
+  visits.any(here => {
+    if here.last.direction != direction { return false }
+    if @histories[here.gangway].is_clock_caught { return true }
+    latest = here.last.clock + tolerance
+    if confirmation is some(confirmed) and latest < confirmed.at { return false }
+    visits.all(there => there.gangway == here.gangway or @may_be_over_by(there, latest))
+  })
+}
+
+// Whether all of these crossings may have happened by this moment of ship's time.
+fn Audit.may_be_over_by(self, visits: Visits, moment: Moment) -> Bool {
+  @histories[visits.gangway].is_clock_caught or visits.highest_clock - tolerance <= moment
 }
 
 pub fn Audit.people(self) -> List<Person> { @visits.keys() }

@@ -234,3 +234,53 @@ test "a device is in touch from a timely reply, until a restart or a round that 
   if each(true, false) { audit.note_round(start + 30s) } else { audit.note_coordinator_restart() }
   expect not audit.accepts_plain_seal()
 }
+
+test "a confirmation is the truth, until a later crossing's scan arrives" {
+  var audit = asked()
+  audit.note_confirmation(["ann"], :leaving, start)
+  expect audit.judge_presence("ann", :flagged) == :needless_flag
+  expect audit.scan_arrives(1, :boarding) is none
+  expect audit.judge_presence("ann", :aboard) == :wrong_side
+  expect audit.judge_presence("ann", each(:ashore, :flagged)) is none
+
+  audit.note_crossing("ann", :boarding, 0, start)
+  expect audit.scan_arrives(2, :boarding) is none
+  expect audit.judge_presence("ann", :ashore) == :wrong_side
+  expect audit.judge_presence("ann", :aboard) is none
+}
+
+test "a scan is a reason to doubt a confirmation only within 5 seconds of it" {
+  (at, is_close) = each((-5001ms, false), (-5s, true), (5s, true), (5001ms, false))
+  var audit = asked()
+  audit.note_confirmation(["ann"], :leaving, start + at)
+  expect audit.scan_arrives(1, :boarding) is none
+  expect (audit.judge_presence("ann", :flagged) is none) == is_close
+}
+
+test "a scan that's set aside is no reason for a flag, even if it arrives afterward" {
+  var audit = asked()
+  audit.note_crossing("ann", :boarding, 0, start)
+  expect audit.scan_arrives(2, :boarding) is none
+  audit.note_confirmation(["ann"], :leaving, start)
+  expect audit.scan_arrives(1, :boarding) is none
+  expect audit.judge_presence("ann", :flagged) == :needless_flag
+}
+
+test "someone found ashore has to be warned of, and someone found aboard has to void the seal" {
+  var audit = asked()
+  audit.answer_arrives(1, final: 1)
+  expect audit.scan_arrives(1, :boarding) is none
+  audit.note_confirmation(["ann"], :boarding, start)
+  audit.note_confirmation(["ann", "zed", "ann"], :leaving, start)
+  expect audit.judge_seal(:sealed) is none
+  due = Warnings { later_leavings: 1, out_of_touch: [0] }
+  expect audit.judge_warnings(:sealed, due) is none
+  expect audit.judge_warnings(:sealed, Warnings { ..due, later_leavings: each(0, 2) })
+    == :warnings_wrong
+
+  audit.note_confirmation([each("ann", "bo")], :boarding, start)
+  expect audit.judge_seal(:sealed) == :boarding_missed
+  expect audit.judge_seal(:void) is none
+  audit.note_request()
+  expect audit.judge_seal(:pending) is none
+}
