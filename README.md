@@ -52,6 +52,7 @@ word. Time passes only in `wait`, so nothing arrives until then. A NODE is a gan
 | `seed 7` | Decides which messages the faults strike. If it's given, it comes next. |
 | `board ann fore`, `leave ann aft` | Someone is scanned on or off. |
 | `seal` | The officer asks for a seal. |
+| `confirm aboard ann bo`, `confirm ashore cy` | The officer says where one or more people are now. |
 | `wait 30s` | Time passes. A message takes 10 ms, plus any delay. |
 | `show` | Prints the manifest, the seal, and its warnings or what stands in its way. |
 | `network loss 30 repeat 10 delay 20s` | Sets the percentages lost and repeated, and the longest delay. |

@@ -255,6 +255,168 @@ test "a restart puts every device out of touch, and a caught clock can flag some
   )
 }
 
+test "people found aboard void the seal, and are listed until the next request" with scenarios {
+  expect_transcript(
+    [
+      "gangways fore aft",
+      "board ann fore",
+      "board bo fore",
+      "wait 1m",
+      "leave bo aft",
+      "seal",
+      "wait 1s",
+      "confirm aboard zed ann bo",
+      "confirm ashore zed",
+      "crash coordinator",
+      "restart coordinator",
+      "board cy aft",
+      "clock fore 1m",
+      "wait 10s",
+      "show",
+      "seal",
+      "wait 1s",
+      "show",
+    ],
+    [
+      "[1m0s] seal pending",
+      "[1m0.02s] SEALED",
+      "[1m1s] seal VOID",
+      "[1m1s] coordinator crashed",
+      "[1m11s] manifest, seal VOID",
+      "  aft had a boarding after its final number, 1",
+      "  found aboard after the request: bo zed",
+      "  fore has a wrong clock",
+      "  aboard (3): ann bo cy",
+      "  ashore (1): zed",
+      "[1m11s] seal pending",
+      "[1m11.02s] SEALED",
+      "[1m12s] manifest, SEALED",
+      "  fore has a wrong clock",
+      "  aboard (3): ann bo cy",
+      "  ashore (1): zed",
+    ],
+  )
+}
+
+test "someone found ashore is a later leaving, even before the seal is granted" with scenarios {
+  expect_transcript(
+    [
+      "gangways fore aft",
+      "board ann fore",
+      "board bo fore",
+      "confirm aboard cy",
+      "wait 1m",
+      "seal",
+      "confirm ashore ann ann",
+      "wait 1s",
+      "confirm ashore ann di",
+      "leave cy aft",
+      "wait 1s",
+      "show",
+      "seal",
+      "wait 1s",
+      "disconnect aft",
+      "seal",
+      "wait 1s",
+      "confirm aboard ann",
+      "show",
+    ],
+    [
+      "[1m0s] seal pending",
+      "[1m0.02s] SEALED, but 1 later leaving",
+      "[1m1.01s] SEALED, but 2 later leavings",
+      "[1m2s] manifest, SEALED, but 2 later leavings",
+      "  aboard (1): bo",
+      "  ashore (3): ann cy di",
+      "[1m2s] seal pending",
+      "[1m2.02s] SEALED",
+      "[1m3s] seal pending",
+      "[1m4s] seal VOID",
+      "[1m4s] manifest, seal VOID",
+      "  aft hasn't answered",
+      "  found aboard after the request: ann",
+      "  aboard (2): ann bo",
+      "  ashore (2): cy di",
+    ],
+  )
+}
+
+test "a clock that's caught flags only those scanned since their confirmation" with scenarios {
+  expect_transcript(
+    [
+      "gangways fore aft",
+      "board ann fore",
+      "wait 1m",
+      "leave ann aft",
+      "wait 1m",
+      "confirm aboard ann bo",
+      "wait 1m",
+      "leave bo aft",
+      "seal",
+      "wait 1s",
+      "show",
+      "clock aft 1m",
+      "wait 5s",
+      "show",
+    ],
+    [
+      "[3m0s] seal pending",
+      "[3m0.02s] SEALED",
+      "[3m1s] manifest, SEALED",
+      "  aboard (1): ann",
+      "  ashore (1): bo",
+      "[3m5.02s] SEALED, but 1 flagged",
+      "[3m6s] manifest, SEALED, but 1 flagged",
+      "  aft has a wrong clock",
+      "  aboard (1): ann",
+      "  flagged (1): bo",
+    ],
+  )
+}
+
+test "a boarding that's set aside still voids the seal" with scenarios {
+  expect_transcript(
+    ["gangways fore", "seal", "wait 1s", "board ann fore", "wait 1s", "confirm ashore ann", "show"],
+    [
+      "[0s] seal pending",
+      "[20ms] SEALED",
+      "[1.01s] seal VOID",
+      "[2s] manifest, seal VOID",
+      "  fore had a boarding after its final number, 0",
+      "  aboard (0)",
+      "  ashore (1): ann",
+    ],
+  )
+}
+
+test "a confirmation that was saved just before a crash voids the seal" with scenarios {
+  expect_transcript(
+    [
+      "gangways fore",
+      "seal",
+      "wait 1s",
+      "crash coordinator before sending",
+      "confirm aboard ann",
+      "wait 1s",
+      "restart coordinator",
+    ],
+    ["[0s] seal pending", "[20ms] SEALED", "[1s] coordinator crashed", "[2s] seal VOID"],
+  )
+}
+
+test "a confirmation with no name is a bad script" with scenarios {
+  with_tool(() => {
+    expect run_command(
+      "run",
+      input: "gangways fore aft\nconfirm aboard ann\nshow\nconfirm aboard\n",
+    )
+      == CommandResult {
+        exit_code: 2,
+        stderr: "gangway: line 4: this isn't a command: confirm aboard\n",
+      }
+  })
+}
+
 test "a large count in a warning is written in plain digits" with scenarios {
   leavings = List.filled(1000, "leave ann fore").join("\n")
   with_tool(() => {

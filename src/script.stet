@@ -72,6 +72,8 @@ fn Script.parse_step(self, words: [Str]) -> Step {
     ["board", person, name] => :cross(parse_name(person), :boarding, @gangway(name))
     ["leave", person, name] => :cross(parse_name(person), :leaving, @gangway(name))
     ["seal"] => :ask_for_seal
+    ["confirm", "aboard", _, ..] => :confirm(words[2..].map(parse_name), :boarding)
+    ["confirm", "ashore", _, ..] => :confirm(words[2..].map(parse_name), :leaving)
     ["wait", span] => :wait(parse_span(span))
     ["network", "loss", loss, "repeat", repeat, "delay", delay] => :set_faults(Faults {
       loss: parse_percent(loss),
@@ -147,6 +149,8 @@ fn Script.step_source(self, step: Step) -> Text {
     :cross(person, :boarding, gangway) => "board {person} {@gangways[gangway]}"
     :cross(person, :leaving, gangway) => "leave {person} {@gangways[gangway]}"
     :ask_for_seal => "seal"
+    :confirm(people, :boarding) => "confirm aboard {people.join(" ")}"
+    :confirm(people, :leaving) => "confirm ashore {people.join(" ")}"
     :wait(span) => "wait {time.format_duration(span)}"
     :set_faults(faults) =>
       "network loss {faults.loss} repeat {faults.repeat} delay {time.format_duration(faults.delay)}"

@@ -23,6 +23,8 @@ fn step_of(line: Str) -> Step? {
 test "each command is read" {
   expect step_of("leave ann fore") == :cross("ann", :leaving, 0)
   expect step_of("seal") == :ask_for_seal
+  expect step_of("confirm aboard ann bo # muster") == :confirm(["ann", "bo"], :boarding)
+  expect step_of("confirm ashore aboard") == :confirm(["aboard"], :leaving)
   expect step_of("wait 1m30s") == :wait(90s)
   expect step_of("network loss 30 repeat 10 delay 2s")
     == :set_faults(Faults { loss: 30, repeat: 10, delay: 2s })
@@ -54,6 +56,9 @@ test "a mistake is reported with its line" {
     ("board ann", "this isn't a command: board ann"),
     ("board ann aft", "there's no gangway called aft"),
     ("board a\u{1b}nn fore", "a name can't have a control character in it"),
+    ("confirm ashore #ann", "this isn't a command: confirm ashore"),
+    ("confirm flagged ann", "this isn't a command: confirm flagged ann"),
+    ("confirm aboard bo a\u{1b}nn", "a name can't have a control character in it"),
     ("wait soon", "soon isn't a time such as 30s or 2m"),
     ("wait -1s", "-1s is negative"),
     ("network loss 101 repeat 0 delay 0s", "101 isn't a percentage from 0 to 100"),

@@ -16,6 +16,7 @@ pub type Node = coordinator | device(Gangway)
 pub type Step =
   | cross(Person, Direction, Gangway)
   | ask_for_seal
+  | confirm(List<Person>, Direction)
   | wait(Span)
   | set_faults(Faults)
   | set_link(Gangway, Link)
@@ -31,6 +32,7 @@ pub type Notice =
   | crashed(Node)
   | not_scanned(Person, Gangway)
   | not_asked
+  | not_confirmed
   | breached(Breach)
 
 pub type Ship {
@@ -67,6 +69,7 @@ pub fn Ship.run(edit self, step: Step) -> List<(Moment, Notice)> {
   match step {
     :cross(person, direction, gangway) => @cross(person, direction, gangway)
     :ask_for_seal => @ask_for_seal()
+    :confirm(people, direction) => @confirm(people, direction)
     :wait(span) => @wait_until(@now + span)
     :set_faults(faults) => @network.faults = faults
     :set_link(gangway, link) => @network.links[gangway] = link
@@ -100,6 +103,13 @@ fn Ship.ask_for_seal(edit self) {
   @audit.note_request()
   @show_seal(even_if_unchanged: true)
   @send_polls()
+}
+
+fn Ship.confirm(edit self, people: [Person], direction: Direction) {
+  if not @tell_coordinator(:confirmed(people, direction, @now)) { return @notice(:not_confirmed) }
+  @audit.note_confirmation(people, direction, @now)
+  for person in people { @judge_presence(person) }
+  @show_seal()
 }
 
 fn Ship.wait_until(edit self, end: Moment) {

@@ -64,6 +64,7 @@ fn describe_notice(notice: Notice, script: Script) -> Text {
     :not_scanned(person, gangway) =>
       "{person} can't cross, since {script.gangways[gangway]} is down"
     :not_asked => "no seal can be requested, since the coordinator is down"
+    :not_confirmed => "nobody can be confirmed, since the coordinator is down"
     :breached(breach) => "RULE BROKEN: {breach.description}"
   }
 }
@@ -74,6 +75,11 @@ fn describe_manifest(coordinator: Coordinator, script: Script) -> Text {
     for gangway, account in coordinator.accounts {
       if obstacle(account) is some(reason) { text.add("  {script.gangways[gangway]} {reason}\n") }
     }
+  }
+
+  if not coordinator.found_aboard.is_empty() {
+    found = coordinator.found_aboard.keys().sorted()
+    text.add("  found aboard after the request: {found.join(" ")}\n")
   }
 
   for gangway, name in script.gangways {
