@@ -55,6 +55,7 @@ word. Time passes only in `wait`, so nothing arrives until then. A NODE is a gan
 | `confirm aboard ann bo`, `confirm ashore cy` | The officer says where one or more people are now. |
 | `wait 30s` | Time passes. A message takes 10 ms, plus any delay. |
 | `show` | Prints the manifest, the seal, and its warnings or what stands in its way. |
+| `trace ann` | Prints where someone is shown, their highest-numbered scan from each gangway, and their latest confirmation. |
 | `network loss 30 repeat 10 delay 20s` | Sets the percentages lost and repeated, and the longest delay. |
 | `disconnect fore`, `connect fore` | Messages sent to or from a device are lost, or get through again. |
 | `hold fore` | Reports that it sends before its next `connect` or `disconnect` are kept back. |

@@ -417,6 +417,187 @@ test "a confirmation with no name is a bad script" with scenarios {
   })
 }
 
+test "a trace shows why someone is flagged, and a confirmation clears the flag" with scenarios {
+  expect_transcript(
+    [
+      "gangways fore aft",
+      "board ann fore",
+      "board bo aft",
+      "board cy fore",
+      "wait 1m",
+      "leave ann aft",
+      "leave bo fore",
+      "wait 1m",
+      "board ann fore",
+      "clock aft 7s",
+      "wait 10s",
+      "clock aft 0s",
+      "seal",
+      "wait 1s",
+      "trace ann",
+      "confirm aboard ann cy ann",
+      "wait 1s",
+      "confirm ashore bo",
+      "trace bo",
+      "trace zed",
+      "show",
+    ],
+    [
+      "[2m10s] seal pending",
+      "[2m10.02s] SEALED, but 2 flagged",
+      "[2m11s] ann is flagged",
+      "  boarded fore, scan 4, clock 2m0s",
+      "  left aft, scan 2, wrong clock 1m0s",
+      "[2m11s] SEALED, but 1 flagged",
+      "[2m12s] SEALED",
+      "[2m12s] bo is ashore",
+      "  left fore, scan 3, clock 1m0s",
+      "  boarded aft, scan 1, wrong clock 0s",
+      "  confirmed ashore at 2m12s",
+      "[2m12s] zed is ashore",
+      "[2m12s] manifest, SEALED",
+      "  aft has a wrong clock",
+      "  aboard (2): ann cy",
+      "  ashore (1): bo",
+    ],
+  )
+}
+
+test "scans that arrive after a confirmation are ordered against it by their clocks"
+    with scenarios {
+  expect_transcript(
+    [
+      "gangways fore aft",
+      "disconnect aft",
+      "wait 54999ms",
+      "leave ann aft",
+      "wait 1ms",
+      "leave bo aft",
+      "board eve aft",
+      "wait 5s",
+      "confirm aboard ann bo cy di eve",
+      "wait 5s",
+      "leave cy aft",
+      "wait 1ms",
+      "leave di aft",
+      "wait 999ms",
+      "show",
+      "connect aft",
+      "wait 5s",
+      "show",
+      "trace di",
+    ],
+    [
+      "[1m6s] manifest, no seal requested",
+      "  aboard (5): ann bo cy di eve",
+      "[1m11s] manifest, no seal requested",
+      "  aboard (2): ann eve",
+      "  ashore (1): di",
+      "  flagged (2): bo cy",
+      "[1m11s] di is ashore",
+      "  left aft, scan 5, clock 1m5.001s",
+      "  confirmed aboard at 1m0s",
+    ],
+  )
+}
+
+test "a confirmation sets aside a held scan that a later one has overtaken" with scenarios {
+  expect_transcript(
+    [
+      "gangways fore aft",
+      "wait 1m",
+      "clock aft 1h",
+      "hold aft",
+      "leave ann aft",
+      "connect aft",
+      "board bo aft",
+      "hold aft",
+      "leave cy aft",
+      "wait 1s",
+      "confirm aboard ann cy",
+      "release aft",
+      "connect aft",
+      "wait 1s",
+      "show",
+      "trace ann",
+      "confirm aboard cy",
+      "wait 1m",
+      "leave bo aft",
+      "wait 1s",
+      "show",
+    ],
+    [
+      "[1m2s] manifest, no seal requested",
+      "  aft has a wrong clock",
+      "  aboard (2): ann bo",
+      "  flagged (1): cy",
+      "[1m2s] ann is aboard",
+      "  left aft, scan 1, wrong clock 1h1m0s",
+      "  confirmed aboard at 1m1s",
+      "[2m3s] manifest, no seal requested",
+      "  aft has a wrong clock",
+      "  aboard (2): ann cy",
+      "  ashore (1): bo",
+    ],
+  )
+}
+
+test "a crash keeps all of a confirmation or none of it" with scenarios {
+  expect_transcript(
+    [
+      "gangways fore aft",
+      "board ann fore",
+      "leave ann aft",
+      "board bo fore",
+      "leave bo aft",
+      "wait 1s",
+      "crash coordinator before saving",
+      "confirm aboard ann bo",
+      "confirm ashore cy",
+      "trace ann",
+      "restart coordinator",
+      "show",
+      "crash coordinator before sending",
+      "confirm aboard ann bo",
+      "wait 1s",
+      "restart coordinator",
+      "show",
+      "trace bo",
+    ],
+    [
+      "[1s] coordinator crashed",
+      "[1s] nobody can be confirmed, since the coordinator is down",
+      "[1s] nobody can be confirmed, since the coordinator is down",
+      "[1s] no manifest, since the coordinator is down",
+      "[1s] manifest, no seal requested",
+      "  aboard (0)",
+      "  flagged (2): ann bo",
+      "[1s] coordinator crashed",
+      "[2s] manifest, no seal requested",
+      "  aboard (2): ann bo",
+      "[2s] bo is aboard",
+      "  boarded fore, scan 2, clock 0s",
+      "  left aft, scan 2, clock 0s",
+      "  confirmed aboard at 1s",
+    ],
+  )
+}
+
+test "a trace goes by the order of the gangways, and can show a time before the start"
+    with scenarios {
+  expect_transcript(
+    [
+      "gangways fore aft", "clock aft -1500ms", "board ann aft", "wait 1m", "leave ann fore",
+      "wait 1s", "trace ann",
+    ],
+    [
+      "[1m1s] ann is ashore",
+      "  left fore, scan 1, clock 1m0s",
+      "  boarded aft, scan 1, clock -1.5s",
+    ],
+  )
+}
+
 test "a large count in a warning is written in plain digits" with scenarios {
   leavings = List.filled(1000, "leave ann fore").join("\n")
   with_tool(() => {

@@ -366,3 +366,9 @@ pub fn Manifest.people(self, presence: Presence) -> List<Person> {
 
   @sightings.keys().filter(person => @presence(person) == presence).sorted()
 }
+
+// Lists this person's highest-numbered scan at each gangway that has one, set aside or not.
+pub fn Manifest.last_scans(self, person: Person) -> List<Scan> {
+  sightings = @sightings.get(person) else return []
+  sightings.map((_, kept) => kept.last).sorted_by(scan => scan.gangway)
+}

@@ -1,10 +1,10 @@
 // Reads and writes scripts, which say what happens on the ship. README.md lists the commands.
 import time
 import ./network { Faults, Percent, Span }
-import ./protocol { Gangway }
+import ./protocol { Gangway, Person }
 import ./ship { Node, Step }
 
-pub type Command = step(Step) | show
+pub type Command = step(Step) | show | trace(Person)
 
 pub data Script {
   gangways: List<Text>,  // their names
@@ -63,6 +63,7 @@ fn Script.add_line(edit self, words: [Str]) {
       @seed = number.to_int() else fail BadLine { message: "{number} isn't a whole number" }
     }
     ["show"] => @commands.push(:show)
+    ["trace", person] => @commands.push(:trace(parse_name(person)))
     else => @commands.push(:step(@parse_step(words)))
   }
 }
@@ -138,6 +139,7 @@ pub fn Script.source(self) -> Text {
     text.add(match command {
       :step(step) => "{@step_source(step)}\n"
       :show => "show\n"
+      :trace(person) => "trace {person}\n"
     })
   }
 

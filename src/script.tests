@@ -39,6 +39,11 @@ test "each command is read" {
   expect step_of("restart fore") == :restart(:device(0))
 }
 
+test "a trace is written as it's read" {
+  source = "gangways fore\nseed 1\ntrace ann\n"
+  expect parse(source).commands == [:trace("ann")] and parse(source).source() == source
+}
+
 fn mistake_in(text: Str) -> Text {
   _ = parse(text) catch e { return "{e.line_number}: {e.message}" }
   "none"
@@ -59,6 +64,9 @@ test "a mistake is reported with its line" {
     ("confirm ashore #ann", "this isn't a command: confirm ashore"),
     ("confirm flagged ann", "this isn't a command: confirm flagged ann"),
     ("confirm aboard bo a\u{1b}nn", "a name can't have a control character in it"),
+    ("trace", "this isn't a command: trace"),
+    ("trace ann bo", "this isn't a command: trace ann bo"),
+    ("trace a\u{1b}nn", "a name can't have a control character in it"),
     ("wait soon", "soon isn't a time such as 30s or 2m"),
     ("wait -1s", "-1s is negative"),
     ("network loss 101 repeat 0 delay 0s", "101 isn't a percentage from 0 to 100"),

@@ -2,12 +2,15 @@
 import time
 import ./account { Account }
 import ./coordinator { Coordinator, Seal }
-import ./manifest { Presence }
+import ./manifest { Manifest, Presence }
+import ./protocol { Person }
 import ./script { Script }
 import ./ship { Notice, Ship }
 import ./watch { Warnings }
 
 pub data Transcript { text: Text, kept_rules: Bool }
+
+const no_manifest: Str = "no manifest, since the coordinator is down"
 
 pub fn play(script: Script) -> Transcript {
   var ship = Ship.new(script.gangways.size, script.seed), text = ""
@@ -22,7 +25,15 @@ pub fn play(script: Script) -> Transcript {
           timed(ship.now, "manifest, {describe_status(seal, warnings, script)}")
             + describe_manifest(coordinator, script)
         } else {
-          timed(ship.now, "no manifest, since the coordinator is down")
+          timed(ship.now, no_manifest)
+        }
+      )
+      :trace(person) => text.add(
+        if ship.running_coordinator() is some(coordinator) {
+          timed(ship.now, "{person} is {coordinator.manifest.presence(person).name}")
+            + describe_evidence(person, coordinator.manifest, script)
+        } else {
+          timed(ship.now, no_manifest)
         }
       )
     }
@@ -31,7 +42,9 @@ pub fn play(script: Script) -> Transcript {
   Transcript { text, kept_rules: ship.breaches.is_empty() }
 }
 
-fn timed(at: Moment, line: Str) -> Text { "[{time.format_duration(at - Moment.epoch())}] {line}\n" }
+fn timed(at: Moment, line: Str) -> Text { "[{describe_time(at)}] {line}\n" }
+
+fn describe_time(at: Moment) -> Text { time.format_duration(at - Moment.epoch()) }
 
 table describe_seal(seal: Seal) -> Str {
   :unasked => "no seal requested"
@@ -91,6 +104,23 @@ fn describe_manifest(coordinator: Coordinator, script: Script) -> Text {
     if people.is_empty() and presence is not :aboard { continue }
     text.add("  {presence.name} ({people.size})")
     text.add(if people.is_empty() { "\n" } else { ": {people.join(" ")}\n" })
+  }
+
+  text
+}
+
+fn describe_evidence(person: Person, manifest: Manifest, script: Script) -> Text {
+  var text = ""
+  for scan in manifest.last_scans(person) {
+    verb = if scan.direction is :boarding { "boarded" } else { "left" }
+    clock = if manifest.wrong_clocks.has(scan.gangway) { "wrong clock" } else { "clock" }
+    name = script.gangways[scan.gangway]
+    text.add("  {verb} {name}, scan {scan.number}, {clock} {describe_time(scan.clock)}\n")
+  }
+
+  if manifest.confirmations.get(person) is some(confirmed) {
+    side = if confirmed.direction is :boarding { "aboard" } else { "ashore" }
+    text.add("  confirmed {side} at {describe_time(confirmed.at)}\n")
   }
 
   text
