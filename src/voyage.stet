@@ -47,23 +47,37 @@ fn Author.add_episode(edit self) {
   if @one_in(4) { @add_trouble() }
   if @one_in(8) { @repair_all() }
   @add_wait(up_to: 10s)
+  if @one_in(12) { @add_confirmation() }
   if @one_in(12) {
     @steps.push(:ask_for_seal)
 
     // Sometimes everyone waits for the seal, and sometimes they don't.
     if @one_in(2) { @add_wait(up_to: 3m) }
+    if @one_in(4) { @add_confirmation() }
   }
 }
 
 fn Author.add_crossing(edit self) {
-  person = "p{@rng.below(@plan.people) + 1}"
+  person = @any_person()
 
   // Now and then someone is scanned twice the same way, as if they'd slipped back unscanned.
   is_repeat = @one_in(20)
   direction: Direction = if @aboard.has(person) == is_repeat { :boarding } else { :leaving }
-  if direction is :boarding { @aboard.add(person) } else { @aboard.swap_remove(person) }
+  @move(person, direction)
   gangway = @any_gangway()
   @steps.push(:cross(person, direction, gangway))
+}
+
+// Anyone here who was on the other side has slipped past the scanners.
+fn Author.add_confirmation(edit self) {
+  direction: Direction = if @one_in(2) { :boarding } else { :leaving }
+  people = List.filled_by(@rng.between(1, 3), _ => @any_person())
+  for person in people { @move(person, direction) }
+  @steps.push(:confirm(people, direction))
+}
+
+fn Author.move(edit self, person: Person, direction: Direction) {
+  if direction is :boarding { @aboard.add(person) } else { @aboard.swap_remove(person) }
 }
 
 fn Author.add_trouble(edit self) {
@@ -130,6 +144,8 @@ fn Author.add_wait(edit self, up_to: Duration) {
   span = @rng.between(0, up_to.seconds()) * 1s
   @steps.push(:wait(span))
 }
+
+fn Author.any_person(edit self) -> Person { "p{@rng.below(@plan.people) + 1}" }
 
 fn Author.any_gangway(edit self) -> Gangway { @rng.below(@plan.gangways) }
 

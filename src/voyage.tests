@@ -1,3 +1,4 @@
+import ./coordinator
 import ./network { Percent }
 import ./watch { Warnings }
 
@@ -106,4 +107,28 @@ test "voyages meet every kind of warning" {
   expect changes.any(warnings => warnings.flagged > 0)
   expect changes.any(warnings => warnings.later_leavings > 0)
   expect changes.any(warnings => not warnings.out_of_touch.is_empty())
+}
+
+test "voyages confirm people wherever they're shown, whatever the state of the seal" {
+  plan = Plan { gangways: 3, people: 5, crossings: 200, faults: Faults { loss: 20, delay: 10s } }
+  var kinds = Set<(coordinator.Seal, manifest.Presence, Direction)>(), refused = 0
+  for seed in 1..=30 {
+    var ship = Ship.new(plan.gangways, seed)
+    for command in make_up(plan, seed).commands {
+      :step(step) = command else continue
+      if step is :confirm(people, direction)
+          and ship.running_coordinator() is some(running)
+          and running.request is not none {
+        for person in people {
+          kinds.add((running.seal(), running.manifest.presence(person), direction))
+        }
+      }
+
+      refused += ship.run(step).count(((_, notice)) => notice is :not_confirmed)
+    }
+
+    expect ship.breaches.is_empty()
+  }
+
+  expect kinds.size == 3 * 3 * 2 and refused > 0
 }
