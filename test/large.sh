@@ -31,6 +31,21 @@ awk 'BEGIN {
 "$PROGRAM" run script > out
 grep -q 'manifest, SEALED, but 10000 flagged, 10000 later leavings, aft out of touch$' out
 
+# A wrong clock flags 3,000 people, and a muster under the seal clears them, one name to a line.
+awk 'BEGIN {
+  print "gangways fore aft"
+  for (p = 0; p < 3000; p++) print "leave p" p, "aft"
+  print "wait 1m"
+  for (p = 0; p < 3000; p++) print "board p" p, "fore"
+  print "clock aft 7s\nwait 1m\nclock aft 0s\nseal\nwait 1s"
+  for (p = 0; p < 3000; p++) print "confirm aboard p" p "\ntrace p" p
+  print "show"
+}' > script
+timeout 1 "$PROGRAM" run script > out
+grep -q '] SEALED, but 3000 flagged$' out
+grep -q 'manifest, SEALED$' out
+grep -q 'aboard (3000)' out
+
 "$PROGRAM" simulate --voyages 5000 > out
 grep -q 'Every rule held' out
 "$PROGRAM" simulate --voyages 1 --gangways 8 --people 3000 --crossings 10000 > out
