@@ -3,7 +3,7 @@
 // To survive a crash, whatever runs it adds each event that `must_save` to a journal on disk,
 // before it sends another poll or shows the seal. `recover` replays that journal.
 import ./account { Account }
-import ./manifest { Manifest }
+import ./manifest { Manifest, side_of }
 import ./protocol {
   Direction, Gangway, Person, Poll, Report, RequestNumber, clock_tolerance, is_on_time,
 }
@@ -69,6 +69,7 @@ pub fn Coordinator.seal(self) -> Seal {
 fn Coordinator.ask_for_seal(edit self) {
   claim @request is some(number) and number == (old @request else 0) + 1
   claim every account in @accounts { account.final is none }
+  claim @found_aboard.is_empty() and @found_ashore_count == 0
   claim @accounts.size == old @accounts.size and identical(@manifest, old @manifest)
   claim every gangway, account in @accounts {
     identical(account.scans, (old @accounts)[gangway].scans)
@@ -81,8 +82,95 @@ fn Coordinator.ask_for_seal(edit self) {
   @found_ashore_count = 0
 }
 
-// The officer says where someone is. They're then shown there, so a repeat changes nothing.
+// The officer says where these people are.
+fn Coordinator.confirm_all(edit self, people: [Person], direction: Direction, at: Moment) {
+  claim identical(@accounts, old @accounts) and @request == old @request
+  claim @manifest.recorded == (old @manifest).recorded
+  claim identical(@manifest.wrong_clocks, (old @manifest).wrong_clocks)
+
+  // Everyone named is shown on that side, and nobody else moves.
+  claim every person: Person {
+    @manifest.presence(person)
+      == if people.has(person) { side_of(direction) } else { (old @manifest).presence(person) }
+  }
+
+  claim every person: Person {
+    if people.has(person) {
+      @manifest.is_confirmed(person, direction) and @manifest.confirmations[person].at == at
+    } else {
+      identical(@manifest.confirmations.get(person), (old @manifest).confirmations.get(person))
+    }
+  }
+
+  // After a request, those found aboard are just the ones who had been shown ashore.
+  claim every person: Person {
+    @found_aboard.has(person)
+      == ((old @found_aboard).has(person)
+        or (@request is not none
+          and direction == :boarding
+          and people.has(person)
+          and (old @manifest).presence(person) == :ashore))
+  }
+
+  // And there's a later leaving just if someone who had been shown aboard is confirmed ashore.
+  claim @found_ashore_count >= old @found_ashore_count
+  claim (@found_ashore_count > old @found_ashore_count)
+    == (@request is not none
+      and direction == :leaving
+      and any person in people { (old @manifest).presence(person) == :aboard })
+
+  for done, named in people {
+    invariant identical(@accounts, old @accounts) and @request == old @request
+    invariant @manifest.recorded == (old @manifest).recorded
+    invariant identical(@manifest.wrong_clocks, (old @manifest).wrong_clocks)
+    invariant every person: Person {
+      @manifest.presence(person)
+        == if people[..done].has(person) {
+          side_of(direction)
+        } else {
+          (old @manifest).presence(person)
+        }
+    }
+
+    invariant every person: Person {
+      if people[..done].has(person) {
+        @manifest.is_confirmed(person, direction) and @manifest.confirmations[person].at == at
+      } else {
+        identical(@manifest.confirmations.get(person), (old @manifest).confirmations.get(person))
+      }
+    }
+
+    invariant every person: Person {
+      @found_aboard.has(person)
+        == ((old @found_aboard).has(person)
+          or (@request is not none
+            and direction == :boarding
+            and people[..done].has(person)
+            and (old @manifest).presence(person) == :ashore))
+    }
+
+    invariant @found_ashore_count >= old @found_ashore_count
+    invariant (@found_ashore_count > old @found_ashore_count)
+      == (@request is not none
+        and direction == :leaving
+        and any person in people[..done] { (old @manifest).presence(person) == :aboard })
+
+    @confirm(named, direction, at)
+  }
+}
+
+// The person is then shown on that side, so a repeated name counts once.
 fn Coordinator.confirm(edit self, person: Person, direction: Direction, at: Moment) {
+  // After a request, it's a later leaving just if it moves them from aboard to ashore.
+  claim @found_ashore_count - old @found_ashore_count
+    == if @request is not none
+        and (old @manifest).presence(person) == :aboard
+        and @manifest.presence(person) == :ashore {
+          1
+        } else {
+          0
+        }
+
   if @request is not none {
     shown = @manifest.presence(person)
     if shown is :ashore and direction is :boarding { @found_aboard.add(person) }
@@ -125,6 +213,9 @@ fn Coordinator.receive(edit self, report: Report) {
     @manifest.recorded == old @manifest.recorded
   }
 
+  claim identical(@found_aboard, old @found_aboard)
+    and @found_ashore_count == old @found_ashore_count
+  claim identical(@manifest.confirmations, (old @manifest).confirmations)
   claim identical(@manifest.wrong_clocks, (old @manifest).wrong_clocks)
   claim every person: Person {
     is_scan_of(report, person) or @manifest.presence(person) == (old @manifest).presence(person)
@@ -224,6 +315,13 @@ pub fn Coordinator.handle(edit self, event: Event) {
   // Someone's presence is changed only by a scan or a confirmation of their own, or by a clock
   // that's newly caught.
   claim if event is :seal_asked { identical(@manifest, old @manifest) }
+  claim if event is :confirmed(people, direction, _) {
+    every person: Person {
+      @manifest.presence(person)
+        == if people.has(person) { side_of(direction) } else { (old @manifest).presence(person) }
+    }
+  }
+
   claim if event is :arrived(report, _)
       and @manifest.wrong_clocks.size == (old @manifest).wrong_clocks.size {
     every person: Person {
@@ -233,7 +331,7 @@ pub fn Coordinator.handle(edit self, event: Event) {
 
   match event {
     :seal_asked => @ask_for_seal()
-    :confirmed(people, direction, at) => for person in people { @confirm(person, direction, at) }
+    :confirmed(people, direction, at) => @confirm_all(people, direction, at)
     :arrived(report, at) => {
       @receive(report)
       if shows_wrong_clock(report, at) { @manifest.distrust_clock(report.gangway) }

@@ -96,7 +96,8 @@ pub type Link {
     }
   }
 
-  // A void seal stays void until the officer asks again, whatever arrives and whoever crashes.
+  // A void seal stays void until the officer asks again, whatever is confirmed or arrives, and
+  // whoever crashes.
   claim every method {
     if (old @coordinator).state.seal() == :void
         and @coordinator.state.request == (old @coordinator).state.request {
@@ -185,6 +186,10 @@ pub fn Link.move_clock(edit self, by: Duration) {
 
 pub fn Link.ask_for_seal(edit self) {
   if @coordinator.handle(:seal_asked).took_effect { @scans_when_asked = @scan_count }
+}
+
+pub fn Link.confirm(edit self, people: [Person], direction: Direction, now: Moment) {
+  _ = @coordinator.handle(:confirmed(people, direction, now))
 }
 
 pub fn Link.send_poll(edit self, now: Moment) {

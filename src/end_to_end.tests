@@ -30,3 +30,12 @@ test "a link hears of a jump, through a crash" {
   link.deliver_report(0, now)
   expect link.has_heard_after_jump and link.coordinator.memory?.manifest.wrong_clocks.has(0) == true
 }
+
+test "a link's request is voided by a confirmation, through a crash" {
+  var link = Link.new(1, gangway: 0)
+  link.ask_for_seal()
+  link.crash_coordinator(:before_sending)
+  link.confirm(["ann"], :boarding, Moment.epoch())
+  link.restart_coordinator()
+  expect link.coordinator.memory?.seal() == :void
+}

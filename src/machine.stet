@@ -181,6 +181,11 @@ pub fn CoordinatorMachine.status(self) -> (Seal, Warnings)? {
       }
   }
 
+  // Nor does it hide that someone was found ashore.
+  claim if result is some((:sealed, warnings)) {
+    warnings.later_leavings >= @state.found_ashore_count
+  }
+
   @watch.status(try @memory)
 }
 

@@ -8,6 +8,10 @@ import ./protocol { Direction, Gangway, Person, Scan, clock_tolerance }
 
 pub type Presence = aboard | ashore | flagged
 
+pub spec fn side_of(direction: Direction) -> Presence {
+  if direction is :boarding { :aboard } else { :ashore }
+}
+
 // What matters of one person's scans at one gangway.
 data Sighting {
   last: Scan,  // the earlier ones can't be their last of all
@@ -27,7 +31,7 @@ fn Confirmation.sets_aside(self, scan: Scan) -> Bool {
   @arrived.value.get(scan.gangway) is some(highest) and scan.number <= highest
 }
 
-pub spec fn is_within(scan: Scan, numbers: HighestNumbers) -> Bool {
+spec fn is_within(scan: Scan, numbers: HighestNumbers) -> Bool {
   numbers.value.has(scan.gangway) and scan.number <= numbers.value[scan.gangway]
 }
 
@@ -67,6 +71,18 @@ pub type Manifest {
     }
   }
 
+  claim every scan in @recorded { is_within(scan, @arrived) }
+  claim every gangway, highest in @arrived.value {
+    any scan in @recorded { scan.gangway == gangway and scan.number == highest }
+  }
+
+  claim every person, _ in @confirmations { @sightings.has(person) }
+
+  // So a later confirmation sets aside all that an earlier one did.
+  claim every scan: Scan {
+    if is_set_aside(scan, @confirmations) { is_within(scan, @arrived) }
+  }
+
 spec fn sighting_of(
   sightings: Map<Person, Map<Gangway, Sighting>>,
   person: Person,
@@ -81,6 +97,7 @@ spec fn sighting_of(
 
 pub fn Manifest.new() -> Manifest {
   claim result.recorded.is_empty() and result.wrong_clocks.is_empty()
+  claim result.confirmations.is_empty()
 
   Manifest {}
 }
@@ -88,6 +105,7 @@ pub fn Manifest.new() -> Manifest {
 // Scans may be recorded in any order, and any number of times.
 pub fn Manifest.record(edit self, scan: Scan) {
   claim @recorded == old @recorded + [scan] and identical(@wrong_clocks, old @wrong_clocks)
+  claim identical(@confirmations, old @confirmations)
   claim every other: Person {
     if other != scan.person { @presence(other) == (old self).presence(other) }
   } by {
@@ -117,8 +135,39 @@ pub fn Manifest.record(edit self, scan: Scan) {
 
 // The officer says where someone is at this moment of ship's time.
 pub fn Manifest.confirm(edit self, person: Person, direction: Direction, at: Moment) {
+  claim @recorded == old @recorded and identical(@wrong_clocks, old @wrong_clocks)
+  claim @is_confirmed(person, direction) and @confirmations[person].at == at
+  claim every other: Person {
+    other == person or identical(@confirmations.get(other), (old @confirmations).get(other))
+  }
+
+  // It sets aside each of their scans, arrived or not, that's numbered no higher than anyone's that
+  // has arrived from the same gangway, and no other.
+  claim every scan: Scan {
+    if scan.person == person {
+      @counts(scan)
+        == every other in @recorded { other.gangway != scan.gangway or other.number < scan.number }
+    }
+  }
+
+  // They're shown on that side, and nobody else moves.
+  claim @presence(person) == side_of(direction)
+  claim every other: Person {
+    if other != person { @presence(other) == (old self).presence(other) }
+  } by {
+    only_own_scans_count(self, old self, other)
+  }
+
   @confirmations[person] = Confirmation { direction, at, arrived: @arrived }
-  edit sightings = @sightings.get_or_insert(person, Map())
+  set_aside(edit @sightings.get_or_insert(person, Map()))
+}
+
+fn set_aside(edit sightings: Map<Gangway, Sighting>) {
+  claim every gangway: Gangway { sightings.has(gangway) == (old sightings).has(gangway) }
+  claim every gangway, kept in sightings {
+    kept.last == (old sightings)[gangway].last and kept.latest_clock is none
+  }
+
   for _, edit kept in sightings { kept.latest_clock = none }
 }
 
@@ -127,6 +176,15 @@ proof fn only_own_scans_count(a: Manifest, b: Manifest, person: Person) {
       and identical(a.confirmations.get(person), b.confirmations.get(person))
       and identical(a.wrong_clocks, b.wrong_clocks) {
     a.presence(person) == b.presence(person)
+  } by {
+    prove a.may_end_with_confirmation(person) == b.may_end_with_confirmation(person)
+    prove every direction: Direction {
+      a.has_last_scan(person, direction) == b.has_last_scan(person, direction)
+    }
+
+    prove every direction: Direction {
+      a.may_end_with(person, direction) == b.may_end_with(person, direction)
+    }
   }
 }
 
@@ -182,6 +240,22 @@ pub fn Manifest.presence(self, person: Person) -> Presence {
     if last.person == person and @may_be_last(last) {
       result != if last.direction is :boarding { Presence.ashore } else { Presence.aboard }
     }
+  }
+
+  // Nor if it was their confirmation.
+  claim every direction: Direction {
+    if @is_confirmed(person, direction) and @confirmation_may_be_last(person) {
+      result == side_of(direction) or result == :flagged
+    }
+  }
+
+  // A confirmation stands while each of their scans is set aside or clearly before it.
+  claim if @confirmations.get(person) is some(confirmed) and every scan in @recorded {
+    if scan.person == person and @counts(scan) {
+      confirmed.at - scan.clock > 5s and not @wrong_clocks.has(scan.gangway)
+    }
+  } {
+    result == side_of(confirmed.direction)
   }
 
   // Nobody is flagged if one of their scans is clearly after all of the others.
@@ -314,11 +388,23 @@ fn Manifest.has_last_scan(self, person: Person, direction: Direction) -> Bool {
 fn Manifest.may_end_with(self, person: Person, direction: Direction) -> Bool {
   claim if @scan_may_be_last(person, direction) { result }
   claim if @has_unique_numbers() and result { @scan_may_be_last(person, direction) }
+  claim every last in @recorded {
+    if last.person == person and @is_clearly_last(last) { result == (last.direction == direction) }
+  }
+
+  claim if result and @confirmations.get(person) is some(confirmed) {
+    any scan in @recorded {
+      scan.person == person
+        and @counts(scan)
+        and (confirmed.at - scan.clock <= 5s or @wrong_clocks.has(scan.gangway))
+    }
+  }
 
   sightings = @sightings.get(person) else return false
+  confirmed_at = @confirmations.get(person)?.at
   sightings.any((_, kept) => {
     kept.ends_with(direction)
-      and not @is_clearly_before_confirmation(kept.last)
+      and not @is_clearly_before_confirmation(kept.last, confirmed_at)
       and not sightings.any((_, other) => @is_clearly_before(kept.last, other))
   })
 }
@@ -340,9 +426,9 @@ fn Sighting.ends_with(self, direction: Direction) -> Bool {
   @latest_clock is not none and @last.direction == direction
 }
 
-fn Manifest.is_clearly_before_confirmation(self, scan: Scan) -> Bool {
-  @confirmations.get(scan.person) is some(confirmed)
-    and confirmed.at - scan.clock > clock_tolerance
+fn Manifest.is_clearly_before_confirmation(self, scan: Scan, confirmed_at: Moment?) -> Bool {
+  confirmed_at is some(at)
+    and at - scan.clock > clock_tolerance
     and not @wrong_clocks.has(scan.gangway)
 }
 
@@ -361,10 +447,16 @@ pub fn Manifest.people(self, presence: Presence) -> List<Person> {
     if @presence(scan.person) == presence { result.has(scan.person) }
   }
 
+  claim every person, _ in @confirmations {
+    if @presence(person) == presence { result.has(person) }
+  }
+
   // The headcount is the size of this list, so nobody is in it twice.
   claim every person in result { result.count(listed => listed == person) == 1 }
 
-  @sightings.keys().filter(person => @presence(person) == presence).sorted()
+  found = @sightings.keys().filter(person => @presence(person) == presence)
+  prove every person in found { found.count(listed => listed == person) == 1 }
+  found.sorted()
 }
 
 // Lists this person's highest-numbered scan at each gangway that has one, set aside or not.

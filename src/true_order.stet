@@ -6,10 +6,13 @@
 // often as the network likes or never. Any machine may crash, and a clock may say anything.
 import ./device { times_go_back }
 import ./machine { CoordinatorMachine, CrashPoint, DeviceMachine }
-import ./manifest { Presence }
+import ./manifest { Presence, side_of }
 import ./protocol { Direction, Gangway, Person, Poll, Report, Scan, is_on_time }
 
 data Crossing { scan: Scan, ships_time: Moment }
+
+// Where the officer found someone, and how many crossings there had been by then.
+data Finding { direction: Direction, ships_time: Moment, crossings_before: Size }
 
 pub type World {
   coordinator: CoordinatorMachine,
@@ -19,7 +22,8 @@ pub type World {
 
   // What really happened, whatever the nodes believe.
   now: Moment,
-  crossings: List<Crossing> = [],  // at all gangways, in their true order
+  crossings: List<Crossing> = [],          // at all gangways, in their true order
+  findings: Map<Person, Finding> = Map(),  // each person's latest that the coordinator saved
   // The gangways whose clocks were out of tolerance at some scan, poll or change.
   ever_wrong: ProofOnly<List<Gangway>> = proof_only([]),
 }
@@ -45,6 +49,31 @@ pub type World {
     if report.news is :scan(scan) { scan.gangway == report.gangway and is_real(scan, @crossings) }
   }
   claim every scan in @coordinator.state.manifest.recorded { is_real(scan, @crossings) }
+
+  // The manifest has the latest confirmation of everyone who was named in one, whoever has crashed.
+  claim every person: Person {
+    if @findings.get(person) is some(found) {
+      @coordinator.state.manifest.is_confirmed(person, found.direction)
+        and @coordinator.state.manifest.confirmations[person].at == found.ships_time
+    } else {
+      not @coordinator.state.manifest.confirmations.has(person)
+    }
+  }
+
+  // Ship's time follows the true order there too, and no later crossing is ever set aside.
+  claim every _, found in @findings {
+    found.ships_time <= @now and found.crossings_before <= @crossings.size
+  }
+  claim every at, crossing in @crossings {
+    if @findings.get(crossing.scan.person) is some(found) {
+      if at < found.crossings_before {
+        crossing.ships_time <= found.ships_time
+      } else {
+        crossing.ships_time >= found.ships_time
+          and @coordinator.state.manifest.counts(crossing.scan)
+      }
+    }
+  }
 
   // A scan that went back in time says so in its report, and gets its clock distrusted.
   claim every report in @reports {
@@ -92,16 +121,23 @@ spec fn World.has_arrived(self, crossing: Crossing, person: Person) -> Bool {
   crossing.scan.person == person and @coordinator.state.manifest.recorded.has(crossing.scan)
 }
 
-// Whether this is truly the last of the person's crossings whose scans have arrived.
+// Whether this is truly the last of the person's crossings whose scans have arrived, and they
+// haven't been confirmed since.
 spec fn World.is_last(self, last: Int, person: Person) -> Bool {
   0 <= last < @crossings.size
     and @has_arrived(@crossings[last], person)
     and every at in last + 1..@crossings.size { not @has_arrived(@crossings[at], person) }
+    and (@findings.get(person)?.crossings_before else 0) <= last
 }
 
-spec fn side_after(crossing: Crossing) -> Presence {
-  if crossing.scan.direction is :boarding { :aboard } else { :ashore }
+// Whether the person's confirmation truly came after all their crossings whose scans have arrived.
+spec fn World.was_confirmed_last(self, person: Person) -> Bool {
+  @findings.get(person) is some(found) and every at in found.crossings_before..@crossings.size {
+    not @has_arrived(@crossings[at], person)
+  }
 }
+
+spec fn side_after(crossing: Crossing) -> Presence { side_of(crossing.scan.direction) }
 
 // Nobody is shown on the wrong side, as long as each clock that scanned them was within 5 seconds
 // of ship's time, or has been caught.
@@ -120,10 +156,31 @@ pub proof fn nobody_is_on_the_wrong_side(world: World, person: Person, last: Int
   prove world.coordinator.state.manifest.may_be_last(world.crossings[last].scan)
 }
 
+// The same goes for someone who was confirmed last, however late their older scans arrive.
+pub proof fn no_older_scan_overturns_a_confirmation(world: World, person: Person) {
+  require world.was_confirmed_last(person)
+  require every crossing in world.crossings {
+    if world.has_arrived(crossing, person) {
+      is_on_time(crossing.scan.clock, crossing.ships_time)
+        or world.coordinator.state.manifest.wrong_clocks.has(crossing.scan.gangway)
+    }
+  }
+
+  claim world.coordinator.state.manifest.presence(person)
+      == side_of(world.findings[person].direction)
+    or world.coordinator.state.manifest.presence(person) == :flagged
+
+  prove world.coordinator.state.manifest.confirmation_may_be_last(person)
+}
+
 // While the clocks keep within tolerance, nobody is flagged who took more than 20 seconds to get
-// from any other gangway to their last one.
+// from any other gangway to their last one, and more than 10 from their confirmation.
 pub proof fn no_hurry_no_flag(world: World, person: Person, last: Int) {
   require world.is_last(last, person) and world.ever_wrong.is_empty()
+  require if world.findings.get(person) is some(found) {
+    world.crossings[last].ships_time - found.ships_time > 10s
+  }
+
   require every crossing in world.crossings {
     if world.has_arrived(crossing, person)
         and crossing.scan.gangway != world.crossings[last].scan.gangway {
@@ -198,6 +255,20 @@ pub fn World.move_clock(edit self, gangway: Gangway, from: Moment, to: Moment) {
 }
 
 pub fn World.ask_for_seal(edit self) { _ = @coordinator.handle(:seal_asked) }
+
+pub fn World.confirm(edit self, people: [Person], direction: Direction) {
+  if not @coordinator.handle(:confirmed(people, direction, @now)).took_effect { return }
+  found = Finding { direction, ships_time: @now, crossings_before: @crossings.size }
+  put_all(edit @findings, people, found)
+}
+
+fn put_all(edit findings: Map<Person, Finding>, people: [Person], found: Finding) {
+  claim every person: Person {
+    findings.get(person) == if people.has(person) { found } else { (old findings).get(person) }
+  }
+
+  for named in people { findings[named] = found }
+}
 
 pub fn World.send_poll(edit self, gangway: Gangway) {
   running = @coordinator.memory else return

@@ -18,3 +18,16 @@ test "a world carries scans through crashes to the manifest" {
   expect world.coordinator.memory?.manifest.presence("ann") == :ashore
   expect world.crossings.size == 2
 }
+
+test "a world carries a confirmation through a crash, and a later crossing past it" {
+  start = Moment.epoch()
+  var world = World.new(1, start)
+  world.crash_coordinator(:before_sending)
+  world.confirm(["ann", "bo"], :boarding)
+  world.restart_coordinator()
+  world.wait_until(start + 1m)
+  world.cross("ann", :leaving, 0, clock: start + 1m)
+  world.deliver_report(0)
+  expect world.coordinator.memory?.manifest.presence("ann") == :ashore
+  expect world.coordinator.memory?.manifest.presence("bo") == :aboard and world.findings.size == 2
+}

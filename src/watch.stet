@@ -37,9 +37,7 @@ pub fn Watch.new(coordinator: Coordinator) -> Watch {
 
 // The coordinator has just handled this event.
 pub fn Watch.note(edit self, event: Event, coordinator: Coordinator) {
-  if event is :confirmed(people, _, _) {
-    for person in people { @flagged.swap_remove(person) }
-  }
+  if event is :confirmed(people, _, _) { remove_all(edit @flagged, people) }
 
   :arrived(report, at) = event else return
   @contacts[report.gangway].note_report(report, at)
@@ -55,6 +53,14 @@ pub fn Watch.note(edit self, event: Event, coordinator: Coordinator) {
       @flagged.swap_remove(scan.person)
     }
   }
+}
+
+fn remove_all(edit flagged: Set<Person>, people: [Person]) {
+  claim every person: Person {
+    flagged.has(person) == ((old flagged).has(person) and not people.has(person))
+  }
+
+  for named in people { flagged.swap_remove(named) }
 }
 
 pub fn Watch.note_round(edit self, now: Moment) {
