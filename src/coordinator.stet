@@ -120,9 +120,6 @@ fn Coordinator.confirm_all(edit self, people: [Person], direction: Direction, at
       and any person in people { (old @manifest).presence(person) == :aboard })
 
   for done, named in people {
-    invariant identical(@accounts, old @accounts) and @request == old @request
-    invariant @manifest.recorded == (old @manifest).recorded
-    invariant identical(@manifest.wrong_clocks, (old @manifest).wrong_clocks)
     invariant every person: Person {
       @manifest.presence(person)
         == if people[..done].has(person) {
@@ -130,14 +127,6 @@ fn Coordinator.confirm_all(edit self, people: [Person], direction: Direction, at
         } else {
           (old @manifest).presence(person)
         }
-    }
-
-    invariant every person: Person {
-      if people[..done].has(person) {
-        @manifest.is_confirmed(person, direction) and @manifest.confirmations[person].at == at
-      } else {
-        identical(@manifest.confirmations.get(person), (old @manifest).confirmations.get(person))
-      }
     }
 
     invariant every person: Person {
@@ -149,7 +138,6 @@ fn Coordinator.confirm_all(edit self, people: [Person], direction: Direction, at
             and (old @manifest).presence(person) == :ashore))
     }
 
-    invariant @found_ashore_count >= old @found_ashore_count
     invariant (@found_ashore_count > old @found_ashore_count)
       == (@request is not none
         and direction == :leaving

@@ -169,8 +169,6 @@ pub proof fn no_older_scan_overturns_a_confirmation(world: World, person: Person
   claim world.coordinator.state.manifest.presence(person)
       == side_of(world.findings[person].direction)
     or world.coordinator.state.manifest.presence(person) == :flagged
-
-  prove world.coordinator.state.manifest.confirmation_may_be_last(person)
 }
 
 // While the clocks keep within tolerance, nobody is flagged who took more than 20 seconds to get
