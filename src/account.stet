@@ -33,6 +33,9 @@ pub fn Account.later_scan_count(self) -> Size {
   require @is_complete()
 
   claim @final is some(final) and result == @scans.keys().count(number => number > final)
+  claim if result == 0 {
+    @final is some(final) and every number, _ in @scans { number <= final }
+  }
 
   proof count_above(self, @final else 0)
   @scans.size - (@final else panic("a complete account has a final number"))
