@@ -20,18 +20,24 @@ the output couldn't be written. NOTES.md has the rules, and any open question ab
   each request with one final scan number, and repeats that answer. The manifest is sealed when
   every device has answered this request and every scan up to its final number has arrived.
 - **Voiding.** Every report carries the number of its device's last boarding. Once that's above the
-  device's final number, the seal is void, and the officer has to ask again.
+  device's final number, the seal is void, and the officer has to ask again. It's void too once
+  someone who is shown ashore, or isn't listed, is confirmed aboard after the request.
 - **Who is aboard.** People are where their last scan put them. One gangway's scans are ordered by
   their numbers. Different gangways' are ordered by their clocks, if those are more than 10 seconds
   apart and neither has been caught more than 5 seconds off ship's time. If the scans that may have
   been someone's last disagree, that person is flagged.
+- **Confirmations.** The officer can say where people are, even against the scans. A person's latest
+  confirmation sets aside, for good, each scan of theirs that's numbered no higher than any that had
+  by then arrived from its gangway. Their other scans are before or after it by their clocks, if
+  those are trusted and more than 5 seconds from its time. If the scans and the confirmation that
+  may have been last disagree, the person is flagged.
 - **Wrong clocks.** A clock is caught by a time that no delay could explain, by its own scans going
   back in time by more than 10 seconds, or by a jump: one change of more than 10 seconds, either
   way, while its device is running. The device tells of those last two in every report from then on.
-- **Warnings.** A seal that stands warns of flagged people, of scans that have arrived above their
-  device's final number, and of devices that are out of touch, as in
-  `SEALED, but 1 flagged, 2 later leavings, aft out of touch`. The line is printed again whenever it
-  changes.
+- **Warnings.** A seal that stands warns of flagged people, of later leavings, and of devices that
+  are out of touch, as in `SEALED, but 1 flagged, 2 later leavings, aft out of touch`. The line is
+  printed again whenever it changes. A later leaving is a scan that has arrived above its device's
+  final number, or someone who was shown aboard being confirmed ashore after the request.
 - **In touch.** A device is in touch once a reply arrives to a poll that's less than 30 seconds old.
   It goes out of touch at the first 5-second round of polls at which every poll that it's known to
   have replied to is 30 seconds old or more, and whenever the coordinator starts or restarts.
@@ -76,40 +82,51 @@ These hold however messages are lost, delayed or repeated, and whenever either k
 
 **Crashes** (src/machine.stet)
 - A node that restarts is exactly as it was after the last event that took effect, apart from who is
-  in touch. So it keeps its scans, its final number, its clock's jump, a void and the clocks that it
-  has caught.
+  in touch. So it keeps its scans, its final number, its clock's jump, a void, the clocks that it has
+  caught, and the whole of each confirmation that it saved.
 - A device sends nothing that a restart would take back.
 
 **The seal** (src/end_to_end.stet, and the nodes' own claims)
 - The manifest is sealed exactly when every device has answered the current request, every scan up
-  to its final number has arrived, and no later boarding is known.
+  to its final number has arrived, no later boarding is known, and nobody has been found aboard.
 - A sealed manifest has every scan that was made before the officer asked. It may lack a later
   boarding that the coordinator hasn't heard of.
 - Once any report that a device sent after a later boarding has arrived, the manifest isn't sealed.
-  The seal is void as soon as that device's answer has arrived too, and nothing else voids it.
-- A void seal stays void until the officer asks again.
+  The seal is void as soon as that device's answer has arrived too, and a device voids it in no
+  other way.
+- After a request, a confirmation voids the seal exactly when it puts aboard someone who was shown
+  ashore or wasn't listed. It adds to the later leavings exactly when it puts ashore someone who was
+  shown aboard.
+- A void seal stays void until the officer asks again, whatever is confirmed.
 - A device numbers its scans without gaps, and gives one final number for the current request. The
   coordinator takes in each scan once, and only scans that were really made.
 
 **Warnings** (src/machine.stet, src/contact.stet and src/transcript.stet)
-- A seal has no warnings only when nobody is flagged, no scan above a final number has arrived, and
-  every device is in touch. Nothing else is described as a plain `SEALED`.
+- A seal has no warnings only when nobody is flagged, no scan above a final number has arrived, no
+  confirmation has counted as a later leaving, and every device is in touch. Nothing else is
+  described as a plain `SEALED`.
 - Warnings make no difference to the seal, and only a seal that stands has any.
 - A device comes into touch exactly when its reply arrives to a poll that's less than 30 seconds
   old.
 - It goes out of touch exactly at a round at which every poll that it's known to have replied to is
   30 seconds old or more, or when the coordinator restarts. It starts out of touch.
 
-**Who is aboard** (src/true_order.stet and src/manifest.stet)
-- People are shown where the truly last of their scans that have arrived put them, or are flagged.
-  That's provided each of those scans was made by a clock that was within 5 seconds of ship's time,
-  or that has been caught.
-- Someone is flagged exactly when the scans that may have been their last disagree. If the trusted
-  clocks left no such scan, each gangway's last would count.
+**Who is aboard** (src/true_order.stet, src/manifest.stet and src/coordinator.stet)
+- People are shown where the truly last of their confirmations and arrived scans put them, or are
+  flagged. That's provided each of those scans was made by a clock that was within 5 seconds of
+  ship's time, or that has been caught.
+- Straight after a confirmation, everyone named is shown on that side, and nobody else has moved.
+- A confirmation sets aside just the scans that are described above, and never one that was really
+  made after it, whatever the clocks say.
+- Someone is flagged exactly when the scans and the confirmation that may have been their last
+  disagree. If the trusted clocks left none of those, the confirmation would count, and so would
+  each gangway's last scan that isn't set aside.
 - While no clock has been out of tolerance, nobody is flagged whose last scan to have arrived was
-  really made more than 20 seconds after their scans at other gangways.
-- Given the same scans and the same caught clocks, the order of arrival makes no difference.
-- Everyone whose scan has arrived is listed, and counted, exactly once.
+  really made more than 20 seconds after their scans at other gangways, and more than 10 after any
+  confirmation.
+- Given the same scans, the same caught clocks, and the same confirmation with the same scans set
+  aside, the order of arrival makes no difference.
+- Everyone who was confirmed or whose scan has arrived is listed, and counted, exactly once.
 
 **Clocks** (src/coordinator.stet, src/device.stet, src/end_to_end.stet and src/true_order.stet)
 - A clock is distrusted, for good, exactly when a report arrives with a time that no delay could
@@ -130,14 +147,15 @@ src/ship.stet and src/network.stet.
 - that a clock which stays wrong is caught once the network is calm
 - the numbers in a warning, that a round comes every 5 seconds, and that each change is printed
 - that a running device is told of each change to its clock
+- which scans a `trace` lists
 - the simulation, the audit, scripts and printing
 
 ## What's checked as it runs
-Every run is audited by code that knows what really happened. It objects to a seal or a void that's
-early, late or taken back, a changed scan or final number, someone on the wrong side, a needless
-flag, a clock that's wrongly trusted or distrusted, and a warning that's missing, needless or
-miscounted. Unless it changes a seal's warning, it doesn't object to a missing flag if the side
-that's shown is the true one.
+Every run is audited by code that knows what really happened, and takes confirmations as the truth.
+It objects to a seal or a void that's early, late or taken back, a changed scan or final number,
+someone on the wrong side, a needless flag, a clock that's wrongly trusted or distrusted, and a
+warning that's missing, needless or miscounted. Unless it changes a seal or its warning, it doesn't
+object to a missing flag if the side that's shown is the true one.
 
 About a third of random voyages put a clock out of tolerance. Nobody crosses until a calm spell has
 made sure that it's caught, so any wrong side there is the nodes' fault. A script needn't wait, and
@@ -146,7 +164,8 @@ then `run` reports a wrong side even if an uncaught clock is to blame.
 ## What's assumed
 A crash leaves a node's disk intact, and each journal entry is saved whole or not at all. Messages
 aren't forged or corrupted. The coordinator's clock is ship's time, and never jumps. Someone whose
-last crossing wasn't scanned is shown where their last scan put them.
+last crossing wasn't scanned is shown where their last scan or confirmation put them. The officer is
+never wrong, so a misspelled name is listed as one more person.
 
 A plain `SEALED` tells only of what has arrived. It can stand for up to 35 seconds after a device is
 cut off, and people may be crossing there.
