@@ -69,6 +69,18 @@ pub fn Watch.note_round(edit self, now: Moment) {
 
 // Returns the seal and its warnings. Only a seal that stands has any.
 pub fn Watch.status(self, coordinator: Coordinator) -> (Seal, Warnings) {
+  claim result.0 == coordinator.seal() and (result.0 == :sealed or result.1 == Warnings {})
+  claim if result.0 == :sealed { result.1.flagged == @flagged.size }
+  claim if @is_up_to_date(coordinator) and result.1.flagged > 0 {
+    any person in @flagged.keys() { coordinator.manifest.presence(person) == :flagged }
+  }
+
+  claim if result.0 == :sealed and result.1.later_leavings == 0 {
+    every account in coordinator.accounts {
+      account.final is some(final) and every number, _ in account.scans { number <= final }
+    }
+  }
+
   seal = coordinator.seal()
   if seal is not :sealed { return (seal, Warnings {}) }
 
