@@ -1,15 +1,19 @@
 # Notes
 
 ## Open questions
-None.
+- Should retracting the confirmation that voided a seal bring that seal back? The ticket on
+  retractions undoes "all that those confirmations did", but doesn't name rule 3, which forbids it.
+  So the seal stays void until the officer asks again. Until then `show` still gives the reason, as
+  in `found aboard after the request: zed`, even if zed is no longer on the manifest.
 
 ## Rules that must always hold
 1. The manifest isn't sealed until every device has answered this request, and every scan up to its
    final number has arrived.
 2. Once the coordinator knows of a boarding after a device's final number, the seal is void. Any
    report that the device sent after that boarding makes it known.
-3. A void seal stays void, whatever is confirmed or arrives late, and whoever crashes. That goes for
-   one that a confirmation voided too. Only a new request from the officer can lead to a new seal.
+3. A void seal stays void, whatever is confirmed, is retracted or arrives late, and whoever crashes.
+   That goes for one that a confirmation voided too. Only a new request from the officer can lead to
+   a new seal.
 4. Nobody is shown on the wrong side of the gangway. They're where the truly last of their
    confirmations and arrived scans put them, whichever scan arrived first, or flagged if there's no
    telling which was last. A delayed older scan never puts them on the other side, and a
@@ -25,9 +29,13 @@ None.
    touch.
 9. Straight after a confirmation, everyone named is shown on that side. No crash loses a saved
    confirmation, or keeps part of one.
+10. Straight after a retraction, everyone named is shown just where their arrived scans alone would
+    put them, and nobody else has moved.
+11. No crash brings back a confirmation whose retraction was saved, or keeps part of a retraction.
 
 A jump is one change that moves a running device's clock by more than 10 seconds, either way.
-Rule 4 relies on the clocks, as README.md says under "What's assumed".
+Rule 4 relies on the clocks, as README.md says under "What's assumed". It leaves out confirmations
+that have been retracted.
 
 ## Other rules
 - Everyone starts ashore. Someone whose only scan is a leaving is ashore, and isn't flagged.
@@ -44,6 +52,14 @@ Rule 4 relies on the clocks, as README.md says under "What's assumed".
   way, and a later leaving that's confirmed before its scan arrives counts twice.
 - Every confirmation is saved, even one that moves nobody, so a planned crash strikes there. One
   that was saved just before a crash has succeeded, and the seal's line is printed at the restart.
+- A retraction takes back every confirmation so far of each person named. Their scans that were set
+  aside count again, and someone with no arrived scan is no longer listed.
+- It takes off the seal's warning the later leavings that those confirmations counted since the
+  latest request. A later leaving that was scanned stays.
+- A retraction is no crossing. It never voids a seal or counts as a later leaving, even if it moves
+  someone, so the headcount can change under a plain `SEALED`.
+- Every retraction is saved, even one that takes nothing back, so a planned crash strikes there. One
+  that was saved just before a crash has succeeded, but its names get no lines.
 - Only a person's own scans are compared to tell which was their last. Their boardings aren't
   counted against their leavings.
 - A clock that's been caught isn't forgiven, even if it's corrected. That covers its earlier scans.
@@ -62,7 +78,8 @@ Rule 4 relies on the clocks, as README.md says under "What's assumed".
 - The set of gangways is fixed. A device that never comes back blocks the seal, with no override.
 - Nobody crosses at a device that's down. A scan that was saved counts as a crossing, even if the
   device crashed before sending it.
-- A request or a confirmation made while the coordinator is down is refused, and isn't queued.
+- A request, a confirmation or a retraction made while the coordinator is down is refused, and isn't
+  queued.
 - Names are compared byte for byte, so `Ann` and `ann` are two people, and so are two encodings of
   the same accented name.
 - A script with a mistake in any line plays nothing.
