@@ -4,6 +4,7 @@
 // different gangways' by their clocks, where those are far enough apart to be sure and neither
 // has been caught telling the wrong time. The officer's latest confirmation of them sets aside the
 // scans that are known to have come before it, and is ordered among the others by ship's time.
+// A retraction takes the confirmation away, and those scans count again.
 import ./protocol { Direction, Gangway, Person, Scan, clock_tolerance }
 
 pub type Presence = aboard | ashore | flagged
@@ -18,6 +19,7 @@ data Sighting {
   // Of those that aren't set aside, or none if they all are. It's an earlier one's, if the clock
   // has been set back since.
   latest_clock: Moment?,
+  latest_clock_of_all: Moment,  // set aside or not, for a retraction to go back to
 }
 
 // The highest number to have arrived from each gangway. A muster's confirmations share one copy.
@@ -116,6 +118,7 @@ pub fn Manifest.record(edit self, scan: Scan) {
   edit sightings = @sightings.get_or_insert(scan.person, Map())
   if edit sightings.get(scan.gangway) is some(kept) {
     if kept.last.number < scan.number { kept.last = scan }
+    kept.latest_clock_of_all = max(kept.latest_clock_of_all, scan.clock)
     if counts {
       kept.latest_clock = max(kept.latest_clock else scan.clock, scan.clock)
     }
@@ -123,6 +126,7 @@ pub fn Manifest.record(edit self, scan: Scan) {
     sightings[scan.gangway] = Sighting {
       last: scan,
       latest_clock: if counts { scan.clock } else { none },
+      latest_clock_of_all: scan.clock,
     }
   }
 
@@ -169,6 +173,17 @@ fn set_aside(edit sightings: Map<Gangway, Sighting>) {
   }
 
   for _, edit kept in sightings { kept.latest_clock = none }
+}
+
+// The officer takes back every confirmation of someone.
+pub fn Manifest.retract(edit self, person: Person) {
+  @confirmations.swap_remove(person)
+  edit sightings = @sightings.get(person) else return
+  if sightings.is_empty() { @sightings.swap_remove(person) } else { bring_back(edit sightings) }
+}
+
+fn bring_back(edit sightings: Map<Gangway, Sighting>) {
+  for _, edit kept in sightings { kept.latest_clock = kept.latest_clock_of_all }
 }
 
 proof fn only_own_scans_count(a: Manifest, b: Manifest, person: Person) {

@@ -168,3 +168,63 @@ test "only the latest confirmation counts" {
   manifest.confirm("ann", :leaving, Moment.epoch())
   expect manifest.people(:ashore) == ["ann"] and manifest.people(:aboard).is_empty()
 }
+
+test "a retraction unlists someone who has no scan" {
+  var manifest = Manifest.new()
+  for person in ["anne", "bo"] { manifest.confirm(person, :boarding, Moment.epoch()) }
+  for person in ["anne", "zed"] { manifest.retract(person) }
+  expect manifest.people(:aboard) == ["bo"] and manifest.people(:ashore).is_empty()
+}
+
+test "a retraction brings back the time of a scan that wasn't the last at its gangway" {
+  scans = [
+    scan_of_ann(aft, 2, :leaving, 2s),
+    scan_of_ann(aft, 1, :leaving, 11s),
+    scan_of_ann(fore, 1, :boarding, 0s),
+  ]
+  arrived = each(0..=3)
+  var manifest = Manifest.new()
+  for scan in scans[..arrived] { manifest.record(scan) }
+  manifest.confirm("ann", :boarding, Moment.epoch() + 1m)
+  for scan in scans[arrived..] { manifest.record(scan) }
+  expect manifest.presence("ann") == :aboard
+  manifest.retract("ann")
+  expect manifest.presence("ann") == :ashore
+}
+
+type Side = Int where fore <= it <= aft
+type Second = Int where 0 <= it <= 30
+type Small = Int where 1 <= it <= 5
+
+type Change = scan(Side, Small, Direction, Second) | confirm(Direction, Second) | retract
+
+test "after a retraction, it's as though Ann had never been confirmed" (
+  changes: List<Change>,
+  wrong_clock: Side?,
+) {
+  var manifest = Manifest.new()
+  if wrong_clock is some(gangway) { manifest.distrust_clock(gangway) }
+  var unconfirmed = copy manifest, is_confirmed = false
+  for change in changes + [Change.retract] {
+    match change {
+      :scan(side, number, direction, second) => {
+        scan = scan_of_ann(side, number, direction, second * 1s)
+        manifest.record(scan)
+        unconfirmed.record(scan)
+      }
+      :confirm(direction, second) => {
+        manifest.confirm("ann", direction, Moment.epoch() + second * 1s)
+        is_confirmed = true
+      }
+      :retract => {
+        manifest.retract("ann")
+        is_confirmed = false
+      }
+    }
+
+    if is_confirmed { continue }
+    expect Presence.all.all(presence => manifest.people(presence) == unconfirmed.people(presence))
+    expect manifest.last_scans("ann") == unconfirmed.last_scans("ann")
+    expect manifest.confirmations.is_empty()
+  }
+}
