@@ -16,8 +16,9 @@ pub type Coordinator {
   pub readonly manifest: Manifest = Manifest.new(),
 
   // What confirmations have changed since the officer's latest request.
-  pub readonly found_aboard: Set<Person> = Set(),  // who had been shown ashore
-  pub readonly found_ashore_count: Size = 0,       // how often someone had been shown aboard
+  pub readonly found_aboard: Set<Person> = Set(),        // who had been shown ashore
+  pub readonly found_ashore: Map<Person, Size> = Map(),  // how often each had been shown aboard
+  pub readonly found_ashore_count: Size = 0,             // the total of those
 }
   // Every scan that has arrived is in the manifest.
   claim every account in @accounts {
@@ -79,6 +80,7 @@ fn Coordinator.ask_for_seal(edit self) {
   @request = (@request else 0) + 1
   for edit account in @accounts { account.forget_answer() }
   @found_aboard.clear()
+  @found_ashore.clear()
   @found_ashore_count = 0
 }
 
@@ -162,10 +164,24 @@ fn Coordinator.confirm(edit self, person: Person, direction: Direction, at: Mome
   if @request is not none {
     shown = @manifest.presence(person)
     if shown is :ashore and direction is :boarding { @found_aboard.add(person) }
-    if shown is :aboard and direction is :leaving { @found_ashore_count += 1 }
+    if shown is :aboard and direction is :leaving {
+      @found_ashore.get_or_insert(person, 0) += 1
+      @found_ashore_count += 1
+    }
   }
 
   @manifest.confirm(person, direction, at)
+}
+
+// The officer takes back every confirmation of these people.
+fn Coordinator.retract_all(edit self, people: [Person]) {
+  for named in people { @retract(named) }
+}
+
+// Someone who was found aboard stays in `found_aboard`, since nothing may revive a void seal.
+fn Coordinator.retract(edit self, person: Person) {
+  if @found_ashore.swap_remove(person) is some(count) { @found_ashore_count -= count }
+  @manifest.retract(person)
 }
 
 fn Coordinator.receive(edit self, report: Report) {
@@ -263,11 +279,12 @@ spec fn reading_is_explained(report: Report, now: Moment) -> Bool {
 pub type Event =
   | seal_asked
   | confirmed(people: List<Person>, direction: Direction, at: Moment)
+  | retracted(people: List<Person>)
   | arrived(report: Report, at: Moment)
 
 pub fn Coordinator.must_save(self, event: Event) -> Bool {
   match event {
-    :seal_asked | :confirmed(_, _, _) => true
+    :seal_asked | :confirmed(_, _, _) | :retracted(_) => true
     :arrived(report, at) => @accounts[report.gangway].is_news(report, @request)
       or (shows_wrong_clock(report, at) and not @manifest.wrong_clocks.has(report.gangway))
   }
@@ -320,6 +337,7 @@ pub fn Coordinator.handle(edit self, event: Event) {
   match event {
     :seal_asked => @ask_for_seal()
     :confirmed(people, direction, at) => @confirm_all(people, direction, at)
+    :retracted(people) => @retract_all(people)
     :arrived(report, at) => {
       @receive(report)
       if shows_wrong_clock(report, at) { @manifest.distrust_clock(report.gangway) }

@@ -120,6 +120,47 @@ test "confirming a flagged person, or anyone before a request, does nothing to t
   expect coordinator.seal() == :sealed and coordinator.found_ashore_count == 0
 }
 
+test "retracting the confirmation that voided a seal or a request doesn't revive it" {
+  var coordinator = asked()
+  _ = coordinator.seal_after(complete_reports().first_items(each(1, 3)))
+  coordinator.handle(:confirmed(["zed"], :boarding, start))
+  coordinator.handle(:retracted(["zed"]))
+  expect coordinator.seal_after(complete_reports()) == :void
+  expect coordinator.manifest.people(:aboard) == ["ann"]
+}
+
+test "a retraction takes off each later leaving that the person's confirmations counted" {
+  var coordinator = Coordinator.new(2)
+  coordinator.handle(:confirmed(["ann", "bo"], :boarding, start))
+  coordinator.ask_for_seal()
+  coordinator.handle(:confirmed(["ann", "bo"], :leaving, start))
+
+  // Ann's scan flags her, so she can be confirmed aboard again without voiding the seal.
+  expect coordinator.seal_after(complete_reports()) == :sealed
+  coordinator.handle(:confirmed(["ann"], :boarding, start))
+  coordinator.handle(:confirmed(["ann"], :leaving, start))
+  expect coordinator.found_ashore_count == 3
+  coordinator.handle(:retracted(["ann", "zed", "ann"]))
+  expect coordinator.seal() == :sealed and coordinator.found_ashore_count == 1
+
+  coordinator.ask_for_seal()
+  coordinator.handle(:confirmed(["ann"], :leaving, start))
+  coordinator.handle(:retracted(["bo"]))
+  expect coordinator.found_ashore_count == 1
+}
+
+test "a retraction that moves someone either way is no crossing" {
+  var coordinator = Coordinator.new(2)
+  coordinator.handle(:confirmed(["ann"], :leaving, start + 1m))
+  coordinator.handle(:confirmed(["zed"], :boarding, start + 1m))
+  coordinator.ask_for_seal()
+  expect coordinator.seal_after(complete_reports()) == :sealed
+  expect coordinator.manifest.people(:aboard) == ["zed"]
+  coordinator.handle(:retracted(["ann", "zed"]))
+  expect coordinator.manifest.people(:aboard) == ["ann"]
+  expect coordinator.seal() == :sealed and coordinator.found_ashore_count == 0
+}
+
 // A reply to a poll that was sent at the start.
 fn clock_report(gangway: Gangway, clock: Duration) -> Report {
   reading = ClockReading { poll_sent_at: start, clock: start + clock }
@@ -149,6 +190,7 @@ type Happening =
   | answer(Side, final: Small, request: Small)
   | clock(Side, Duration)
   | confirm(Direction)
+  | retract
 
 test "a coordinator that crashes comes back as it was" (happenings: List<Happening>) {
   var coordinator = Coordinator.new(2), journal = List<Event>()
@@ -159,6 +201,7 @@ test "a coordinator that crashes comes back as it was" (happenings: List<Happeni
       :answer(side, final, request) => :arrived(answer_report(side, final - 1, request), start)
       :clock(side, clock) => :arrived(clock_report(side, clock), start)
       :confirm(direction) => :confirmed(["ann", "bo"], direction, start)
+      :retract => :retracted(["ann", "zed"])
     }
 
     if coordinator.must_save(event) { journal.push(event) }
@@ -168,6 +211,7 @@ test "a coordinator that crashes comes back as it was" (happenings: List<Happeni
     expect recovered.accounts == coordinator.accounts and recovered.request == coordinator.request
     expect recovered.manifest.wrong_clocks == coordinator.manifest.wrong_clocks
     expect recovered.found_aboard == coordinator.found_aboard
+    expect recovered.found_ashore == coordinator.found_ashore
     expect recovered.found_ashore_count == coordinator.found_ashore_count
     expect recovered.seal() == coordinator.seal()
     expect recovered.manifest.presence("ann") == coordinator.manifest.presence("ann")

@@ -39,3 +39,21 @@ test "a coordinator that crashes keeps a request just if it was saved" {
   machine.restart()
   expect machine.memory?.seal() == seal
 }
+
+test "a coordinator that crashes keeps all of a retraction or none of it" {
+  point = each(CrashPoint.all)
+  var machine = CoordinatorMachine.new(1)
+  _ = machine.handle(:confirmed(["ann", "bo", "cy"], :boarding, now))
+  _ = machine.crash(point)
+  _ = machine.handle(:retracted(["ann", "cy"]))
+  expect machine.memory is none
+  machine.restart()
+  aboard: List<Person> = if point is :before_sending { ["bo"] } else { ["ann", "bo", "cy"] }
+  expect machine.memory?.manifest.people(:aboard) == aboard
+}
+
+test "a retraction is saved even if it takes nothing back" {
+  var machine = CoordinatorMachine.new(1)
+  _ = machine.crash(:before_sending)
+  expect machine.handle(:retracted(["zed"])) == :saved_unsent
+}

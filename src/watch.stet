@@ -3,6 +3,7 @@
 // The coordinator keeps its watch only in memory, so nothing here is ever saved.
 import ./contact { Contact }
 import ./coordinator { Coordinator, Event, Seal }
+import ./manifest { Manifest }
 import ./protocol { Gangway, Person }
 
 pub data Warnings { flagged: Size = 0, later_leavings: Size = 0, out_of_touch: List<Gangway> = [] }
@@ -38,6 +39,7 @@ pub fn Watch.new(coordinator: Coordinator) -> Watch {
 // The coordinator has just handled this event.
 pub fn Watch.note(edit self, event: Event, coordinator: Coordinator) {
   if event is :confirmed(people, _, _) { remove_all(edit @flagged, people) }
+  if event is :retracted(people) { review_all(edit @flagged, people, coordinator.manifest) }
 
   :arrived(report, at) = event else return
   @contacts[report.gangway].note_report(report, at)
@@ -47,12 +49,20 @@ pub fn Watch.note(edit self, event: Event, coordinator: Coordinator) {
     @flagged = Set.of(manifest.people(:flagged))
     @wrong_clock_count = manifest.wrong_clocks.size
   } else if report.news is :scan(scan) {
-    if manifest.presence(scan.person) is :flagged {
-      @flagged.add(scan.person)
-    } else {
-      @flagged.swap_remove(scan.person)
-    }
+    review(edit @flagged, scan.person, manifest)
   }
+}
+
+fn review(edit flagged: Set<Person>, person: Person, manifest: Manifest) {
+  if manifest.presence(person) is :flagged {
+    flagged.add(person)
+  } else {
+    flagged.swap_remove(person)
+  }
+}
+
+fn review_all(edit flagged: Set<Person>, people: [Person], manifest: Manifest) {
+  for named in people { review(edit flagged, named, manifest) }
 }
 
 fn remove_all(edit flagged: Set<Person>, people: [Person]) {
