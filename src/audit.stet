@@ -31,7 +31,7 @@ data Crossing {
   last_boarding: Int,  // the number of this gangway's last boarding, up to and including this
 }
 
-// One person's crossings at one gangway, of those whose scans have arrived and aren't set aside.
+// One person's crossings at one gangway, of those whose scans have arrived.
 data Visits { gangway: Gangway, last: Crossing, highest_clock: Moment }
 
 data Confirmation {
@@ -62,12 +62,14 @@ data History {
 pub type Audit {
   histories: List<History>,
   crossing_count: Int = 0,
-  visits: Map<Person, List<Visits>> = Map(),
+  visits: Map<Person, List<Visits>> = Map(),      // without the scans that are set aside
+  all_visits: Map<Person, List<Visits>> = Map(),  // with them
   confirmation_count: Int = 0,
   confirmations: Map<Person, Confirmation> = Map(),  // each person's latest
   request_count: Int = 0,
-  was_anyone_found_aboard: Bool = false,  // since the latest request
-  found_ashore_count: Int = 0,            // likewise
+  was_anyone_found_aboard: Bool = false,   // since the latest request
+  found_ashore_count: Int = 0,             // likewise
+  found_ashore: Map<Person, Int> = Map(),  // each person's part of that
   was_void: Bool = false,
   people_in_doubt: Set<Person> = Set(),
   last_round: Moment = Moment.epoch(),
@@ -125,6 +127,7 @@ pub fn Audit.note_request(edit self) {
   @was_void = false
   @was_anyone_found_aboard = false
   @found_ashore_count = 0
+  @found_ashore.clear()
   for edit history in @histories {
     history.count_when_asked = history.crossings.size
     history.final = none
@@ -140,6 +143,7 @@ pub fn Audit.note_confirmation(edit self, people: [Person], direction: Direction
         @was_anyone_found_aboard = true
       } else {
         @found_ashore_count += 1
+        @found_ashore.increment(person)
       }
     }
 
@@ -152,6 +156,17 @@ pub fn Audit.note_confirmation(edit self, people: [Person], direction: Direction
 
     @visits[person] = []
     @people_in_doubt.swap_remove(person)
+  }
+}
+
+// The coordinator has saved this, so only these people's scans tell where they are. A seal that had
+// to be void still has to be.
+pub fn Audit.note_retraction(edit self, people: [Person]) {
+  for person in people {
+    @confirmations.swap_remove(person)
+    @found_ashore_count -= @found_ashore.swap_remove(person) else 0
+    @visits[person] = @all_visits.get(person) else []
+    @review_doubt(person)
   }
 }
 
@@ -203,6 +218,7 @@ pub fn Audit.note_arrival(
 
       if not history.unarrived.swap_remove(scan.number) { return none }
       history.confirmations_before_known.grow_to(scan.number, @confirmation_count)
+      add_visit(edit @all_visits.get_or_insert(scan.person, []), report.gangway, crossing)
       is_set_aside = @confirmations.get(scan.person) is some(confirmed)
         and history.confirmations_before_known[scan.number - 1] < confirmed.number
       if is_set_aside { return none }
@@ -315,6 +331,7 @@ fn Audit.is_in_doubt(self, person: Person) -> Bool {
 fn Audit.may_end_with(self, person: Person, direction: Direction) -> Bool {
   visits = @visits.get(person) else return direction is :leaving
   confirmation = @confirmations.get(person)
+  if confirmation is none and visits.is_empty() { return direction is :leaving }
   if confirmation is some(confirmed)
       and confirmed.direction == direction
       and visits.all(there => @may_be_over_by(there, confirmed.at)) {

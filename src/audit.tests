@@ -284,3 +284,63 @@ test "someone found ashore has to be warned of, and someone found aboard has to 
   audit.note_request()
   expect audit.judge_seal(:pending) is none
 }
+
+test "after a retraction only the scans are the truth, even those that were set aside" {
+  var audit = asked()
+  audit.note_crossing("bo", :boarding, 0, start)
+  news: News =
+    :scan(Scan { gangway: 0, number: 2, person: "bo", direction: :boarding, clock: start })
+  expect audit.note_arrival(Report { gangway: 0, last_boarding: 2, news }, 2, start) is none
+  audit.note_confirmation(["ann", "bo"], :leaving, start)
+  audit.note_confirmation(["cy", "zed"], :boarding, start)
+  expect audit.scan_arrives(1, :boarding) is none
+  audit.note_retraction(["ann", "bo", "zed"])
+
+  person = each("ann", "bo", "cy", "zed")
+  shown = each(Presence.all)
+  truth: Presence = if person == "zed" { :ashore } else { :aboard }
+  expect (audit.judge_presence(person, shown) is none) == (shown == truth)
+}
+
+test "a retraction has to bring back a flag, and take off just that person's later leavings" {
+  var audit = after_crossings([(0, :boarding, 0s), (1, :leaving, 0s)])
+  audit.note_confirmation(["ann", "bo"], :boarding, start)
+  audit.note_request()
+  audit.answer_arrives(1, final: 1)
+  _ = audit.note_arrival(Report { ..answer_report(1, final: 1), gangway: 1 }, 1, start)
+  audit.note_confirmation(["ann", "bo"], :leaving, start)
+  audit.note_retraction(["ann", "ann"])
+  due = Warnings { flagged: 1, later_leavings: 1, out_of_touch: [0, 1] }
+  expect audit.judge_seal(:sealed) is none and audit.judge_warnings(:sealed, due) is none
+  expect audit.judge_warnings(:sealed, Warnings { ..due, flagged: 0 }) == :warnings_wrong
+  expect audit.judge_warnings(:sealed, Warnings { ..due, later_leavings: each(0, 2) })
+    == :warnings_wrong
+}
+
+test "a retraction takes off no later leaving that was counted under an earlier request" {
+  var audit = Audit.new(1)
+  audit.note_confirmation(["ann", "bo"], :boarding, start)
+  audit.note_request()
+  audit.note_confirmation(["ann"], :leaving, start)
+  audit.note_request()
+  audit.answer_arrives(2, final: 0)
+  audit.note_confirmation(["bo"], :leaving, start)
+  audit.note_retraction(["ann"])
+  expect audit.judge_warnings(:sealed, Warnings { later_leavings: 1, out_of_touch: [0] }) is none
+}
+
+test "someone who was unlisted by a retraction can void the seal, and no retraction may revive it" {
+  var audit = Audit.new(1)
+  audit.note_confirmation(["zed"], :boarding, start)
+  audit.note_request()
+  audit.answer_arrives(1, final: 0)
+  audit.note_retraction(["zed"])
+  audit.note_confirmation(["zed"], :leaving, start)
+  expect audit.judge_warnings(:sealed, Warnings { out_of_touch: [0] }) is none
+
+  audit.note_retraction(["zed"])
+  audit.note_confirmation(["zed"], :boarding, start)
+  expect audit.judge_seal(:void) is none
+  audit.note_retraction(["zed"])
+  expect audit.judge_seal(:void) is none and audit.judge_seal(:sealed) == :revived
+}
