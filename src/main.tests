@@ -598,6 +598,270 @@ test "a trace goes by the order of the gangways, and can show a time before the 
   )
 }
 
+test "a retraction unlists a misspelled name, and gives each name one line" with scenarios {
+  expect_transcript(
+    [
+      "gangways fore aft",
+      "board ann fore",
+      "wait 1s",
+      "confirm aboard anne bo",
+      "show",
+      "retract zed anne ann anne",
+      "show",
+      "trace anne",
+      "retract anne",
+      "seal",
+      "wait 1s",
+      "show",
+    ],
+    [
+      "[1s] manifest, no seal requested",
+      "  aboard (3): ann anne bo",
+      "[1s] zed has no confirmation",
+      "[1s] anne is ashore",
+      "[1s] ann has no confirmation",
+      "[1s] manifest, no seal requested",
+      "  aboard (2): ann bo",
+      "[1s] anne is ashore",
+      "[1s] anne has no confirmation",
+      "[1s] seal pending",
+      "[1.02s] SEALED",
+      "[2s] manifest, SEALED",
+      "  aboard (2): ann bo",
+    ],
+  )
+}
+
+test "a retraction brings back a flag, which can be cleared again" with scenarios {
+  expect_transcript(
+    [
+      "gangways fore aft",
+      "board ann fore",
+      "leave ann aft",
+      "board bo fore",
+      "leave bo aft",
+      "seal",
+      "wait 1s",
+      "confirm aboard ann bo",
+      "wait 1s",
+      "retract bo zed",
+      "trace bo",
+      "show",
+      "wait 1s",
+      "confirm ashore bo",
+      "show",
+    ],
+    [
+      "[0s] seal pending",
+      "[20ms] SEALED, but 2 flagged",
+      "[1s] SEALED",
+      "[2s] bo is flagged",
+      "[2s] zed has no confirmation",
+      "[2s] SEALED, but 1 flagged",
+      "[2s] bo is flagged",
+      "  boarded fore, scan 2, clock 0s",
+      "  left aft, scan 2, clock 0s",
+      "[2s] manifest, SEALED, but 1 flagged",
+      "  aboard (1): ann",
+      "  flagged (1): bo",
+      "[3s] SEALED",
+      "[3s] manifest, SEALED",
+      "  aboard (1): ann",
+      "  ashore (1): bo",
+    ],
+  )
+}
+
+test "a retraction takes off a later leaving that was confirmed, but not a scanned one"
+    with scenarios {
+  expect_transcript(
+    [
+      "gangways fore aft",
+      "board ann fore",
+      "board bo fore",
+      "board cy fore",
+      "wait 1m",
+      "seal",
+      "wait 1s",
+      "confirm ashore ann bo cy",
+      "leave bo aft",
+      "wait 1s",
+      "retract ann bo",
+      "show",
+      "retract cy",
+    ],
+    [
+      "[1m0s] seal pending",
+      "[1m0.02s] SEALED",
+      "[1m1s] SEALED, but 3 later leavings",
+      "[1m1.01s] SEALED, but 4 later leavings",
+      "[1m2s] ann is aboard",
+      "[1m2s] bo is ashore",
+      "[1m2s] SEALED, but 2 later leavings",
+      "[1m2s] manifest, SEALED, but 2 later leavings",
+      "  aboard (1): ann",
+      "  ashore (2): bo cy",
+      "[1m2s] cy is aboard",
+      "[1m2s] SEALED, but 1 later leaving",
+    ],
+  )
+}
+
+test "a retraction takes back every confirmation, and a scan that was set aside counts again"
+    with scenarios {
+  expect_transcript(
+    [
+      "gangways fore aft",
+      "board ann fore",
+      "wait 61s",
+      "hold aft",
+      "leave ann aft",
+      "connect aft",
+      "board bo aft",
+      "wait 1s",
+      "confirm aboard ann",
+      "wait 1s",
+      "confirm aboard ann",
+      "release aft",
+      "wait 1s",
+      "trace ann",
+      "retract ann",
+      "trace ann",
+      "show",
+    ],
+    [
+      "[1m4s] ann is aboard",
+      "  boarded fore, scan 1, clock 0s",
+      "  left aft, scan 1, clock 1m1s",
+      "  confirmed aboard at 1m3s",
+      "[1m4s] ann is ashore",
+      "[1m4s] ann is ashore",
+      "  boarded fore, scan 1, clock 0s",
+      "  left aft, scan 1, clock 1m1s",
+      "[1m4s] manifest, no seal requested",
+      "  aboard (1): bo",
+      "  ashore (1): ann",
+    ],
+  )
+}
+
+test "a retraction takes off only the later leavings of the latest request" with scenarios {
+  expect_transcript(
+    [
+      "gangways fore aft",
+      "board ann fore",
+      "board bo fore",
+      "board cy fore",
+      "confirm aboard zed",
+      "wait 1m",
+      "seal",
+      "wait 1s",
+      "confirm ashore ann",
+      "seal",
+      "confirm ashore bo cy",
+      "retract bo",
+      "wait 1s",
+      "retract ann zed",
+      "show",
+    ],
+    [
+      "[1m0s] seal pending",
+      "[1m0.02s] SEALED",
+      "[1m1s] SEALED, but 1 later leaving",
+      "[1m1s] seal pending",
+      "[1m1s] bo is aboard",
+      "[1m1.02s] SEALED, but 1 later leaving",
+      "[1m2s] ann is aboard",
+      "[1m2s] zed is ashore",
+      "[1m2s] manifest, SEALED, but 1 later leaving",
+      "  aboard (2): ann bo",
+      "  ashore (1): cy",
+    ],
+  )
+}
+
+test "a crash keeps all of a retraction or none of it" with scenarios {
+  expect_transcript(
+    [
+      "gangways fore aft",
+      "board ann fore",
+      "leave ann aft",
+      "wait 1s",
+      "confirm aboard ann bo",
+      "seal",
+      "wait 1s",
+      "crash coordinator before saving",
+      "retract zed",
+      "retract ann bo",
+      "restart coordinator",
+      "show",
+      "crash coordinator before sending",
+      "retract ann bo",
+      "wait 1s",
+      "restart coordinator",
+      "wait 3s",
+      "show",
+    ],
+    [
+      "[1s] seal pending",
+      "[1.02s] SEALED",
+      "[2s] coordinator crashed",
+      "[2s] nothing can be retracted, since the coordinator is down",
+      "[2s] nothing can be retracted, since the coordinator is down",
+      "[2s] SEALED, but fore out of touch, aft out of touch",
+      "[2s] manifest, SEALED, but fore out of touch, aft out of touch",
+      "  aboard (2): ann bo",
+      "[2s] coordinator crashed",
+      "[3s] SEALED, but 1 flagged, fore out of touch, aft out of touch",
+      "[5.02s] SEALED, but 1 flagged, aft out of touch",
+      "[5.02s] SEALED, but 1 flagged",
+      "[6s] manifest, SEALED, but 1 flagged",
+      "  aboard (0)",
+      "  flagged (1): ann",
+    ],
+  )
+}
+
+test "a seal stays void when the confirmation that voided it is retracted" with scenarios {
+  expect_transcript(
+    [
+      "gangways fore",
+      "seal",
+      "wait 1s",
+      "confirm aboard zed",
+      "retract zed",
+      "restart coordinator",
+      "wait 9s",
+      "show",
+      "seal",
+      "wait 1s",
+      "show",
+    ],
+    [
+      "[0s] seal pending",
+      "[20ms] SEALED",
+      "[1s] seal VOID",
+      "[1s] zed is ashore",
+      "[10s] manifest, seal VOID",
+      "  found aboard after the request: zed",
+      "  aboard (0)",
+      "[10s] seal pending",
+      "[10.02s] SEALED",
+      "[11s] manifest, SEALED",
+      "  aboard (0)",
+    ],
+  )
+}
+
+test "a retraction with no name is a bad script" with scenarios {
+  with_tool(() => {
+    expect run_command(
+      "run",
+      input: "gangways fore aft\nconfirm aboard ann\nretract ann\nretract\n",
+    ) == CommandResult { exit_code: 2, stderr: "gangway: line 4: this isn't a command: retract\n" }
+  })
+}
+
 test "a large count in a warning is written in plain digits" with scenarios {
   leavings = List.filled(1000, "leave ann fore").join("\n")
   with_tool(() => {

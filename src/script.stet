@@ -75,6 +75,7 @@ fn Script.parse_step(self, words: [Str]) -> Step {
     ["seal"] => :ask_for_seal
     ["confirm", "aboard", _, ..] => :confirm(words[2..].map(parse_name), :boarding)
     ["confirm", "ashore", _, ..] => :confirm(words[2..].map(parse_name), :leaving)
+    ["retract", _, ..] => :retract(words[1..].map(parse_name))
     ["wait", span] => :wait(parse_span(span))
     ["network", "loss", loss, "repeat", repeat, "delay", delay] => :set_faults(Faults {
       loss: parse_percent(loss),
@@ -153,6 +154,7 @@ fn Script.step_source(self, step: Step) -> Text {
     :ask_for_seal => "seal"
     :confirm(people, :boarding) => "confirm aboard {people.join(" ")}"
     :confirm(people, :leaving) => "confirm ashore {people.join(" ")}"
+    :retract(people) => "retract {people.join(" ")}"
     :wait(span) => "wait {time.format_duration(span)}"
     :set_faults(faults) =>
       "network loss {faults.loss} repeat {faults.repeat} delay {time.format_duration(faults.delay)}"

@@ -25,6 +25,7 @@ test "each command is read" {
   expect step_of("seal") == :ask_for_seal
   expect step_of("confirm aboard ann bo # muster") == :confirm(["ann", "bo"], :boarding)
   expect step_of("confirm ashore aboard") == :confirm(["aboard"], :leaving)
+  expect step_of("retract ann bo ann # oops") == :retract(["ann", "bo", "ann"])
   expect step_of("wait 1m30s") == :wait(90s)
   expect step_of("network loss 30 repeat 10 delay 2s")
     == :set_faults(Faults { loss: 30, repeat: 10, delay: 2s })
@@ -64,6 +65,8 @@ test "a mistake is reported with its line" {
     ("confirm ashore #ann", "this isn't a command: confirm ashore"),
     ("confirm flagged ann", "this isn't a command: confirm flagged ann"),
     ("confirm aboard bo a\u{1b}nn", "a name can't have a control character in it"),
+    ("retract #ann", "this isn't a command: retract"),
+    ("retract bo a\u{1b}nn", "a name can't have a control character in it"),
     ("trace", "this isn't a command: trace"),
     ("trace ann bo", "this isn't a command: trace ann bo"),
     ("trace a\u{1b}nn", "a name can't have a control character in it"),

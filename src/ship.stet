@@ -5,6 +5,7 @@ import ./audit { Audit, Breach }
 import ./coordinator { Coordinator, Seal }
 import ./device
 import ./machine { CoordinatorMachine, CrashPoint, DeviceMachine }
+import ./manifest { Presence }
 import ./network { Faults, Link, Message, Network, Span }
 import ./protocol { Direction, Gangway, Person, Report }
 import ./watch { Warnings }
@@ -17,6 +18,7 @@ pub type Step =
   | cross(Person, Direction, Gangway)
   | ask_for_seal
   | confirm(List<Person>, Direction)
+  | retract(List<Person>)
   | wait(Span)
   | set_faults(Faults)
   | set_link(Gangway, Link)
@@ -33,6 +35,9 @@ pub type Notice =
   | not_scanned(Person, Gangway)
   | not_asked
   | not_confirmed
+  | retracted(Person, Presence)  // where they're shown now
+  | nothing_to_retract(Person)
+  | not_retracted
   | breached(Breach)
 
 pub type Ship {
@@ -70,6 +75,7 @@ pub fn Ship.run(edit self, step: Step) -> List<(Moment, Notice)> {
     :cross(person, direction, gangway) => @cross(person, direction, gangway)
     :ask_for_seal => @ask_for_seal()
     :confirm(people, direction) => @confirm(people, direction)
+    :retract(people) => @retract(people)
     :wait(span) => @wait_until(@now + span)
     :set_faults(faults) => @network.faults = faults
     :set_link(gangway, link) => @network.links[gangway] = link
@@ -108,6 +114,23 @@ fn Ship.ask_for_seal(edit self) {
 fn Ship.confirm(edit self, people: [Person], direction: Direction) {
   if not @tell_coordinator(:confirmed(people, direction, @now)) { return @notice(:not_confirmed) }
   @audit.note_confirmation(people, direction, @now)
+  for person in people { @judge_presence(person) }
+  @show_seal()
+}
+
+fn Ship.retract(edit self, people: [Person]) {
+  before = @coordinator.memory else return @notice(:not_retracted)
+  confirmed = Set.of(people.filter(person => before.manifest.confirmations.has(person)))
+  if not @tell_coordinator(:retracted(people)) { return @notice(:not_retracted) }
+  @audit.note_retraction(people)
+  for person in Set.of(people) {
+    // A coordinator that crashed just after saving can't say where anyone is.
+    shown = (@coordinator.memory else return).manifest.presence(person)
+    @notice(
+      if confirmed.has(person) { :retracted(person, shown) } else { :nothing_to_retract(person) }
+    )
+  }
+
   for person in people { @judge_presence(person) }
   @show_seal()
 }

@@ -1,5 +1,3 @@
-import ./manifest { Presence }
-
 const fore = 0
 const aft = 1
 const plain = Warnings {}

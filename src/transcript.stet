@@ -30,7 +30,7 @@ pub fn play(script: Script) -> Transcript {
       )
       :trace(person) => text.add(
         if ship.running_coordinator() is some(coordinator) {
-          timed(ship.now, "{person} is {coordinator.manifest.presence(person).name}")
+          timed(ship.now, describe_presence(person, coordinator.manifest.presence(person)))
             + describe_evidence(person, coordinator.manifest, script)
         } else {
           timed(ship.now, no_manifest)
@@ -45,6 +45,8 @@ pub fn play(script: Script) -> Transcript {
 fn timed(at: Moment, line: Str) -> Text { "[{describe_time(at)}] {line}\n" }
 
 fn describe_time(at: Moment) -> Text { time.format_duration(at - Moment.epoch()) }
+
+fn describe_presence(person: Person, presence: Presence) -> Text { "{person} is {presence.name}" }
 
 table describe_seal(seal: Seal) -> Str {
   :unasked => "no seal requested"
@@ -78,6 +80,9 @@ fn describe_notice(notice: Notice, script: Script) -> Text {
       "{person} can't cross, since {script.gangways[gangway]} is down"
     :not_asked => "no seal can be requested, since the coordinator is down"
     :not_confirmed => "nobody can be confirmed, since the coordinator is down"
+    :retracted(person, presence) => describe_presence(person, presence)
+    :nothing_to_retract(person) => "{person} has no confirmation"
+    :not_retracted => "nothing can be retracted, since the coordinator is down"
     :breached(breach) => "RULE BROKEN: {breach.description}"
   }
 }
