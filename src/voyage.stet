@@ -48,6 +48,7 @@ fn Author.add_episode(edit self) {
   if @one_in(8) { @repair_all() }
   @add_wait(up_to: 10s)
   if @one_in(12) { @add_confirmation() }
+  if @one_in(24) { @steps.push(:retract(@any_people())) }
   if @one_in(12) {
     @steps.push(:ask_for_seal)
 
@@ -71,9 +72,15 @@ fn Author.add_crossing(edit self) {
 // Anyone here who was on the other side has slipped past the scanners.
 fn Author.add_confirmation(edit self) {
   direction: Direction = if @one_in(2) { :boarding } else { :leaving }
-  people = List.filled_by(@rng.between(1, 3), _ => @any_person())
+  people = @any_people()
   for person in people { @move(person, direction) }
   @steps.push(:confirm(people, direction))
+
+  // Sometimes the officer soon thinks better of one name.
+  if @one_in(4) {
+    @add_wait(up_to: 10s)
+    @steps.push(:retract([people[0]]))
+  }
 }
 
 fn Author.move(edit self, person: Person, direction: Direction) {
@@ -146,6 +153,10 @@ fn Author.add_wait(edit self, up_to: Duration) {
 }
 
 fn Author.any_person(edit self) -> Person { "p{@rng.below(@plan.people) + 1}" }
+
+fn Author.any_people(edit self) -> List<Person> {
+  List.filled_by(@rng.between(1, 3), _ => @any_person())
+}
 
 fn Author.any_gangway(edit self) -> Gangway { @rng.below(@plan.gangways) }
 

@@ -132,3 +132,51 @@ test "voyages confirm people wherever they're shown, whatever the state of the s
 
   expect kinds.size == 3 * 3 * 2 and refused > 0
 }
+
+test "voyages retract confirmations with every outcome, whatever the state of the seal" {
+  plan = Plan { gangways: 3, people: 5, crossings: 200, faults: Faults { loss: 20, delay: 10s } }
+  var kinds = Set<(coordinator.Seal, manifest.Presence)>(), needless = 0, refused = 0
+  for seed in 1..=30 {
+    var ship = Ship.new(plan.gangways, seed)
+    for command in make_up(plan, seed).commands {
+      :step(step) = command else continue
+      for (_, notice) in ship.run(step) {
+        match notice {
+          :retracted(_, shown) => if ship.status() is some((seal, _)) and seal is not :unasked {
+            kinds.add((seal, shown))
+          }
+          :nothing_to_retract(_) => needless += 1
+          :not_retracted => refused += 1
+          else => {}
+        }
+      }
+    }
+
+    expect ship.breaches.is_empty()
+  }
+
+  expect kinds.size == 3 * 3 and needless > 0 and refused > 0
+}
+
+test "a retraction shows people as a ship with no confirmations does, and moves nobody else" (
+  seed: Int,
+) {
+  faults = Faults { loss: 30, repeat: 10, delay: 20s }
+  everyone: List<Person> = ["p1", "p2", "p3"]
+  var ship = Ship.new(3, seed), twin = Ship.new(3, seed)
+  for command in make_up(Plan { gangways: 3, people: 3, crossings: 60, faults }, seed).commands {
+    :step(step) = command else continue
+    shown_before = everyone.map(person => ship.running_coordinator()?.manifest.presence(person))
+    _ = ship.run(step)
+
+    // The twin saves an event in place of each confirmation, so that the same crashes strike it.
+    _ = twin.run(if step is :confirm(_, _) { :retract(["nobody"]) } else { step })
+    :retract(people) = step else continue
+    running = ship.running_coordinator() else continue
+    for at, person in everyone {
+      by_scans = twin.running_coordinator()?.manifest.presence(person)
+      expect running.manifest.presence(person)
+        == if people.has(person) { by_scans } else { shown_before[at] }
+    }
+  }
+}
