@@ -46,6 +46,25 @@ grep -q '] SEALED, but 3000 flagged$' out
 grep -q 'manifest, SEALED$' out
 grep -q 'aboard (3000)' out
 
+# Under a seal, 3,000 confirmations are retracted, one name to a line. A third of them had cleared a
+# flag, and the rest had counted as later leavings, half of those by people with no scan.
+awk 'BEGIN {
+  print "gangways fore aft"
+  for (p = 0; p < 2000; p++) print "board p" p, "fore"
+  for (p = 0; p < 1000; p++) print "leave p" p, "aft"
+  for (p = 2000; p < 3000; p++) print "confirm aboard p" p
+  print "wait 1m\nseal\nwait 1s"
+  for (p = 0; p < 3000; p++) print "confirm ashore p" p
+  print "show"
+  for (p = 0; p < 3000; p++) print "retract p" p
+  print "show"
+}' > script
+timeout 1 "$PROGRAM" run script > out
+grep -q 'manifest, SEALED, but 2000 later leavings$' out
+test "$(tail -n 3 out | cut -d : -f 1)" = '[1m1s] manifest, SEALED, but 1000 flagged
+  aboard (1000)
+  flagged (1000)'
+
 "$PROGRAM" simulate --voyages 5000 > out
 grep -q 'Every rule held' out
 "$PROGRAM" simulate --voyages 1 --gangways 8 --people 3000 --crossings 10000 > out
