@@ -27,6 +27,10 @@ pub type Coordinator {
 
   claim @request is not none or every account in @accounts { account.final is none }
   claim @request is not none or (@found_aboard.is_empty() and @found_ashore_count == 0)
+  claim @found_ashore_count == @found_ashore.values().sum()
+
+  // No later leaving is counted for a confirmation that has been retracted.
+  claim every person, _ in @found_ashore { @manifest.confirmations.has(person) }
 
 pub fn Coordinator.new(gangway_count: Size) -> Coordinator {
   claim result.accounts.size == gangway_count and result.seal() == :unasked
@@ -161,6 +165,12 @@ fn Coordinator.confirm(edit self, person: Person, direction: Direction, at: Mome
           0
         }
 
+  // That's put down to them, and to nobody else.
+  claim every other: Person {
+    (@found_ashore.get(other) else 0) - ((old @found_ashore).get(other) else 0)
+      == if other == person { @found_ashore_count - old @found_ashore_count } else { 0 }
+  }
+
   if @request is not none {
     shown = @manifest.presence(person)
     if shown is :ashore and direction is :boarding { @found_aboard.add(person) }
@@ -175,6 +185,23 @@ fn Coordinator.confirm(edit self, person: Person, direction: Direction, at: Mome
 
 // The officer takes back every confirmation of these people.
 fn Coordinator.retract_all(edit self, people: [Person]) {
+  claim identical(@accounts, old @accounts) and @request == old @request
+  claim identical(@found_aboard, old @found_aboard)
+  claim @manifest.recorded == (old @manifest).recorded
+  claim identical(@manifest.wrong_clocks, (old @manifest).wrong_clocks)
+
+  // Everyone named loses their confirmations, and the later leavings that those counted. Nobody
+  // else loses either, or moves.
+  claim every person: Person {
+    if people.has(person) {
+      not @manifest.confirmations.has(person) and not @found_ashore.has(person)
+    } else {
+      identical(@manifest.confirmations.get(person), (old @manifest).confirmations.get(person))
+        and @found_ashore.get(person) == (old @found_ashore).get(person)
+        and @manifest.presence(person) == (old @manifest).presence(person)
+    }
+  }
+
   for named in people { @retract(named) }
 }
 
@@ -297,6 +324,11 @@ pub fn Coordinator.handle(edit self, event: Event) {
   // Only the officer can end a void.
   claim if (old self).seal() == :void and event is not :seal_asked { @seal() == :void }
 
+  // A retraction is no crossing. It leaves the seal as it was, and adds no later leaving.
+  claim if event is :retracted(_) {
+    @seal() == (old self).seal() and @found_ashore_count <= old @found_ashore_count
+  }
+
   // A device's account gains a scan only from that device's report of it.
   claim @accounts.size == old @accounts.size
   claim every gangway, account in @accounts {
@@ -317,13 +349,19 @@ pub fn Coordinator.handle(edit self, event: Event) {
           and shows_wrong_clock(report, at)))
   }
 
-  // Someone's presence is changed only by a scan or a confirmation of their own, or by a clock
-  // that's newly caught.
+  // Someone's presence is changed only by a scan, a confirmation or a retraction of their own, or
+  // by a clock that's newly caught.
   claim if event is :seal_asked { identical(@manifest, old @manifest) }
   claim if event is :confirmed(people, direction, _) {
     every person: Person {
       @manifest.presence(person)
         == if people.has(person) { side_of(direction) } else { (old @manifest).presence(person) }
+    }
+  }
+
+  claim if event is :retracted(people) {
+    every person: Person {
+      people.has(person) or @manifest.presence(person) == (old @manifest).presence(person)
     }
   }
 

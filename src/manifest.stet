@@ -51,6 +51,7 @@ pub type Manifest {
   claim every scan in @recorded {
     sighting_of(@sightings, scan.person, scan.gangway) is some(kept)
       and kept.last.number >= scan.number
+      and kept.latest_clock_of_all >= scan.clock
       and (is_set_aside(scan, @confirmations)
         or (kept.latest_clock is some(latest) and latest >= scan.clock))
   }
@@ -73,12 +74,23 @@ pub type Manifest {
     }
   }
 
+  claim every person: Person, gangway: Gangway {
+    if sighting_of(@sightings, person, gangway) is some(kept) {
+      any scan in @recorded {
+        scan.person == person and scan.gangway == gangway and scan.clock == kept.latest_clock_of_all
+      }
+    }
+  }
+
   claim every scan in @recorded { is_within(scan, @arrived) }
   claim every gangway, highest in @arrived.value {
     any scan in @recorded { scan.gangway == gangway and scan.number == highest }
   }
 
   claim every person, _ in @confirmations { @sightings.has(person) }
+  claim every person, sightings in @sightings {
+    @confirmations.has(person) or not sightings.is_empty()
+  }
 
   // So a later confirmation sets aside all that an earlier one did.
   claim every scan: Scan {
@@ -169,7 +181,7 @@ pub fn Manifest.confirm(edit self, person: Person, direction: Direction, at: Mom
 fn set_aside(edit sightings: Map<Gangway, Sighting>) {
   claim every gangway: Gangway { sightings.has(gangway) == (old sightings).has(gangway) }
   claim every gangway, kept in sightings {
-    kept.last == (old sightings)[gangway].last and kept.latest_clock is none
+    kept == Sighting { ..(old sightings)[gangway], latest_clock: none }
   }
 
   for _, edit kept in sightings { kept.latest_clock = none }
@@ -177,12 +189,29 @@ fn set_aside(edit sightings: Map<Gangway, Sighting>) {
 
 // The officer takes back every confirmation of someone.
 pub fn Manifest.retract(edit self, person: Person) {
+  claim @recorded == old @recorded and identical(@wrong_clocks, old @wrong_clocks)
+  claim not @confirmations.has(person)
+  claim every other: Person {
+    other == person or identical(@confirmations.get(other), (old @confirmations).get(other))
+  }
+
+  claim every other: Person {
+    if other != person { @presence(other) == (old self).presence(other) }
+  } by {
+    only_own_scans_count(self, old self, other)
+  }
+
   @confirmations.swap_remove(person)
   edit sightings = @sightings.get(person) else return
   if sightings.is_empty() { @sightings.swap_remove(person) } else { bring_back(edit sightings) }
 }
 
 fn bring_back(edit sightings: Map<Gangway, Sighting>) {
+  claim every gangway: Gangway { sightings.has(gangway) == (old sightings).has(gangway) }
+  claim every gangway, kept in sightings {
+    kept == Sighting { ..(old sightings)[gangway], latest_clock: kept.latest_clock_of_all }
+  }
+
   for _, edit kept in sightings { kept.latest_clock = kept.latest_clock_of_all }
 }
 
@@ -466,12 +495,27 @@ pub fn Manifest.people(self, presence: Presence) -> List<Person> {
     if @presence(person) == presence { result.has(person) }
   }
 
+  // Nobody else is listed, so a misspelled name goes once it's retracted.
+  claim every person in result {
+    @confirmations.has(person) or any scan in @recorded { scan.person == person }
+  } by {
+    sightings_are_of_scans(self, person)
+  }
+
   // The headcount is the size of this list, so nobody is in it twice.
   claim every person in result { result.count(listed => listed == person) == 1 }
 
   found = @sightings.keys().filter(person => @presence(person) == presence)
   prove every person in found { found.count(listed => listed == person) == 1 }
   found.sorted()
+}
+
+proof fn sightings_are_of_scans(manifest: Manifest, person: Person) {
+  claim if manifest.sightings.has(person) and not manifest.sightings[person].is_empty() {
+    any scan in manifest.recorded { scan.person == person }
+  } by {
+    prove sighting_of(manifest.sightings, person, manifest.sightings[person].keys()[0]) is not none
+  }
 }
 
 // Lists this person's highest-numbered scan at each gangway that has one, set aside or not.

@@ -2,7 +2,7 @@
 //
 // The coordinator keeps its watch only in memory, so nothing here is ever saved.
 import ./contact { Contact }
-import ./coordinator { Coordinator, Event, Seal }
+import ./coordinator { Coordinator, Event, Seal, is_scan_of }
 import ./manifest { Manifest }
 import ./protocol { Gangway, Person }
 
@@ -38,6 +38,27 @@ pub fn Watch.new(coordinator: Coordinator) -> Watch {
 
 // The coordinator has just handled this event.
 pub fn Watch.note(edit self, event: Event, coordinator: Coordinator) {
+  // Everyone's flag is brought up to date if a clock is newly caught, and otherwise just the flags
+  // of those whom the event is about.
+  claim @wrong_clock_count
+    == if event is :arrived(_, _) {
+      coordinator.manifest.wrong_clocks.size
+    } else {
+      old @wrong_clock_count
+    }
+
+  claim every person: Person {
+    if @wrong_clock_count != old @wrong_clock_count
+        or (event is :arrived(report, _) and is_scan_of(report, person))
+        or (event is :retracted(retracted) and retracted.has(person)) {
+      @flagged.has(person) == (coordinator.manifest.presence(person) == :flagged)
+    } else if event is :confirmed(confirmed, _, _) and confirmed.has(person) {
+      not @flagged.has(person)
+    } else {
+      @flagged.has(person) == (old @flagged).has(person)
+    }
+  }
+
   if event is :confirmed(people, _, _) { remove_all(edit @flagged, people) }
   if event is :retracted(people) { review_all(edit @flagged, people, coordinator.manifest) }
 
@@ -62,6 +83,15 @@ fn review(edit flagged: Set<Person>, person: Person, manifest: Manifest) {
 }
 
 fn review_all(edit flagged: Set<Person>, people: [Person], manifest: Manifest) {
+  claim every person: Person {
+    flagged.has(person)
+      == if people.has(person) {
+        manifest.presence(person) == :flagged
+      } else {
+        (old flagged).has(person)
+      }
+  }
+
   for named in people { review(edit flagged, named, manifest) }
 }
 
