@@ -245,6 +245,7 @@ fn Coordinator.receive(edit self, report: Report) {
   }
 
   claim identical(@found_aboard, old @found_aboard)
+    and identical(@found_ashore, old @found_ashore)
     and @found_ashore_count == old @found_ashore_count
   claim identical(@manifest.confirmations, (old @manifest).confirmations)
   claim identical(@manifest.wrong_clocks, (old @manifest).wrong_clocks)

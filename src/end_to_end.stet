@@ -96,8 +96,8 @@ pub type Link {
     }
   }
 
-  // A void seal stays void until the officer asks again, whatever is confirmed or arrives, and
-  // whoever crashes.
+  // A void seal stays void until the officer asks again, whatever is confirmed, is retracted or
+  // arrives, and whoever crashes.
   claim every method {
     if (old @coordinator).state.seal() == :void
         and @coordinator.state.request == (old @coordinator).state.request {
@@ -191,6 +191,8 @@ pub fn Link.ask_for_seal(edit self) {
 pub fn Link.confirm(edit self, people: [Person], direction: Direction, now: Moment) {
   _ = @coordinator.handle(:confirmed(people, direction, now))
 }
+
+pub fn Link.retract(edit self, people: [Person]) { _ = @coordinator.handle(:retracted(people)) }
 
 pub fn Link.send_poll(edit self, now: Moment) {
   running = @coordinator.memory else return

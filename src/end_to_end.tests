@@ -39,3 +39,14 @@ test "a link's request is voided by a confirmation, through a crash" {
   link.restart_coordinator()
   expect link.coordinator.memory?.seal() == :void
 }
+
+test "a link's request stays void through a retraction and a crash" {
+  var link = Link.new(1, gangway: 0)
+  link.ask_for_seal()
+  link.confirm(["ann"], :boarding, Moment.epoch())
+  link.crash_coordinator(:before_sending)
+  link.retract(["ann"])
+  link.restart_coordinator()
+  expect link.coordinator.memory?.manifest.presence("ann") == :ashore
+  expect link.coordinator.memory?.seal() == :void
+}

@@ -6,7 +6,7 @@
 // often as the network likes or never. Any machine may crash, and a clock may say anything.
 import ./device { times_go_back }
 import ./machine { CoordinatorMachine, CrashPoint, DeviceMachine }
-import ./manifest { Presence, side_of }
+import ./manifest { Manifest, Presence, arrival_order_is_ignored, side_of }
 import ./protocol { Direction, Gangway, Person, Poll, Report, Scan, is_on_time }
 
 data Crossing { scan: Scan, ships_time: Moment }
@@ -23,7 +23,7 @@ pub type World {
   // What really happened, whatever the nodes believe.
   now: Moment,
   crossings: List<Crossing> = [],          // at all gangways, in their true order
-  findings: Map<Person, Finding> = Map(),  // each person's latest that the coordinator saved
+  findings: Map<Person, Finding> = Map(),  // each person's latest that's saved and not retracted
   // The gangways whose clocks were out of tolerance at some scan, poll or change.
   ever_wrong: ProofOnly<List<Gangway>> = proof_only([]),
 }
@@ -51,6 +51,7 @@ pub type World {
   claim every scan in @coordinator.state.manifest.recorded { is_real(scan, @crossings) }
 
   // The manifest has the latest confirmation of everyone who was named in one, whoever has crashed.
+  // It has none whose retraction was saved.
   claim every person: Person {
     if @findings.get(person) is some(found) {
       @coordinator.state.manifest.is_confirmed(person, found.direction)
@@ -171,6 +172,20 @@ pub proof fn no_older_scan_overturns_a_confirmation(world: World, person: Person
     or world.coordinator.state.manifest.presence(person) == :flagged
 }
 
+// Someone whose confirmations have been retracted is shown just as they are by a manifest that has
+// the same scans and caught clocks, and no confirmations at all.
+pub proof fn scans_alone_decide(world: World, person: Person, unconfirmed: Manifest) {
+  require not world.findings.has(person) and unconfirmed.confirmations.is_empty()
+  require every scan in world.coordinator.state.manifest.recorded { unconfirmed.recorded.has(scan) }
+  require every scan in unconfirmed.recorded { world.coordinator.state.manifest.recorded.has(scan) }
+  require world.coordinator.state.manifest.wrong_clocks == unconfirmed.wrong_clocks
+
+  claim world.coordinator.state.manifest.presence(person) == unconfirmed.presence(person)
+
+  numbers_are_unique(world)
+  arrival_order_is_ignored(world.coordinator.state.manifest, unconfirmed, person)
+}
+
 // While the clocks keep within tolerance, nobody is flagged who took more than 20 seconds to get
 // from any other gangway to their last one, and more than 10 from their confirmation.
 pub proof fn no_hurry_no_flag(world: World, person: Person, last: Int) {
@@ -266,6 +281,18 @@ fn put_all(edit findings: Map<Person, Finding>, people: [Person], found: Finding
   }
 
   for named in people { findings[named] = found }
+}
+
+pub fn World.retract(edit self, people: [Person]) {
+  if @coordinator.handle(:retracted(people)).took_effect { remove_all(edit @findings, people) }
+}
+
+fn remove_all(edit findings: Map<Person, Finding>, people: [Person]) {
+  claim every person: Person {
+    findings.get(person) == if people.has(person) { none } else { (old findings).get(person) }
+  }
+
+  for named in people { findings.swap_remove(named) }
 }
 
 pub fn World.send_poll(edit self, gangway: Gangway) {

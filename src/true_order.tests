@@ -31,3 +31,16 @@ test "a world carries a confirmation through a crash, and a later crossing past 
   expect world.coordinator.memory?.manifest.presence("ann") == :ashore
   expect world.coordinator.memory?.manifest.presence("bo") == :aboard and world.findings.size == 2
 }
+
+test "a world carries a retraction through a crash" {
+  start = Moment.epoch()
+  var world = World.new(1, start)
+  world.cross("ann", :boarding, 0, clock: start)
+  world.deliver_report(0)
+  world.confirm(["ann", "bo"], :leaving)
+  world.crash_coordinator(:before_sending)
+  world.retract(["ann"])
+  world.restart_coordinator()
+  expect world.coordinator.memory?.manifest.presence("ann") == :aboard
+  expect world.findings.keys() == ["bo"]
+}
