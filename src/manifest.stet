@@ -513,8 +513,6 @@ pub fn Manifest.people(self, presence: Presence) -> List<Person> {
 proof fn sightings_are_of_scans(manifest: Manifest, person: Person) {
   claim if manifest.sightings.has(person) and not manifest.sightings[person].is_empty() {
     any scan in manifest.recorded { scan.person == person }
-  } by {
-    prove sighting_of(manifest.sightings, person, manifest.sightings[person].keys()[0]) is not none
   }
 }
 

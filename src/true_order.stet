@@ -182,7 +182,6 @@ pub proof fn scans_alone_decide(world: World, person: Person, unconfirmed: Manif
 
   claim world.coordinator.state.manifest.presence(person) == unconfirmed.presence(person)
 
-  numbers_are_unique(world)
   arrival_order_is_ignored(world.coordinator.state.manifest, unconfirmed, person)
 }
 
