@@ -445,6 +445,19 @@ fn Manifest.may_end_with(self, person: Person, direction: Direction) -> Bool {
   }
 
   sightings = @sightings.get(person) else return false
+
+  // A scan that's clearly last is its gangway's last, and rules out every other gangway's.
+  prove every _, kept in sightings { kept.latest_clock is none or @counts(kept.last) }
+  prove every last in @recorded {
+    if last.person == person and @is_clearly_last(last) {
+      sightings.get(last.gangway) is some(own)
+        and own.last == last
+        and every gangway, kept in sightings {
+          gangway == last.gangway or kept.latest_clock is none or @is_clearly_before(kept.last, own)
+        }
+    }
+  }
+
   confirmed_at = @confirmations.get(person)?.at
   sightings.any((_, kept) => {
     kept.ends_with(direction)
