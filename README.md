@@ -27,10 +27,14 @@ the output couldn't be written. NOTES.md has the rules, and any open question ab
   apart and neither has been caught more than 5 seconds off ship's time. If the scans that may have
   been someone's last disagree, that person is flagged.
 - **Confirmations.** The officer can say where people are, even against the scans. A person's latest
-  confirmation sets aside, for good, each scan of theirs that's numbered no higher than any that had
-  by then arrived from its gangway. Their other scans are before or after it by their clocks, if
-  those are trusted and more than 5 seconds from its time. If the scans and the confirmation that
-  may have been last disagree, the person is flagged.
+  confirmation sets aside each scan of theirs that's numbered no higher than any that had by then
+  arrived from its gangway. Their other scans are before or after it by their clocks, if those are
+  trusted and more than 5 seconds from its time. If the scans and the confirmation that may have
+  been last disagree, the person is flagged.
+- **Retractions.** The officer can take back all of a person's confirmations. They're then where
+  their scans put them, even those that were set aside, and aren't listed if none has arrived. The
+  later leavings that those confirmations counted come off the warning. A retraction is no crossing.
+  A seal that a confirmation voided stays void, and the officer has to ask again.
 - **Wrong clocks.** A clock is caught by a time that no delay could explain, by its own scans going
   back in time by more than 10 seconds, or by a jump: one change of more than 10 seconds, either
   way, while its device is running. The device tells of those last two in every report from then on.
@@ -59,6 +63,7 @@ word. Time passes only in `wait`, so nothing arrives until then. A NODE is a gan
 | `board ann fore`, `leave ann aft` | Someone is scanned on or off. |
 | `seal` | The officer asks for a seal. |
 | `confirm aboard ann bo`, `confirm ashore cy` | The officer says where one or more people are now. |
+| `retract ann bo` | Takes back every confirmation of one or more people. Prints where each is shown now, or that they had none. |
 | `wait 30s` | Time passes. A message takes 10 ms, plus any delay. |
 | `show` | Prints the manifest, the seal, and its warnings or what stands in its way. |
 | `trace ann` | Prints where someone is shown, their highest-numbered scan from each gangway, and their latest confirmation. |
@@ -83,7 +88,7 @@ These hold however messages are lost, delayed or repeated, and whenever either k
 **Crashes** (src/machine.stet)
 - A node that restarts is exactly as it was after the last event that took effect, apart from who is
   in touch. So it keeps its scans, its final number, its clock's jump, a void, the clocks that it has
-  caught, and the whole of each confirmation that it saved.
+  caught, and the whole of each confirmation and retraction that it saved.
 - A device sends nothing that a restart would take back.
 
 **The seal** (src/end_to_end.stet, and the nodes' own claims)
@@ -97,13 +102,15 @@ These hold however messages are lost, delayed or repeated, and whenever either k
 - After a request, a confirmation voids the seal exactly when it puts aboard someone who was shown
   ashore or wasn't listed. It adds to the later leavings exactly when it puts ashore someone who was
   shown aboard.
-- A void seal stays void until the officer asks again, whatever is confirmed.
+- A void seal stays void until the officer asks again, whatever is confirmed or retracted.
+- A retraction never grants, voids or revives a seal. It takes off just the later leavings that the
+  named people's confirmations counted since the request, and adds none.
 - A device numbers its scans without gaps, and gives one final number for the current request. The
   coordinator takes in each scan once, and only scans that were really made.
 
 **Warnings** (src/machine.stet, src/contact.stet and src/transcript.stet)
 - A seal has no warnings only when nobody is flagged, no scan above a final number has arrived, no
-  confirmation has counted as a later leaving, and every device is in touch. Nothing else is
+  confirmation still counts as a later leaving, and every device is in touch. Nothing else is
   described as a plain `SEALED`.
 - Warnings make no difference to the seal, and only a seal that stands has any.
 - A device comes into touch exactly when its reply arrives to a poll that's less than 30 seconds
@@ -114,8 +121,11 @@ These hold however messages are lost, delayed or repeated, and whenever either k
 **Who is aboard** (src/true_order.stet, src/manifest.stet and src/coordinator.stet)
 - People are shown where the truly last of their confirmations and arrived scans put them, or are
   flagged. That's provided each of those scans was made by a clock that was within 5 seconds of
-  ship's time, or that has been caught.
+  ship's time, or that has been caught. Here and below, a retracted confirmation doesn't count.
 - Straight after a confirmation, everyone named is shown on that side, and nobody else has moved.
+- Straight after a retraction, everyone named is shown just as they would be with the same scans and
+  caught clocks and no confirmations, and nobody else has moved. No crash brings back a confirmation
+  whose retraction was saved.
 - A confirmation sets aside just the scans that are described above, and never one that was really
   made after it, whatever the clocks say.
 - Someone is flagged exactly when the scans and the confirmation that may have been their last
@@ -126,7 +136,8 @@ These hold however messages are lost, delayed or repeated, and whenever either k
   confirmation.
 - Given the same scans, the same caught clocks, and the same confirmation with the same scans set
   aside, the order of arrival makes no difference.
-- Everyone who was confirmed or whose scan has arrived is listed, and counted, exactly once.
+- Everyone who was confirmed or whose scan has arrived is listed, and counted, exactly once. Nobody
+  else is.
 
 **Clocks** (src/coordinator.stet, src/device.stet, src/end_to_end.stet and src/true_order.stet)
 - A clock is distrusted, for good, exactly when a report arrives with a time that no delay could
@@ -147,15 +158,15 @@ src/ship.stet and src/network.stet.
 - that a clock which stays wrong is caught once the network is calm
 - the numbers in a warning, that a round comes every 5 seconds, and that each change is printed
 - that a running device is told of each change to its clock
-- which scans a `trace` lists
+- which scans a `trace` lists, and which lines a `retract` prints
 - the simulation, the audit, scripts and printing
 
 ## What's checked as it runs
-Every run is audited by code that knows what really happened, and takes confirmations as the truth.
-It objects to a seal or a void that's early, late or taken back, a changed scan or final number,
-someone on the wrong side, a needless flag, a clock that's wrongly trusted or distrusted, and a
-warning that's missing, needless or miscounted. Unless it changes a seal or its warning, it doesn't
-object to a missing flag if the side that's shown is the true one.
+Every run is audited by code that knows what really happened, and takes confirmations as the truth
+until they're retracted. It objects to a seal or a void that's early, late or taken back, a changed
+scan or final number, someone on the wrong side, a needless flag, a clock that's wrongly trusted or
+distrusted, and a warning that's missing, needless or miscounted. Unless it changes a seal or its
+warning, it doesn't object to a missing flag if the side that's shown is the true one.
 
 About a third of random voyages put a clock out of tolerance. Nobody crosses until a calm spell has
 made sure that it's caught, so any wrong side there is the nodes' fault. A script needn't wait, and
@@ -165,7 +176,7 @@ then `run` reports a wrong side even if an uncaught clock is to blame.
 A crash leaves a node's disk intact, and each journal entry is saved whole or not at all. Messages
 aren't forged or corrupted. The coordinator's clock is ship's time, and never jumps. Someone whose
 last crossing wasn't scanned is shown where their last scan or confirmation put them. The officer is
-never wrong, so a misspelled name is listed as one more person.
+taken to be right, so a misspelled name is listed as one more person until it's retracted.
 
 A plain `SEALED` tells only of what has arrived. It can stand for up to 35 seconds after a device is
 cut off, and people may be crossing there.
