@@ -459,6 +459,17 @@ fn Manifest.may_end_with(self, person: Person, direction: Direction) -> Bool {
   }
 
   confirmed_at = @confirmations.get(person)?.at
+
+  // A gangway's last scan may be the last of all, if nothing is clearly after it.
+  prove every _, kept in sightings {
+    if @has_unique_numbers()
+        and kept.latest_clock is not none
+        and not @is_clearly_before_confirmation(kept.last, confirmed_at)
+        and not sightings.any((_, other) => @is_clearly_before(kept.last, other)) {
+      @may_be_last(kept.last)
+    }
+  }
+
   sightings.any((_, kept) => {
     kept.ends_with(direction)
       and not @is_clearly_before_confirmation(kept.last, confirmed_at)
