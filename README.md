@@ -85,15 +85,20 @@ most that `simulate` takes, needs about a second.
 ## What's proved
 These hold however messages are lost, delayed or repeated, and whenever either kind of node crashes.
 
+A scanned boarding or leaving is *later* if its device had already answered the request. Someone who
+boards after the officer asks, but before that device answers, is in the seal and doesn't void it. A
+report hasn't *arrived* if the coordinator was down, or crashed before saving it. A retracted
+confirmation doesn't count toward where anyone is shown.
+
 **Crashes** (src/machine.stet)
-- A node that restarts is exactly as it was after the last event that took effect, apart from who is
-  in touch. So it keeps its scans, its final number, its clock's jump, a void, the clocks that it has
-  caught, and the whole of each confirmation and retraction that it saved.
+- A node that restarts is exactly as it was after the last event that it saved, apart from who is
+  in touch. A device keeps its scans, its final number and its clock's jump. The coordinator keeps a
+  void, the clocks that it has caught, and the whole of each confirmation and retraction.
 - A device sends nothing that a restart would take back.
 
 **The seal** (src/end_to_end.stet, and the nodes' own claims)
 - The manifest is sealed exactly when every device has answered the current request, every scan up
-  to its final number has arrived, no later boarding is known, and nobody has been found aboard.
+  to its final number has arrived, no later boarding is known, and no confirmation has voided it.
 - A sealed manifest has every scan that was made before the officer asked. It may lack a later
   boarding that the coordinator hasn't heard of.
 - Once any report that a device sent after a later boarding has arrived, the manifest isn't sealed.
@@ -103,39 +108,41 @@ These hold however messages are lost, delayed or repeated, and whenever either k
   ashore or wasn't listed. It adds to the later leavings exactly when it puts ashore someone who was
   shown aboard.
 - A void seal stays void until the officer asks again, whatever is confirmed or retracted.
-- A retraction never grants, voids or revives a seal. It takes off just the later leavings that the
-  named people's confirmations counted since the request, and adds none.
+- A retraction never grants, voids or revives a seal, even if it changes the headcount. It takes off
+  just the later leavings that the named people's confirmations counted since the request.
 - A device numbers its scans without gaps, and gives one final number for the current request. The
   coordinator takes in each scan once, and only scans that were really made.
 
 **Warnings** (src/machine.stet, src/contact.stet and src/transcript.stet)
-- A seal has no warnings only when nobody is flagged, no scan above a final number has arrived, no
-  confirmation still counts as a later leaving, and every device is in touch. Nothing else is
-  described as a plain `SEALED`.
+- A plain `SEALED` means that the seal stands, nobody is flagged, no later scan has arrived, no
+  confirmation still counts as a later leaving, and every device is in touch.
 - Warnings make no difference to the seal, and only a seal that stands has any.
 - A device comes into touch exactly when its reply arrives to a poll that's less than 30 seconds
   old.
 - It goes out of touch exactly at a round at which every poll that it's known to have replied to is
   30 seconds old or more, or when the coordinator restarts. It starts out of touch.
 
+Those last two go by the poll's time as a report gives it. It's only tested that a poll carries the
+time when it was sent, and that a scan which is sent unasked can't pass for a reply.
+
 **Who is aboard** (src/true_order.stet, src/manifest.stet and src/coordinator.stet)
 - People are shown where the truly last of their confirmations and arrived scans put them, or are
   flagged. That's provided each of those scans was made by a clock that was within 5 seconds of
-  ship's time, or that has been caught. Here and below, a retracted confirmation doesn't count.
+  ship's time, or that has been caught.
 - Straight after a confirmation, everyone named is shown on that side, and nobody else has moved.
-- Straight after a retraction, everyone named is shown just as they would be with the same scans and
-  caught clocks and no confirmations, and nobody else has moved. No crash brings back a confirmation
-  whose retraction was saved.
-- A confirmation sets aside just the scans that are described above, and never one that was really
-  made after it, whatever the clocks say.
+- Straight after a retraction, everyone named is shown just where their arrived scans alone would
+  put them, and nobody else has moved. No crash brings back a confirmation whose retraction was
+  saved.
+- A confirmation sets aside just the scans that "The protocol" says it does, and never one that was
+  really made after it, whatever the clocks say.
 - Someone is flagged exactly when the scans and the confirmation that may have been their last
-  disagree. If the trusted clocks left none of those, the confirmation would count, and so would
-  each gangway's last scan that isn't set aside.
+  disagree. If the clocks rule out every one, then the confirmation and each gangway's last scan
+  that isn't set aside are all taken as possibly last.
 - While no clock has been out of tolerance, nobody is flagged whose last scan to have arrived was
   really made more than 20 seconds after their scans at other gangways, and more than 10 after any
   confirmation.
-- Given the same scans, the same caught clocks, and the same confirmation with the same scans set
-  aside, the order of arrival makes no difference.
+- The order in which scans arrive makes no difference to where anyone is shown, unless it changes
+  which clocks are caught or which scans a confirmation sets aside.
 - Everyone who was confirmed or whose scan has arrived is listed, and counted, exactly once. Nobody
   else is.
 
