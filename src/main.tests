@@ -853,6 +853,49 @@ test "a seal stays void when the confirmation that voided it is retracted" with 
   )
 }
 
+test "a leaving that's confirmed before its scan arrives counts once" with scenarios {
+  expect_transcript(
+    [
+      "gangways fore", "board ann fore", "seal", "wait 1s", "leave ann fore", "confirm ashore ann",
+      "wait 1s",
+    ],
+    ["[0s] seal pending", "[20ms] SEALED", "[1s] SEALED, but 1 later leaving"],
+  )
+}
+
+test "later leavings count people, and a retraction leaves on one who was scanned" with scenarios {
+  expect_transcript(
+    [
+      "gangways fore aft",
+      "board ann fore",
+      "board bo fore",
+      "wait 1m",
+      "seal",
+      "wait 1s",
+      "leave ann fore",
+      "confirm ashore ann",
+      "wait 1s",
+      "leave ann aft",
+      "leave ann aft",
+      "wait 1s",
+      "retract ann",
+      "leave bo aft",
+      "wait 1s",
+      "show",
+    ],
+    [
+      "[1m0s] seal pending",
+      "[1m0.02s] SEALED",
+      "[1m1s] SEALED, but 1 later leaving",
+      "[1m3s] ann is ashore",
+      "[1m3.01s] SEALED, but 2 later leavings",
+      "[1m4s] manifest, SEALED, but 2 later leavings",
+      "  aboard (0)",
+      "  ashore (2): ann bo",
+    ],
+  )
+}
+
 test "a retraction with no name is a bad script" with scenarios {
   with_tool(() => {
     expect run_command(
