@@ -27,6 +27,7 @@ data Crossing {
   person: Person,
   direction: Direction,
   clock: Moment,
+  number: Int,         // at its gangway
   order: Int,          // its true place among the crossings at all gangways
   last_boarding: Int,  // the number of this gangway's last boarding, up to and including this
 }
@@ -67,9 +68,9 @@ pub type Audit {
   confirmation_count: Int = 0,
   confirmations: Map<Person, Confirmation> = Map(),  // each person's latest
   request_count: Int = 0,
-  was_anyone_found_aboard: Bool = false,   // since the latest request
-  found_ashore_count: Int = 0,             // likewise
-  found_ashore: Map<Person, Int> = Map(),  // each person's part of that
+  was_anyone_found_aboard: Bool = false,  // since the latest request
+  found_ashore: Set<Person> = Set(),      // likewise, unless that's been retracted
+  later_leavers: Set<Person> = Set(),     // those, and everyone with a later scan that has arrived
   was_void: Bool = false,
   people_in_doubt: Set<Person> = Set(),
   last_round: Moment = Moment.epoch(),
@@ -94,6 +95,7 @@ pub fn Audit.note_crossing(
     person,
     direction,
     clock,
+    number,
     order: @crossing_count,
     last_boarding,
   })
@@ -126,8 +128,8 @@ pub fn Audit.note_request(edit self) {
   @request_count += 1
   @was_void = false
   @was_anyone_found_aboard = false
-  @found_ashore_count = 0
   @found_ashore.clear()
+  @later_leavers.clear()
   for edit history in @histories {
     history.count_when_asked = history.crossings.size
     history.final = none
@@ -142,8 +144,8 @@ pub fn Audit.note_confirmation(edit self, people: [Person], direction: Direction
       if direction is :boarding {
         @was_anyone_found_aboard = true
       } else {
-        @found_ashore_count += 1
-        @found_ashore.increment(person)
+        @found_ashore.add(person)
+        @review_leaving(person)
       }
     }
 
@@ -164,7 +166,8 @@ pub fn Audit.note_confirmation(edit self, people: [Person], direction: Direction
 pub fn Audit.note_retraction(edit self, people: [Person]) {
   for person in people {
     @confirmations.swap_remove(person)
-    @found_ashore_count -= @found_ashore.swap_remove(person) else 0
+    @found_ashore.swap_remove(person)
+    @review_leaving(person)
     @visits[person] = @all_visits.get(person) else []
     @review_doubt(person)
   }
@@ -207,6 +210,9 @@ pub fn Audit.note_arrival(
     :nothing => {}
     :answer(answer) => if answer.request == @request_count and history.final is none {
       history.final = answer.final
+      for at in answer.final..history.crossings.size {
+        @review_leaving(@histories[report.gangway].crossings[at].person)
+      }
     }
     :scan(scan) => {
       crossing = history.crossings.get(scan.number - 1) else return :scan_changed
@@ -221,6 +227,7 @@ pub fn Audit.note_arrival(
       add_visit(edit @all_visits.get_or_insert(scan.person, []), report.gangway, crossing)
       is_set_aside = @confirmations.get(scan.person) is some(confirmed)
         and history.confirmations_before_known[scan.number - 1] < confirmed.number
+      @review_leaving(scan.person)
       if is_set_aside { return none }
       add_visit(edit @visits.get_or_insert(scan.person, []), report.gangway, crossing)
       @review_doubt(scan.person)
@@ -242,6 +249,20 @@ fn Audit.review_doubt(edit self, person: Person) {
   } else {
     @people_in_doubt.swap_remove(person)
   }
+}
+
+fn Audit.review_leaving(edit self, person: Person) {
+  if @found_ashore.has(person) or @has_later_scan(person) {
+    @later_leavers.add(person)
+  } else {
+    @later_leavers.swap_remove(person)
+  }
+}
+
+// Under a seal it's a leaving, since a boarding would have voided that.
+fn Audit.has_later_scan(self, person: Person) -> Bool {
+  visits = @all_visits.get(person) else return false
+  visits.any(here => @histories[here.gangway].final is some(final) and here.last.number > final)
 }
 
 fn add_visit(edit visits: List<Visits>, gangway: Gangway, crossing: Crossing) {
@@ -284,22 +305,21 @@ pub fn Audit.judge_seal(edit self, seal: Seal) -> Breach? {
   if is_complete { :seal_withheld } else { :sealed_early }
 }
 
-// This supposes that `seal` is right. Then every scan that hasn't arrived is a later one.
+// This supposes that `seal` is right.
 pub fn Audit.judge_warnings(self, seal: Seal, shown: Warnings) -> Breach? {
   if seal is not :sealed {
     return if shown == Warnings {} { none } else { :warnings_wrong }
   }
 
-  var later_leavings = @found_ashore_count, out_of_touch = List<Gangway>()
+  var out_of_touch = List<Gangway>()
   for gangway, history in @histories {
-    final = history.final else return :sealed_early
-    later_leavings += history.crossings.size - history.unarrived.size - final
+    if history.final is none { return :sealed_early }
     is_in_touch = history.newest_timely_poll is some(sent_at) and @last_round - sent_at < stale_age
     if not is_in_touch { out_of_touch.push(gangway) }
   }
 
   is_right = shown.flagged == @people_in_doubt.size
-    and shown.later_leavings == later_leavings
+    and shown.later_leavings == @later_leavers.size
     and shown.out_of_touch == out_of_touch
   if is_right { none } else { :warnings_wrong }
 }

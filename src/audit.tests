@@ -317,6 +317,23 @@ test "a retraction has to bring back a flag, and take off just that person's lat
     == :warnings_wrong
 }
 
+test "someone counts as one later leaving, and stays one through a retraction if it was scanned" {
+  var audit = asked()
+  for _ in 0..2 { audit.note_crossing("ann", :leaving, 0, start) }
+  expect audit.scan_arrives(1, :boarding) is none
+  audit.note_confirmation(["ann"], :leaving, start)
+  answer_at = each(2..=3)  // The scans may overtake it.
+  for number in 2..=3 {
+    expect audit.scan_arrives(number, :leaving) is none
+    if number == answer_at { audit.answer_arrives(1, final: 1) }
+  }
+
+  if each(false, true) { audit.note_retraction(["ann"]) }
+  later_leavings = each(0..=3)
+  expect (audit.judge_warnings(:sealed, Warnings { later_leavings, out_of_touch: [0] }) is none)
+    == (later_leavings == 1)
+}
+
 test "a retraction takes off no later leaving that was counted under an earlier request" {
   var audit = Audit.new(1)
   audit.note_confirmation(["ann", "bo"], :boarding, start)

@@ -184,3 +184,56 @@ test "a backlog of many replies gets through a bad network" {
     == [:seal_became(:pending, plain), :seal_became(:sealed, plain)]
   expect every at in 0..350 { ship.presence("p{at}") == :aboard }
 }
+
+// A voyage spends little of its time under a seal. These keep two people busy around one.
+type Name = ann | bo
+type Side = Int where fore <= it <= aft
+
+type Happening =
+  | leave(Name, Side)
+  | confirm(Name, Direction)
+  | retract(List<Name>)
+  | ask
+  | wait(is_long: Bool)
+  | link(Side, Link)
+  | release(Side)
+  | crash(CrashPoint)
+  | restart
+
+table Start | steps: List<Step> {
+  unlisted  | []
+  scanned   | [:cross("ann", :boarding, fore), :cross("bo", :boarding, aft)]
+  confirmed | [:cross("ann", :boarding, fore), :wait(1s), :confirm(["ann"], :leaving), :confirm(["bo"], :boarding)]
+  flagged   | [:cross("ann", :boarding, fore), :cross("ann", :leaving, aft), :cross("bo", :boarding, aft)]
+}
+
+fn steps_around_a_seal(start: Start, happenings: [Happening]) -> List<Step> {
+  var steps: List<Step> = start.steps + [:ask_for_seal, :wait(1s)]
+  for happening in happenings {
+    steps.push(match happening {
+      :leave(name, side) => :cross(name.name, :leaving, side)
+      :confirm(name, direction) => :confirm([name.name], direction)
+      :retract(names) => :retract(names.map(name => "{name.name}"))
+      :ask => :ask_for_seal
+      :wait(is_long) => :wait(if is_long { 11s } else { 10ms })
+      :link(side, link) => :set_link(side, link)
+      :release(side) => :release(side)
+      :crash(point) => :crash(:coordinator, point)
+      :restart => :restart(:coordinator)
+    })
+  }
+
+  steps + [:restart(:coordinator), :wait(11s)]
+}
+
+test "whatever happens around a seal, the audit agrees with its warnings" (
+  start: Start,
+  happenings: List<Happening>,
+) {
+  var ship = Ship.new(2, seed: 1)
+  for step in steps_around_a_seal(start, happenings) {
+    _ = ship.run(step)
+    expect ship.breaches.is_empty()
+    expect (ship.status()?.1.later_leavings else 0) <= Name.all.size
+  }
+}
