@@ -32,6 +32,7 @@
 10. Straight after a retraction, everyone named is shown just where their arrived scans alone would
     put them, and nobody else has moved.
 11. No crash brings back a confirmation whose retraction was saved, or keeps part of a retraction.
+12. Nobody counts more than once among the later leavings, and everyone who has one counts.
 
 A jump is one change that moves a running device's clock by more than 10 seconds, either way.
 Rule 4 relies on the clocks, as README.md says under "What's assumed". It leaves out confirmations
@@ -49,13 +50,11 @@ that have been retracted.
   it's above its device's final number, it still voids the seal or counts as a later leaving.
 - What a confirmation does to the seal goes by where people are shown at that moment, and no scan
   that arrives afterward undoes it. So it voids the seal even if the person's boarding was on its
-  way, and a later leaving that's confirmed before its scan arrives counts twice.
+  way.
 - Every confirmation is saved, even one that moves nobody, so a planned crash strikes there. One
   that was saved just before a crash has succeeded, and the seal's line is printed at the restart.
 - A retraction takes back every confirmation so far of each person named. Their scans that were set
   aside count again, and someone with no arrived scan is no longer listed.
-- It takes off the seal's warning the later leavings that those confirmations counted since the
-  latest request. A later leaving that was scanned stays.
 - A retraction is no crossing. It never voids a seal or counts as a later leaving, even if it moves
   someone, so the headcount can change under a plain `SEALED`.
 - Every retraction is saved, even one that takes nothing back, so a planned crash strikes there. One

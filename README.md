@@ -32,16 +32,17 @@ the output couldn't be written. NOTES.md has the rules, and any open question ab
   trusted and more than 5 seconds from its time. If the scans and the confirmation that may have
   been last disagree, the person is flagged.
 - **Retractions.** The officer can take back all of a person's confirmations. They're then where
-  their scans put them, even those that were set aside, and aren't listed if none has arrived. The
-  later leavings that those confirmations counted come off the warning. A retraction is no crossing.
-  A seal that a confirmation voided stays void, and the officer has to ask again.
+  their scans put them, even those that were set aside, and aren't listed if none has arrived.
+  They come off the later leavings, unless one of their arrived scans is one. A retraction is no
+  crossing. A seal that a confirmation voided stays void, and the officer has to ask again.
 - **Wrong clocks.** A clock is caught by a time that no delay could explain, by its own scans going
   back in time by more than 10 seconds, or by a jump: one change of more than 10 seconds, either
   way, while its device is running. The device tells of those last two in every report from then on.
 - **Warnings.** A seal that stands warns of flagged people, of later leavings, and of devices that
   are out of touch, as in `SEALED, but 1 flagged, 2 later leavings, aft out of touch`. The line is
   printed again whenever it changes. A later leaving is a scan that has arrived above its device's
-  final number, or someone who was shown aboard being confirmed ashore after the request.
+  final number, or someone who was shown aboard being confirmed ashore after the request. Each
+  person counts once, however many they have.
 - **In touch.** A device is in touch once a reply arrives to a poll that's less than 30 seconds old.
   It goes out of touch at the first 5-second round of polls at which every poll that it's known to
   have replied to is 30 seconds old or more, and whenever the coordinator starts or restarts.

@@ -1,14 +1,16 @@
 // What the coordinator knows of one device.
-import ./protocol { Report, RequestNumber, Scan }
+import ./protocol { Person, Report, RequestNumber, Scan }
 
 pub type Account {
   pub readonly scans: Map<Int, Scan> = Map(),  // those that have arrived, by number
   pub readonly received: Size = 0,             // how many of them come before the first gap
+  highest: Size = 0,                           // the highest of their numbers
   pub readonly last_boarding: Size = 0,        // the latest that any report has told of
   pub readonly final: Size? = none,            // the answer to the current request
 }
   claim every number in 1..=@received { @scans.has(number) }
   claim not @scans.has(@received + 1)
+  claim every number, _ in @scans { number <= @highest }
   claim every number, scan in @scans {
     scan.number == number and (scan.direction == :leaving or number <= @last_boarding)
   }
@@ -28,28 +30,10 @@ pub fn Account.is_complete(self) -> Bool {
 
 pub fn Account.has_later_boarding(self) -> Bool { @final is some(final) and @last_boarding > final }
 
-// How many scans have arrived that are above the final number.
-pub fn Account.later_scan_count(self) -> Size {
-  require @is_complete()
-
-  claim @final is some(final) and result == @scans.keys().count(number => number > final)
-  claim if result == 0 {
-    @final is some(final) and every number, _ in @scans { number <= final }
-  }
-
-  proof count_above(self, @final else 0)
-  @scans.size - (@final else panic("a complete account has a final number"))
-}
-
-proof fn count_above(account: Account, last: Int) {
-  require 0 <= last <= account.received
-
-  claim account.scans.keys().count(number => number > last) == account.scans.size - last
-
-  numbers = account.scans.keys()
-  if last > 0 {
-    count_above(account, last - 1)
-    prove numbers.has(last)
+// Whether a scan has arrived of this person leaving after the device gave its final number.
+pub spec fn Account.has_later_leaving(self, person: Person) -> Bool {
+  @final is some(final) and any number, scan in @scans {
+    number > final and scan.direction == :leaving and scan.person == person
   }
 }
 
@@ -63,7 +47,8 @@ pub fn Account.is_news(self, report: Report, request: RequestNumber?) -> Bool {
 }
 
 // Takes in a report from this account's device, while `request` is the officer's latest.
-pub fn Account.receive(edit self, report: Report, request: RequestNumber?) {
+// Returns the people whose later leavings this brings to light.
+pub fn Account.receive(edit self, report: Report, request: RequestNumber?) -> List<Person> {
   // Only an answer to this request counts, and nothing replaces it.
   claim if old @final is none and report.news is :answer(answer) and request == answer.request {
     @final == answer.final
@@ -81,16 +66,40 @@ pub fn Account.receive(edit self, report: Report, request: RequestNumber?) {
   }
 
   claim @last_boarding == max(old @last_boarding, boarding_told_by(report))
+  claim every person: Person {
+    @has_later_leaving(person) == ((old self).has_later_leaving(person) or result.has(person))
+  }
 
   @last_boarding = max(@last_boarding, boarding_told_by(report))
   match report.news {
     :scan(scan) => if not @scans.has(scan.number) {
       @scans[scan.number] = scan
+      @highest = max(@highest, scan.number)
       while @scans.has(@received + 1) { @received += 1 }
+      if @final is some(final) and scan.number > final and scan.direction is :leaving {
+        return [scan.person]
+      }
     }
-    :answer(answer) => if @final is none and request == answer.request { @final = answer.final }
+    :answer(answer) => if @final is none and request == answer.request {
+      @final = answer.final
+      return @leavers_after(answer.final)  // Their scans overtook the answer.
+    }
     :nothing => {}
   }
+
+  []
+}
+
+// This goes by number, so that a request doesn't take a pass over every scan.
+fn Account.leavers_after(self, final: Size) -> List<Person> {
+  var leavers = List<Person>()
+  for before in final..@highest {
+    if @scans.get(before + 1) is some(scan) and scan.direction is :leaving {
+      leavers.push(scan.person)
+    }
+  }
+
+  leavers
 }
 
 // The number of the latest boarding that a report shows to have happened, or 0.

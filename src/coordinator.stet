@@ -10,15 +10,17 @@ import ./protocol {
 
 pub type Seal = unasked | pending | sealed | void
 
+// What shows that someone has a later leaving. If both do, it's the scan, which can't be retracted.
+pub type Evidence = scan | confirmation
+
 pub type Coordinator {
   pub readonly accounts: List<Account>,  // one for each gangway
   pub readonly request: RequestNumber? = none,
   pub readonly manifest: Manifest = Manifest.new(),
 
-  // What confirmations have changed since the officer's latest request.
-  pub readonly found_aboard: Set<Person> = Set(),        // who had been shown ashore
-  pub readonly found_ashore: Map<Person, Size> = Map(),  // how often each had been shown aboard
-  pub readonly found_ashore_count: Size = 0,             // the total of those
+  // What has changed since the officer's latest request.
+  pub readonly found_aboard: Set<Person> = Set(),  // by a confirmation, when they were shown ashore
+  pub readonly later_leavers: Map<Person, Evidence> = Map(),
 }
   // Every scan that has arrived is in the manifest.
   claim every account in @accounts {
@@ -26,11 +28,18 @@ pub type Coordinator {
   }
 
   claim @request is not none or every account in @accounts { account.final is none }
-  claim @request is not none or (@found_aboard.is_empty() and @found_ashore_count == 0)
-  claim @found_ashore_count == @found_ashore.values().sum()
+  claim @request is not none or (@found_aboard.is_empty() and @later_leavers.is_empty())
+
+  // Everyone counts whose later leaving's scan has arrived, whether before or after the answer.
+  claim every person: Person {
+    (@later_leavers.get(person) == :scan)
+      == any account in @accounts { account.has_later_leaving(person) }
+  }
 
   // No later leaving is counted for a confirmation that has been retracted.
-  claim every person, _ in @found_ashore { @manifest.confirmations.has(person) }
+  claim every person, evidence in @later_leavers {
+    evidence == :scan or @manifest.confirmations.has(person)
+  }
 
 pub fn Coordinator.new(gangway_count: Size) -> Coordinator {
   claim result.accounts.size == gangway_count and result.seal() == :unasked
@@ -74,7 +83,7 @@ pub fn Coordinator.seal(self) -> Seal {
 fn Coordinator.ask_for_seal(edit self) {
   claim @request is some(number) and number == (old @request else 0) + 1
   claim every account in @accounts { account.final is none }
-  claim @found_aboard.is_empty() and @found_ashore_count == 0
+  claim @found_aboard.is_empty() and @later_leavers.is_empty()
   claim @accounts.size == old @accounts.size and identical(@manifest, old @manifest)
   claim every gangway, account in @accounts {
     identical(account.scans, (old @accounts)[gangway].scans)
@@ -84,8 +93,7 @@ fn Coordinator.ask_for_seal(edit self) {
   @request = (@request else 0) + 1
   for edit account in @accounts { account.forget_answer() }
   @found_aboard.clear()
-  @found_ashore.clear()
-  @found_ashore_count = 0
+  @later_leavers.clear()
 }
 
 // The officer says where these people are.
@@ -118,12 +126,15 @@ fn Coordinator.confirm_all(edit self, people: [Person], direction: Direction, at
           and (old @manifest).presence(person) == :ashore))
   }
 
-  // And there's a later leaving just if someone who had been shown aboard is confirmed ashore.
-  claim @found_ashore_count >= old @found_ashore_count
-  claim (@found_ashore_count > old @found_ashore_count)
-    == (@request is not none
-      and direction == :leaving
-      and any person in people { (old @manifest).presence(person) == :aboard })
+  // And those who had been shown aboard and are confirmed ashore join the later leavings.
+  claim every person: Person {
+    @later_leavers.has(person)
+      == ((old @later_leavers).has(person)
+        or (@request is not none
+          and direction == :leaving
+          and people.has(person)
+          and (old @manifest).presence(person) == :aboard))
+  }
 
   for done, named in people {
     invariant every person: Person {
@@ -144,10 +155,14 @@ fn Coordinator.confirm_all(edit self, people: [Person], direction: Direction, at
             and (old @manifest).presence(person) == :ashore))
     }
 
-    invariant (@found_ashore_count > old @found_ashore_count)
-      == (@request is not none
-        and direction == :leaving
-        and any person in people[..done] { (old @manifest).presence(person) == :aboard })
+    invariant every person: Person {
+      @later_leavers.has(person)
+        == ((old @later_leavers).has(person)
+          or (@request is not none
+            and direction == :leaving
+            and people[..done].has(person)
+            and (old @manifest).presence(person) == :aboard))
+    }
 
     @confirm(named, direction, at)
   }
@@ -155,28 +170,22 @@ fn Coordinator.confirm_all(edit self, people: [Person], direction: Direction, at
 
 // The person is then shown on that side, so a repeated name counts once.
 fn Coordinator.confirm(edit self, person: Person, direction: Direction, at: Moment) {
-  // After a request, it's a later leaving just if it moves them from aboard to ashore.
-  claim @found_ashore_count - old @found_ashore_count
-    == if @request is not none
-        and (old @manifest).presence(person) == :aboard
-        and @manifest.presence(person) == :ashore {
-          1
-        } else {
-          0
-        }
-
-  // That's put down to them, and to nobody else.
+  // After a request, it's a later leaving just if it moves them from aboard to ashore. That's put
+  // down to them, and to nobody else.
   claim every other: Person {
-    (@found_ashore.get(other) else 0) - ((old @found_ashore).get(other) else 0)
-      == if other == person { @found_ashore_count - old @found_ashore_count } else { 0 }
+    @later_leavers.has(other)
+      == ((old @later_leavers).has(other)
+        or (other == person
+          and @request is not none
+          and (old @manifest).presence(person) == :aboard
+          and @manifest.presence(person) == :ashore))
   }
 
   if @request is not none {
     shown = @manifest.presence(person)
     if shown is :ashore and direction is :boarding { @found_aboard.add(person) }
-    if shown is :aboard and direction is :leaving {
-      @found_ashore.get_or_insert(person, 0) += 1
-      @found_ashore_count += 1
+    if shown is :aboard and direction is :leaving and not @later_leavers.has(person) {
+      @later_leavers[person] = :confirmation
     }
   }
 
@@ -190,14 +199,15 @@ fn Coordinator.retract_all(edit self, people: [Person]) {
   claim @manifest.recorded == (old @manifest).recorded
   claim identical(@manifest.wrong_clocks, (old @manifest).wrong_clocks)
 
-  // Everyone named loses their confirmations, and the later leavings that those counted. Nobody
-  // else loses either, or moves.
+  // Everyone named loses their confirmations, and comes off the later leavings unless one of their
+  // scans is one. Nobody else loses either, or moves.
   claim every person: Person {
     if people.has(person) {
-      not @manifest.confirmations.has(person) and not @found_ashore.has(person)
+      not @manifest.confirmations.has(person)
+        and @later_leavers.has(person) == ((old @later_leavers).get(person) == :scan)
     } else {
       identical(@manifest.confirmations.get(person), (old @manifest).confirmations.get(person))
-        and @found_ashore.get(person) == (old @found_ashore).get(person)
+        and @later_leavers.get(person) == (old @later_leavers).get(person)
         and @manifest.presence(person) == (old @manifest).presence(person)
     }
   }
@@ -207,7 +217,7 @@ fn Coordinator.retract_all(edit self, people: [Person]) {
 
 // Someone who was found aboard stays in `found_aboard`, since nothing may revive a void seal.
 fn Coordinator.retract(edit self, person: Person) {
-  if @found_ashore.swap_remove(person) is some(count) { @found_ashore_count -= count }
+  if @later_leavers.get(person) == :confirmation { @later_leavers.swap_remove(person) }
   @manifest.retract(person)
 }
 
@@ -244,9 +254,13 @@ fn Coordinator.receive(edit self, report: Report) {
     @manifest.recorded == old @manifest.recorded
   }
 
+  // A report takes nobody off the later leavings, and adds someone only by a scan.
+  claim every person: Person {
+    @later_leavers.get(person) == (old @later_leavers).get(person)
+      or @later_leavers.get(person) == :scan
+  }
+
   claim identical(@found_aboard, old @found_aboard)
-    and identical(@found_ashore, old @found_ashore)
-    and @found_ashore_count == old @found_ashore_count
   claim identical(@manifest.confirmations, (old @manifest).confirmations)
   claim identical(@manifest.wrong_clocks, (old @manifest).wrong_clocks)
   claim every person: Person {
@@ -256,7 +270,7 @@ fn Coordinator.receive(edit self, report: Report) {
   edit account = @accounts[report.gangway]
   if not account.is_news(report, @request) { return }
   if report.news is :scan(scan) and not account.scans.has(scan.number) { @manifest.record(scan) }
-  account.receive(report, @request)
+  for person in account.receive(report, @request) { @later_leavers[person] = :scan }
 }
 
 pub spec fn is_scan_of(report: Report, person: Person) -> Bool {
@@ -327,7 +341,8 @@ pub fn Coordinator.handle(edit self, event: Event) {
 
   // A retraction is no crossing. It leaves the seal as it was, and adds no later leaving.
   claim if event is :retracted(_) {
-    @seal() == (old self).seal() and @found_ashore_count <= old @found_ashore_count
+    @seal() == (old self).seal()
+      and every person, _ in @later_leavers { (old @later_leavers).has(person) }
   }
 
   // A device's account gains a scan only from that device's report of it.

@@ -83,6 +83,13 @@ test "someone who leaves later comes off the manifest, and the seal stands" {
   expect coordinator.manifest.presence("ann") == :ashore
 }
 
+test "a later leaving counts even if it overtakes the answer, and the scans before it" {
+  var coordinator = asked(), reports = complete_reports()
+  reports.insert(each(0..=3), scan_report(fore, each(2, 5), :leaving))
+  expect coordinator.seal_after(reports + reports) == :sealed
+  expect coordinator.later_leavers.keys() == ["ann"]
+}
+
 test "a new request needs new answers" {
   var coordinator = asked()
   expect coordinator.seal_after(complete_reports() + [scan_report(aft, 1, :boarding)]) == :void
@@ -99,14 +106,14 @@ test "finding someone aboard voids a seal or a request, until the next request" 
   expect coordinator.seal_after(complete_reports()) == :void
   expect coordinator.found_aboard.keys() == ["zed"]
   coordinator.ask_for_seal()
-  expect coordinator.seal() == :pending and coordinator.found_ashore_count == 0
+  expect coordinator.seal() == :pending and coordinator.later_leavers.size == 0
 }
 
 test "finding someone ashore counts once, and the seal stands" {
   var coordinator = asked()
   expect coordinator.seal_after(complete_reports()) == :sealed
   coordinator.handle(:confirmed(["ann", "zed", "ann"], :leaving, start))
-  expect coordinator.seal() == :sealed and coordinator.found_ashore_count == 1
+  expect coordinator.seal() == :sealed and coordinator.later_leavers.size == 1
 }
 
 test "confirming a flagged person, or anyone before a request, does nothing to the seal" {
@@ -114,10 +121,11 @@ test "confirming a flagged person, or anyone before a request, does nothing to t
   coordinator.handle(:confirmed(["zed"], :boarding, start))
   expect coordinator.seal() == :unasked
   coordinator.ask_for_seal()
-  expect coordinator.seal_after(complete_reports() + [scan_report(aft, 1, :leaving)]) == :sealed
+  at_aft = [answer_report(aft, 1), scan_report(aft, 1, :leaving)]
+  expect coordinator.seal_after(at_aft + complete_reports()) == :sealed
   expect coordinator.manifest.presence("ann") == :flagged
   coordinator.handle(:confirmed(["ann"], each(Direction.all), start))
-  expect coordinator.seal() == :sealed and coordinator.found_ashore_count == 0
+  expect coordinator.seal() == :sealed and coordinator.later_leavers.size == 0
 }
 
 test "retracting the confirmation that voided a seal or a request doesn't revive it" {
@@ -129,7 +137,7 @@ test "retracting the confirmation that voided a seal or a request doesn't revive
   expect coordinator.manifest.people(:aboard) == ["ann"]
 }
 
-test "a retraction takes off each later leaving that the person's confirmations counted" {
+test "someone who is found ashore twice counts once, and a retraction takes them off" {
   var coordinator = Coordinator.new(2)
   coordinator.handle(:confirmed(["ann", "bo"], :boarding, start))
   coordinator.ask_for_seal()
@@ -139,14 +147,14 @@ test "a retraction takes off each later leaving that the person's confirmations 
   expect coordinator.seal_after(complete_reports()) == :sealed
   coordinator.handle(:confirmed(["ann"], :boarding, start))
   coordinator.handle(:confirmed(["ann"], :leaving, start))
-  expect coordinator.found_ashore_count == 3
+  expect coordinator.later_leavers.size == 2
   coordinator.handle(:retracted(["ann", "zed", "ann"]))
-  expect coordinator.seal() == :sealed and coordinator.found_ashore_count == 1
+  expect coordinator.seal() == :sealed and coordinator.later_leavers.size == 1
 
   coordinator.ask_for_seal()
   coordinator.handle(:confirmed(["ann"], :leaving, start))
   coordinator.handle(:retracted(["bo"]))
-  expect coordinator.found_ashore_count == 1
+  expect coordinator.later_leavers.size == 1
 }
 
 test "a retraction that moves someone either way is no crossing" {
@@ -158,7 +166,7 @@ test "a retraction that moves someone either way is no crossing" {
   expect coordinator.manifest.people(:aboard) == ["zed"]
   coordinator.handle(:retracted(["ann", "zed"]))
   expect coordinator.manifest.people(:aboard) == ["ann"]
-  expect coordinator.seal() == :sealed and coordinator.found_ashore_count == 0
+  expect coordinator.seal() == :sealed and coordinator.later_leavers.size == 0
 }
 
 // A reply to a poll that was sent at the start.
@@ -211,8 +219,7 @@ test "a coordinator that crashes comes back as it was" (happenings: List<Happeni
     expect recovered.accounts == coordinator.accounts and recovered.request == coordinator.request
     expect recovered.manifest.wrong_clocks == coordinator.manifest.wrong_clocks
     expect recovered.found_aboard == coordinator.found_aboard
-    expect recovered.found_ashore == coordinator.found_ashore
-    expect recovered.found_ashore_count == coordinator.found_ashore_count
+    expect recovered.later_leavers == coordinator.later_leavers
     expect recovered.seal() == coordinator.seal()
     expect recovered.manifest.presence("ann") == coordinator.manifest.presence("ann")
   }

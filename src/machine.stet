@@ -181,9 +181,9 @@ pub fn CoordinatorMachine.status(self) -> (Seal, Warnings)? {
       }
   }
 
-  // Nor does it hide that someone was found ashore.
+  // Each person who has a later leaving counts once.
   claim if result is some((:sealed, warnings)) {
-    warnings.later_leavings >= @state.found_ashore_count
+    warnings.later_leavings == @state.later_leavers.size
   }
 
   @watch.status(try @memory)

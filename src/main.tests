@@ -694,7 +694,6 @@ test "a retraction takes off a later leaving that was confirmed, but not a scann
       "[1m0s] seal pending",
       "[1m0.02s] SEALED",
       "[1m1s] SEALED, but 3 later leavings",
-      "[1m1.01s] SEALED, but 4 later leavings",
       "[1m2s] ann is aboard",
       "[1m2s] bo is ashore",
       "[1m2s] SEALED, but 2 later leavings",
@@ -906,7 +905,7 @@ test "a retraction with no name is a bad script" with scenarios {
 }
 
 test "a large count in a warning is written in plain digits" with scenarios {
-  leavings = List.filled(1000, "leave ann fore").join("\n")
+  leavings = List.filled_by(1000, at => "leave p{at} fore").join("\n")
   with_tool(() => {
     expect run_command("run", input: "gangways fore\nseal\nwait 1s\n{leavings}\nwait 1s").stdout
       .ends_with("[1.01s] SEALED, but 1000 later leavings\n")

@@ -129,7 +129,6 @@ pub fn Watch.status(self, coordinator: Coordinator) -> (Seal, Warnings) {
     if not contact.is_in_touch { out_of_touch.push(gangway) }
   }
 
-  later_leavings =
-    coordinator.accounts.sum(account => account.later_scan_count()) + coordinator.found_ashore_count
+  later_leavings = coordinator.later_leavers.size
   (seal, Warnings { flagged: @flagged.size, later_leavings, out_of_touch })
 }

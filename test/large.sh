@@ -31,6 +31,19 @@ awk 'BEGIN {
 "$PROGRAM" run script > out
 grep -q 'manifest, SEALED, but 10000 flagged, 10000 later leavings, aft out of touch$' out
 
+# 30,000 leavings under a seal, two for each person, overtake their device's answer or follow it.
+for link in hold connect; do
+  awk -v link=$link 'BEGIN {
+    print "gangways fore"
+    for (p = 0; p < 15000; p++) print "board p" p, "fore"
+    print "wait 1s\n" link " fore\nseal\nwait 1s\nconnect fore"
+    for (p = 0; p < 30000; p++) print "leave p" p % 15000, "fore"
+    print "wait 5s\nshow"
+  }' > script
+  timeout 1 "$PROGRAM" run script > out
+  grep -q 'manifest, SEALED, but 15000 later leavings$' out
+done
+
 # A wrong clock flags 3,000 people, and a muster under the seal clears them, one name to a line.
 awk 'BEGIN {
   print "gangways fore aft"
