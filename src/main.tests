@@ -895,6 +895,72 @@ test "later leavings count people, and a retraction leaves on one who was scanne
   )
 }
 
+test "a retraction that changes the headcount is warned of until the next request" with scenarios {
+  expect_transcript(
+    [
+      "gangways fore",
+      "board ann fore",
+      "wait 1s",
+      "confirm ashore ann",
+      "seal",
+      "wait 1s",
+      "retract ann",
+      "show",
+      "seal",
+      "wait 1s",
+      "show",
+    ],
+    [
+      "[1s] seal pending",
+      "[1.02s] SEALED",
+      "[2s] ann is aboard",
+      "[2s] SEALED, but 1 moved by retraction",
+      "[2s] manifest, SEALED, but 1 moved by retraction",
+      "  aboard (1): ann",
+      "[2s] seal pending",
+      "[2.02s] SEALED",
+      "[3s] manifest, SEALED",
+      "  aboard (1): ann",
+    ],
+  )
+}
+
+test "someone who is moved by retraction counts once, through a crash, and only under a seal"
+    with scenarios {
+  expect_transcript(
+    [
+      "gangways fore",
+      "board ann fore",
+      "board bo fore",
+      "wait 1s",
+      "confirm ashore ann bo",
+      "seal",
+      "retract bo",
+      "wait 1s",
+      "crash coordinator before sending",
+      "retract ann",
+      "restart coordinator",
+      "wait 4s",
+      "confirm ashore ann",
+      "retract ann",
+      "show",
+    ],
+    [
+      "[1s] seal pending",
+      "[1s] bo is aboard",
+      "[1.02s] SEALED",
+      "[2s] coordinator crashed",
+      "[2s] SEALED, but 1 moved by retraction, fore out of touch",
+      "[5.02s] SEALED, but 1 moved by retraction",
+      "[6s] SEALED, but 1 later leaving, 1 moved by retraction",
+      "[6s] ann is aboard",
+      "[6s] SEALED, but 1 moved by retraction",
+      "[6s] manifest, SEALED, but 1 moved by retraction",
+      "  aboard (2): ann bo",
+    ],
+  )
+}
+
 test "a retraction with no name is a bad script" with scenarios {
   with_tool(() => {
     expect run_command(
