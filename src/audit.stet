@@ -69,8 +69,9 @@ pub type Audit {
   confirmations: Map<Person, Confirmation> = Map(),  // each person's latest
   request_count: Int = 0,
   was_anyone_found_aboard: Bool = false,  // since the latest request
-  found_ashore: Set<Person> = Set(),      // likewise, unless that's been retracted
-  later_leavers: Set<Person> = Set(),     // those, and everyone with a later scan that has arrived
+  found_ashore: Set<Person> = Set(),  // likewise, unless that's been retracted
+  later_leavers: Set<Person> = Set(),  // those, and everyone with a later scan that has arrived
+  moved_by_retraction: Set<Person> = Set(),  // under the latest request's seal
   was_void: Bool = false,
   people_in_doubt: Set<Person> = Set(),
   last_round: Moment = Moment.epoch(),
@@ -130,6 +131,7 @@ pub fn Audit.note_request(edit self) {
   @was_anyone_found_aboard = false
   @found_ashore.clear()
   @later_leavers.clear()
+  @moved_by_retraction.clear()
   for edit history in @histories {
     history.count_when_asked = history.crossings.size
     history.final = none
@@ -164,12 +166,27 @@ pub fn Audit.note_confirmation(edit self, people: [Person], direction: Direction
 // The coordinator has saved this, so only these people's scans tell where they are. A seal that had
 // to be void still has to be.
 pub fn Audit.note_retraction(edit self, people: [Person]) {
+  is_sealed = not @must_be_void() and @is_complete()
   for person in people {
+    had_later_leaving = @later_leavers.has(person)
+    was_aboard = not @may_end_with(person, :leaving)
+    was_ashore = not @may_end_with(person, :boarding)
+
     @confirmations.swap_remove(person)
     @found_ashore.swap_remove(person)
     @review_leaving(person)
     @visits[person] = @all_visits.get(person) else []
     @review_doubt(person)
+
+    // Someone who comes off the later leavings is judged as having been aboard.
+    is_taken_off = had_later_leaving and not @later_leavers.has(person)
+    has_moved = if was_aboard or is_taken_off {
+      not @may_end_with(person, :boarding)
+    } else {
+      was_ashore and not @may_end_with(person, :leaving)
+    }
+
+    if is_sealed and has_moved { @moved_by_retraction.add(person) }
   }
 }
 
@@ -290,8 +307,7 @@ pub fn Audit.judge_clock(self, gangway: Gangway, is_distrusted: Bool) -> Breach?
 }
 
 pub fn Audit.judge_seal(edit self, seal: Seal) -> Breach? {
-  must_be_void =
-    @was_anyone_found_aboard or @histories.any(history => history.has_told_of_later_boarding())
+  must_be_void = @must_be_void()
   if seal is :void {
     @was_void = true
     return if must_be_void { none } else { :seal_withheld }
@@ -300,10 +316,16 @@ pub fn Audit.judge_seal(edit self, seal: Seal) -> Breach? {
   if @was_void { return :revived }
   if must_be_void { return :boarding_missed }
 
-  is_complete = @histories.all(history => history.is_complete())
+  is_complete = @is_complete()
   if (seal is :sealed) == is_complete { return none }
   if is_complete { :seal_withheld } else { :sealed_early }
 }
+
+fn Audit.must_be_void(self) -> Bool {
+  @was_anyone_found_aboard or @histories.any(history => history.has_told_of_later_boarding())
+}
+
+fn Audit.is_complete(self) -> Bool { @histories.all(history => history.is_complete()) }
 
 // This supposes that `seal` is right.
 pub fn Audit.judge_warnings(self, seal: Seal, shown: Warnings) -> Breach? {
@@ -320,6 +342,7 @@ pub fn Audit.judge_warnings(self, seal: Seal, shown: Warnings) -> Breach? {
 
   is_right = shown.flagged == @people_in_doubt.size
     and shown.later_leavings == @later_leavers.size
+    and shown.moved_by_retraction == @moved_by_retraction.size
     and shown.out_of_touch == out_of_touch
   if is_right { none } else { :warnings_wrong }
 }

@@ -346,6 +346,27 @@ test "a retraction takes off no later leaving that was counted under an earlier 
   expect audit.judge_warnings(:sealed, Warnings { later_leavings: 1, out_of_touch: [0] }) is none
 }
 
+test "a seal has to warn of just those whom a retraction moved while it stood" {
+  var audit = asked()
+  expect audit.scan_arrives(1, :boarding) is none
+  audit.note_confirmation(["bo", "cy"], :boarding, start)
+  audit.note_request()
+  audit.note_retraction(["cy"])
+  audit.answer_arrives(2, final: 1)
+
+  // Ann goes back aboard, and Bo stays ashore.
+  audit.note_confirmation(["ann", "bo"], :leaving, start)
+  audit.note_retraction(["ann", "bo", "bo", "zed"])
+  moved_by_retraction = each(0..=3)
+  expect (audit.judge_warnings(:sealed, Warnings { moved_by_retraction, out_of_touch: [0] })
+      is none)
+    == (moved_by_retraction == 1)
+
+  audit.note_request()
+  audit.answer_arrives(3, final: 1)
+  expect audit.judge_warnings(:sealed, Warnings { out_of_touch: [0] }) is none
+}
+
 test "someone who was unlisted by a retraction can void the seal, and no retraction may revive it" {
   var audit = Audit.new(1)
   audit.note_confirmation(["zed"], :boarding, start)
@@ -353,7 +374,8 @@ test "someone who was unlisted by a retraction can void the seal, and no retract
   audit.answer_arrives(1, final: 0)
   audit.note_retraction(["zed"])
   audit.note_confirmation(["zed"], :leaving, start)
-  expect audit.judge_warnings(:sealed, Warnings { out_of_touch: [0] }) is none
+  expect audit.judge_warnings(:sealed, Warnings { moved_by_retraction: 1, out_of_touch: [0] })
+    is none
 
   audit.note_retraction(["zed"])
   audit.note_confirmation(["zed"], :boarding, start)

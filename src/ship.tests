@@ -237,3 +237,21 @@ test "whatever happens around a seal, the audit agrees with its warnings" (
     expect (ship.status()?.1.later_leavings else 0) <= Name.all.size
   }
 }
+
+// A flag is a warning too, and the officer may clear it to either side.
+test "nobody changes sides between one plain seal and the next, unless they're flagged meanwhile" (
+  start: Start,
+  happenings: List<Happening>,
+) {
+  var ship = Ship.new(2, seed: 1), sides = Map<Name, Presence>()
+  for step in steps_around_a_seal(start, happenings) {
+    _ = ship.run(step)
+    if step is :ask_for_seal { sides.clear() }
+    status = ship.status() else continue
+    for name in Name.all {
+      shown = ship.presence(name.name)
+      if shown is :flagged { sides.swap_remove(name) }
+      if status == (Seal.sealed, plain) { expect sides.get_or_insert(name, shown) == shown }
+    }
+  }
+}

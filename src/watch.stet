@@ -6,7 +6,12 @@ import ./coordinator { Coordinator, Event, Seal, is_scan_of }
 import ./manifest { Manifest }
 import ./protocol { Gangway, Person }
 
-pub data Warnings { flagged: Size = 0, later_leavings: Size = 0, out_of_touch: List<Gangway> = [] }
+pub data Warnings {
+  flagged: Size = 0,
+  later_leavings: Size = 0,
+  moved_by_retraction: Size = 0,
+  out_of_touch: List<Gangway> = [],
+}
 
 pub type Watch {
   pub readonly contacts: List<Contact>,  // one for each gangway
