@@ -1,11 +1,5 @@
 # Notes
 
-## Open questions
-- Should retracting the confirmation that voided a seal bring that seal back? The ticket on
-  retractions undoes "all that those confirmations did", but doesn't name rule 3, which forbids it.
-  So the seal stays void until the officer asks again. Until then `show` still gives the reason, as
-  in `found aboard after the request: zed`, even if zed is no longer on the manifest.
-
 ## Rules that must always hold
 1. The manifest isn't sealed until every device has answered this request, and every scan up to its
    final number has arrived.
@@ -33,6 +27,9 @@
     put them, and nobody else has moved.
 11. No crash brings back a confirmation whose retraction was saved, or keeps part of a retraction.
 12. Nobody counts more than once among the later leavings, and everyone who has one counts.
+13. A retraction that takes someone from aboard to ashore under a seal, or from ashore to aboard
+    other than by undoing their later leaving, rules out a plain `SEALED` until the next request,
+    whoever crashes.
 
 A jump is one change that moves a running device's clock by more than 10 seconds, either way.
 Rule 4 relies on the clocks, as README.md says under "What's assumed". It leaves out confirmations
@@ -55,8 +52,11 @@ that have been retracted.
   that was saved just before a crash has succeeded, and the seal's line is printed at the restart.
 - A retraction takes back every confirmation so far of each person named. Their scans that were set
   aside count again, and someone with no arrived scan is no longer listed.
-- A retraction is no crossing. It never voids a seal or counts as a later leaving, even if it moves
-  someone, so the headcount can change under a plain `SEALED`.
+- A retraction that's made while the seal is pending counts nobody as moved, then or later.
+- Someone whom a retraction takes off the later leavings is judged as having been aboard, even if
+  they were flagged.
+- After the confirmation that voided a seal is retracted, `show` goes on giving the reason, as in
+  `found aboard after the request: zed`, even if zed is no longer on the manifest.
 - Every retraction is saved, even one that takes nothing back, so a planned crash strikes there. One
   that was saved just before a crash has succeeded, but its names get no lines.
 - Only a person's own scans are compared to tell which was their last. Their boardings aren't

@@ -38,11 +38,16 @@ the output couldn't be written. NOTES.md has the rules, and any open question ab
 - **Wrong clocks.** A clock is caught by a time that no delay could explain, by its own scans going
   back in time by more than 10 seconds, or by a jump: one change of more than 10 seconds, either
   way, while its device is running. The device tells of those last two in every report from then on.
-- **Warnings.** A seal that stands warns of flagged people, of later leavings, and of devices that
-  are out of touch, as in `SEALED, but 1 flagged, 2 later leavings, aft out of touch`. The line is
-  printed again whenever it changes. A later leaving is a scan that has arrived above its device's
-  final number, or someone who was shown aboard being confirmed ashore after the request. Each
-  person counts once, however many they have.
+- **Warnings.** A seal that stands has up to four kinds of warning, in this order:
+  `SEALED, but 1 flagged, 2 later leavings, 1 moved by retraction, aft out of touch`. The line is
+  printed again whenever it changes.
+- **Later leavings.** One is a scan that has arrived above its device's final number, or someone who
+  was shown aboard being confirmed ashore after the request. Each person counts once, however many
+  they have.
+- **Moved by retraction.** Someone counts if, while the seal stands, a retraction moves them from
+  aboard to ashore or the reverse. Not being listed is ashore, and a move to or from flagged doesn't
+  count. Someone whom it takes off the later leavings is judged as having been aboard, so going back
+  aboard doesn't count, and staying ashore does. Each person counts once, until the next request.
 - **In touch.** A device is in touch once a reply arrives to a poll that's less than 30 seconds old.
   It goes out of touch at the first 5-second round of polls at which every poll that it's known to
   have replied to is 30 seconds old or more, and whenever the coordinator starts or restarts.

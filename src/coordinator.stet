@@ -3,7 +3,7 @@
 // To survive a crash, whatever runs it adds each event that `must_save` to a journal on disk,
 // before it sends another poll or shows the seal. `recover` replays that journal.
 import ./account { Account }
-import ./manifest { Manifest, side_of }
+import ./manifest { Manifest, Presence, side_of }
 import ./protocol {
   Direction, Gangway, Person, Poll, Report, RequestNumber, clock_tolerance, is_on_time,
 }
@@ -21,6 +21,7 @@ pub type Coordinator {
   // What has changed since the officer's latest request.
   pub readonly found_aboard: Set<Person> = Set(),  // by a confirmation, when they were shown ashore
   pub readonly later_leavers: Map<Person, Evidence> = Map(),
+  pub readonly moved_by_retraction: Set<Person> = Set(),  // while its seal stood
 }
   // Every scan that has arrived is in the manifest.
   claim every account in @accounts {
@@ -83,7 +84,7 @@ pub fn Coordinator.seal(self) -> Seal {
 fn Coordinator.ask_for_seal(edit self) {
   claim @request is some(number) and number == (old @request else 0) + 1
   claim every account in @accounts { account.final is none }
-  claim @found_aboard.is_empty() and @later_leavers.is_empty()
+  claim @found_aboard.is_empty() and @later_leavers.is_empty() and @moved_by_retraction.is_empty()
   claim @accounts.size == old @accounts.size and identical(@manifest, old @manifest)
   claim every gangway, account in @accounts {
     identical(account.scans, (old @accounts)[gangway].scans)
@@ -94,6 +95,7 @@ fn Coordinator.ask_for_seal(edit self) {
   for edit account in @accounts { account.forget_answer() }
   @found_aboard.clear()
   @later_leavers.clear()
+  @moved_by_retraction.clear()
 }
 
 // The officer says where these people are.
@@ -212,13 +214,26 @@ fn Coordinator.retract_all(edit self, people: [Person]) {
     }
   }
 
-  for named in people { @retract(named) }
+  is_sealed = @seal() is :sealed
+  for named in people { @retract(named, is_sealed) }
 }
 
 // Someone who was found aboard stays in `found_aboard`, since nothing may revive a void seal.
-fn Coordinator.retract(edit self, person: Person) {
-  if @later_leavers.get(person) == :confirmation { @later_leavers.swap_remove(person) }
+fn Coordinator.retract(edit self, person: Person, is_sealed: Bool) {
+  if not @manifest.confirmations.has(person) { return }
+
+  // Someone whose later leaving is undone is judged as having been aboard.
+  is_leaving_undone = @later_leavers.get(person) == :confirmation
+  before: Presence = if is_leaving_undone { :aboard } else { @manifest.presence(person) }
+  if is_leaving_undone { @later_leavers.swap_remove(person) }
   @manifest.retract(person)
+  if is_sealed and are_opposite(before, @manifest.presence(person)) {
+    @moved_by_retraction.add(person)
+  }
+}
+
+fn are_opposite(a: Presence, b: Presence) -> Bool {
+  a != b and a is not :flagged and b is not :flagged
 }
 
 fn Coordinator.receive(edit self, report: Report) {

@@ -169,6 +169,34 @@ test "a retraction that moves someone either way is no crossing" {
   expect coordinator.seal() == :sealed and coordinator.later_leavers.size == 0
 }
 
+test "someone who stays on the later leavings is judged by where they were shown" {
+  var coordinator = asked()
+  expect coordinator.seal_after(complete_reports()) == :sealed
+  coordinator.handle(:confirmed(["ann"], :leaving, start))
+  expect coordinator.seal_after([scan_report(fore, 2, :leaving)]) == :sealed
+  coordinator.handle(:retracted(["ann"]))
+  expect coordinator.later_leavers.has("ann") and coordinator.moved_by_retraction.is_empty()
+}
+
+test "a flagged person is moved by retraction only if it undoes their later leaving" {
+  is_found_ashore = each(false, true)
+  var coordinator = Coordinator.new(2)
+  coordinator.handle(:confirmed(["ann"], :boarding, start))
+  coordinator.ask_for_seal()
+  if is_found_ashore { coordinator.handle(:confirmed(["ann"], :leaving, start)) }
+
+  // Each of her scans is too close to the confirmation before it.
+  _ = coordinator.seal_after([scan_report(fore, 1, :boarding)])
+  coordinator.handle(:confirmed(["ann"], :boarding, start))
+  rest = [scan_report(fore, 2, :leaving), answer_report(fore, 2), answer_report(aft, 0)]
+  expect coordinator.seal_after(rest) == :sealed
+  expect coordinator.manifest.presence("ann") == :flagged
+
+  coordinator.handle(:retracted(["ann"]))
+  expect coordinator.manifest.presence("ann") == :ashore
+  expect coordinator.moved_by_retraction.has("ann") == is_found_ashore
+}
+
 // A reply to a poll that was sent at the start.
 fn clock_report(gangway: Gangway, clock: Duration) -> Report {
   reading = ClockReading { poll_sent_at: start, clock: start + clock }
@@ -220,6 +248,7 @@ test "a coordinator that crashes comes back as it was" (happenings: List<Happeni
     expect recovered.manifest.wrong_clocks == coordinator.manifest.wrong_clocks
     expect recovered.found_aboard == coordinator.found_aboard
     expect recovered.later_leavers == coordinator.later_leavers
+    expect recovered.moved_by_retraction == coordinator.moved_by_retraction
     expect recovered.seal() == coordinator.seal()
     expect recovered.manifest.presence("ann") == coordinator.manifest.presence("ann")
   }

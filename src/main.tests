@@ -772,7 +772,8 @@ test "a retraction takes off only the later leavings of the latest request" with
       "[1m1.02s] SEALED, but 1 later leaving",
       "[1m2s] ann is aboard",
       "[1m2s] zed is ashore",
-      "[1m2s] manifest, SEALED, but 1 later leaving",
+      "[1m2s] SEALED, but 1 later leaving, 2 moved by retraction",
+      "[1m2s] manifest, SEALED, but 1 later leaving, 2 moved by retraction",
       "  aboard (2): ann bo",
       "  ashore (1): cy",
     ],
@@ -811,10 +812,10 @@ test "a crash keeps all of a retraction or none of it" with scenarios {
       "[2s] manifest, SEALED, but fore out of touch, aft out of touch",
       "  aboard (2): ann bo",
       "[2s] coordinator crashed",
-      "[3s] SEALED, but 1 flagged, fore out of touch, aft out of touch",
-      "[5.02s] SEALED, but 1 flagged, aft out of touch",
-      "[5.02s] SEALED, but 1 flagged",
-      "[6s] manifest, SEALED, but 1 flagged",
+      "[3s] SEALED, but 1 flagged, 1 moved by retraction, fore out of touch, aft out of touch",
+      "[5.02s] SEALED, but 1 flagged, 1 moved by retraction, aft out of touch",
+      "[5.02s] SEALED, but 1 flagged, 1 moved by retraction",
+      "[6s] manifest, SEALED, but 1 flagged, 1 moved by retraction",
       "  aboard (0)",
       "  flagged (1): ann",
     ],
@@ -957,6 +958,22 @@ test "someone who is moved by retraction counts once, through a crash, and only 
       "[6s] SEALED, but 1 moved by retraction",
       "[6s] manifest, SEALED, but 1 moved by retraction",
       "  aboard (2): ann bo",
+    ],
+  )
+}
+
+// Ann's leaving at aft is a later one, but her boarding comes before fore has answered.
+test "going back aboard counts as a move if a scan keeps the later leaving" with scenarios {
+  expect_transcript(
+    [
+      "gangways fore aft", "disconnect fore", "seal", "wait 1s", "leave ann aft", "wait 1m",
+      "board ann fore", "connect fore", "wait 5s", "confirm ashore ann", "retract ann",
+    ],
+    [
+      "[0s] seal pending",
+      "[1m5.02s] SEALED, but 1 later leaving",
+      "[1m6s] ann is aboard",
+      "[1m6s] SEALED, but 1 later leaving, 1 moved by retraction",
     ],
   )
 }

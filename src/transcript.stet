@@ -63,6 +63,10 @@ fn describe_status(seal: Seal, warnings: Warnings, script: Script) -> Text {
   if warnings.flagged > 0 { parts.push("{warnings.flagged} flagged") }
   if warnings.later_leavings == 1 { parts.push("1 later leaving") }
   if warnings.later_leavings > 1 { parts.push("{warnings.later_leavings} later leavings") }
+  if warnings.moved_by_retraction > 0 {
+    parts.push("{warnings.moved_by_retraction} moved by retraction")
+  }
+
   for gangway in warnings.out_of_touch { parts.push("{script.gangways[gangway]} out of touch") }
   if parts.is_empty() {
     describe_seal(seal)

@@ -91,7 +91,7 @@ test "a voyage's script reads back as the same voyage" (seed: Int, faults: Fault
 test "voyages meet every kind of warning" {
   plan = Plan { gangways: 3, people: 5, crossings: 200, faults: Faults { loss: 20, delay: 10s } }
   var changes = List<Warnings>()
-  for seed in 1..=10 {
+  for seed in 1..=60 {
     var ship = Ship.new(plan.gangways, seed)
     for command in make_up(plan, seed).commands {
       :step(step) = command else continue
@@ -106,6 +106,7 @@ test "voyages meet every kind of warning" {
   expect changes.has(Warnings {})
   expect changes.any(warnings => warnings.flagged > 0)
   expect changes.any(warnings => warnings.later_leavings > 0)
+  expect changes.any(warnings => warnings.moved_by_retraction > 0)
   expect changes.any(warnings => not warnings.out_of_touch.is_empty())
 }
 

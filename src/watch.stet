@@ -134,6 +134,12 @@ pub fn Watch.status(self, coordinator: Coordinator) -> (Seal, Warnings) {
     if not contact.is_in_touch { out_of_touch.push(gangway) }
   }
 
-  later_leavings = coordinator.later_leavers.size
-  (seal, Warnings { flagged: @flagged.size, later_leavings, out_of_touch })
+  warnings = Warnings {
+    flagged: @flagged.size,
+    later_leavings: coordinator.later_leavers.size,
+    moved_by_retraction: coordinator.moved_by_retraction.size,
+    out_of_touch,
+  }
+
+  (seal, warnings)
 }

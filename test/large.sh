@@ -60,7 +60,8 @@ grep -q 'manifest, SEALED$' out
 grep -q 'aboard (3000)' out
 
 # Under a seal, 3,000 confirmations are retracted, one name to a line. A third of them had cleared a
-# flag, and the rest had counted as later leavings, half of those by people with no scan.
+# flag, and the rest had counted as later leavings, half of those by people with no scan, who
+# stay ashore.
 awk 'BEGIN {
   print "gangways fore aft"
   for (p = 0; p < 2000; p++) print "board p" p, "fore"
@@ -74,7 +75,7 @@ awk 'BEGIN {
 }' > script
 timeout 1 "$PROGRAM" run script > out
 grep -q 'manifest, SEALED, but 2000 later leavings$' out
-test "$(tail -n 3 out | cut -d : -f 1)" = '[1m1s] manifest, SEALED, but 1000 flagged
+test "$(tail -n 3 out | cut -d : -f 1)" = '[1m1s] manifest, SEALED, but 1000 flagged, 1000 moved by retraction
   aboard (1000)
   flagged (1000)'
 
