@@ -404,6 +404,56 @@ test "a confirmation that was saved just before a crash voids the seal" with sce
   )
 }
 
+test "a misspelled confirmation says that the name is new" with scenarios {
+  expect_transcript(
+    ["gangways fore", "board ann fore", "seal", "wait 1s", "confirm ashore anne"],
+    ["[0s] seal pending", "[20ms] SEALED", "[1s] anne is new to the manifest"],
+  )
+}
+
+test "each new name gets one line before the seal's, unless the coordinator crashes"
+    with scenarios {
+  expect_transcript(
+    [
+      "gangways fore aft",
+      "board ann fore",
+      "disconnect aft",
+      "board bo aft",
+      "wait 1s",
+      "confirm aboard bo ann",
+      "connect aft",
+      "seal",
+      "wait 1s",
+      "confirm ashore zed anne ann zed",
+      "confirm ashore anne",
+      "retract anne",
+      "confirm ashore anne",
+      "crash coordinator before sending",
+      "confirm ashore cy",
+      "restart coordinator",
+      "wait 4s",
+      "show",
+    ],
+    [
+      "[1s] bo is new to the manifest",
+      "[1s] seal pending",
+      "[1.02s] SEALED",
+      "[2s] zed is new to the manifest",
+      "[2s] anne is new to the manifest",
+      "[2s] SEALED, but 1 later leaving",
+      "[2s] anne is ashore",
+      "[2s] anne is new to the manifest",
+      "[2s] coordinator crashed",
+      "[2s] SEALED, but 1 later leaving, fore out of touch, aft out of touch",
+      "[5.02s] SEALED, but 1 later leaving, aft out of touch",
+      "[5.02s] SEALED, but 1 later leaving",
+      "[6s] manifest, SEALED, but 1 later leaving",
+      "  aboard (1): bo",
+      "  ashore (4): ann anne cy zed",
+    ],
+  )
+}
+
 test "a confirmation with no name is a bad script" with scenarios {
   with_tool(() => {
     expect run_command(
@@ -974,6 +1024,54 @@ test "going back aboard counts as a move if a scan keeps the later leaving" with
       "[1m5.02s] SEALED, but 1 later leaving",
       "[1m6s] ann is aboard",
       "[1m6s] SEALED, but 1 later leaving, 1 moved by retraction",
+    ],
+  )
+}
+
+test "all four warnings come in order, and a move to flagged isn't one by retraction"
+    with scenarios {
+  expect_transcript(
+    [
+      "gangways fore aft",
+      "board ann fore",
+      "board bo fore",
+      "board cy fore",
+      "leave cy aft",
+      "board di fore",
+      "wait 1m",
+      "confirm aboard zed cy di",
+      "seal",
+      "wait 1s",
+      "confirm ashore ann zed",
+      "retract ann di",
+      "retract zed cy",
+      "leave bo aft",
+      "wait 1s",
+      "crash coordinator",
+      "restart coordinator",
+      "wait 4s",
+      "show",
+    ],
+    [
+      "[1m0s] zed is new to the manifest",
+      "[1m0s] seal pending",
+      "[1m0.02s] SEALED",
+      "[1m1s] SEALED, but 2 later leavings",
+      "[1m1s] ann is aboard",
+      "[1m1s] di is aboard",
+      "[1m1s] SEALED, but 1 later leaving",
+      "[1m1s] zed is ashore",
+      "[1m1s] cy is flagged",
+      "[1m1s] SEALED, but 1 flagged, 1 moved by retraction",
+      "[1m1.01s] SEALED, but 1 flagged, 1 later leaving, 1 moved by retraction",
+      "[1m2s] coordinator crashed",
+      "[1m2s] SEALED, but 1 flagged, 1 later leaving, 1 moved by retraction, fore out of touch, aft out of touch",
+      "[1m5.02s] SEALED, but 1 flagged, 1 later leaving, 1 moved by retraction, aft out of touch",
+      "[1m5.02s] SEALED, but 1 flagged, 1 later leaving, 1 moved by retraction",
+      "[1m6s] manifest, SEALED, but 1 flagged, 1 later leaving, 1 moved by retraction",
+      "  aboard (2): ann di",
+      "  ashore (1): bo",
+      "  flagged (1): cy",
     ],
   )
 }
