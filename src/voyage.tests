@@ -1,5 +1,6 @@
 import ./coordinator
 import ./network { Percent }
+import ./transcript
 import ./watch { Warnings }
 
 type Few = u32 where 1 <= it <= 4
@@ -180,4 +181,32 @@ test "a retraction shows people as a ship with no confirmations does, and moves 
         == if people.has(person) { by_scans } else { shown_before[at] }
     }
   }
+}
+
+fn everyone_listed(ship: Ship) -> List<Person>? {
+  running = try ship.running_coordinator()
+  manifest.Presence.all.flat_map(presence => running.manifest.people(presence))
+}
+
+test "the officer is told of just the names that a confirmation adds to the manifest" (
+  seed: Int,
+  people: Few,
+) {
+  faults = Faults { loss: 30, repeat: 10, delay: 20s }
+  made = make_up(Plan { gangways: 2, people: people * 3, crossings: 40, faults }, seed)
+  var ship = Ship.new(2, seed), added = List<Person>()
+  for command in made.commands {
+    :step(step) = command else continue
+    listed_before = everyone_listed(ship)
+    _ = ship.run(step)
+    :confirm(named, _) = step else continue
+    (some(before), some(after)) = (listed_before, everyone_listed(ship)) else continue
+    added.append(
+      Set.of(named).keys().filter(person => after.has(person) and not before.has(person))
+    )
+  }
+
+  told =
+    transcript.play(made).text.lines().filter(line => line.ends_with(" is new to the manifest"))
+  expect told.map(line => "{line.words().list()[1]}") == added
 }
