@@ -50,6 +50,8 @@ that have been retracted.
   way.
 - Every confirmation is saved, even one that moves nobody, so a planned crash strikes there. One
   that was saved just before a crash has succeeded, and the seal's line is printed at the restart.
+  Its new names get no lines.
+- A confirmation's new names get one line each, in the order given, before any changed seal line.
 - A retraction takes back every confirmation so far of each person named. Their scans that were set
   aside count again, and someone with no arrived scan is no longer listed.
 - A retraction that's made while the seal is pending counts nobody as moved, then or later.

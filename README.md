@@ -68,7 +68,7 @@ word. Time passes only in `wait`, so nothing arrives until then. A NODE is a gan
 | `seed 7` | Decides which messages the faults strike. If it's given, it comes next. |
 | `board ann fore`, `leave ann aft` | Someone is scanned on or off. |
 | `seal` | The officer asks for a seal. |
-| `confirm aboard ann bo`, `confirm ashore cy` | The officer says where one or more people are now. |
+| `confirm aboard ann bo`, `confirm ashore cy` | The officer says where one or more people are now. Prints `cy is new to the manifest` for each name that had no confirmation and no arrived scan, since it may be misspelled. |
 | `retract ann bo` | Takes back every confirmation of one or more people. Prints where each is shown now, or that they had none. |
 | `wait 30s` | Time passes. A message takes 10 ms, plus any delay. |
 | `show` | Prints the manifest, the seal, and its warnings or what stands in its way. |

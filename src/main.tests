@@ -280,6 +280,7 @@ test "people found aboard void the seal, and are listed until the next request" 
     [
       "[1m0s] seal pending",
       "[1m0.02s] SEALED",
+      "[1m1s] zed is new to the manifest",
       "[1m1s] seal VOID",
       "[1m1s] coordinator crashed",
       "[1m11s] manifest, seal VOID",
@@ -322,8 +323,10 @@ test "someone found ashore is a later leaving, even before the seal is granted" 
       "show",
     ],
     [
+      "[0s] cy is new to the manifest",
       "[1m0s] seal pending",
       "[1m0.02s] SEALED, but 1 later leaving",
+      "[1m1s] di is new to the manifest",
       "[1m1.01s] SEALED, but 2 later leavings",
       "[1m2s] manifest, SEALED, but 2 later leavings",
       "  aboard (1): bo",
@@ -360,6 +363,7 @@ test "a clock that's caught flags only those scanned since their confirmation" w
       "show",
     ],
     [
+      "[2m0s] bo is new to the manifest",
       "[3m0s] seal pending",
       "[3m0.02s] SEALED",
       "[3m1s] manifest, SEALED",
@@ -538,6 +542,11 @@ test "scans that arrive after a confirmation are ordered against it by their clo
       "trace di",
     ],
     [
+      "[1m0s] ann is new to the manifest",
+      "[1m0s] bo is new to the manifest",
+      "[1m0s] cy is new to the manifest",
+      "[1m0s] di is new to the manifest",
+      "[1m0s] eve is new to the manifest",
       "[1m6s] manifest, no seal requested",
       "  aboard (5): ann bo cy di eve",
       "[1m11s] manifest, no seal requested",
@@ -577,6 +586,8 @@ test "a confirmation sets aside a held scan that a later one has overtaken" with
       "show",
     ],
     [
+      "[1m1s] ann is new to the manifest",
+      "[1m1s] cy is new to the manifest",
       "[1m2s] manifest, no seal requested",
       "  aft has a wrong clock",
       "  aboard (2): ann bo",
@@ -665,6 +676,8 @@ test "a retraction unlists a misspelled name, and gives each name one line" with
       "show",
     ],
     [
+      "[1s] anne is new to the manifest",
+      "[1s] bo is new to the manifest",
       "[1s] manifest, no seal requested",
       "  aboard (3): ann anne bo",
       "[1s] zed has no confirmation",
@@ -814,6 +827,7 @@ test "a retraction takes off only the later leavings of the latest request" with
       "show",
     ],
     [
+      "[0s] zed is new to the manifest",
       "[1m0s] seal pending",
       "[1m0.02s] SEALED",
       "[1m1s] SEALED, but 1 later leaving",
@@ -853,6 +867,7 @@ test "a crash keeps all of a retraction or none of it" with scenarios {
       "show",
     ],
     [
+      "[1s] bo is new to the manifest",
       "[1s] seal pending",
       "[1.02s] SEALED",
       "[2s] coordinator crashed",
@@ -890,6 +905,7 @@ test "a seal stays void when the confirmation that voided it is retracted" with 
     [
       "[0s] seal pending",
       "[20ms] SEALED",
+      "[1s] zed is new to the manifest",
       "[1s] seal VOID",
       "[1s] zed is ashore",
       "[10s] manifest, seal VOID",

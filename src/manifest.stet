@@ -508,6 +508,13 @@ fn Manifest.is_clearly_before(self, scan: Scan, other: Sighting) -> Bool {
     and not @wrong_clocks.has(other.last.gangway)
 }
 
+pub fn Manifest.is_listed(self, person: Person) -> Bool {
+  claim result == (@confirmations.has(person) or any scan in @recorded { scan.person == person })
+
+  proof sightings_are_of_scans(self, person)
+  @sightings.has(person)
+}
+
 // Lists the people who have been scanned or confirmed and have this presence, sorted by name.
 pub fn Manifest.people(self, presence: Presence) -> List<Person> {
   claim every person in result { @presence(person) == presence }

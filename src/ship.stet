@@ -34,6 +34,7 @@ pub type Notice =
   | crashed(Node)
   | not_scanned(Person, Gangway)
   | not_asked
+  | newly_listed(Person)  // by a confirmation
   | not_confirmed
   | retracted(Person, Presence)  // where they're shown now
   | nothing_to_retract(Person)
@@ -112,8 +113,14 @@ fn Ship.ask_for_seal(edit self) {
 }
 
 fn Ship.confirm(edit self, people: [Person], direction: Direction) {
+  before = @coordinator.memory else return @notice(:not_confirmed)
+  unlisted = Set.of(people.filter(person => not before.manifest.is_listed(person)))
   if not @tell_coordinator(:confirmed(people, direction, @now)) { return @notice(:not_confirmed) }
   @audit.note_confirmation(people, direction, @now)
+
+  // A coordinator that crashed just after saving says nothing.
+  if @coordinator.memory is none { return }
+  for person in unlisted { @notice(:newly_listed(person)) }
   for person in people { @judge_presence(person) }
   @show_seal()
 }

@@ -83,6 +83,7 @@ fn describe_notice(notice: Notice, script: Script) -> Text {
     :not_scanned(person, gangway) =>
       "{person} can't cross, since {script.gangways[gangway]} is down"
     :not_asked => "no seal can be requested, since the coordinator is down"
+    :newly_listed(person) => "{person} is new to the manifest"
     :not_confirmed => "nobody can be confirmed, since the coordinator is down"
     :retracted(person, presence) => describe_presence(person, presence)
     :nothing_to_retract(person) => "{person} has no confirmation"
