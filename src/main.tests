@@ -1163,6 +1163,26 @@ test "a script that can't be read plays nothing" with scenarios {
   })
 }
 
+test "a lone carriage return is a bad script, even in a comment" with scenarios {
+  (input, line_number) = each(
+    ("gangways fore\rseal\rshow\r", 1),
+    ("gangways fore\r\nseal\nwait 1s\n# late\rboard bo fore\nwait 1s\nshow\n", 4),
+  )
+  with_tool(() => {
+    expect run_command("run", input: input) == CommandResult {
+      exit_code: 2,
+      stderr: "gangway: line {line_number}: a carriage return needs a line feed straight after it\n",
+    }
+  })
+}
+
+test "lines can end with CRLF" with scenarios {
+  expect_transcript(
+    ["gangways fore\r\nboard ann fore # on time\r\nseal\r\nwait 1s\r\nshow\r\n"],
+    ["[0s] seal pending", "[20ms] SEALED", "[1s] manifest, SEALED", "  aboard (1): ann"],
+  )
+}
+
 test "random voyages keep the rules, and a seed repeats them" with scenarios {
   with_tool(() => {
     first = run_command("simulate --voyages 2 --seed 5")
