@@ -19,6 +19,9 @@ data BadLine { message: Text }
 const no_gangways: Str = "a script has to begin by naming its gangways, as in: gangways fore aft"
 
 pub fn parse(text: Str) -> Script {
+  // No command is lost behind something that an editor would show as the end of a line.
+  claim if succeeds { has_no_lone_return(text) }
+
   var script: Script? = none
   for at, line in text.lines() {
     words = words_before_comment(line)
@@ -32,6 +35,10 @@ pub fn parse(text: Str) -> Script {
   }
 
   script else fail Mistake { line_number: 1, message: no_gangways }
+}
+
+spec fn has_no_lone_return(text: [u8]) -> Bool {
+  every at in 0..text.size { text[at] != '\r' or text.get(at + 1) == '\n' }
 }
 
 // A # inside a word, as in gate#2, is part of it.

@@ -78,3 +78,30 @@ test "a mistake is reported with its line" {
 
   expect mistake_in("gangways fore\nseal\n{line}") == "3: {message}"
 }
+
+table Line | source: Str {
+  blank    | ""
+  comment  | "# late"
+  command  | "seal"
+  both     | "seal # late"
+}
+
+table LineEnd | source: Str {
+  lf          | "\n"
+  crlf        | "\r\n"
+  cr          | "\r"
+}
+
+test "every command is read, or the first lone carriage return is reported" (
+  lines: List<(LineEnd, Line)>,
+) {
+  var text = "gangways fore"
+  for (end, line) in lines { text.add("{end.source}{line.source}") }
+
+  plain = text.replace("\r\n", "\n")
+  if plain.find('\r') is some(at) {
+    expect mistake_in(text).starts_with("{plain[..at].count("\n") + 1}: a carriage return ")
+  } else {
+    expect parse(text).commands.size == text.count("seal")
+  }
+}
