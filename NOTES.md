@@ -30,6 +30,7 @@
 13. A retraction that takes someone from aboard to ashore under a seal, or from ashore to aboard
     other than by undoing their later leaving, rules out a plain `SEALED` until the next request,
     whoever crashes.
+14. A script with a lone carriage return plays nothing.
 
 A jump is one change that moves a running device's clock by more than 10 seconds, either way.
 Rule 4 relies on the clocks, as README.md says under "What's assumed". It leaves out confirmations
@@ -83,4 +84,5 @@ that have been retracted.
   queued.
 - Names are compared byte for byte, so `Ann` and `ann` are two people, and so are two encodings of
   the same accented name.
-- A script with a mistake in any line plays nothing.
+- A script with a mistake in any line plays nothing. The error names the first such line, and lines
+  are counted by line feeds.

@@ -58,9 +58,9 @@ The rules are in src/protocol, device, coordinator, account, manifest, watch and
 input or output. Saving, crashing and restarting are in src/machine.
 
 ## Scripts
-A script has a command on each line, and a word that begins with `#` starts a comment. A name is one
-word. Time passes only in `wait`, so nothing arrives until then. A NODE is a gangway or
-`coordinator`.
+A script has a command on each line, and a word that begins with `#` starts a comment. Lines end
+with LF or CRLF, and any other carriage return is a mistake, even in a comment. Time passes only in
+`wait`, so nothing arrives until then. A NODE is a gangway or `coordinator`. A name is one word.
 
 | Command | What happens |
 |-|-|

@@ -17,6 +17,7 @@ pub data Mistake { line_number: Int, message: Text }
 data BadLine { message: Text }
 
 const no_gangways: Str = "a script has to begin by naming its gangways, as in: gangways fore aft"
+const lone_return: Str = "a carriage return needs a line feed straight after it"
 
 pub fn parse(text: Str) -> Script {
   // No command is lost behind something that an editor would show as the end of a line.
@@ -24,6 +25,7 @@ pub fn parse(text: Str) -> Script {
 
   var script: Script? = none
   for at, line in text.lines() {
+    if line.has('\r') { fail Mistake { line_number: at + 1, message: lone_return } }
     words = words_before_comment(line)
     if words.is_empty() { continue }
 
