@@ -60,7 +60,11 @@ input or output. Saving, crashing and restarting are in src/machine.
 ## Scripts
 A script has a command on each line, and a word that begins with `#` starts a comment. Lines end
 with LF or CRLF, and any other carriage return is a mistake, even in a comment. Time passes only in
-`wait`, so nothing arrives until then. A NODE is a gangway or `coordinator`. A name is one word.
+`wait`, so nothing arrives until then. A NODE is a gangway or `coordinator`.
+
+A name is one word. **Each name must belong to one person alone, like a card number.** Two people
+with one name count as one, and the scans can't tell them apart. If two Lees board and one leaves,
+the manifest shows nobody aboard, under a plain `SEALED`, while the other Lee is still on the ship.
 
 | Command | What happens |
 |-|-|
@@ -189,7 +193,8 @@ then `run` reports a wrong side even if an uncaught clock is to blame.
 A crash leaves a node's disk intact, and each journal entry is saved whole or not at all. Messages
 aren't forged or corrupted. The coordinator's clock is ship's time, and never jumps. Someone whose
 last crossing wasn't scanned is shown where their last scan or confirmation put them. The officer is
-taken to be right, so a misspelled name is listed as one more person until it's retracted.
+taken to be right, so a misspelled name is listed as one more person until it's retracted. No two
+people share a name.
 
 A plain `SEALED` tells only of what has arrived. It can stand for up to 35 seconds after a device is
 cut off, and people may be crossing there.
