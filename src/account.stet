@@ -92,14 +92,28 @@ pub fn Account.receive(edit self, report: Report, request: RequestNumber?) -> Li
 
 // This goes by number, so that a request doesn't take a pass over every scan.
 fn Account.leavers_after(self, final: Size) -> List<Person> {
+  claim every person: Person {
+    result.has(person) == @has_leaving_in(person, final, @highest)
+  }
+
   var leavers = List<Person>()
   for before in final..@highest {
+    invariant every person: Person {
+      leavers.has(person) == @has_leaving_in(person, final, before)
+    }
+
     if @scans.get(before + 1) is some(scan) and scan.direction is :leaving {
       leavers.push(scan.person)
     }
   }
 
   leavers
+}
+
+spec fn Account.has_leaving_in(self, person: Person, above: Int, up_to: Int) -> Bool {
+  any number, scan in @scans {
+    above < number <= up_to and scan.direction == :leaving and scan.person == person
+  }
 }
 
 // The number of the latest boarding that a report shows to have happened, or 0.

@@ -285,7 +285,17 @@ fn Coordinator.receive(edit self, report: Report) {
   edit account = @accounts[report.gangway]
   if not account.is_news(report, @request) { return }
   if report.news is :scan(scan) and not account.scans.has(scan.number) { @manifest.record(scan) }
-  for person in account.receive(report, @request) { @later_leavers[person] = :scan }
+  leavers = account.receive(report, @request)
+  add_scanned(edit @later_leavers, leavers)
+}
+
+fn add_scanned(edit later_leavers: Map<Person, Evidence>, people: [Person]) {
+  claim every person: Person {
+    later_leavers.get(person)
+      == if people.has(person) { Evidence.scan } else { (old later_leavers).get(person) }
+  }
+
+  for named in people { later_leavers[named] = :scan }
 }
 
 pub spec fn is_scan_of(report: Report, person: Person) -> Bool {

@@ -24,7 +24,10 @@ pub fn parse(text: Str) -> Script {
   claim if succeeds { has_no_lone_return(text) }
 
   var script: Script? = none
-  for at, line in text.lines() {
+  lines = text.lines()
+  for at, line in lines {
+    invariant every earlier in lines[..at] { not earlier.has('\r') }
+
     if line.has('\r') { fail Mistake { line_number: at + 1, message: lone_return } }
     words = words_before_comment(line)
     if words.is_empty() { continue }
@@ -36,11 +39,19 @@ pub fn parse(text: Str) -> Script {
     }
   }
 
+  proof lone_return_stays_in_its_line(text)
   script else fail Mistake { line_number: 1, message: no_gangways }
 }
 
 spec fn has_no_lone_return(text: [u8]) -> Bool {
   every at in 0..text.size { text[at] != '\r' or text.get(at + 1) == '\n' }
+}
+
+proof fn lone_return_stays_in_its_line(text: [u8]) {
+  claim has_no_lone_return(text) or any line in text.line_list() { line.has('\r') }
+
+  end = text.find_or_end('\n')
+  if end < text.size { lone_return_stays_in_its_line(text[end + 1..]) }
 }
 
 // A # inside a word, as in gate#2, is part of it.
