@@ -214,15 +214,49 @@ fn Coordinator.retract_all(edit self, people: [Person]) {
     }
   }
 
+  // Under a seal, just those who change sides count as moved.
+  claim every person: Person {
+    @moved_by_retraction.has(person)
+      == ((old @moved_by_retraction).has(person)
+        or ((old self).seal() == :sealed and changes_sides(person, old self, self)))
+  }
+
   is_sealed = @seal() is :sealed
-  for named in people { @retract(named, is_sealed) }
+  for done, named in people {
+    invariant every person: Person {
+      @moved_by_retraction.has(person)
+        == ((old @moved_by_retraction).has(person)
+          or (is_sealed and changes_sides(person, old self, self)))
+    }
+
+    invariant every person: Person {
+      if people[..done].has(person) {
+        not @manifest.confirmations.has(person)
+      } else {
+        identical(@manifest.confirmations.get(person), (old @manifest).confirmations.get(person))
+          and @later_leavers.get(person) == (old @later_leavers).get(person)
+          and @manifest.presence(person) == (old @manifest).presence(person)
+      }
+    }
+
+    @retract(named, is_sealed)
+  }
+}
+
+// Someone who comes off the later leavings is judged as having been aboard.
+spec fn changes_sides(person: Person, before: Coordinator, after: Coordinator) -> Bool {
+  is_taken_off = before.later_leavers.has(person) and not after.later_leavers.has(person)
+  if is_taken_off or before.manifest.presence(person) == :aboard {
+    after.manifest.presence(person) == :ashore
+  } else {
+    before.manifest.presence(person) == :ashore and after.manifest.presence(person) == :aboard
+  }
 }
 
 // Someone who was found aboard stays in `found_aboard`, since nothing may revive a void seal.
 fn Coordinator.retract(edit self, person: Person, is_sealed: Bool) {
   if not @manifest.confirmations.has(person) { return }
 
-  // Someone whose later leaving is undone is judged as having been aboard.
   is_leaving_undone = @later_leavers.get(person) == :confirmation
   before: Presence = if is_leaving_undone { :aboard } else { @manifest.presence(person) }
   if is_leaving_undone { @later_leavers.swap_remove(person) }
@@ -368,6 +402,25 @@ pub fn Coordinator.handle(edit self, event: Event) {
   claim if event is :retracted(_) {
     @seal() == (old self).seal()
       and every person, _ in @later_leavers { (old @later_leavers).has(person) }
+  }
+
+  // Under a seal, no retraction changes the headcount unnoticed, unless it undoes a later leaving.
+  claim if event is :retracted(_) and (old self).seal() == :sealed {
+    every person: Person {
+      @moved_by_retraction.has(person)
+        or match ((old @manifest).presence(person), @manifest.presence(person)) {
+          (:aboard, :ashore) => false
+          (:ashore, :aboard) => (old @later_leavers).has(person) and not @later_leavers.has(person)
+          else => true
+        }
+    }
+  }
+
+  // Nothing else counts anyone as moved, and only a request clears that count.
+  claim match event {
+    :seal_asked => @moved_by_retraction.is_empty()
+    :retracted(_) => every person in old @moved_by_retraction { @moved_by_retraction.has(person) }
+    else => identical(@moved_by_retraction, old @moved_by_retraction)
   }
 
   // A device's account gains a scan only from that device's report of it.

@@ -105,6 +105,15 @@ pub type Link {
     }
   }
 
+  // Likewise, someone who was moved by retraction goes on counting.
+  claim every method {
+    if @coordinator.state.request == (old @coordinator).state.request {
+      every person in (old @coordinator).state.moved_by_retraction {
+        @coordinator.state.moved_by_retraction.has(person)
+      }
+    }
+  }
+
 // Whether this is the number of the last boarding among the first `count` scans, or 0 if none is.
 spec fn is_last_boarding_by(count: Int, number: Int, scans: [Scan]) -> Bool {
   0 <= number <= count <= scans.size

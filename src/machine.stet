@@ -181,9 +181,10 @@ pub fn CoordinatorMachine.status(self) -> (Seal, Warnings)? {
       }
   }
 
-  // Each person who has a later leaving counts once.
+  // Each person counts once among the later leavings, and once among those moved by retraction.
   claim if result is some((:sealed, warnings)) {
     warnings.later_leavings == @state.later_leavers.size
+      and warnings.moved_by_retraction == @state.moved_by_retraction.size
   }
 
   @watch.status(try @memory)
