@@ -115,17 +115,22 @@ confirmation doesn't count toward where anyone is shown.
   The seal is void as soon as that device's answer has arrived too, and a device voids it in no
   other way.
 - After a request, a confirmation voids the seal exactly when it puts aboard someone who was shown
-  ashore or wasn't listed. It adds to the later leavings exactly when it puts ashore someone who was
-  shown aboard.
+  ashore or wasn't listed. It's a later leaving exactly when it puts ashore someone who was shown
+  aboard.
 - A void seal stays void until the officer asks again, whatever is confirmed or retracted.
-- A retraction never grants, voids or revives a seal, even if it changes the headcount. It takes off
-  just the later leavings that the named people's confirmations counted since the request.
+- A retraction never grants, voids or revives a seal, even if it changes the headcount.
 - A device numbers its scans without gaps, and gives one final number for the current request. The
   coordinator takes in each scan once, and only scans that were really made.
 
-**Warnings** (src/machine.stet, src/contact.stet and src/transcript.stet)
+**Warnings** (src/coordinator.stet, src/machine.stet, src/contact.stet and src/transcript.stet)
 - A plain `SEALED` means that the seal stands, nobody is flagged, no later scan has arrived, no
-  confirmation still counts as a later leaving, and every device is in touch.
+  confirmation still counts as a later leaving, nobody has been moved by retraction, and every
+  device is in touch.
+- Everyone who has a later leaving counts once, and nobody else does, even if a scan overtakes its
+  device's answer. A retraction takes off just those named who have no arrived scan that's one.
+- Someone counts as moved by retraction exactly when "The protocol" says so, and then counts once
+  until the next request. So a retraction that takes someone from aboard to ashore under a seal, or
+  from ashore to aboard other than by undoing their later leaving, rules out a plain `SEALED`.
 - Warnings make no difference to the seal, and only a seal that stands has any.
 - A device comes into touch exactly when its reply arrives to a poll that's less than 30 seconds
   old.
@@ -164,6 +169,9 @@ time when it was sent, and that a scan which is sent unasked can't pass for a re
   clock still trusted.
 - A clock that has always been within tolerance is never distrusted.
 
+**Scripts** (src/script.stet)
+- No script with a lone carriage return is accepted.
+
 ### Where the proofs stop
 They say what can't go wrong, and not that a message ever gets through. They cover calls that
 return, so they don't rule out a panic or running out of memory. The two end-to-end proofs run the
@@ -173,10 +181,12 @@ src/ship.stet and src/network.stet.
 ## What's only tested
 - that the officer gets a seal once boarding has stopped and the nodes can be reached
 - that a clock which stays wrong is caught once the network is calm
-- the numbers in a warning, that a round comes every 5 seconds, and that each change is printed
+- the number who are flagged, and how the numbers in a warning are printed
+- that a round comes every 5 seconds, and that each change to a warning is printed
 - that a running device is told of each change to its clock
-- which scans a `trace` lists, and which lines a `retract` prints
-- the simulation, the audit, scripts and printing
+- which scans a `trace` lists, and which lines a `confirm` or a `retract` prints
+- that a script with CRLF is accepted, and which line an error names
+- the simulation, the audit, the rest of how scripts are read, and printing
 
 ## What's checked as it runs
 Every run is audited by code that knows what really happened, and takes confirmations as the truth
