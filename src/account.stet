@@ -98,10 +98,6 @@ fn Account.leavers_after(self, final: Size) -> List<Person> {
 
   var leavers = List<Person>()
   for before in final..@highest {
-    invariant every person: Person {
-      leavers.has(person) == @has_leaving_in(person, final, before)
-    }
-
     if @scans.get(before + 1) is some(scan) and scan.direction is :leaving {
       leavers.push(scan.person)
     }

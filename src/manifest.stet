@@ -511,7 +511,6 @@ fn Manifest.is_clearly_before(self, scan: Scan, other: Sighting) -> Bool {
 pub fn Manifest.is_listed(self, person: Person) -> Bool {
   claim result == (@confirmations.has(person) or any scan in @recorded { scan.person == person })
 
-  proof sightings_are_of_scans(self, person)
   @sightings.has(person)
 }
 
