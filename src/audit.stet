@@ -45,6 +45,7 @@ data Confirmation {
 data History {
   crossings: List<Crossing> = [],
   unarrived: Set<Int> = Set(),
+  arrived_up_to: Int = 0,  // with none missing
   // For each crossing, how many confirmations came before its scan or a later one first arrived.
   confirmations_before_known: List<Int> = [],
   heard_up_to: Int = 0,  // how many had been made when the newest report to arrive was sent
@@ -239,7 +240,7 @@ pub fn Audit.note_arrival(
         return :scan_changed
       }
 
-      if not history.unarrived.swap_remove(scan.number) { return none }
+      if not history.note_arrived(scan.number) { return none }
       history.confirmations_before_known.grow_to(scan.number, @confirmation_count)
       add_visit(edit @all_visits.get_or_insert(scan.person, []), report.gangway, crossing)
       is_set_aside = @confirmations.get(scan.person) is some(confirmed)
@@ -397,10 +398,20 @@ fn Audit.may_be_over_by(self, visits: Visits, moment: Moment) -> Bool {
 
 pub fn Audit.people(self) -> List<Person> { @visits.keys() }
 
+// Returns whether this is the first time that the scan has arrived.
+fn History.note_arrived(edit self, number: Int) -> Bool {
+  is_first = @unarrived.swap_remove(number)
+  while @arrived_up_to < @crossings.size and not @unarrived.has(@arrived_up_to + 1) {
+    @arrived_up_to += 1
+  }
+
+  is_first
+}
+
 // A final number that leaves out a scan from before the officer asked doesn't count as an answer.
 fn History.is_complete(self) -> Bool {
   final = @final else return false
-  @count_when_asked <= final <= @crossings.size and @unarrived.all(number => number > final)
+  @count_when_asked <= final <= @arrived_up_to
 }
 
 // This goes by when the reports were sent, and not by what they say, so it counts for any report.
