@@ -88,7 +88,7 @@ the manifest shows nobody aboard, under a plain `SEALED`, while the other Lee is
 
 A run's time grows with the length of its waits, at about 2 seconds for a year. Held reports take
 memory, about 400 MB a day for a device with a long backlog. Each restart replays a whole journal,
-so a random voyage's time grows with the square of its crossings: about 1 second for 10,000, and 15
+so a random voyage's time grows with the square of its crossings: about 2 seconds for 10,000, and 20
 for 40,000. Each report takes a pass over the gangways, so a voyage with 1000 of them, which is the
 most that `simulate` takes, needs about a second.
 
