@@ -2,6 +2,7 @@
 // shows against the rules in NOTES.md. It keeps its own records and calls none of the nodes' code.
 import ./coordinator { Seal }
 import ./manifest { Presence }
+import ./network { Postmark }
 import ./protocol { Direction, Gangway, Person, Report }
 import ./watch { Warnings }
 
@@ -112,8 +113,6 @@ pub fn Audit.note_crossing(
   history.highest_clock = max(highest, clock)
 }
 
-pub fn Audit.scan_count(self, gangway: Gangway) -> Size { @histories[gangway].crossings.size }
-
 // `error` is how far this gangway's clock is from ship's time.
 pub fn Audit.note_clock(edit self, gangway: Gangway, error: Duration) {
   if not (-tolerance <= error <= tolerance) { @histories[gangway].was_clock_wrong = true }
@@ -124,7 +123,8 @@ pub fn Audit.note_noticed_change(edit self, gangway: Gangway, change: Duration) 
   if not (-10s <= change <= 10s) { @histories[gangway].has_jumped = true }
 }
 
-pub fn Audit.has_jumped(self, gangway: Gangway) -> Bool { @histories[gangway].has_jumped }
+// For a report that this gangway's device sends now.
+pub fn Audit.postmark(self, gangway: Gangway) -> Postmark { @histories[gangway].postmark() }
 
 pub fn Audit.note_request(edit self) {
   @request_count += 1
@@ -205,21 +205,13 @@ pub fn Audit.note_sending(edit self, report: Report) -> Breach? {
 }
 
 // A report has arrived once it's too late for the coordinator to lose it by crashing.
-pub fn Audit.note_arrival(
-  edit self,
-  report: Report,
-  scans_when_sent: Size,
-  now: Moment,
-  is_after_jump: Bool = false,
-) -> Breach? {
-  is_after_set_back =
-    @histories[report.gangway].set_back_at is some(number) and number <= scans_when_sent
-  if is_after_jump or is_after_set_back or not is_plausible(report, now) {
+pub fn Audit.note_arrival(edit self, report: Report, postmark: Postmark, now: Moment) -> Breach? {
+  if @histories[report.gangway].is_clock_given_away(report, postmark, now) {
     @catch_clock(report.gangway)
   }
 
   edit history = @histories[report.gangway]
-  history.heard_up_to = max(history.heard_up_to, scans_when_sent)
+  history.heard_up_to = max(history.heard_up_to, postmark.scan_count)
   if report.reading?.poll_sent_at is some(sent_at) and now < sent_at + stale_age {
     history.newest_timely_poll = max(history.newest_timely_poll else sent_at, sent_at)
   }
@@ -397,6 +389,16 @@ fn Audit.may_be_over_by(self, visits: Visits, moment: Moment) -> Bool {
 }
 
 pub fn Audit.people(self) -> List<Person> { @visits.keys() }
+
+fn History.postmark(self) -> Postmark {
+  Postmark { scan_count: @crossings.size, is_after_jump: @has_jumped }
+}
+
+// Whether a report that arrives now proves that this gangway's clock has been wrong.
+fn History.is_clock_given_away(self, report: Report, postmark: Postmark, now: Moment) -> Bool {
+  is_after_set_back = @set_back_at is some(number) and number <= postmark.scan_count
+  postmark.is_after_jump or is_after_set_back or not is_plausible(report, now)
+}
 
 // Returns whether this is the first time that the scan has arrived.
 fn History.note_arrived(edit self, number: Int) -> Bool {

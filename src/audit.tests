@@ -3,9 +3,15 @@ import ./protocol { Answer, ClockReading, News, RequestNumber, Scan, ScanNumber 
 
 const start = Moment.epoch()
 
+fn sent_after(scan_count: Size) -> Postmark { Postmark { scan_count, is_after_jump: false } }
+
 fn Audit.scan_arrives(edit self, number: ScanNumber, direction: Direction) -> Breach? {
   scan = Scan { gangway: 0, number, person: "ann", direction, clock: start }
-  @note_arrival(Report { gangway: 0, last_boarding: 0, news: :scan(scan) }, number, start)
+  @note_arrival(
+    Report { gangway: 0, last_boarding: 0, news: :scan(scan) },
+    sent_after(number),
+    start,
+  )
 }
 
 fn answer_report(request: RequestNumber, final: Size) -> Report {
@@ -13,7 +19,7 @@ fn answer_report(request: RequestNumber, final: Size) -> Report {
 }
 
 fn Audit.answer_arrives(edit self, request: RequestNumber, final: Size) {
-  _ = @note_arrival(answer_report(request, final), scans_when_sent: final, now: start)
+  _ = @note_arrival(answer_report(request, final), sent_after(final), start)
 }
 
 // Ann has boarded, and the officer has asked for a seal. Nothing has arrived.
@@ -67,12 +73,12 @@ test "an answer or an empty reply voids the seal, just if it was sent after a la
   news = each(News.nothing, News.answer(Answer { request: 1, final: 1 }))
   report = Report { gangway: 0, last_boarding: 0, news }
 
-  expect audit.note_arrival(report, scans_when_sent: 1, now: start) is none
+  expect audit.note_arrival(report, sent_after(1), start) is none
   expect audit.judge_seal(:sealed) is none
   var too_soon = copy audit
   expect too_soon.judge_seal(:void) == :seal_withheld
 
-  expect audit.note_arrival(report, scans_when_sent: 2, now: start) is none
+  expect audit.note_arrival(report, sent_after(2), start) is none
   expect audit.judge_seal(each(:sealed, :pending)) == :boarding_missed
   expect audit.judge_seal(:void) is none
 }
@@ -108,7 +114,11 @@ test "a device has to keep to its final number, even if that never arrived" {
 // The poll was sent at the start, and the reply arrives a minute later.
 fn Audit.reading_arrives(edit self, gangway: Gangway, clock: Duration) {
   reading = ClockReading { poll_sent_at: start, clock: start + clock }
-  _ = @note_arrival(Report { gangway, last_boarding: 0, news: :nothing, reading }, 0, start + 1m)
+  _ = @note_arrival(
+    Report { gangway, last_boarding: 0, news: :nothing, reading },
+    sent_after(0),
+    start + 1m,
+  )
 }
 
 test "a wrong clock has to be distrusted just when a report has proved it wrong" {
@@ -137,9 +147,10 @@ fn after_crossings(crossings: [(Gangway, Direction, Duration)]) -> Audit {
   for (gangway, direction, time) in crossings {
     clock = start + time
     audit.note_crossing("ann", direction, gangway, clock)
-    number = audit.scan_count(gangway)
+    number = audit.postmark(gangway).scan_count
     news: News = :scan(Scan { gangway, number, person: "ann", direction, clock })
-    expect audit.note_arrival(Report { gangway, last_boarding: 0, news }, number, clock) is none
+    expect audit.note_arrival(Report { gangway, last_boarding: 0, news }, sent_after(number), clock)
+      is none
   }
 
   audit
@@ -170,7 +181,7 @@ test "a report that was sent after a change of more than 10 seconds has to give 
   audit.note_noticed_change(0, change)
   audit.answer_arrives(1, final: 1)
   expect audit.judge_clock(0, is_distrusted: false) is none
-  expect audit.note_arrival(answer_report(1, final: 1), 1, start, audit.has_jumped(0)) is none
+  expect audit.note_arrival(answer_report(1, final: 1), audit.postmark(0), start) is none
   expect audit.judge_clock(0, is_distrusted: is_jump) is none
   expect audit.judge_clock(0, is_distrusted: not is_jump) is not none
 }
@@ -199,7 +210,7 @@ test "a seal has to warn of just the flags and the later leavings, and nothing e
   var audit = after_crossings([(0, :boarding, 0s), (1, :leaving, 1m), (1, :leaving, 2m)])
   audit.note_request()
   audit.answer_arrives(1, final: 1)
-  _ = audit.note_arrival(Report { ..answer_report(1, final: 1), gangway: 1 }, 1, start)
+  _ = audit.note_arrival(Report { ..answer_report(1, final: 1), gangway: 1 }, sent_after(1), start)
   audit.note_crossing("ann", :leaving, 0, start)  // This one doesn't arrive.
   due = Warnings { later_leavings: 1, out_of_touch: [0, 1] }
   expect audit.judge_warnings(:sealed, due) is none
@@ -226,9 +237,10 @@ test "a device is in touch from a timely reply, until a restart or a round that 
   var audit = Audit.new(1)
   audit.note_request()
   var late = copy audit
-  expect late.note_arrival(reply, 0, start + 30s) is none and not late.accepts_plain_seal()
+  expect late.note_arrival(reply, sent_after(0), start + 30s) is none
+    and not late.accepts_plain_seal()
 
-  expect audit.note_arrival(reply, 0, start + 29999ms) is none
+  expect audit.note_arrival(reply, sent_after(0), start + 29999ms) is none
   audit.note_round(start + 29999ms)
   expect audit.accepts_plain_seal()
   if each(true, false) { audit.note_round(start + 30s) } else { audit.note_coordinator_restart() }
@@ -290,7 +302,8 @@ test "after a retraction only the scans are the truth, even those that were set 
   audit.note_crossing("bo", :boarding, 0, start)
   news: News =
     :scan(Scan { gangway: 0, number: 2, person: "bo", direction: :boarding, clock: start })
-  expect audit.note_arrival(Report { gangway: 0, last_boarding: 2, news }, 2, start) is none
+  expect audit.note_arrival(Report { gangway: 0, last_boarding: 2, news }, sent_after(2), start)
+    is none
   audit.note_confirmation(["ann", "bo"], :leaving, start)
   audit.note_confirmation(["cy", "zed"], :boarding, start)
   expect audit.scan_arrives(1, :boarding) is none
@@ -307,7 +320,7 @@ test "a retraction has to bring back a flag, and take off just that person's lat
   audit.note_confirmation(["ann", "bo"], :boarding, start)
   audit.note_request()
   audit.answer_arrives(1, final: 1)
-  _ = audit.note_arrival(Report { ..answer_report(1, final: 1), gangway: 1 }, 1, start)
+  _ = audit.note_arrival(Report { ..answer_report(1, final: 1), gangway: 1 }, sent_after(1), start)
   audit.note_confirmation(["ann", "bo"], :leaving, start)
   audit.note_retraction(["ann", "ann"])
   due = Warnings { flagged: 1, later_leavings: 1, out_of_touch: [0, 1] }

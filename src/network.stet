@@ -2,10 +2,14 @@
 import random
 import ./protocol { Gangway, Poll, Report }
 
-// `scans_when_sent` is how many scans had really been made at the report's gangway, and
-// `is_after_jump` is whether its device had saved a jump of its clock. They're for the audit, and
-// the coordinator never sees them.
-pub type Message = poll(Gangway, Poll) | report(Report, scans_when_sent: Size, is_after_jump: Bool)
+pub type Message = poll(Gangway, Poll) | report(Report, Postmark)
+
+// What had really happened at a report's gangway when it was sent. It's for the audit, and the
+// coordinator never sees it.
+pub data Postmark {
+  scan_count: Size,
+  is_after_jump: Bool,  // whether the device had saved a jump of its clock
+}
 
 pub type Percent = Int where 0 <= it <= 100
 pub type Span = Duration where it >= 0s, "can't be negative"
@@ -47,11 +51,11 @@ pub fn Network.new(gangway_count: Size, seed: Int) -> Network {
 pub fn Network.send(edit self, message: Message, now: Moment) {
   gangway = match message {
     :poll(to, _) => to
-    :report(report, _, _) => report.gangway
+    :report(report, _) => report.gangway
   }
 
   @traffic.sent += 1
-  if @links[gangway] is :holding and message is :report(_, _, _) {
+  if @links[gangway] is :holding and message is :report(_, _) {
     @held[gangway].push(message)
   } else if @links[gangway] is :disconnected or @happens(@faults.loss) {
     @traffic.lost += 1

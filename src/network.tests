@@ -4,14 +4,14 @@ import ./protocol { Answer }
 fn Network.send_numbered(edit self, count: Size) {
   for final in 0..count {
     report = Report { gangway: 0, last_boarding: 0, news: :answer(Answer { request: 1, final }) }
-    @send(:report(report, final, false), Moment.epoch())
+    @send(:report(report, Postmark { scan_count: final, is_after_jump: false }), Moment.epoch())
   }
 }
 
 fn Network.numbers_by(edit self, deadline: Duration) -> List<Int> {
   var numbers = List<Int>()
   while @next_arrival(Moment.epoch() + deadline) is some((_, message)) {
-    if message is :report(report, _, _) and report.news is :answer(answer) {
+    if message is :report(report, _) and report.news is :answer(answer) {
       numbers.push(answer.final)
     }
   }

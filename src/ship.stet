@@ -6,7 +6,7 @@ import ./coordinator { Coordinator, Seal }
 import ./device
 import ./machine { CoordinatorMachine, CrashPoint, DeviceMachine }
 import ./manifest { Presence }
-import ./network { Faults, Link, Message, Network, Span }
+import ./network { Faults, Link, Message, Network, Postmark, Span }
 import ./protocol { Direction, Gangway, Person, Report }
 import ./watch { Warnings }
 
@@ -160,8 +160,7 @@ fn Ship.deliver_until(edit self, end: Moment) {
     @now = at
     match message {
       :poll(gangway, poll) => _ = @tell_device(gangway, :polled(poll, @clock(gangway)))
-      :report(report, scans_when_sent, is_after_jump) =>
-        @deliver_report(report, scans_when_sent, is_after_jump)
+      :report(report, postmark) => @deliver_report(report, postmark)
     }
   }
 
@@ -175,9 +174,9 @@ fn Ship.send_polls(edit self) {
   }
 }
 
-fn Ship.deliver_report(edit self, report: Report, scans_when_sent: Size, is_after_jump: Bool) {
+fn Ship.deliver_report(edit self, report: Report, postmark: Postmark) {
   if not @tell_coordinator(:arrived(report, @now)) { return }
-  @record(@audit.note_arrival(report, scans_when_sent, @now, is_after_jump))
+  @record(@audit.note_arrival(report, postmark, @now))
   @judge_clock(report.gangway)
   if report.news is :scan(scan) { @judge_presence(scan.person) }
   @show_seal()
@@ -193,7 +192,7 @@ fn Ship.tell_device(edit self, gangway: Gangway, event: device.Event) -> Bool {
 
   for report in take reports {
     @record(@audit.note_sending(report))
-    @network.send(:report(report, @audit.scan_count(gangway), @audit.has_jumped(gangway)), @now)
+    @network.send(:report(report, @audit.postmark(gangway)), @now)
   }
 
   outcome.took_effect
