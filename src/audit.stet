@@ -1,9 +1,10 @@
 // Watches a simulation from outside, where the truth is known, and judges what the coordinator
 // shows against the rules in NOTES.md. It keeps its own records and calls none of the nodes' code.
+import ./audit/history { Crossing, History, tolerance }
 import ./coordinator { Seal }
 import ./manifest { Presence }
 import ./network { Postmark }
-import ./protocol { Direction, Gangway, Person, Report }
+import ./protocol { Answer, Direction, Gangway, Person, Report, Scan }
 import ./watch { Warnings }
 
 pub table Breach  | description: Str {
@@ -20,19 +21,6 @@ pub table Breach  | description: Str {
   warnings_wrong  | "a warning was missing, needless or miscounted"
 }
 
-// These are from NOTES.md, and are kept apart from the nodes' own constants.
-const tolerance = 5s
-const stale_age = 30s
-
-data Crossing {
-  person: Person,
-  direction: Direction,
-  clock: Moment,
-  number: Int,         // at its gangway
-  order: Int,          // its true place among the crossings at all gangways
-  last_boarding: Int,  // the number of this gangway's last boarding, up to and including this
-}
-
 // One person's crossings at one gangway, of those whose scans have arrived.
 data Visits { gangway: Gangway, last: Crossing, highest_clock: Moment }
 
@@ -41,25 +29,6 @@ data Confirmation {
   at: Moment,
   number: Int,            // among all confirmations, from 1
   crossings_before: Int,  // at all gangways
-}
-
-data History {
-  crossings: List<Crossing> = [],
-  unarrived: Set<Int> = Set(),
-  arrived_up_to: Int = 0,  // with none missing
-  // For each crossing, how many confirmations came before its scan or a later one first arrived.
-  confirmations_before_known: List<Int> = [],
-  heard_up_to: Int = 0,  // how many had been made when the newest report to arrive was sent
-  count_when_asked: Int = 0,
-  final: Int? = none,
-  finals_sent: Map<Int, Int> = Map(),  // by request
-  highest_clock: Moment? = none,       // of these crossings
-  set_back_at: Int? = none,            // the first of them that was impossibly far behind that
-  was_clock_wrong: Bool = false,
-  has_jumped: Bool = false,       // in a change that the device noticed
-  is_clock_caught: Bool = false,  // by a report that has arrived
-  // When the newest poll was sent whose reply came in time, since the coordinator last started.
-  newest_timely_poll: Moment? = none,
 }
 
 pub type Audit {
@@ -80,7 +49,7 @@ pub type Audit {
 }
 
 pub fn Audit.new(gangway_count: Size) -> Audit {
-  Audit { histories: List.filled(gangway_count, History {}) }
+  Audit { histories: List.filled(gangway_count, History.new()) }
 }
 
 pub fn Audit.note_crossing(
@@ -90,37 +59,18 @@ pub fn Audit.note_crossing(
   gangway: Gangway,
   clock: Moment,
 ) {
-  edit history = @histories[gangway]
-  number = history.crossings.size + 1
-  last_boarding = if direction is :boarding { number } else { history.last_boarding_by(number - 1) }
   @crossing_count += 1
-  history.crossings.push(Crossing {
-    person,
-    direction,
-    clock,
-    number,
-    order: @crossing_count,
-    last_boarding,
-  })
-
-  history.unarrived.add(number)
-
-  highest = history.highest_clock else clock
-  if clock + tolerance < highest - tolerance {
-    history.set_back_at = history.set_back_at else number
-  }
-
-  history.highest_clock = max(highest, clock)
+  @histories[gangway].note_crossing(person, direction, clock, order: @crossing_count)
 }
 
 // `error` is how far this gangway's clock is from ship's time.
 pub fn Audit.note_clock(edit self, gangway: Gangway, error: Duration) {
-  if not (-tolerance <= error <= tolerance) { @histories[gangway].was_clock_wrong = true }
+  @histories[gangway].note_clock(error)
 }
 
 // The device was running when its clock was moved by this much, and didn't crash before saving.
 pub fn Audit.note_noticed_change(edit self, gangway: Gangway, change: Duration) {
-  if not (-10s <= change <= 10s) { @histories[gangway].has_jumped = true }
+  @histories[gangway].note_noticed_change(change)
 }
 
 // For a report that this gangway's device sends now.
@@ -133,10 +83,7 @@ pub fn Audit.note_request(edit self) {
   @found_ashore.clear()
   @later_leavers.clear()
   @moved_by_retraction.clear()
-  for edit history in @histories {
-    history.count_when_asked = history.crossings.size
-    history.final = none
-  }
+  for edit history in @histories { history.note_request() }
 }
 
 // The coordinator has saved this, and it's taken as the truth.
@@ -194,57 +141,55 @@ pub fn Audit.note_retraction(edit self, people: [Person]) {
 pub fn Audit.note_round(edit self, now: Moment) { @last_round = now }
 
 pub fn Audit.note_coordinator_restart(edit self) {
-  for edit history in @histories { history.newest_timely_poll = none }
+  for edit history in @histories { history.note_coordinator_restart() }
 }
 
 // A changed answer would make a later boarding pass for an earlier one, if the first were lost.
 pub fn Audit.note_sending(edit self, report: Report) -> Breach? {
   :answer(answer) = report.news else return none
-  first = @histories[report.gangway].finals_sent.get_or_insert(answer.request, answer.final)
+  first = @histories[report.gangway].note_answer_sent(answer)
   if answer.final == first { none } else { :answer_changed }
 }
 
 // A report has arrived once it's too late for the coordinator to lose it by crashing.
 pub fn Audit.note_arrival(edit self, report: Report, postmark: Postmark, now: Moment) -> Breach? {
-  if @histories[report.gangway].is_clock_given_away(report, postmark, now) {
-    @catch_clock(report.gangway)
-  }
-
-  edit history = @histories[report.gangway]
-  history.heard_up_to = max(history.heard_up_to, postmark.scan_count)
-  if report.reading?.poll_sent_at is some(sent_at) and now < sent_at + stale_age {
-    history.newest_timely_poll = max(history.newest_timely_poll else sent_at, sent_at)
-  }
-
+  gangway = report.gangway
+  if @histories[gangway].is_clock_given_away(report, postmark, now) { @catch_clock(gangway) }
+  @histories[gangway].note_contact(report, postmark, now)
   match report.news {
+    :scan(scan) => return @note_scan(gangway, scan)
+    :answer(answer) => @note_answer(gangway, answer)
     :nothing => {}
-    :answer(answer) => if answer.request == @request_count and history.final is none {
-      history.final = answer.final
-      for at in answer.final..history.crossings.size {
-        @review_leaving(@histories[report.gangway].crossings[at].person)
-      }
-    }
-    :scan(scan) => {
-      crossing = history.crossings.get(scan.number - 1) else return :scan_changed
-      if scan.person != crossing.person
-          or scan.direction != crossing.direction
-          or scan.clock != crossing.clock {
-        return :scan_changed
-      }
-
-      if not history.note_arrived(scan.number) { return none }
-      history.confirmations_before_known.grow_to(scan.number, @confirmation_count)
-      add_visit(edit @all_visits.get_or_insert(scan.person, []), report.gangway, crossing)
-      is_set_aside = @confirmations.get(scan.person) is some(confirmed)
-        and history.confirmations_before_known[scan.number - 1] < confirmed.number
-      @review_leaving(scan.person)
-      if is_set_aside { return none }
-      add_visit(edit @visits.get_or_insert(scan.person, []), report.gangway, crossing)
-      @review_doubt(scan.person)
-    }
   }
 
   none
+}
+
+fn Audit.note_scan(edit self, gangway: Gangway, scan: Scan) -> Breach? {
+  edit history = @histories[gangway]
+  if not history.was_made(scan) { return :scan_changed }
+  if not history.note_arrived(scan.number, next_confirmation: @confirmation_count + 1) {
+    return none
+  }
+
+  crossing = history.crossings[scan.number - 1]
+  add_visit(edit @all_visits.get_or_insert(scan.person, []), gangway, crossing)
+  is_set_aside = @confirmations.get(scan.person) is some(confirmed)
+    and history.is_set_aside(scan.number, confirmed.number)
+  @review_leaving(scan.person)
+  if is_set_aside { return none }
+  add_visit(edit @visits.get_or_insert(scan.person, []), gangway, crossing)
+  @review_doubt(scan.person)
+  none
+}
+
+fn Audit.note_answer(edit self, gangway: Gangway, answer: Answer) {
+  edit history = @histories[gangway]
+  if answer.request != @request_count or history.final is not none { return }
+  history.note_final(answer.final)
+
+  // These people's scans overtook the answer.
+  for person in history.people_scanned_after(answer.final) { @review_leaving(person) }
 }
 
 fn Audit.catch_clock(edit self, gangway: Gangway) {
@@ -281,13 +226,6 @@ fn add_visit(edit visits: List<Visits>, gangway: Gangway, crossing: Crossing) {
 
   if crossing.order > here.last.order { here.last = crossing }
   here.highest_clock = max(here.highest_clock, crossing.clock)
-}
-
-// Whether a clock that's within tolerance could have written a report that arrives now.
-fn is_plausible(report: Report, now: Moment) -> Bool {
-  if report.news is :scan(scan) and scan.clock > now + tolerance { return false }
-  reading = report.reading else return true
-  reading.poll_sent_at - tolerance <= reading.clock <= now + tolerance
 }
 
 pub fn Audit.judge_clock(self, gangway: Gangway, is_distrusted: Bool) -> Breach? {
@@ -329,8 +267,7 @@ pub fn Audit.judge_warnings(self, seal: Seal, shown: Warnings) -> Breach? {
   var out_of_touch = List<Gangway>()
   for gangway, history in @histories {
     if history.final is none { return :sealed_early }
-    is_in_touch = history.newest_timely_poll is some(sent_at) and @last_round - sent_at < stale_age
-    if not is_in_touch { out_of_touch.push(gangway) }
+    if not history.is_in_touch(@last_round) { out_of_touch.push(gangway) }
   }
 
   is_right = shown.flagged == @people_in_doubt.size
@@ -389,38 +326,3 @@ fn Audit.may_be_over_by(self, visits: Visits, moment: Moment) -> Bool {
 }
 
 pub fn Audit.people(self) -> List<Person> { @visits.keys() }
-
-fn History.postmark(self) -> Postmark {
-  Postmark { scan_count: @crossings.size, is_after_jump: @has_jumped }
-}
-
-// Whether a report that arrives now proves that this gangway's clock has been wrong.
-fn History.is_clock_given_away(self, report: Report, postmark: Postmark, now: Moment) -> Bool {
-  is_after_set_back = @set_back_at is some(number) and number <= postmark.scan_count
-  postmark.is_after_jump or is_after_set_back or not is_plausible(report, now)
-}
-
-// Returns whether this is the first time that the scan has arrived.
-fn History.note_arrived(edit self, number: Int) -> Bool {
-  is_first = @unarrived.swap_remove(number)
-  while @arrived_up_to < @crossings.size and not @unarrived.has(@arrived_up_to + 1) {
-    @arrived_up_to += 1
-  }
-
-  is_first
-}
-
-// A final number that leaves out a scan from before the officer asked doesn't count as an answer.
-fn History.is_complete(self) -> Bool {
-  final = @final else return false
-  @count_when_asked <= final <= @arrived_up_to
-}
-
-// This goes by when the reports were sent, and not by what they say, so it counts for any report.
-fn History.has_told_of_later_boarding(self) -> Bool {
-  @final is some(final) and @last_boarding_by(@heard_up_to) > final
-}
-
-fn History.last_boarding_by(self, number: Int) -> Int {
-  if number == 0 { 0 } else { @crossings[number - 1].last_boarding }
-}

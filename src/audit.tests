@@ -1,5 +1,5 @@
 // An audit that never objected would pass every simulation, so these show it each breach.
-import ./protocol { Answer, ClockReading, News, RequestNumber, Scan, ScanNumber }
+import ./protocol { ClockReading, News, RequestNumber, ScanNumber }
 
 const start = Moment.epoch()
 
