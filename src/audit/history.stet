@@ -11,7 +11,6 @@ pub data Crossing {
   person: Person,
   direction: Direction,
   clock: Moment,
-  number: Int,         // at its gangway
   order: Int,          // its true place among the crossings at all gangways
   last_boarding: Int,  // the number of this gangway's last boarding, up to and including this
 }
@@ -33,8 +32,7 @@ pub type History {
   highest_clock: Moment? = none,  // of these crossings
   set_back_at: Int? = none,       // the first of them that was impossibly far behind that
   pub readonly was_clock_wrong: Bool = false,
-  has_jumped: Bool = false,           // in a change that the device noticed
-  pub is_clock_caught: Bool = false,  // by a report that has arrived
+  has_jumped: Bool = false,  // in a change that the device noticed
 
   // Contact
   heard_up_to: Int = 0,  // how many scans had been made when the newest report to arrive was sent
@@ -59,7 +57,7 @@ pub fn History.note_crossing(
 ) {
   number = @crossings.size + 1
   last_boarding = if direction is :boarding { number } else { @last_boarding_by(number - 1) }
-  @crossings.push(Crossing { person, direction, clock, number, order, last_boarding })
+  @crossings.push(Crossing { person, direction, clock, order, last_boarding })
   @unarrived.add(number)
 
   highest = @highest_clock else clock
