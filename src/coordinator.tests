@@ -1,8 +1,5 @@
+import ./fixtures { ForeOrAft, aft, fore, start }
 import ./protocol { Answer, ClockReading, Direction, Scan, ScanNumber }
-
-const fore = 0
-const aft = 1
-const start = Moment.epoch()
 
 fn scan_report(gangway: Gangway, number: ScanNumber, direction: Direction) -> Report {
   scan = Scan { gangway, number, person: "ann", direction, clock: Moment.epoch() }
@@ -217,14 +214,13 @@ test "a scan from the future gives its clock away" {
 }
 
 // The numbers are small, so that reports often repeat each other or complete a request.
-type Side = Int where fore <= it <= aft
-type Small = Int where 1 <= it <= 3
+type OneToThree = Int where 1 <= it <= 3
 
 type Happening =
   | ask
-  | scan(Side, Small, Direction)
-  | answer(Side, final: Small, request: Small)
-  | clock(Side, Duration)
+  | scan(ForeOrAft, OneToThree, Direction)
+  | answer(ForeOrAft, final: OneToThree, request: OneToThree)
+  | clock(ForeOrAft, Duration)
   | confirm(Direction)
   | retract
 
@@ -233,9 +229,10 @@ test "a coordinator that crashes comes back as it was" (happenings: List<Happeni
   for happening in happenings {
     event: Event = match happening {
       :ask => :seal_asked
-      :scan(side, number, direction) => :arrived(scan_report(side, number, direction), start)
-      :answer(side, final, request) => :arrived(answer_report(side, final - 1, request), start)
-      :clock(side, clock) => :arrived(clock_report(side, clock), start)
+      :scan(gangway, number, direction) => :arrived(scan_report(gangway, number, direction), start)
+      :answer(gangway, final, request) =>
+        :arrived(answer_report(gangway, final - 1, request), start)
+      :clock(gangway, clock) => :arrived(clock_report(gangway, clock), start)
       :confirm(direction) => :confirmed(["ann", "bo"], direction, start)
       :retract => :retracted(["ann", "zed"])
     }

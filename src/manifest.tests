@@ -1,8 +1,6 @@
 import random
+import ./fixtures { ForeOrAft, aft, fore }
 import ./protocol { ScanNumber }
-
-const fore = 0
-const aft = 1
 
 fn scan_of_ann(gangway: Gangway, number: ScanNumber, direction: Direction, at: Duration) -> Scan {
   Scan { gangway, number, person: "ann", direction, clock: Moment.epoch() + at }
@@ -192,23 +190,22 @@ test "a retraction brings back the time of a scan that wasn't the last at its ga
   expect manifest.presence("ann") == :ashore
 }
 
-type Side = Int where fore <= it <= aft
 type Second = Int where 0 <= it <= 30
-type Small = Int where 1 <= it <= 5
+type OneToFive = Int where 1 <= it <= 5
 
-type Change = scan(Side, Small, Direction, Second) | confirm(Direction, Second) | retract
+type Change = scan(ForeOrAft, OneToFive, Direction, Second) | confirm(Direction, Second) | retract
 
 test "after a retraction, it's as though Ann had never been confirmed" (
   changes: List<Change>,
-  wrong_clock: Side?,
+  wrong_clock: ForeOrAft?,
 ) {
   var manifest = Manifest.new()
   if wrong_clock is some(gangway) { manifest.distrust_clock(gangway) }
   var unconfirmed = copy manifest, is_confirmed = false
   for change in changes + [Change.retract] {
     match change {
-      :scan(side, number, direction, second) => {
-        scan = scan_of_ann(side, number, direction, second * 1s)
+      :scan(gangway, number, direction, second) => {
+        scan = scan_of_ann(gangway, number, direction, second * 1s)
         manifest.record(scan)
         unconfirmed.record(scan)
       }

@@ -1,5 +1,5 @@
-const fore = 0
-const aft = 1
+import ./fixtures { ForeOrAft, aft, fore }
+
 const plain = Warnings {}
 
 fn Ship.notices_from(edit self, steps: [Step]) -> List<Notice> {
@@ -187,16 +187,15 @@ test "a backlog of many replies gets through a bad network" {
 
 // A voyage spends little of its time under a seal. These keep two people busy around one.
 type Name = ann | bo
-type Side = Int where fore <= it <= aft
 
 type Happening =
-  | leave(Name, Side)
+  | leave(Name, ForeOrAft)
   | confirm(Name, Direction)
   | retract(List<Name>)
   | ask
   | wait(is_long: Bool)
-  | link(Side, Link)
-  | release(Side)
+  | link(ForeOrAft, Link)
+  | release(ForeOrAft)
   | crash(CrashPoint)
   | restart
 
@@ -211,13 +210,13 @@ fn steps_around_a_seal(start: Start, happenings: [Happening]) -> List<Step> {
   var steps: List<Step> = start.steps + [:ask_for_seal, :wait(1s)]
   for happening in happenings {
     steps.push(match happening {
-      :leave(name, side) => :cross(name.name, :leaving, side)
+      :leave(name, gangway) => :cross(name.name, :leaving, gangway)
       :confirm(name, direction) => :confirm([name.name], direction)
       :retract(names) => :retract(names.map(name => "{name.name}"))
       :ask => :ask_for_seal
       :wait(is_long) => :wait(if is_long { 11s } else { 10ms })
-      :link(side, link) => :set_link(side, link)
-      :release(side) => :release(side)
+      :link(gangway, link) => :set_link(gangway, link)
+      :release(gangway) => :release(gangway)
       :crash(point) => :crash(:coordinator, point)
       :restart => :restart(:coordinator)
     })
