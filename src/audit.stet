@@ -3,7 +3,7 @@
 import ./audit/history { History }
 import ./audit/roster { Confirmation, Roster }
 import ./coordinator { Seal }
-import ./manifest { Presence }
+import ./manifest { Presence, Side }
 import ./network { Postmark }
 import ./protocol { Answer, Direction, Gangway, Person, Report, Scan }
 import ./watch { Warnings }
@@ -66,10 +66,10 @@ pub fn Audit.note_request(edit self) {
 }
 
 // The coordinator has saved this, and it's taken as the truth.
-pub fn Audit.note_confirmation(edit self, people: [Person], direction: Direction, now: Moment) {
+pub fn Audit.note_confirmation(edit self, people: [Person], side: Side, now: Moment) {
   @confirmation_count += 1
   confirmation = Confirmation {
-    direction,
+    side,
     at: now,
     number: @confirmation_count,
     crossings_before: @crossing_count,

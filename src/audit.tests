@@ -249,7 +249,7 @@ test "a device is in touch from a timely reply, until a restart or a round that 
 
 test "a confirmation is the truth, until a later crossing's scan arrives" {
   var audit = asked()
-  audit.note_confirmation(["ann"], :leaving, start)
+  audit.note_confirmation(["ann"], :ashore, start)
   expect audit.judge_presence("ann", :flagged) == :needless_flag
   expect audit.scan_arrives(1, :boarding) is none
   expect audit.judge_presence("ann", :aboard) == :wrong_side
@@ -264,7 +264,7 @@ test "a confirmation is the truth, until a later crossing's scan arrives" {
 test "a scan is a reason to doubt a confirmation only within 5 seconds of it" {
   (at, is_close) = each((-5001ms, false), (-5s, true), (5s, true), (5001ms, false))
   var audit = asked()
-  audit.note_confirmation(["ann"], :leaving, start + at)
+  audit.note_confirmation(["ann"], :ashore, start + at)
   expect audit.scan_arrives(1, :boarding) is none
   expect (audit.judge_presence("ann", :flagged) is none) == is_close
 }
@@ -273,7 +273,7 @@ test "a scan that's set aside is no reason for a flag, even if it arrives afterw
   var audit = asked()
   audit.note_crossing("ann", :boarding, 0, start)
   expect audit.scan_arrives(2, :boarding) is none
-  audit.note_confirmation(["ann"], :leaving, start)
+  audit.note_confirmation(["ann"], :ashore, start)
   expect audit.scan_arrives(1, :boarding) is none
   expect audit.judge_presence("ann", :flagged) == :needless_flag
 }
@@ -282,15 +282,15 @@ test "someone found ashore has to be warned of, and someone found aboard has to 
   var audit = asked()
   audit.answer_arrives(1, final: 1)
   expect audit.scan_arrives(1, :boarding) is none
-  audit.note_confirmation(["ann"], :boarding, start)
-  audit.note_confirmation(["ann", "zed", "ann"], :leaving, start)
+  audit.note_confirmation(["ann"], :aboard, start)
+  audit.note_confirmation(["ann", "zed", "ann"], :ashore, start)
   expect audit.judge_seal(:sealed) is none
   due = Warnings { later_leavings: 1, out_of_touch: [0] }
   expect audit.judge_warnings(:sealed, due) is none
   expect audit.judge_warnings(:sealed, Warnings { ..due, later_leavings: each(0, 2) })
     == :warnings_wrong
 
-  audit.note_confirmation([each("ann", "bo")], :boarding, start)
+  audit.note_confirmation([each("ann", "bo")], :aboard, start)
   expect audit.judge_seal(:sealed) == :boarding_missed
   expect audit.judge_seal(:void) is none
   audit.note_request()
@@ -304,8 +304,8 @@ test "after a retraction only the scans are the truth, even those that were set 
     :scan(Scan { gangway: 0, number: 2, person: "bo", direction: :boarding, clock: start })
   expect audit.note_arrival(Report { gangway: 0, last_boarding: 2, news }, sent_after(2), start)
     is none
-  audit.note_confirmation(["ann", "bo"], :leaving, start)
-  audit.note_confirmation(["cy", "zed"], :boarding, start)
+  audit.note_confirmation(["ann", "bo"], :ashore, start)
+  audit.note_confirmation(["cy", "zed"], :aboard, start)
   expect audit.scan_arrives(1, :boarding) is none
   audit.note_retraction(["ann", "bo", "zed"])
 
@@ -317,11 +317,11 @@ test "after a retraction only the scans are the truth, even those that were set 
 
 test "a retraction has to bring back a flag, and take off just that person's later leavings" {
   var audit = after_crossings([(0, :boarding, 0s), (1, :leaving, 0s)])
-  audit.note_confirmation(["ann", "bo"], :boarding, start)
+  audit.note_confirmation(["ann", "bo"], :aboard, start)
   audit.note_request()
   audit.answer_arrives(1, final: 1)
   _ = audit.note_arrival(Report { ..answer_report(1, final: 1), gangway: 1 }, sent_after(1), start)
-  audit.note_confirmation(["ann", "bo"], :leaving, start)
+  audit.note_confirmation(["ann", "bo"], :ashore, start)
   audit.note_retraction(["ann", "ann"])
   due = Warnings { flagged: 1, later_leavings: 1, out_of_touch: [0, 1] }
   expect audit.judge_seal(:sealed) is none and audit.judge_warnings(:sealed, due) is none
@@ -334,7 +334,7 @@ test "someone counts as one later leaving, and stays one through a retraction if
   var audit = asked()
   for _ in 0..2 { audit.note_crossing("ann", :leaving, 0, start) }
   expect audit.scan_arrives(1, :boarding) is none
-  audit.note_confirmation(["ann"], :leaving, start)
+  audit.note_confirmation(["ann"], :ashore, start)
   answer_at = each(2..=3)  // The scans may overtake it.
   for number in 2..=3 {
     expect audit.scan_arrives(number, :leaving) is none
@@ -349,12 +349,12 @@ test "someone counts as one later leaving, and stays one through a retraction if
 
 test "a retraction takes off no later leaving that was counted under an earlier request" {
   var audit = Audit.new(1)
-  audit.note_confirmation(["ann", "bo"], :boarding, start)
+  audit.note_confirmation(["ann", "bo"], :aboard, start)
   audit.note_request()
-  audit.note_confirmation(["ann"], :leaving, start)
+  audit.note_confirmation(["ann"], :ashore, start)
   audit.note_request()
   audit.answer_arrives(2, final: 0)
-  audit.note_confirmation(["bo"], :leaving, start)
+  audit.note_confirmation(["bo"], :ashore, start)
   audit.note_retraction(["ann"])
   expect audit.judge_warnings(:sealed, Warnings { later_leavings: 1, out_of_touch: [0] }) is none
 }
@@ -362,13 +362,13 @@ test "a retraction takes off no later leaving that was counted under an earlier 
 test "a seal has to warn of just those whom a retraction moved while it stood" {
   var audit = asked()
   expect audit.scan_arrives(1, :boarding) is none
-  audit.note_confirmation(["bo", "cy"], :boarding, start)
+  audit.note_confirmation(["bo", "cy"], :aboard, start)
   audit.note_request()
   audit.note_retraction(["cy"])
   audit.answer_arrives(2, final: 1)
 
   // Ann goes back aboard, and Bo stays ashore.
-  audit.note_confirmation(["ann", "bo"], :leaving, start)
+  audit.note_confirmation(["ann", "bo"], :ashore, start)
   audit.note_retraction(["ann", "bo", "bo", "zed"])
   moved_by_retraction = each(0..=3)
   expect (audit.judge_warnings(:sealed, Warnings { moved_by_retraction, out_of_touch: [0] })
@@ -382,16 +382,16 @@ test "a seal has to warn of just those whom a retraction moved while it stood" {
 
 test "someone who was unlisted by a retraction can void the seal, and no retraction may revive it" {
   var audit = Audit.new(1)
-  audit.note_confirmation(["zed"], :boarding, start)
+  audit.note_confirmation(["zed"], :aboard, start)
   audit.note_request()
   audit.answer_arrives(1, final: 0)
   audit.note_retraction(["zed"])
-  audit.note_confirmation(["zed"], :leaving, start)
+  audit.note_confirmation(["zed"], :ashore, start)
   expect audit.judge_warnings(:sealed, Warnings { moved_by_retraction: 1, out_of_touch: [0] })
     is none
 
   audit.note_retraction(["zed"])
-  audit.note_confirmation(["zed"], :boarding, start)
+  audit.note_confirmation(["zed"], :aboard, start)
   expect audit.judge_seal(:void) is none
   audit.note_retraction(["zed"])
   expect audit.judge_seal(:void) is none and audit.judge_seal(:sealed) == :revived

@@ -3,10 +3,8 @@
 // To survive a crash, whatever runs it adds each event that `must_save` to a journal on disk,
 // before it sends another poll or shows the seal. `recover` replays that journal.
 import ./account { Account }
-import ./manifest { Manifest, Presence, side_of }
-import ./protocol {
-  Direction, Gangway, Person, Poll, Report, RequestNumber, clock_tolerance, is_on_time,
-}
+import ./manifest { Manifest, Presence, Side }
+import ./protocol { Gangway, Person, Poll, Report, RequestNumber, clock_tolerance, is_on_time }
 
 pub type Seal = unasked | pending | sealed | void
 
@@ -99,7 +97,7 @@ fn Coordinator.ask_for_seal(edit self) {
 }
 
 // The officer says where these people are.
-fn Coordinator.confirm_all(edit self, people: [Person], direction: Direction, at: Moment) {
+fn Coordinator.confirm_all(edit self, people: [Person], side: Side, at: Moment) {
   claim identical(@accounts, old @accounts) and @request == old @request
   claim @manifest.recorded == (old @manifest).recorded
   claim identical(@manifest.wrong_clocks, (old @manifest).wrong_clocks)
@@ -107,12 +105,12 @@ fn Coordinator.confirm_all(edit self, people: [Person], direction: Direction, at
   // Everyone named is shown on that side, and nobody else moves.
   claim every person: Person {
     @manifest.presence(person)
-      == if people.has(person) { side_of(direction) } else { (old @manifest).presence(person) }
+      == if people.has(person) { side } else { (old @manifest).presence(person) }
   }
 
   claim every person: Person {
     if people.has(person) {
-      @manifest.is_confirmed(person, direction) and @manifest.confirmations[person].at == at
+      @manifest.is_confirmed(person, side) and @manifest.confirmations[person].at == at
     } else {
       identical(@manifest.confirmations.get(person), (old @manifest).confirmations.get(person))
     }
@@ -123,7 +121,7 @@ fn Coordinator.confirm_all(edit self, people: [Person], direction: Direction, at
     @found_aboard.has(person)
       == ((old @found_aboard).has(person)
         or (@request is not none
-          and direction == :boarding
+          and side == :aboard
           and people.has(person)
           and (old @manifest).presence(person) == :ashore))
   }
@@ -133,7 +131,7 @@ fn Coordinator.confirm_all(edit self, people: [Person], direction: Direction, at
     @later_leavers.has(person)
       == ((old @later_leavers).has(person)
         or (@request is not none
-          and direction == :leaving
+          and side == :ashore
           and people.has(person)
           and (old @manifest).presence(person) == :aboard))
   }
@@ -141,18 +139,14 @@ fn Coordinator.confirm_all(edit self, people: [Person], direction: Direction, at
   for done, named in people {
     invariant every person: Person {
       @manifest.presence(person)
-        == if people[..done].has(person) {
-          side_of(direction)
-        } else {
-          (old @manifest).presence(person)
-        }
+        == if people[..done].has(person) { side } else { (old @manifest).presence(person) }
     }
 
     invariant every person: Person {
       @found_aboard.has(person)
         == ((old @found_aboard).has(person)
           or (@request is not none
-            and direction == :boarding
+            and side == :aboard
             and people[..done].has(person)
             and (old @manifest).presence(person) == :ashore))
     }
@@ -161,17 +155,17 @@ fn Coordinator.confirm_all(edit self, people: [Person], direction: Direction, at
       @later_leavers.has(person)
         == ((old @later_leavers).has(person)
           or (@request is not none
-            and direction == :leaving
+            and side == :ashore
             and people[..done].has(person)
             and (old @manifest).presence(person) == :aboard))
     }
 
-    @confirm(named, direction, at)
+    @confirm(named, side, at)
   }
 }
 
 // The person is then shown on that side, so a repeated name counts once.
-fn Coordinator.confirm(edit self, person: Person, direction: Direction, at: Moment) {
+fn Coordinator.confirm(edit self, person: Person, side: Side, at: Moment) {
   // After a request, it's a later leaving just if it moves them from aboard to ashore. That's put
   // down to them, and to nobody else.
   claim every other: Person {
@@ -185,13 +179,13 @@ fn Coordinator.confirm(edit self, person: Person, direction: Direction, at: Mome
 
   if @request is not none {
     shown = @manifest.presence(person)
-    if shown is :ashore and direction is :boarding { @found_aboard.add(person) }
-    if shown is :aboard and direction is :leaving and not @later_leavers.has(person) {
+    if shown is :ashore and side is :aboard { @found_aboard.add(person) }
+    if shown is :aboard and side is :ashore and not @later_leavers.has(person) {
       @later_leavers[person] = :confirmation
     }
   }
 
-  @manifest.confirm(person, direction, at)
+  @manifest.confirm(person, side, at)
 }
 
 // The officer takes back every confirmation of these people.
@@ -379,7 +373,7 @@ spec fn reading_is_explained(report: Report, now: Moment) -> Bool {
 
 pub type Event =
   | seal_asked
-  | confirmed(people: List<Person>, direction: Direction, at: Moment)
+  | confirmed(people: List<Person>, side: Side, at: Moment)
   | retracted(people: List<Person>)
   | arrived(report: Report, at: Moment)
 
@@ -446,10 +440,10 @@ pub fn Coordinator.handle(edit self, event: Event) {
   // Someone's presence is changed only by a scan, a confirmation or a retraction of their own, or
   // by a clock that's newly caught.
   claim if event is :seal_asked { identical(@manifest, old @manifest) }
-  claim if event is :confirmed(people, direction, _) {
+  claim if event is :confirmed(people, side, _) {
     every person: Person {
       @manifest.presence(person)
-        == if people.has(person) { side_of(direction) } else { (old @manifest).presence(person) }
+        == if people.has(person) { side } else { (old @manifest).presence(person) }
     }
   }
 
@@ -468,7 +462,7 @@ pub fn Coordinator.handle(edit self, event: Event) {
 
   match event {
     :seal_asked => @ask_for_seal()
-    :confirmed(people, direction, at) => @confirm_all(people, direction, at)
+    :confirmed(people, side, at) => @confirm_all(people, side, at)
     :retracted(people) => @retract_all(people)
     :arrived(report, at) => {
       @receive(report)

@@ -98,8 +98,8 @@ test "a new request needs new answers" {
 test "finding someone aboard voids a seal or a request, until the next request" {
   var coordinator = asked()
   _ = coordinator.seal_after(complete_reports().first_items(each(1, 3)))
-  coordinator.handle(:confirmed(["zed", "ann", "zed"], :boarding, start))
-  coordinator.handle(:confirmed(["zed"], :leaving, start))
+  coordinator.handle(:confirmed(["zed", "ann", "zed"], :aboard, start))
+  coordinator.handle(:confirmed(["zed"], :ashore, start))
   expect coordinator.seal_after(complete_reports()) == :void
   expect coordinator.found_aboard.keys() == ["zed"]
   coordinator.ask_for_seal()
@@ -109,26 +109,26 @@ test "finding someone aboard voids a seal or a request, until the next request" 
 test "finding someone ashore counts once, and the seal stands" {
   var coordinator = asked()
   expect coordinator.seal_after(complete_reports()) == :sealed
-  coordinator.handle(:confirmed(["ann", "zed", "ann"], :leaving, start))
+  coordinator.handle(:confirmed(["ann", "zed", "ann"], :ashore, start))
   expect coordinator.seal() == :sealed and coordinator.later_leavers.size == 1
 }
 
 test "confirming a flagged person, or anyone before a request, does nothing to the seal" {
   var coordinator = Coordinator.new(2)
-  coordinator.handle(:confirmed(["zed"], :boarding, start))
+  coordinator.handle(:confirmed(["zed"], :aboard, start))
   expect coordinator.seal() == :unasked
   coordinator.ask_for_seal()
   at_aft = [answer_report(aft, 1), scan_report(aft, 1, :leaving)]
   expect coordinator.seal_after(at_aft + complete_reports()) == :sealed
   expect coordinator.manifest.presence("ann") == :flagged
-  coordinator.handle(:confirmed(["ann"], each(Direction.all), start))
+  coordinator.handle(:confirmed(["ann"], each(:aboard, :ashore), start))
   expect coordinator.seal() == :sealed and coordinator.later_leavers.size == 0
 }
 
 test "retracting the confirmation that voided a seal or a request doesn't revive it" {
   var coordinator = asked()
   _ = coordinator.seal_after(complete_reports().first_items(each(1, 3)))
-  coordinator.handle(:confirmed(["zed"], :boarding, start))
+  coordinator.handle(:confirmed(["zed"], :aboard, start))
   coordinator.handle(:retracted(["zed"]))
   expect coordinator.seal_after(complete_reports()) == :void
   expect coordinator.manifest.people(:aboard) == ["ann"]
@@ -136,28 +136,28 @@ test "retracting the confirmation that voided a seal or a request doesn't revive
 
 test "someone who is found ashore twice counts once, and a retraction takes them off" {
   var coordinator = Coordinator.new(2)
-  coordinator.handle(:confirmed(["ann", "bo"], :boarding, start))
+  coordinator.handle(:confirmed(["ann", "bo"], :aboard, start))
   coordinator.ask_for_seal()
-  coordinator.handle(:confirmed(["ann", "bo"], :leaving, start))
+  coordinator.handle(:confirmed(["ann", "bo"], :ashore, start))
 
   // Ann's scan flags her, so she can be confirmed aboard again without voiding the seal.
   expect coordinator.seal_after(complete_reports()) == :sealed
-  coordinator.handle(:confirmed(["ann"], :boarding, start))
-  coordinator.handle(:confirmed(["ann"], :leaving, start))
+  coordinator.handle(:confirmed(["ann"], :aboard, start))
+  coordinator.handle(:confirmed(["ann"], :ashore, start))
   expect coordinator.later_leavers.size == 2
   coordinator.handle(:retracted(["ann", "zed", "ann"]))
   expect coordinator.seal() == :sealed and coordinator.later_leavers.size == 1
 
   coordinator.ask_for_seal()
-  coordinator.handle(:confirmed(["ann"], :leaving, start))
+  coordinator.handle(:confirmed(["ann"], :ashore, start))
   coordinator.handle(:retracted(["bo"]))
   expect coordinator.later_leavers.size == 1
 }
 
 test "a retraction that moves someone either way is no crossing" {
   var coordinator = Coordinator.new(2)
-  coordinator.handle(:confirmed(["ann"], :leaving, start + 1m))
-  coordinator.handle(:confirmed(["zed"], :boarding, start + 1m))
+  coordinator.handle(:confirmed(["ann"], :ashore, start + 1m))
+  coordinator.handle(:confirmed(["zed"], :aboard, start + 1m))
   coordinator.ask_for_seal()
   expect coordinator.seal_after(complete_reports()) == :sealed
   expect coordinator.manifest.people(:aboard) == ["zed"]
@@ -169,7 +169,7 @@ test "a retraction that moves someone either way is no crossing" {
 test "someone who stays on the later leavings is judged by where they were shown" {
   var coordinator = asked()
   expect coordinator.seal_after(complete_reports()) == :sealed
-  coordinator.handle(:confirmed(["ann"], :leaving, start))
+  coordinator.handle(:confirmed(["ann"], :ashore, start))
   expect coordinator.seal_after([scan_report(fore, 2, :leaving)]) == :sealed
   coordinator.handle(:retracted(["ann"]))
   expect coordinator.later_leavers.has("ann") and coordinator.moved_by_retraction.is_empty()
@@ -178,13 +178,13 @@ test "someone who stays on the later leavings is judged by where they were shown
 test "a flagged person is moved by retraction only if it undoes their later leaving" {
   is_found_ashore = each(false, true)
   var coordinator = Coordinator.new(2)
-  coordinator.handle(:confirmed(["ann"], :boarding, start))
+  coordinator.handle(:confirmed(["ann"], :aboard, start))
   coordinator.ask_for_seal()
-  if is_found_ashore { coordinator.handle(:confirmed(["ann"], :leaving, start)) }
+  if is_found_ashore { coordinator.handle(:confirmed(["ann"], :ashore, start)) }
 
   // Each of her scans is too close to the confirmation before it.
   _ = coordinator.seal_after([scan_report(fore, 1, :boarding)])
-  coordinator.handle(:confirmed(["ann"], :boarding, start))
+  coordinator.handle(:confirmed(["ann"], :aboard, start))
   rest = [scan_report(fore, 2, :leaving), answer_report(fore, 2), answer_report(aft, 0)]
   expect coordinator.seal_after(rest) == :sealed
   expect coordinator.manifest.presence("ann") == :flagged
@@ -221,7 +221,7 @@ type Happening =
   | scan(ForeOrAft, OneToThree, Direction)
   | answer(ForeOrAft, final: OneToThree, request: OneToThree)
   | clock(ForeOrAft, Duration)
-  | confirm(Direction)
+  | confirm(Side)
   | retract
 
 test "a coordinator that crashes comes back as it was" (happenings: List<Happening>) {
@@ -233,7 +233,7 @@ test "a coordinator that crashes comes back as it was" (happenings: List<Happeni
       :answer(gangway, final, request) =>
         :arrived(answer_report(gangway, final - 1, request), start)
       :clock(gangway, clock) => :arrived(clock_report(gangway, clock), start)
-      :confirm(direction) => :confirmed(["ann", "bo"], direction, start)
+      :confirm(side) => :confirmed(["ann", "bo"], side, start)
       :retract => :retracted(["ann", "zed"])
     }
 

@@ -6,6 +6,7 @@
 // other gangways may say anything. Either machine may crash at any point, and restart or not.
 import ./coordinator { Coordinator }
 import ./machine { CoordinatorMachine, CrashPoint, DeviceMachine }
+import ./manifest { Side }
 import ./protocol { Answer, Direction, Gangway, Person, Poll, Report, Scan }
 
 data Sent { report: Report, scans_when_sent: Size, is_after_jump: Bool }
@@ -197,8 +198,8 @@ pub fn Link.ask_for_seal(edit self) {
   if @coordinator.handle(:seal_asked).took_effect { @scans_when_asked = @scan_count }
 }
 
-pub fn Link.confirm(edit self, people: [Person], direction: Direction, now: Moment) {
-  _ = @coordinator.handle(:confirmed(people, direction, now))
+pub fn Link.confirm(edit self, people: [Person], side: Side, now: Moment) {
+  _ = @coordinator.handle(:confirmed(people, side, now))
 }
 
 pub fn Link.retract(edit self, people: [Person]) { _ = @coordinator.handle(:retracted(people)) }

@@ -35,7 +35,7 @@ test "a link's request is voided by a confirmation, through a crash" {
   var link = Link.new(1, gangway: 0)
   link.ask_for_seal()
   link.crash_coordinator(:before_sending)
-  link.confirm(["ann"], :boarding, Moment.epoch())
+  link.confirm(["ann"], :aboard, Moment.epoch())
   link.restart_coordinator()
   expect link.coordinator.memory?.seal() == :void
 }
@@ -43,7 +43,7 @@ test "a link's request is voided by a confirmation, through a crash" {
 test "a link's request stays void through a retraction and a crash" {
   var link = Link.new(1, gangway: 0)
   link.ask_for_seal()
-  link.confirm(["ann"], :boarding, Moment.epoch())
+  link.confirm(["ann"], :aboard, Moment.epoch())
   link.crash_coordinator(:before_sending)
   link.retract(["ann"])
   link.restart_coordinator()

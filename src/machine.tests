@@ -43,7 +43,7 @@ test "a coordinator that crashes keeps a request just if it was saved" {
 test "a coordinator that crashes keeps all of a retraction or none of it" {
   point = each(CrashPoint.all)
   var machine = CoordinatorMachine.new(1)
-  _ = machine.handle(:confirmed(["ann", "bo", "cy"], :boarding, now))
+  _ = machine.handle(:confirmed(["ann", "bo", "cy"], :aboard, now))
   _ = machine.crash(point)
   _ = machine.handle(:retracted(["ann", "cy"]))
   expect machine.memory is none

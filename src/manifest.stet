@@ -8,8 +8,9 @@
 import ./protocol { Direction, Gangway, Person, Scan, clock_tolerance }
 
 pub type Presence = aboard | ashore | flagged
+pub type Side = Presence where it is not :flagged
 
-pub spec fn side_of(direction: Direction) -> Presence {
+pub spec fn side_of(direction: Direction) -> Side {
   if direction is :boarding { :aboard } else { :ashore }
 }
 
@@ -25,8 +26,8 @@ data Sighting {
 // The highest number to have arrived from each gangway. A muster's confirmations share one copy.
 type HighestNumbers = Frozen<Map<Gangway, Size>>
 
-// The officer found someone on the side that a crossing in this direction leads to.
-pub data Confirmation { direction: Direction, at: Moment, arrived: HighestNumbers }
+// The officer found someone on this side.
+pub data Confirmation { side: Side, at: Moment, arrived: HighestNumbers }
 
 // A device numbers its scans in order, so such a scan was made before this, even if it comes later.
 fn Confirmation.sets_aside(self, scan: Scan) -> Bool {
@@ -150,9 +151,9 @@ pub fn Manifest.record(edit self, scan: Scan) {
 }
 
 // The officer says where someone is at this moment of ship's time.
-pub fn Manifest.confirm(edit self, person: Person, direction: Direction, at: Moment) {
+pub fn Manifest.confirm(edit self, person: Person, side: Side, at: Moment) {
   claim @recorded == old @recorded and identical(@wrong_clocks, old @wrong_clocks)
-  claim @is_confirmed(person, direction) and @confirmations[person].at == at
+  claim @is_confirmed(person, side) and @confirmations[person].at == at
   claim every other: Person {
     other == person or identical(@confirmations.get(other), (old @confirmations).get(other))
   }
@@ -167,14 +168,14 @@ pub fn Manifest.confirm(edit self, person: Person, direction: Direction, at: Mom
   }
 
   // They're shown on that side, and nobody else moves.
-  claim @presence(person) == side_of(direction)
+  claim @presence(person) == side
   claim every other: Person {
     if other != person { @presence(other) == (old self).presence(other) }
   } by {
     only_own_scans_count(self, old self, other)
   }
 
-  @confirmations[person] = Confirmation { direction, at, arrived: @arrived }
+  @confirmations[person] = Confirmation { side, at, arrived: @arrived }
   set_aside(edit @sightings.get_or_insert(person, Map()))
 }
 
@@ -222,13 +223,11 @@ proof fn only_own_scans_count(a: Manifest, b: Manifest, person: Person) {
     a.presence(person) == b.presence(person)
   } by {
     prove a.may_end_with_confirmation(person) == b.may_end_with_confirmation(person)
-    prove every direction: Direction {
-      a.has_last_scan(person, direction) == b.has_last_scan(person, direction)
+    prove every side: Side {
+      a.has_last_scan(person, side) == b.has_last_scan(person, side)
     }
 
-    prove every direction: Direction {
-      a.may_end_with(person, direction) == b.may_end_with(person, direction)
-    }
+    prove every side: Side { a.may_end_with(person, side) == b.may_end_with(person, side) }
   }
 }
 
@@ -265,8 +264,8 @@ pub spec fn Manifest.may_be_last(self, last: Scan) -> Bool {
   }
 }
 
-pub spec fn Manifest.is_confirmed(self, person: Person, direction: Direction) -> Bool {
-  @confirmations.has(person) and @confirmations[person].direction == direction
+pub spec fn Manifest.is_confirmed(self, person: Person, side: Side) -> Bool {
+  @confirmations.has(person) and @confirmations[person].side == side
 }
 
 // Whether the person has a confirmation that may really have come after all of their scans.
@@ -287,9 +286,9 @@ pub fn Manifest.presence(self, person: Person) -> Presence {
   }
 
   // Nor if it was their confirmation.
-  claim every direction: Direction {
-    if @is_confirmed(person, direction) and @confirmation_may_be_last(person) {
-      result == side_of(direction) or result == :flagged
+  claim every side: Side {
+    if @is_confirmed(person, side) and @confirmation_may_be_last(person) {
+      result == side or result == :flagged
     }
   }
 
@@ -299,7 +298,7 @@ pub fn Manifest.presence(self, person: Person) -> Presence {
       confirmed.at - scan.clock > 5s and not @wrong_clocks.has(scan.gangway)
     }
   } {
-    result == side_of(confirmed.direction)
+    result == confirmed.side
   }
 
   // Nobody is flagged if one of their scans is clearly after all of the others.
@@ -311,31 +310,31 @@ pub fn Manifest.presence(self, person: Person) -> Presence {
 
   // Nobody is listed who wasn't scanned or confirmed aboard.
   claim result == :ashore
-    or @is_confirmed(person, :boarding)
+    or @is_confirmed(person, :aboard)
     or any scan in @recorded { scan.person == person and scan.direction == :boarding }
 
   // Someone is flagged exactly when the scans and the confirmation that may have been their last
   // disagree. If the clocks leave none of those, one of them is wrong, and the confirmation and
   // each gangway's last scan count.
   claim if @has_unique_numbers() {
-    if @may_have_ended(person, :boarding) or @may_have_ended(person, :leaving) {
-      is_verdict(result, @may_have_ended(person, :boarding), @may_have_ended(person, :leaving))
+    if @may_have_ended(person, :aboard) or @may_have_ended(person, :ashore) {
+      is_verdict(result, @may_have_ended(person, :aboard), @may_have_ended(person, :ashore))
     } else {
       is_verdict(
         result,
-        @is_confirmed(person, :boarding) or @ended_at_a_gangway(person, :boarding),
-        @is_confirmed(person, :leaving) or @ended_at_a_gangway(person, :leaving),
+        @is_confirmed(person, :aboard) or @ended_at_a_gangway(person, :aboard),
+        @is_confirmed(person, :ashore) or @ended_at_a_gangway(person, :ashore),
       )
     }
   }
 
-  confirmed = @confirmations.get(person)?.direction
-  if confirmed != :boarding and not @has_last_scan(person, :boarding) { return :ashore }
-  if confirmed != :leaving and not @has_last_scan(person, :leaving) { return :aboard }
+  confirmed = @confirmations.get(person)?.side
+  if confirmed != :aboard and not @has_last_scan(person, :aboard) { return :ashore }
+  if confirmed != :ashore and not @has_last_scan(person, :ashore) { return :aboard }
 
   standing = if @may_end_with_confirmation(person) { confirmed } else { none }
-  may_be_aboard = standing == :boarding or @may_end_with(person, :boarding)
-  may_be_ashore = standing == :leaving or @may_end_with(person, :leaving)
+  may_be_aboard = standing == :aboard or @may_end_with(person, :aboard)
+  may_be_ashore = standing == :ashore or @may_end_with(person, :ashore)
   if may_be_aboard == may_be_ashore { return :flagged }
   if may_be_aboard { :aboard } else { :ashore }
 }
@@ -350,12 +349,12 @@ pub proof fn arrival_order_is_ignored(a: Manifest, b: Manifest, person: Person) 
   claim a.presence(person) == b.presence(person)
 
   prove b.has_unique_numbers()
-  prove every direction: Direction {
-    a.may_have_ended(person, direction) == b.may_have_ended(person, direction)
+  prove every side: Side {
+    a.may_have_ended(person, side) == b.may_have_ended(person, side)
   }
 
-  prove every direction: Direction {
-    a.ended_at_a_gangway(person, direction) == b.ended_at_a_gangway(person, direction)
+  prove every side: Side {
+    a.ended_at_a_gangway(person, side) == b.ended_at_a_gangway(person, side)
   }
 }
 
@@ -376,21 +375,21 @@ pub spec fn Manifest.has_unique_numbers(self) -> Bool {
   }
 }
 
-pub spec fn Manifest.may_have_ended(self, person: Person, direction: Direction) -> Bool {
-  @scan_may_be_last(person, direction)
-    or (@is_confirmed(person, direction) and @confirmation_may_be_last(person))
+pub spec fn Manifest.may_have_ended(self, person: Person, side: Side) -> Bool {
+  @scan_may_be_last(person, side)
+    or (@is_confirmed(person, side) and @confirmation_may_be_last(person))
 }
 
-pub spec fn Manifest.scan_may_be_last(self, person: Person, direction: Direction) -> Bool {
+pub spec fn Manifest.scan_may_be_last(self, person: Person, side: Side) -> Bool {
   any last in @recorded {
-    last.person == person and last.direction == direction and @may_be_last(last)
+    last.person == person and side_of(last.direction) == side and @may_be_last(last)
   }
 }
 
-pub spec fn Manifest.ended_at_a_gangway(self, person: Person, direction: Direction) -> Bool {
+pub spec fn Manifest.ended_at_a_gangway(self, person: Person, side: Side) -> Bool {
   any last in @recorded {
     last.person == person
-      and last.direction == direction
+      and side_of(last.direction) == side
       and @counts(last)
       and every other in @recorded {
         if other.person == person and other.gangway == last.gangway { other.number <= last.number }
@@ -419,21 +418,23 @@ pub spec fn Manifest.is_clearly_last(self, last: Scan) -> Bool {
 }
 
 // Whether this person's last scan at some gangway was in this direction, and isn't set aside.
-fn Manifest.has_last_scan(self, person: Person, direction: Direction) -> Bool {
-  claim if result { @ended_at_a_gangway(person, direction) }
-  claim if @has_unique_numbers() and @ended_at_a_gangway(person, direction) { result }
-  claim if @scan_may_be_last(person, direction) { result }
+fn Manifest.has_last_scan(self, person: Person, side: Side) -> Bool {
+  claim if result { @ended_at_a_gangway(person, side) }
+  claim if @has_unique_numbers() and @ended_at_a_gangway(person, side) { result }
+  claim if @scan_may_be_last(person, side) { result }
 
   sightings = @sightings.get(person) else return false
-  sightings.any((_, kept) => kept.ends_with(direction))
+  sightings.any((_, kept) => kept.ends_with(side))
 }
 
 // Whether a scan in this direction may have come after all else that's known of this person.
-fn Manifest.may_end_with(self, person: Person, direction: Direction) -> Bool {
-  claim if @scan_may_be_last(person, direction) { result }
-  claim if @has_unique_numbers() and result { @scan_may_be_last(person, direction) }
+fn Manifest.may_end_with(self, person: Person, side: Side) -> Bool {
+  claim if @scan_may_be_last(person, side) { result }
+  claim if @has_unique_numbers() and result { @scan_may_be_last(person, side) }
   claim every last in @recorded {
-    if last.person == person and @is_clearly_last(last) { result == (last.direction == direction) }
+    if last.person == person and @is_clearly_last(last) {
+      result == (side_of(last.direction) == side)
+    }
   }
 
   claim if result and @confirmations.get(person) is some(confirmed) {
@@ -471,7 +472,7 @@ fn Manifest.may_end_with(self, person: Person, direction: Direction) -> Bool {
   }
 
   sightings.any((_, kept) => {
-    kept.ends_with(direction)
+    kept.ends_with(side)
       and not @is_clearly_before_confirmation(kept.last, confirmed_at)
       and not sightings.any((_, other) => @is_clearly_before(kept.last, other))
   })
@@ -490,8 +491,8 @@ fn Manifest.may_end_with_confirmation(self, person: Person) -> Bool {
   })
 }
 
-fn Sighting.ends_with(self, direction: Direction) -> Bool {
-  @latest_clock is not none and @last.direction == direction
+fn Sighting.ends_with(self, side: Side) -> Bool {
+  @latest_clock is not none and (@last.direction is :boarding) == (side is :aboard)
 }
 
 fn Manifest.is_clearly_before_confirmation(self, scan: Scan, confirmed_at: Moment?) -> Bool {

@@ -117,7 +117,7 @@ fn confirmed_ann(before: [Scan], after: [Scan], wrong_clock: Gangway? = none) ->
   var forward = Manifest.new()
   for scan in before { forward.record(scan) }
   if wrong_clock is some(gangway) { forward.distrust_clock(gangway) }
-  forward.confirm("ann", :boarding, Moment.epoch() + 1m)
+  forward.confirm("ann", :aboard, Moment.epoch() + 1m)
   expect forward.presence("ann") == :aboard and forward.people(:aboard).has("ann")
 
   var backward = copy forward
@@ -162,14 +162,14 @@ test "a scan is after a confirmation if an earlier one at its gangway clearly is
 
 test "only the latest confirmation counts" {
   var manifest = Manifest.new()
-  manifest.confirm("ann", :boarding, Moment.epoch())
-  manifest.confirm("ann", :leaving, Moment.epoch())
+  manifest.confirm("ann", :aboard, Moment.epoch())
+  manifest.confirm("ann", :ashore, Moment.epoch())
   expect manifest.people(:ashore) == ["ann"] and manifest.people(:aboard).is_empty()
 }
 
 test "a retraction unlists someone who has no scan" {
   var manifest = Manifest.new()
-  for person in ["anne", "bo"] { manifest.confirm(person, :boarding, Moment.epoch()) }
+  for person in ["anne", "bo"] { manifest.confirm(person, :aboard, Moment.epoch()) }
   for person in ["anne", "zed"] { manifest.retract(person) }
   expect manifest.people(:aboard) == ["bo"] and manifest.people(:ashore).is_empty()
 }
@@ -183,7 +183,7 @@ test "a retraction brings back the time of a scan that wasn't the last at its ga
   arrived = each(0..=3)
   var manifest = Manifest.new()
   for scan in scans[..arrived] { manifest.record(scan) }
-  manifest.confirm("ann", :boarding, Moment.epoch() + 1m)
+  manifest.confirm("ann", :aboard, Moment.epoch() + 1m)
   for scan in scans[arrived..] { manifest.record(scan) }
   expect manifest.presence("ann") == :aboard
   manifest.retract("ann")
@@ -193,7 +193,7 @@ test "a retraction brings back the time of a scan that wasn't the last at its ga
 type Second = Int where 0 <= it <= 30
 type OneToFive = Int where 1 <= it <= 5
 
-type Change = scan(ForeOrAft, OneToFive, Direction, Second) | confirm(Direction, Second) | retract
+type Change = scan(ForeOrAft, OneToFive, Direction, Second) | confirm(Side, Second) | retract
 
 test "after a retraction, it's as though Ann had never been confirmed" (
   changes: List<Change>,
@@ -209,8 +209,8 @@ test "after a retraction, it's as though Ann had never been confirmed" (
         manifest.record(scan)
         unconfirmed.record(scan)
       }
-      :confirm(direction, second) => {
-        manifest.confirm("ann", direction, Moment.epoch() + second * 1s)
+      :confirm(side, second) => {
+        manifest.confirm("ann", side, Moment.epoch() + second * 1s)
         is_confirmed = true
       }
       :retract => {

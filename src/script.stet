@@ -93,8 +93,8 @@ fn Script.parse_step(self, words: [Str]) -> Step {
     ["board", person, name] => :cross(parse_name(person), :boarding, @gangway(name))
     ["leave", person, name] => :cross(parse_name(person), :leaving, @gangway(name))
     ["seal"] => :ask_for_seal
-    ["confirm", "aboard", _, ..] => :confirm(words[2..].map(parse_name), :boarding)
-    ["confirm", "ashore", _, ..] => :confirm(words[2..].map(parse_name), :leaving)
+    ["confirm", "aboard", _, ..] => :confirm(words[2..].map(parse_name), :aboard)
+    ["confirm", "ashore", _, ..] => :confirm(words[2..].map(parse_name), :ashore)
     ["retract", _, ..] => :retract(words[1..].map(parse_name))
     ["wait", span] => :wait(parse_span(span))
     ["network", "loss", loss, "repeat", repeat, "delay", delay] => :set_faults(Faults {
@@ -172,8 +172,7 @@ fn Script.step_source(self, step: Step) -> Text {
     :cross(person, :boarding, gangway) => "board {person} {@gangways[gangway]}"
     :cross(person, :leaving, gangway) => "leave {person} {@gangways[gangway]}"
     :ask_for_seal => "seal"
-    :confirm(people, :boarding) => "confirm aboard {people.join(" ")}"
-    :confirm(people, :leaving) => "confirm ashore {people.join(" ")}"
+    :confirm(people, side) => "confirm {side.name} {people.join(" ")}"
     :retract(people) => "retract {people.join(" ")}"
     :wait(span) => "wait {time.format_duration(span)}"
     :set_faults(faults) =>

@@ -23,8 +23,8 @@ fn step_of(line: Str) -> Step? {
 test "each command is read" {
   expect step_of("leave ann fore") == :cross("ann", :leaving, 0)
   expect step_of("seal") == :ask_for_seal
-  expect step_of("confirm aboard ann bo # muster") == :confirm(["ann", "bo"], :boarding)
-  expect step_of("confirm ashore aboard") == :confirm(["aboard"], :leaving)
+  expect step_of("confirm aboard ann bo # muster") == :confirm(["ann", "bo"], :aboard)
+  expect step_of("confirm ashore aboard") == :confirm(["aboard"], :ashore)
   expect step_of("retract ann bo ann # oops") == :retract(["ann", "bo", "ann"])
   expect step_of("wait 1m30s") == :wait(90s)
   expect step_of("network loss 30 repeat 10 delay 2s")

@@ -5,7 +5,7 @@ import ./audit { Audit, Breach }
 import ./coordinator { Coordinator, Seal }
 import ./device
 import ./machine { CoordinatorMachine, CrashPoint, DeviceMachine }
-import ./manifest { Presence }
+import ./manifest { Presence, Side }
 import ./network { Faults, Link, Message, Network, Postmark, Span }
 import ./protocol { Direction, Gangway, Person, Report }
 import ./watch { Warnings }
@@ -17,7 +17,7 @@ pub type Node = coordinator | device(Gangway)
 pub type Step =
   | cross(Person, Direction, Gangway)
   | ask_for_seal
-  | confirm(List<Person>, Direction)
+  | confirm(List<Person>, Side)
   | retract(List<Person>)
   | wait(Span)
   | set_faults(Faults)
@@ -75,7 +75,7 @@ pub fn Ship.run(edit self, step: Step) -> List<(Moment, Notice)> {
   match step {
     :cross(person, direction, gangway) => @cross(person, direction, gangway)
     :ask_for_seal => @ask_for_seal()
-    :confirm(people, direction) => @confirm(people, direction)
+    :confirm(people, side) => @confirm(people, side)
     :retract(people) => @retract(people)
     :wait(span) => @wait_until(@now + span)
     :set_faults(faults) => @network.faults = faults
@@ -112,11 +112,11 @@ fn Ship.ask_for_seal(edit self) {
   @send_polls()
 }
 
-fn Ship.confirm(edit self, people: [Person], direction: Direction) {
+fn Ship.confirm(edit self, people: [Person], side: Side) {
   before = @coordinator.memory else return @notice(:not_confirmed)
   unlisted = Set.of(people.filter(person => not before.manifest.is_listed(person)))
-  if not @tell_coordinator(:confirmed(people, direction, @now)) { return @notice(:not_confirmed) }
-  @audit.note_confirmation(people, direction, @now)
+  if not @tell_coordinator(:confirmed(people, side, @now)) { return @notice(:not_confirmed) }
+  @audit.note_confirmation(people, side, @now)
 
   // A coordinator that crashed just after saving says nothing.
   if @coordinator.memory is none { return }

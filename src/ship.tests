@@ -190,7 +190,7 @@ type Name = ann | bo
 
 type Happening =
   | leave(Name, ForeOrAft)
-  | confirm(Name, Direction)
+  | confirm(Name, Side)
   | retract(List<Name>)
   | ask
   | wait(is_long: Bool)
@@ -202,7 +202,7 @@ type Happening =
 table Start | steps: List<Step> {
   unlisted  | []
   scanned   | [:cross("ann", :boarding, fore), :cross("bo", :boarding, aft)]
-  confirmed | [:cross("ann", :boarding, fore), :wait(1s), :confirm(["ann"], :leaving), :confirm(["bo"], :boarding)]
+  confirmed | [:cross("ann", :boarding, fore), :wait(1s), :confirm(["ann"], :ashore), :confirm(["bo"], :aboard)]
   flagged   | [:cross("ann", :boarding, fore), :cross("ann", :leaving, aft), :cross("bo", :boarding, aft)]
 }
 
@@ -211,7 +211,7 @@ fn steps_around_a_seal(start: Start, happenings: [Happening]) -> List<Step> {
   for happening in happenings {
     steps.push(match happening {
       :leave(name, gangway) => :cross(name.name, :leaving, gangway)
-      :confirm(name, direction) => :confirm([name.name], direction)
+      :confirm(name, side) => :confirm([name.name], side)
       :retract(names) => :retract(names.map(name => "{name.name}"))
       :ask => :ask_for_seal
       :wait(is_long) => :wait(if is_long { 11s } else { 10ms })

@@ -129,8 +129,7 @@ fn describe_evidence(person: Person, manifest: Manifest, script: Script) -> Text
   }
 
   if manifest.confirmations.get(person) is some(confirmed) {
-    side = if confirmed.direction is :boarding { "aboard" } else { "ashore" }
-    text.add("  confirmed {side} at {describe_time(confirmed.at)}\n")
+    text.add("  confirmed {confirmed.side.name} at {describe_time(confirmed.at)}\n")
   }
 
   text

@@ -6,13 +6,13 @@
 // often as the network likes or never. Any machine may crash, and a clock may say anything.
 import ./device { times_go_back }
 import ./machine { CoordinatorMachine, CrashPoint, DeviceMachine }
-import ./manifest { Manifest, Presence, arrival_order_is_ignored, side_of }
+import ./manifest { Manifest, Presence, Side, arrival_order_is_ignored, side_of }
 import ./protocol { Direction, Gangway, Person, Poll, Report, Scan, is_on_time }
 
 data Crossing { scan: Scan, ships_time: Moment }
 
 // Where the officer found someone, and how many crossings there had been by then.
-data Finding { direction: Direction, ships_time: Moment, crossings_before: Size }
+data Finding { side: Side, ships_time: Moment, crossings_before: Size }
 
 pub type World {
   coordinator: CoordinatorMachine,
@@ -54,7 +54,7 @@ pub type World {
   // It has none whose retraction was saved.
   claim every person: Person {
     if @findings.get(person) is some(found) {
-      @coordinator.state.manifest.is_confirmed(person, found.direction)
+      @coordinator.state.manifest.is_confirmed(person, found.side)
         and @coordinator.state.manifest.confirmations[person].at == found.ships_time
     } else {
       not @coordinator.state.manifest.confirmations.has(person)
@@ -167,8 +167,7 @@ pub proof fn no_older_scan_overturns_a_confirmation(world: World, person: Person
     }
   }
 
-  claim world.coordinator.state.manifest.presence(person)
-      == side_of(world.findings[person].direction)
+  claim world.coordinator.state.manifest.presence(person) == world.findings[person].side
     or world.coordinator.state.manifest.presence(person) == :flagged
 }
 
@@ -268,9 +267,9 @@ pub fn World.move_clock(edit self, gangway: Gangway, from: Moment, to: Moment) {
 
 pub fn World.ask_for_seal(edit self) { _ = @coordinator.handle(:seal_asked) }
 
-pub fn World.confirm(edit self, people: [Person], direction: Direction) {
-  if not @coordinator.handle(:confirmed(people, direction, @now)).took_effect { return }
-  found = Finding { direction, ships_time: @now, crossings_before: @crossings.size }
+pub fn World.confirm(edit self, people: [Person], side: Side) {
+  if not @coordinator.handle(:confirmed(people, side, @now)).took_effect { return }
+  found = Finding { side, ships_time: @now, crossings_before: @crossings.size }
   put_all(edit @findings, people, found)
 }
 

@@ -23,7 +23,7 @@ test "a world carries a confirmation through a crash, and a later crossing past 
   start = Moment.epoch()
   var world = World.new(1, start)
   world.crash_coordinator(:before_sending)
-  world.confirm(["ann", "bo"], :boarding)
+  world.confirm(["ann", "bo"], :aboard)
   world.restart_coordinator()
   world.wait_until(start + 1m)
   world.cross("ann", :leaving, 0, clock: start + 1m)
@@ -37,7 +37,7 @@ test "a world carries a retraction through a crash" {
   var world = World.new(1, start)
   world.cross("ann", :boarding, 0, clock: start)
   world.deliver_report(0)
-  world.confirm(["ann", "bo"], :leaving)
+  world.confirm(["ann", "bo"], :ashore)
   world.crash_coordinator(:before_sending)
   world.retract(["ann"])
   world.restart_coordinator()

@@ -3,9 +3,9 @@ import random
 import ./audit { Breach }
 import ./device
 import ./machine { CrashPoint }
-import ./manifest
+import ./manifest { Side }
 import ./network { Faults }
-import ./protocol { Direction, Gangway, Person, clock_tolerance }
+import ./protocol { Gangway, Person, clock_tolerance }
 import ./script { Script }
 import ./ship { Ship, Step }
 
@@ -63,18 +63,18 @@ fn Author.add_crossing(edit self) {
 
   // Now and then someone is scanned twice the same way, as if they'd slipped back unscanned.
   is_repeat = @one_in(20)
-  direction: Direction = if @aboard.has(person) == is_repeat { :boarding } else { :leaving }
-  @move(person, direction)
+  is_boarding = @aboard.has(person) == is_repeat
+  @move(person, if is_boarding { :aboard } else { :ashore })
   gangway = @any_gangway()
-  @steps.push(:cross(person, direction, gangway))
+  @steps.push(:cross(person, if is_boarding { :boarding } else { :leaving }, gangway))
 }
 
 // Anyone here who was on the other side has slipped past the scanners.
 fn Author.add_confirmation(edit self) {
-  direction: Direction = if @one_in(2) { :boarding } else { :leaving }
+  side: Side = if @one_in(2) { :aboard } else { :ashore }
   people = @any_people()
-  for person in people { @move(person, direction) }
-  @steps.push(:confirm(people, direction))
+  for person in people { @move(person, side) }
+  @steps.push(:confirm(people, side))
 
   // Sometimes the officer soon thinks better of one name.
   if @one_in(4) {
@@ -83,8 +83,8 @@ fn Author.add_confirmation(edit self) {
   }
 }
 
-fn Author.move(edit self, person: Person, direction: Direction) {
-  if direction is :boarding { @aboard.add(person) } else { @aboard.swap_remove(person) }
+fn Author.move(edit self, person: Person, side: Side) {
+  if side is :aboard { @aboard.add(person) } else { @aboard.swap_remove(person) }
 }
 
 fn Author.add_trouble(edit self) {

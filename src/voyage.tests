@@ -113,16 +113,16 @@ test "voyages meet every kind of warning" {
 
 test "voyages confirm people wherever they're shown, whatever the state of the seal" {
   plan = Plan { gangways: 3, people: 5, crossings: 200, faults: Faults { loss: 20, delay: 10s } }
-  var kinds = Set<(coordinator.Seal, manifest.Presence, Direction)>(), refused = 0
+  var kinds = Set<(coordinator.Seal, manifest.Presence, Side)>(), refused = 0
   for seed in 1..=30 {
     var ship = Ship.new(plan.gangways, seed)
     for command in make_up(plan, seed).commands {
       :step(step) = command else continue
-      if step is :confirm(people, direction)
+      if step is :confirm(people, side)
           and ship.running_coordinator() is some(running)
           and running.request is not none {
         for person in people {
-          kinds.add((running.seal(), running.manifest.presence(person), direction))
+          kinds.add((running.seal(), running.manifest.presence(person), side))
         }
       }
 

@@ -1,9 +1,10 @@
 // What the audit knows of each person, and how many people each warning has to count.
 import ./history { Crossing, tolerance }
-import ../protocol { Direction, Gangway, Person }
+import ../manifest { Side }
+import ../protocol { Gangway, Person }
 
 pub data Confirmation {
-  direction: Direction,
+  side: Side,
   at: Moment,
   number: Int,            // among all confirmations, from 1
   crossings_before: Int,  // at all gangways
@@ -50,8 +51,8 @@ fn Roster.update(edit self, person: Person, change: fn(edit Dossier)) {
 
   @counts.add(dossier, times: -1)
   change(edit dossier)
-  dossier.is_in_doubt = dossier.may_end_with(:boarding, @is_clock_caught)
-    and dossier.may_end_with(:leaving, @is_clock_caught)
+  dossier.is_in_doubt =
+    dossier.may_be_on(:aboard, @is_clock_caught) and dossier.may_be_on(:ashore, @is_clock_caught)
   @counts.add(dossier, times: 1)
 }
 
@@ -100,20 +101,18 @@ pub fn Roster.note_later_scan(edit self, person: Person) {
 }
 
 pub fn Roster.note_confirmation(edit self, person: Person, confirmation: Confirmation) {
-  has_changed_sides = @request > 0 and not @may_end_with(person, confirmation.direction)
-  if has_changed_sides and confirmation.direction is :boarding { @was_anyone_found_aboard = true }
+  has_changed_sides = @request > 0 and not @may_be_on(person, confirmation.side)
+  if has_changed_sides and confirmation.side is :aboard { @was_anyone_found_aboard = true }
   @update(person, (edit dossier) => {
     dossier.confirmation = confirmation
     dossier.visits.clear()  // It sets aside every scan that has arrived.
-    if has_changed_sides and confirmation.direction is :leaving {
-      dossier.since.is_found_ashore = true
-    }
+    if has_changed_sides and confirmation.side is :ashore { dossier.since.is_found_ashore = true }
   })
 }
 
 pub fn Roster.note_retraction(edit self, person: Person, is_sealed: Bool) {
-  was_aboard = not @may_end_with(person, :leaving)
-  was_ashore = not @may_end_with(person, :boarding)
+  was_aboard = not @may_be_on(person, :ashore)
+  was_ashore = not @may_be_on(person, :aboard)
   leavings_before = @counts.later_leavings
   @update(person, (edit dossier) => {
     dossier.confirmation = none
@@ -124,9 +123,9 @@ pub fn Roster.note_retraction(edit self, person: Person, is_sealed: Bool) {
   // Someone who comes off the later leavings is judged as having been aboard.
   is_taken_off = @counts.later_leavings < leavings_before
   has_moved = if was_aboard or is_taken_off {
-    not @may_end_with(person, :boarding)
+    not @may_be_on(person, :aboard)
   } else {
-    was_ashore and not @may_end_with(person, :leaving)
+    was_ashore and not @may_be_on(person, :ashore)
   }
 
   if is_sealed and has_moved {
@@ -152,29 +151,28 @@ pub fn Roster.is_aboard(self, person: Person) -> Bool {
   last = dossier.visits.max_by(here => here.last.order)?.last
   if dossier.confirmation is some(confirmed)
       and (last?.order else 0) <= confirmed.crossings_before {
-    confirmed.direction == :boarding
+    confirmed.side == :aboard
   } else {
     last?.direction == :boarding
   }
 }
 
-fn Roster.may_end_with(self, person: Person, direction: Direction) -> Bool {
-  dossier = @dossiers.get(person) else return direction is :leaving
-  dossier.may_end_with(direction, @is_clock_caught)
+fn Roster.may_be_on(self, person: Person, side: Side) -> Bool {
+  dossier = @dossiers.get(person) else return side is :ashore
+  dossier.may_be_on(side, @is_clock_caught)
 }
 
-// Whether they may be on the side that this direction leads to, going only by what the coordinator
-// can know.
-fn Dossier.may_end_with(self, direction: Direction, is_clock_caught: [Bool]) -> Bool {
-  if @confirmation is none and @visits.is_empty() { return direction is :leaving }
+// Whether they may be on this side, going only by what the coordinator can know.
+fn Dossier.may_be_on(self, side: Side, is_clock_caught: [Bool]) -> Bool {
+  if @confirmation is none and @visits.is_empty() { return side is :ashore }
   if @confirmation is some(confirmed)
-      and confirmed.direction == direction
+      and confirmed.side == side
       and @visits.all(there => there.may_be_over_by(confirmed.at, is_clock_caught)) {
     return true
   }
 
   @visits.any(here => {
-    if here.last.direction != direction { return false }
+    if (here.last.direction is :boarding) != (side is :aboard) { return false }
     if is_clock_caught[here.gangway] { return true }
     latest = here.last.clock + tolerance
     if @confirmation is some(confirmed) and latest < confirmed.at { return false }
