@@ -17,11 +17,13 @@ pub spec fn side_of(direction: Direction) -> Side {
 // What matters of one person's scans at one gangway.
 data Sighting {
   last: Scan,  // the earlier ones can't be their last of all
-  // Of those that aren't set aside, or none if they all are. It's an earlier one's, if the clock
-  // has been set back since.
-  latest_clock: Moment?,
+  standing: Standing,
   latest_clock_of_all: Moment,  // set aside or not, for a retraction to go back to
 }
+
+// Scans are set aside from the lowest number up, so if any of a sighting's count, its last does.
+// The latest clock of those that count is an earlier scan's, if the clock has been set back since.
+type Standing = all_set_aside | counts(latest_clock: Moment)
 
 // The highest number to have arrived from each gangway. A muster's confirmations share one copy.
 type HighestNumbers = Frozen<Map<Gangway, Size>>
@@ -54,7 +56,7 @@ pub type Manifest {
       and kept.last.number >= scan.number
       and kept.latest_clock_of_all >= scan.clock
       and (is_set_aside(scan, @confirmations)
-        or (kept.latest_clock is some(latest) and latest >= scan.clock))
+        or (kept.standing is :counts(latest) and latest >= scan.clock))
   }
 
   claim every person: Person, gangway: Gangway {
@@ -64,8 +66,7 @@ pub type Manifest {
   }
 
   claim every person: Person, gangway: Gangway {
-    if sighting_of(@sightings, person, gangway) is some(kept)
-        and kept.latest_clock is some(latest) {
+    if sighting_of(@sightings, person, gangway) is some(kept) and kept.standing is :counts(latest) {
       any scan in @recorded {
         scan.person == person
           and scan.gangway == gangway
@@ -133,12 +134,15 @@ pub fn Manifest.record(edit self, scan: Scan) {
     if kept.last.number < scan.number { kept.last = scan }
     kept.latest_clock_of_all = max(kept.latest_clock_of_all, scan.clock)
     if counts {
-      kept.latest_clock = max(kept.latest_clock else scan.clock, scan.clock)
+      kept.standing = match kept.standing {
+        :all_set_aside => :counts(scan.clock)
+        :counts(latest) => :counts(max(latest, scan.clock))
+      }
     }
   } else {
     sightings[scan.gangway] = Sighting {
       last: scan,
-      latest_clock: if counts { scan.clock } else { none },
+      standing: if counts { :counts(scan.clock) } else { :all_set_aside },
       latest_clock_of_all: scan.clock,
     }
   }
@@ -182,10 +186,10 @@ pub fn Manifest.confirm(edit self, person: Person, side: Side, at: Moment) {
 fn set_aside(edit sightings: Map<Gangway, Sighting>) {
   claim every gangway: Gangway { sightings.has(gangway) == (old sightings).has(gangway) }
   claim every gangway, kept in sightings {
-    kept == Sighting { ..(old sightings)[gangway], latest_clock: none }
+    kept == Sighting { ..(old sightings)[gangway], standing: :all_set_aside }
   }
 
-  for _, edit kept in sightings { kept.latest_clock = none }
+  for _, edit kept in sightings { kept.standing = :all_set_aside }
 }
 
 // The officer takes back every confirmation of someone.
@@ -210,10 +214,10 @@ pub fn Manifest.retract(edit self, person: Person) {
 fn bring_back(edit sightings: Map<Gangway, Sighting>) {
   claim every gangway: Gangway { sightings.has(gangway) == (old sightings).has(gangway) }
   claim every gangway, kept in sightings {
-    kept == Sighting { ..(old sightings)[gangway], latest_clock: kept.latest_clock_of_all }
+    kept == Sighting { ..(old sightings)[gangway], standing: :counts(kept.latest_clock_of_all) }
   }
 
-  for _, edit kept in sightings { kept.latest_clock = kept.latest_clock_of_all }
+  for _, edit kept in sightings { kept.standing = :counts(kept.latest_clock_of_all) }
 }
 
 proof fn only_own_scans_count(a: Manifest, b: Manifest, person: Person) {
@@ -448,13 +452,15 @@ fn Manifest.may_end_with(self, person: Person, side: Side) -> Bool {
   sightings = @sightings.get(person) else return false
 
   // A scan that's clearly last is its gangway's last, and rules out every other gangway's.
-  prove every _, kept in sightings { kept.latest_clock is none or @counts(kept.last) }
+  prove every _, kept in sightings { kept.standing is :all_set_aside or @counts(kept.last) }
   prove every last in @recorded {
     if last.person == person and @is_clearly_last(last) {
       sightings.get(last.gangway) is some(own)
         and own.last == last
         and every gangway, kept in sightings {
-          gangway == last.gangway or kept.latest_clock is none or @is_clearly_before(kept.last, own)
+          gangway == last.gangway
+            or kept.standing is :all_set_aside
+            or @is_clearly_before(kept.last, own)
         }
     }
   }
@@ -464,7 +470,7 @@ fn Manifest.may_end_with(self, person: Person, side: Side) -> Bool {
   // A gangway's last scan may be the last of all, if nothing is clearly after it.
   prove every _, kept in sightings {
     if @has_unique_numbers()
-        and kept.latest_clock is not none
+        and kept.standing is :counts(_)
         and not @is_clearly_before_confirmation(kept.last, confirmed_at)
         and not sightings.any((_, other) => @is_clearly_before(kept.last, other)) {
       @may_be_last(kept.last)
@@ -485,14 +491,14 @@ fn Manifest.may_end_with_confirmation(self, person: Person) -> Bool {
   confirmed = @confirmations.get(person) else return false
   sightings = @sightings.get(person) else return true
   not sightings.any((gangway, kept) => {
-    kept.latest_clock is some(latest)
+    kept.standing is :counts(latest)
       and latest - confirmed.at > clock_tolerance
       and not @wrong_clocks.has(gangway)
   })
 }
 
 fn Sighting.ends_with(self, side: Side) -> Bool {
-  @latest_clock is not none and (@last.direction is :boarding) == (side is :aboard)
+  @standing is :counts(_) and (@last.direction is :boarding) == (side is :aboard)
 }
 
 fn Manifest.is_clearly_before_confirmation(self, scan: Scan, confirmed_at: Moment?) -> Bool {
@@ -503,7 +509,7 @@ fn Manifest.is_clearly_before_confirmation(self, scan: Scan, confirmed_at: Momen
 
 fn Manifest.is_clearly_before(self, scan: Scan, other: Sighting) -> Bool {
   scan.gangway != other.last.gangway
-    and other.latest_clock is some(latest)
+    and other.standing is :counts(latest)
     and latest - scan.clock > clock_tolerance * 2
     and not @wrong_clocks.has(scan.gangway)
     and not @wrong_clocks.has(other.last.gangway)
