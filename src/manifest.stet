@@ -226,12 +226,12 @@ proof fn only_own_scans_count(a: Manifest, b: Manifest, person: Person) {
       and identical(a.wrong_clocks, b.wrong_clocks) {
     a.presence(person) == b.presence(person)
   } by {
-    prove a.may_end_with_confirmation(person) == b.may_end_with_confirmation(person)
+    prove a.confirmation_may_hold(person) == b.confirmation_may_hold(person)
     prove every side: Side {
-      a.has_last_scan(person, side) == b.has_last_scan(person, side)
+      a.some_gangway_says(person, side) == b.some_gangway_says(person, side)
     }
 
-    prove every side: Side { a.may_end_with(person, side) == b.may_end_with(person, side) }
+    prove every side: Side { a.scans_allow(person, side) == b.scans_allow(person, side) }
   }
 }
 
@@ -243,11 +243,26 @@ pub fn Manifest.distrust_clock(edit self, gangway: Gangway) {
   @wrong_clocks.add(gangway)
 }
 
+// The claims about where someone is shown are stated in these terms.
+
+// No device gives two scans the same number.
+pub spec fn Manifest.has_unique_numbers(self) -> Bool {
+  every a in @recorded {
+    every b in @recorded {
+      if a.gangway == b.gangway and a.number == b.number { a == b }
+    }
+  }
+}
+
+pub spec fn Manifest.is_confirmed(self, person: Person, side: Side) -> Bool {
+  @confirmations.has(person) and @confirmations[person].side == side
+}
+
 pub spec fn Manifest.counts(self, scan: Scan) -> Bool { not is_set_aside(scan, @confirmations) }
 
 // Whether `last` may really have come after its person's other scans and their confirmation, for
 // all that's recorded. Two clocks that are each within 5 seconds of ship's time can differ by 10.
-pub spec fn Manifest.may_be_last(self, last: Scan) -> Bool {
+pub spec fn Manifest.is_possibly_last(self, last: Scan) -> Bool {
   if not @counts(last) { return false }
   if @confirmations.get(last.person) is some(confirmed)
       and confirmed.at - last.clock > 5s
@@ -268,30 +283,52 @@ pub spec fn Manifest.may_be_last(self, last: Scan) -> Bool {
   }
 }
 
-pub spec fn Manifest.is_confirmed(self, person: Person, side: Side) -> Bool {
-  @confirmations.has(person) and @confirmations[person].side == side
+// Whether `last` must have come after them all, if the trusted clocks are within tolerance.
+pub spec fn Manifest.is_clearly_last(self, last: Scan) -> Bool {
+  if not @counts(last) { return false }
+  if @confirmations.get(last.person) is some(confirmed)
+      and (last.clock - confirmed.at <= 5s or @wrong_clocks.has(last.gangway)) {
+    return false
+  }
+
+  every other in @recorded {
+    if other.person == last.person and other != last and @counts(other) {
+      if other.gangway == last.gangway {
+        other.number < last.number
+      } else {
+        last.clock - other.clock > 10s
+          and not @wrong_clocks.has(other.gangway)
+          and not @wrong_clocks.has(last.gangway)
+      }
+    }
+  }
 }
 
-// Whether the person has a confirmation that may really have come after all of their scans.
-pub spec fn Manifest.confirmation_may_be_last(self, person: Person) -> Bool {
-  @confirmations.has(person) and every scan in @recorded {
-    if scan.person == person and @counts(scan) {
-      scan.clock - @confirmations[person].at <= 5s or @wrong_clocks.has(scan.gangway)
-    }
+// Whether a scan or a confirmation that may have been this person's last puts them on this side.
+pub spec fn Manifest.evidence_allows(self, person: Person, side: Side) -> Bool {
+  @scans_allow_spec(person, side)
+    or (@is_confirmed(person, side) and @confirmation_may_hold_spec(person))
+}
+
+pub spec fn is_verdict(presence: Presence, may_be_aboard: Bool, may_be_ashore: Bool) -> Bool {
+  match presence {
+    :aboard => may_be_aboard and not may_be_ashore
+    :ashore => not may_be_aboard
+    :flagged => may_be_aboard and may_be_ashore
   }
 }
 
 pub fn Manifest.presence(self, person: Person) -> Presence {
   // Nobody is shown on the wrong side, whichever of their scans was really the last.
   claim every last in @recorded {
-    if last.person == person and @may_be_last(last) {
+    if last.person == person and @is_possibly_last(last) {
       result != if last.direction is :boarding { Presence.ashore } else { Presence.aboard }
     }
   }
 
   // Nor if it was their confirmation.
   claim every side: Side {
-    if @is_confirmed(person, side) and @confirmation_may_be_last(person) {
+    if @is_confirmed(person, side) and @confirmation_may_hold_spec(person) {
       result == side or result == :flagged
     }
   }
@@ -321,24 +358,24 @@ pub fn Manifest.presence(self, person: Person) -> Presence {
   // disagree. If the clocks leave none of those, one of them is wrong, and the confirmation and
   // each gangway's last scan count.
   claim if @has_unique_numbers() {
-    if @may_have_ended(person, :aboard) or @may_have_ended(person, :ashore) {
-      is_verdict(result, @may_have_ended(person, :aboard), @may_have_ended(person, :ashore))
+    if @evidence_allows(person, :aboard) or @evidence_allows(person, :ashore) {
+      is_verdict(result, @evidence_allows(person, :aboard), @evidence_allows(person, :ashore))
     } else {
       is_verdict(
         result,
-        @is_confirmed(person, :aboard) or @ended_at_a_gangway(person, :aboard),
-        @is_confirmed(person, :ashore) or @ended_at_a_gangway(person, :ashore),
+        @is_confirmed(person, :aboard) or @some_gangway_says_spec(person, :aboard),
+        @is_confirmed(person, :ashore) or @some_gangway_says_spec(person, :ashore),
       )
     }
   }
 
   confirmed = @confirmations.get(person)?.side
-  if confirmed != :aboard and not @has_last_scan(person, :aboard) { return :ashore }
-  if confirmed != :ashore and not @has_last_scan(person, :ashore) { return :aboard }
+  if confirmed != :aboard and not @some_gangway_says(person, :aboard) { return :ashore }
+  if confirmed != :ashore and not @some_gangway_says(person, :ashore) { return :aboard }
 
-  standing = if @may_end_with_confirmation(person) { confirmed } else { none }
-  may_be_aboard = standing == :aboard or @may_end_with(person, :aboard)
-  may_be_ashore = standing == :ashore or @may_end_with(person, :ashore)
+  standing = if @confirmation_may_hold(person) { confirmed } else { none }
+  may_be_aboard = standing == :aboard or @scans_allow(person, :aboard)
+  may_be_ashore = standing == :ashore or @scans_allow(person, :ashore)
   if may_be_aboard == may_be_ashore { return :flagged }
   if may_be_aboard { :aboard } else { :ashore }
 }
@@ -354,43 +391,19 @@ pub proof fn arrival_order_is_ignored(a: Manifest, b: Manifest, person: Person) 
 
   prove b.has_unique_numbers()
   prove every side: Side {
-    a.may_have_ended(person, side) == b.may_have_ended(person, side)
+    a.evidence_allows(person, side) == b.evidence_allows(person, side)
   }
 
   prove every side: Side {
-    a.ended_at_a_gangway(person, side) == b.ended_at_a_gangway(person, side)
+    a.some_gangway_says_spec(person, side) == b.some_gangway_says_spec(person, side)
   }
 }
 
-pub spec fn is_verdict(presence: Presence, may_be_aboard: Bool, may_be_ashore: Bool) -> Bool {
-  match presence {
-    :aboard => may_be_aboard and not may_be_ashore
-    :ashore => not may_be_aboard
-    :flagged => may_be_aboard and may_be_ashore
-  }
-}
+// `presence` asks three questions. Each comes straight after its spec, whose name ends in `_spec`.
+// A spec goes through every recorded scan, while the code has only the sightings to go on.
 
-// No device gives two scans the same number.
-pub spec fn Manifest.has_unique_numbers(self) -> Bool {
-  every a in @recorded {
-    every b in @recorded {
-      if a.gangway == b.gangway and a.number == b.number { a == b }
-    }
-  }
-}
-
-pub spec fn Manifest.may_have_ended(self, person: Person, side: Side) -> Bool {
-  @scan_may_be_last(person, side)
-    or (@is_confirmed(person, side) and @confirmation_may_be_last(person))
-}
-
-pub spec fn Manifest.scan_may_be_last(self, person: Person, side: Side) -> Bool {
-  any last in @recorded {
-    last.person == person and side_of(last.direction) == side and @may_be_last(last)
-  }
-}
-
-pub spec fn Manifest.ended_at_a_gangway(self, person: Person, side: Side) -> Bool {
+// Whether this person's last scan at some gangway puts them on this side, and isn't set aside.
+pub spec fn Manifest.some_gangway_says_spec(self, person: Person, side: Side) -> Bool {
   any last in @recorded {
     last.person == person
       and side_of(last.direction) == side
@@ -401,40 +414,29 @@ pub spec fn Manifest.ended_at_a_gangway(self, person: Person, side: Side) -> Boo
   }
 }
 
-pub spec fn Manifest.is_clearly_last(self, last: Scan) -> Bool {
-  if not @counts(last) { return false }
-  if @confirmations.get(last.person) is some(confirmed)
-      and (last.clock - confirmed.at <= 5s or @wrong_clocks.has(last.gangway)) {
-    return false
-  }
-
-  every other in @recorded {
-    if other.person == last.person and other != last and @counts(other) {
-      if other.gangway == last.gangway {
-        other.number < last.number
-      } else {
-        last.clock - other.clock > 10s
-          and not @wrong_clocks.has(other.gangway)
-          and not @wrong_clocks.has(last.gangway)
-      }
-    }
-  }
-}
-
-// Whether this person's last scan at some gangway was in this direction, and isn't set aside.
-fn Manifest.has_last_scan(self, person: Person, side: Side) -> Bool {
-  claim if result { @ended_at_a_gangway(person, side) }
-  claim if @has_unique_numbers() and @ended_at_a_gangway(person, side) { result }
-  claim if @scan_may_be_last(person, side) { result }
+fn Manifest.some_gangway_says(self, person: Person, side: Side) -> Bool {
+  claim if result { @some_gangway_says_spec(person, side) }
+  claim if @has_unique_numbers() and @some_gangway_says_spec(person, side) { result }
+  claim if @scans_allow_spec(person, side) { result }
 
   sightings = @sightings.get(person) else return false
-  sightings.any((_, kept) => kept.ends_with(side))
+  sightings.any((_, kept) => kept.says(side))
 }
 
-// Whether a scan in this direction may have come after all else that's known of this person.
-fn Manifest.may_end_with(self, person: Person, side: Side) -> Bool {
-  claim if @scan_may_be_last(person, side) { result }
-  claim if @has_unique_numbers() and result { @scan_may_be_last(person, side) }
+fn Sighting.says(self, side: Side) -> Bool {
+  @standing is :counts(_) and (@last.direction is :boarding) == (side is :aboard)
+}
+
+// Whether a scan that puts this person on this side may have come after all else that's known.
+pub spec fn Manifest.scans_allow_spec(self, person: Person, side: Side) -> Bool {
+  any last in @recorded {
+    last.person == person and side_of(last.direction) == side and @is_possibly_last(last)
+  }
+}
+
+fn Manifest.scans_allow(self, person: Person, side: Side) -> Bool {
+  claim if @scans_allow_spec(person, side) { result }
+  claim if @has_unique_numbers() and result { @scans_allow_spec(person, side) }
   claim every last in @recorded {
     if last.person == person and @is_clearly_last(last) {
       result == (side_of(last.direction) == side)
@@ -473,32 +475,15 @@ fn Manifest.may_end_with(self, person: Person, side: Side) -> Bool {
         and kept.standing is :counts(_)
         and not @is_clearly_before_confirmation(kept.last, confirmed_at)
         and not sightings.any((_, other) => @is_clearly_before(kept.last, other)) {
-      @may_be_last(kept.last)
+      @is_possibly_last(kept.last)
     }
   }
 
   sightings.any((_, kept) => {
-    kept.ends_with(side)
+    kept.says(side)
       and not @is_clearly_before_confirmation(kept.last, confirmed_at)
       and not sightings.any((_, other) => @is_clearly_before(kept.last, other))
   })
-}
-
-// Whether this person has a confirmation, and none of their scans is clearly after it.
-fn Manifest.may_end_with_confirmation(self, person: Person) -> Bool {
-  claim result == @confirmation_may_be_last(person)
-
-  confirmed = @confirmations.get(person) else return false
-  sightings = @sightings.get(person) else return true
-  not sightings.any((gangway, kept) => {
-    kept.standing is :counts(latest)
-      and latest - confirmed.at > clock_tolerance
-      and not @wrong_clocks.has(gangway)
-  })
-}
-
-fn Sighting.ends_with(self, side: Side) -> Bool {
-  @standing is :counts(_) and (@last.direction is :boarding) == (side is :aboard)
 }
 
 fn Manifest.is_clearly_before_confirmation(self, scan: Scan, confirmed_at: Moment?) -> Bool {
@@ -513,6 +498,27 @@ fn Manifest.is_clearly_before(self, scan: Scan, other: Sighting) -> Bool {
     and latest - scan.clock > clock_tolerance * 2
     and not @wrong_clocks.has(scan.gangway)
     and not @wrong_clocks.has(other.last.gangway)
+}
+
+// Whether the person has a confirmation that may really have come after all of their scans.
+pub spec fn Manifest.confirmation_may_hold_spec(self, person: Person) -> Bool {
+  @confirmations.has(person) and every scan in @recorded {
+    if scan.person == person and @counts(scan) {
+      scan.clock - @confirmations[person].at <= 5s or @wrong_clocks.has(scan.gangway)
+    }
+  }
+}
+
+fn Manifest.confirmation_may_hold(self, person: Person) -> Bool {
+  claim result == @confirmation_may_hold_spec(person)
+
+  confirmed = @confirmations.get(person) else return false
+  sightings = @sightings.get(person) else return true
+  not sightings.any((gangway, kept) => {
+    kept.standing is :counts(latest)
+      and latest - confirmed.at > clock_tolerance
+      and not @wrong_clocks.has(gangway)
+  })
 }
 
 pub fn Manifest.is_listed(self, person: Person) -> Bool {

@@ -154,7 +154,7 @@ pub proof fn nobody_is_on_the_wrong_side(world: World, person: Person, last: Int
   claim world.coordinator.state.manifest.presence(person) == side_after(world.crossings[last])
     or world.coordinator.state.manifest.presence(person) == :flagged
 
-  prove world.coordinator.state.manifest.may_be_last(world.crossings[last].scan)
+  prove world.coordinator.state.manifest.is_possibly_last(world.crossings[last].scan)
 }
 
 // The same goes for someone who was confirmed last, however late their older scans arrive.
