@@ -1,10 +1,10 @@
 // What the coordinator knows of one device.
-import ./protocol { Person, Report, RequestNumber, Scan }
+import ./protocol { News, Report, RequestNumber, Scan }
 
 pub type Account {
   pub readonly scans: Map<Int, Scan> = Map(),  // those that have arrived, by number
   pub readonly received: Size = 0,             // how many of them come before the first gap
-  highest: Size = 0,                           // the highest of their numbers
+  pub readonly highest: Size = 0,              // the highest of their numbers
   pub readonly last_boarding: Size = 0,        // the latest that any report has told of
   pub readonly final: Size? = none,            // the answer to the current request
 }
@@ -30,16 +30,14 @@ pub fn Account.is_complete(self) -> Bool {
 
 pub fn Account.has_later_boarding(self) -> Bool { @final is some(final) and @last_boarding > final }
 
-// Whether a scan has arrived of this person leaving after the device gave its final number.
-pub spec fn Account.has_later_leaving(self, person: Person) -> Bool {
-  @final is some(final) and any number, scan in @scans {
-    number > final and scan.direction == :leaving and scan.person == person
-  }
-}
-
 // Whether `receive` would learn anything from this report.
 pub fn Account.is_news(self, report: Report, request: RequestNumber?) -> Bool {
-  boarding_told_by(report) > @last_boarding or match report.news {
+  boarding_told_by(report) > @last_boarding or @lacks(report.news, request)
+}
+
+// Whether this is a scan, or the answer to this request, that hasn't arrived before.
+pub fn Account.lacks(self, news: News, request: RequestNumber?) -> Bool {
+  match news {
     :scan(scan) => not @scans.has(scan.number)
     :answer(answer) => @final is none and request == answer.request
     :nothing => false
@@ -47,8 +45,7 @@ pub fn Account.is_news(self, report: Report, request: RequestNumber?) -> Bool {
 }
 
 // Takes in a report from this account's device, while `request` is the officer's latest.
-// Returns the people whose later leavings this brings to light.
-pub fn Account.receive(edit self, report: Report, request: RequestNumber?) -> List<Person> {
+pub fn Account.receive(edit self, report: Report, request: RequestNumber?) {
   // Only an answer to this request counts, and nothing replaces it.
   claim if old @final is none and report.news is :answer(answer) and request == answer.request {
     @final == answer.final
@@ -66,9 +63,6 @@ pub fn Account.receive(edit self, report: Report, request: RequestNumber?) -> Li
   }
 
   claim @last_boarding == max(old @last_boarding, boarding_told_by(report))
-  claim every person: Person {
-    @has_later_leaving(person) == ((old self).has_later_leaving(person) or result.has(person))
-  }
 
   @last_boarding = max(@last_boarding, boarding_told_by(report))
   match report.news {
@@ -76,39 +70,9 @@ pub fn Account.receive(edit self, report: Report, request: RequestNumber?) -> Li
       @scans[scan.number] = scan
       @highest = max(@highest, scan.number)
       while @scans.has(@received + 1) { @received += 1 }
-      if @final is some(final) and scan.number > final and scan.direction is :leaving {
-        return [scan.person]
-      }
     }
-    :answer(answer) => if @final is none and request == answer.request {
-      @final = answer.final
-      return @leavers_after(answer.final)  // Their scans overtook the answer.
-    }
+    :answer(answer) => if @final is none and request == answer.request { @final = answer.final }
     :nothing => {}
-  }
-
-  []
-}
-
-// This goes by number, so that a request doesn't take a pass over every scan.
-fn Account.leavers_after(self, final: Size) -> List<Person> {
-  claim every person: Person {
-    result.has(person) == @has_leaving_in(person, final, @highest)
-  }
-
-  var leavers = List<Person>()
-  for before in final..@highest {
-    if @scans.get(before + 1) is some(scan) and scan.direction is :leaving {
-      leavers.push(scan.person)
-    }
-  }
-
-  leavers
-}
-
-spec fn Account.has_leaving_in(self, person: Person, above: Int, up_to: Int) -> Bool {
-  any number, scan in @scans {
-    above < number <= up_to and scan.direction == :leaving and scan.person == person
   }
 }
 

@@ -4,13 +4,11 @@
 // before it sends another poll or shows the seal. `recover` replays that journal.
 import ./account { Account }
 import ./clock_check { shows_wrong_clock }
+import ./later_leavings { LaterLeavings, has_later_leaving }
 import ./manifest { Manifest, Presence, Side }
 import ./protocol { Gangway, Person, Poll, Report, RequestNumber }
 
 pub type Seal = unasked | pending | sealed | void
-
-// What shows that someone has a later leaving. If both do, it's the scan, which can't be retracted.
-pub type Evidence = scan | confirmation
 
 pub type Coordinator {
   pub readonly accounts: List<Account>,  // one for each gangway
@@ -19,7 +17,7 @@ pub type Coordinator {
 
   // What has changed since the officer's latest request.
   pub readonly found_aboard: Set<Person> = Set(),  // by a confirmation, when they were shown ashore
-  pub readonly later_leavers: Map<Person, Evidence> = Map(),
+  pub readonly later_leavings: LaterLeavings = LaterLeavings.new(),
   pub readonly moved_by_retraction: Set<Person> = Set(),  // while its seal stood
 }
   // Every scan that has arrived is in the manifest.
@@ -28,16 +26,16 @@ pub type Coordinator {
   }
 
   claim @request is not none or every account in @accounts { account.final is none }
-  claim @request is not none or (@found_aboard.is_empty() and @later_leavers.is_empty())
+  claim @request is not none or (@found_aboard.is_empty() and @later_leavings.people.is_empty())
 
   // Everyone counts whose later leaving's scan has arrived, whether before or after the answer.
   claim every person: Person {
-    (@later_leavers.get(person) == :scan)
-      == any account in @accounts { account.has_later_leaving(person) }
+    (@later_leavings.people.get(person) == :scan)
+      == any account in @accounts { has_later_leaving(account, person) }
   }
 
   // No later leaving is counted for a confirmation that has been retracted.
-  claim every person, evidence in @later_leavers {
+  claim every person, evidence in @later_leavings.people {
     evidence == :scan or @manifest.confirmations.has(person)
   }
 
@@ -83,7 +81,9 @@ pub fn Coordinator.seal(self) -> Seal {
 fn Coordinator.ask_for_seal(edit self) {
   claim @request is some(number) and number == (old @request else 0) + 1
   claim every account in @accounts { account.final is none }
-  claim @found_aboard.is_empty() and @later_leavers.is_empty() and @moved_by_retraction.is_empty()
+  claim @found_aboard.is_empty()
+    and @later_leavings.people.is_empty()
+    and @moved_by_retraction.is_empty()
   claim @accounts.size == old @accounts.size and identical(@manifest, old @manifest)
   claim every gangway, account in @accounts {
     identical(account.scans, (old @accounts)[gangway].scans)
@@ -93,7 +93,7 @@ fn Coordinator.ask_for_seal(edit self) {
   @request = (@request else 0) + 1
   for edit account in @accounts { account.forget_answer() }
   @found_aboard.clear()
-  @later_leavers.clear()
+  @later_leavings = LaterLeavings.new()
   @moved_by_retraction.clear()
 }
 
@@ -129,8 +129,8 @@ fn Coordinator.confirm_all(edit self, people: [Person], side: Side, at: Moment) 
 
   // And those who had been shown aboard and are confirmed ashore join the later leavings.
   claim every person: Person {
-    @later_leavers.has(person)
-      == ((old @later_leavers).has(person)
+    @later_leavings.people.has(person)
+      == ((old @later_leavings.people).has(person)
         or (@request is not none
           and side == :ashore
           and people.has(person)
@@ -153,8 +153,8 @@ fn Coordinator.confirm_all(edit self, people: [Person], side: Side, at: Moment) 
     }
 
     invariant every person: Person {
-      @later_leavers.has(person)
-        == ((old @later_leavers).has(person)
+      @later_leavings.people.has(person)
+        == ((old @later_leavings.people).has(person)
           or (@request is not none
             and side == :ashore
             and people[..done].has(person)
@@ -170,8 +170,8 @@ fn Coordinator.confirm(edit self, person: Person, side: Side, at: Moment) {
   // After a request, it's a later leaving just if it moves them from aboard to ashore. That's put
   // down to them, and to nobody else.
   claim every other: Person {
-    @later_leavers.has(other)
-      == ((old @later_leavers).has(other)
+    @later_leavings.people.has(other)
+      == ((old @later_leavings.people).has(other)
         or (other == person
           and @request is not none
           and (old @manifest).presence(person) == :aboard
@@ -181,9 +181,7 @@ fn Coordinator.confirm(edit self, person: Person, side: Side, at: Moment) {
   if @request is not none {
     shown = @manifest.presence(person)
     if shown is :ashore and side is :aboard { @found_aboard.add(person) }
-    if shown is :aboard and side is :ashore and not @later_leavers.has(person) {
-      @later_leavers[person] = :confirmation
-    }
+    @later_leavings.note_confirmation(person, shown, found: side)
   }
 
   @manifest.confirm(person, side, at)
@@ -201,10 +199,11 @@ fn Coordinator.retract_all(edit self, people: [Person]) {
   claim every person: Person {
     if people.has(person) {
       not @manifest.confirmations.has(person)
-        and @later_leavers.has(person) == ((old @later_leavers).get(person) == :scan)
+        and @later_leavings.people.has(person)
+          == ((old @later_leavings.people).get(person) == :scan)
     } else {
       identical(@manifest.confirmations.get(person), (old @manifest).confirmations.get(person))
-        and @later_leavers.get(person) == (old @later_leavers).get(person)
+        and @later_leavings.people.get(person) == (old @later_leavings.people).get(person)
         and @manifest.presence(person) == (old @manifest).presence(person)
     }
   }
@@ -229,7 +228,7 @@ fn Coordinator.retract_all(edit self, people: [Person]) {
         not @manifest.confirmations.has(person)
       } else {
         identical(@manifest.confirmations.get(person), (old @manifest).confirmations.get(person))
-          and @later_leavers.get(person) == (old @later_leavers).get(person)
+          and @later_leavings.people.get(person) == (old @later_leavings.people).get(person)
           and @manifest.presence(person) == (old @manifest).presence(person)
       }
     }
@@ -240,7 +239,8 @@ fn Coordinator.retract_all(edit self, people: [Person]) {
 
 // Someone who comes off the later leavings is judged as having been aboard.
 spec fn changes_sides(person: Person, before: Coordinator, after: Coordinator) -> Bool {
-  is_taken_off = before.later_leavers.has(person) and not after.later_leavers.has(person)
+  is_taken_off =
+    before.later_leavings.people.has(person) and not after.later_leavings.people.has(person)
   if is_taken_off or before.manifest.presence(person) == :aboard {
     after.manifest.presence(person) == :ashore
   } else {
@@ -252,9 +252,8 @@ spec fn changes_sides(person: Person, before: Coordinator, after: Coordinator) -
 fn Coordinator.retract(edit self, person: Person, is_sealed: Bool) {
   if not @manifest.confirmations.has(person) { return }
 
-  is_leaving_undone = @later_leavers.get(person) == :confirmation
+  is_leaving_undone = @later_leavings.note_retraction(person)
   before: Presence = if is_leaving_undone { :aboard } else { @manifest.presence(person) }
-  if is_leaving_undone { @later_leavers.swap_remove(person) }
   @manifest.retract(person)
   if is_sealed and are_opposite(before, @manifest.presence(person)) {
     @moved_by_retraction.add(person)
@@ -300,8 +299,8 @@ fn Coordinator.receive(edit self, report: Report) {
 
   // A report takes nobody off the later leavings, and adds someone only by a scan.
   claim every person: Person {
-    @later_leavers.get(person) == (old @later_leavers).get(person)
-      or @later_leavers.get(person) == :scan
+    @later_leavings.people.get(person) == (old @later_leavings.people).get(person)
+      or @later_leavings.people.get(person) == :scan
   }
 
   claim identical(@found_aboard, old @found_aboard)
@@ -313,18 +312,11 @@ fn Coordinator.receive(edit self, report: Report) {
 
   edit account = @accounts[report.gangway]
   if not account.is_news(report, @request) { return }
-  if report.news is :scan(scan) and not account.scans.has(scan.number) { @manifest.record(scan) }
-  leavers = account.receive(report, @request)
-  add_scanned(edit @later_leavers, leavers)
-}
-
-fn add_scanned(edit later_leavers: Map<Person, Evidence>, people: [Person]) {
-  claim every person: Person {
-    later_leavers.get(person)
-      == if people.has(person) { Evidence.scan } else { (old later_leavers).get(person) }
-  }
-
-  for named in people { later_leavers[named] = :scan }
+  is_first_arrival = account.lacks(report.news, @request)
+  account.receive(report, @request)
+  if not is_first_arrival { return }
+  if report.news is :scan(scan) { @manifest.record(scan) }
+  @later_leavings.note_news(report.news, account)
 }
 
 pub spec fn is_scan_of(report: Report, person: Person) -> Bool {
@@ -361,7 +353,7 @@ pub fn Coordinator.handle(edit self, event: Event) {
   // A retraction is no crossing. It leaves the seal as it was, and adds no later leaving.
   claim if event is :retracted(_) {
     @seal() == (old self).seal()
-      and every person, _ in @later_leavers { (old @later_leavers).has(person) }
+      and every person, _ in @later_leavings.people { (old @later_leavings.people).has(person) }
   }
 
   // Under a seal, no retraction changes the headcount unnoticed, unless it undoes a later leaving.
@@ -370,7 +362,8 @@ pub fn Coordinator.handle(edit self, event: Event) {
       @moved_by_retraction.has(person)
         or match ((old @manifest).presence(person), @manifest.presence(person)) {
           (:aboard, :ashore) => false
-          (:ashore, :aboard) => (old @later_leavers).has(person) and not @later_leavers.has(person)
+          (:ashore, :aboard) =>
+            (old @later_leavings.people).has(person) and not @later_leavings.people.has(person)
           else => true
         }
     }

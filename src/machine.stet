@@ -183,7 +183,7 @@ pub fn CoordinatorMachine.status(self) -> (Seal, Warnings)? {
 
   // Each person counts once among the later leavings, and once among those moved by retraction.
   claim if result is some((:sealed, warnings)) {
-    warnings.later_leavings == @state.later_leavers.size
+    warnings.later_leavings == @state.later_leavings.people.size
       and warnings.moved_by_retraction == @state.moved_by_retraction.size
   }
 
