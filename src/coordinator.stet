@@ -3,9 +3,10 @@
 // To survive a crash, whatever runs it adds each event that `must_save` to a journal on disk,
 // before it sends another poll or shows the seal. `recover` replays that journal.
 import ./account { Account }
+import ./changes { Changes }
 import ./clock_check { shows_wrong_clock }
-import ./later_leavings { LaterLeavings, has_later_leaving }
-import ./manifest { Manifest, Presence, Side }
+import ./later_leavings { has_later_leaving }
+import ./manifest { Manifest, Side }
 import ./protocol { Gangway, Person, Poll, Report, RequestNumber }
 
 pub type Seal = unasked | pending | sealed | void
@@ -14,11 +15,7 @@ pub type Coordinator {
   pub readonly accounts: List<Account>,  // one for each gangway
   pub readonly request: RequestNumber? = none,
   pub readonly manifest: Manifest = Manifest.new(),
-
-  // What has changed since the officer's latest request.
-  pub readonly found_aboard: Set<Person> = Set(),  // by a confirmation, when they were shown ashore
-  pub readonly later_leavings: LaterLeavings = LaterLeavings.new(),
-  pub readonly moved_by_retraction: Set<Person> = Set(),  // while its seal stood
+  pub readonly changes: Changes = Changes.new(),  // since the officer's latest request
 }
   // Every scan that has arrived is in the manifest.
   claim every account in @accounts {
@@ -26,16 +23,17 @@ pub type Coordinator {
   }
 
   claim @request is not none or every account in @accounts { account.final is none }
-  claim @request is not none or (@found_aboard.is_empty() and @later_leavings.people.is_empty())
+  claim @request is not none
+    or (@changes.found_aboard.is_empty() and @changes.later_leavings.people.is_empty())
 
   // Everyone counts whose later leaving's scan has arrived, whether before or after the answer.
   claim every person: Person {
-    (@later_leavings.people.get(person) == :scan)
+    (@changes.later_leavings.people.get(person) == :scan)
       == any account in @accounts { has_later_leaving(account, person) }
   }
 
   // No later leaving is counted for a confirmation that has been retracted.
-  claim every person, evidence in @later_leavings.people {
+  claim every person, evidence in @changes.later_leavings.people {
     evidence == :scan or @manifest.confirmations.has(person)
   }
 
@@ -51,14 +49,14 @@ pub fn Coordinator.seal(self) -> Seal {
   // It's sealed exactly when every device has answered, every scan up to its final number has
   // arrived, and no later boarding is known.
   claim (result == :sealed)
-    == (@request is not none and @found_aboard.is_empty() and every account in @accounts {
+    == (@request is not none and @changes.found_aboard.is_empty() and every account in @accounts {
       account.final is some(final)
         and account.last_boarding <= final
         and every number in 1..=final { account.scans.has(number) }
     })
 
   claim (result == :void)
-    == (not @found_aboard.is_empty() or any account in @accounts {
+    == (not @changes.found_aboard.is_empty() or any account in @accounts {
       account.final is some(final) and account.last_boarding > final
     })
 
@@ -72,7 +70,7 @@ pub fn Coordinator.seal(self) -> Seal {
   }
 
   if @request is none { return :unasked }
-  if not @found_aboard.is_empty() { return :void }
+  if not @changes.found_aboard.is_empty() { return :void }
   if @accounts.any(account => account.has_later_boarding()) { return :void }
   if @accounts.all(account => account.is_complete()) { :sealed } else { :pending }
 }
@@ -81,9 +79,9 @@ pub fn Coordinator.seal(self) -> Seal {
 fn Coordinator.ask_for_seal(edit self) {
   claim @request is some(number) and number == (old @request else 0) + 1
   claim every account in @accounts { account.final is none }
-  claim @found_aboard.is_empty()
-    and @later_leavings.people.is_empty()
-    and @moved_by_retraction.is_empty()
+  claim @changes.found_aboard.is_empty()
+    and @changes.later_leavings.people.is_empty()
+    and @changes.moved_by_retraction.is_empty()
   claim @accounts.size == old @accounts.size and identical(@manifest, old @manifest)
   claim every gangway, account in @accounts {
     identical(account.scans, (old @accounts)[gangway].scans)
@@ -92,9 +90,7 @@ fn Coordinator.ask_for_seal(edit self) {
 
   @request = (@request else 0) + 1
   for edit account in @accounts { account.forget_answer() }
-  @found_aboard.clear()
-  @later_leavings = LaterLeavings.new()
-  @moved_by_retraction.clear()
+  @changes = Changes.new()
 }
 
 // The officer says where these people are.
@@ -119,8 +115,8 @@ fn Coordinator.confirm_all(edit self, people: [Person], side: Side, at: Moment) 
 
   // After a request, those found aboard are just the ones who had been shown ashore.
   claim every person: Person {
-    @found_aboard.has(person)
-      == ((old @found_aboard).has(person)
+    @changes.found_aboard.has(person)
+      == ((old @changes.found_aboard).has(person)
         or (@request is not none
           and side == :aboard
           and people.has(person)
@@ -129,8 +125,8 @@ fn Coordinator.confirm_all(edit self, people: [Person], side: Side, at: Moment) 
 
   // And those who had been shown aboard and are confirmed ashore join the later leavings.
   claim every person: Person {
-    @later_leavings.people.has(person)
-      == ((old @later_leavings.people).has(person)
+    @changes.later_leavings.people.has(person)
+      == ((old @changes.later_leavings.people).has(person)
         or (@request is not none
           and side == :ashore
           and people.has(person)
@@ -144,8 +140,8 @@ fn Coordinator.confirm_all(edit self, people: [Person], side: Side, at: Moment) 
     }
 
     invariant every person: Person {
-      @found_aboard.has(person)
-        == ((old @found_aboard).has(person)
+      @changes.found_aboard.has(person)
+        == ((old @changes.found_aboard).has(person)
           or (@request is not none
             and side == :aboard
             and people[..done].has(person)
@@ -153,8 +149,8 @@ fn Coordinator.confirm_all(edit self, people: [Person], side: Side, at: Moment) 
     }
 
     invariant every person: Person {
-      @later_leavings.people.has(person)
-        == ((old @later_leavings.people).has(person)
+      @changes.later_leavings.people.has(person)
+        == ((old @changes.later_leavings.people).has(person)
           or (@request is not none
             and side == :ashore
             and people[..done].has(person)
@@ -170,8 +166,8 @@ fn Coordinator.confirm(edit self, person: Person, side: Side, at: Moment) {
   // After a request, it's a later leaving just if it moves them from aboard to ashore. That's put
   // down to them, and to nobody else.
   claim every other: Person {
-    @later_leavings.people.has(other)
-      == ((old @later_leavings.people).has(other)
+    @changes.later_leavings.people.has(other)
+      == ((old @changes.later_leavings.people).has(other)
         or (other == person
           and @request is not none
           and (old @manifest).presence(person) == :aboard
@@ -179,9 +175,7 @@ fn Coordinator.confirm(edit self, person: Person, side: Side, at: Moment) {
   }
 
   if @request is not none {
-    shown = @manifest.presence(person)
-    if shown is :ashore and side is :aboard { @found_aboard.add(person) }
-    @later_leavings.note_confirmation(person, shown, found: side)
+    @changes.note_confirmation(person, shown: @manifest.presence(person), found: side)
   }
 
   @manifest.confirm(person, side, at)
@@ -190,7 +184,7 @@ fn Coordinator.confirm(edit self, person: Person, side: Side, at: Moment) {
 // The officer takes back every confirmation of these people.
 fn Coordinator.retract_all(edit self, people: [Person]) {
   claim identical(@accounts, old @accounts) and @request == old @request
-  claim identical(@found_aboard, old @found_aboard)
+  claim identical(@changes.found_aboard, old @changes.found_aboard)
   claim @manifest.recorded == (old @manifest).recorded
   claim identical(@manifest.wrong_clocks, (old @manifest).wrong_clocks)
 
@@ -199,27 +193,29 @@ fn Coordinator.retract_all(edit self, people: [Person]) {
   claim every person: Person {
     if people.has(person) {
       not @manifest.confirmations.has(person)
-        and @later_leavings.people.has(person)
-          == ((old @later_leavings.people).get(person) == :scan)
+        and @changes.later_leavings.people.has(person)
+          == ((old @changes.later_leavings.people).get(person) == :scan)
     } else {
       identical(@manifest.confirmations.get(person), (old @manifest).confirmations.get(person))
-        and @later_leavings.people.get(person) == (old @later_leavings.people).get(person)
+        and @changes.later_leavings.people.get(person)
+          == (old @changes.later_leavings.people).get(person)
         and @manifest.presence(person) == (old @manifest).presence(person)
     }
   }
 
   // Under a seal, just those who change sides count as moved.
   claim every person: Person {
-    @moved_by_retraction.has(person)
-      == ((old @moved_by_retraction).has(person)
+    @changes.moved_by_retraction.has(person)
+      == ((old @changes.moved_by_retraction).has(person)
         or ((old self).seal() == :sealed and changes_sides(person, old self, self)))
   }
 
+  // No retraction changes the seal, so one pass over the gangways does for all of the names.
   is_sealed = @seal() is :sealed
   for done, named in people {
     invariant every person: Person {
-      @moved_by_retraction.has(person)
-        == ((old @moved_by_retraction).has(person)
+      @changes.moved_by_retraction.has(person)
+        == ((old @changes.moved_by_retraction).has(person)
           or (is_sealed and changes_sides(person, old self, self)))
     }
 
@@ -228,40 +224,28 @@ fn Coordinator.retract_all(edit self, people: [Person]) {
         not @manifest.confirmations.has(person)
       } else {
         identical(@manifest.confirmations.get(person), (old @manifest).confirmations.get(person))
-          and @later_leavings.people.get(person) == (old @later_leavings.people).get(person)
+          and @changes.later_leavings.people.get(person)
+            == (old @changes.later_leavings.people).get(person)
           and @manifest.presence(person) == (old @manifest).presence(person)
       }
     }
 
-    @retract(named, is_sealed)
+    if not @manifest.confirmations.has(named) { continue }
+    before = @manifest.presence(named)
+    @manifest.retract(named)
+    @changes.note_retraction(named, before, @manifest, is_sealed)
   }
 }
 
 // Someone who comes off the later leavings is judged as having been aboard.
 spec fn changes_sides(person: Person, before: Coordinator, after: Coordinator) -> Bool {
-  is_taken_off =
-    before.later_leavings.people.has(person) and not after.later_leavings.people.has(person)
+  is_taken_off = before.changes.later_leavings.people.has(person)
+    and not after.changes.later_leavings.people.has(person)
   if is_taken_off or before.manifest.presence(person) == :aboard {
     after.manifest.presence(person) == :ashore
   } else {
     before.manifest.presence(person) == :ashore and after.manifest.presence(person) == :aboard
   }
-}
-
-// Someone who was found aboard stays in `found_aboard`, since nothing may revive a void seal.
-fn Coordinator.retract(edit self, person: Person, is_sealed: Bool) {
-  if not @manifest.confirmations.has(person) { return }
-
-  is_leaving_undone = @later_leavings.note_retraction(person)
-  before: Presence = if is_leaving_undone { :aboard } else { @manifest.presence(person) }
-  @manifest.retract(person)
-  if is_sealed and are_opposite(before, @manifest.presence(person)) {
-    @moved_by_retraction.add(person)
-  }
-}
-
-fn are_opposite(a: Presence, b: Presence) -> Bool {
-  a != b and a is not :flagged and b is not :flagged
 }
 
 fn Coordinator.receive(edit self, report: Report) {
@@ -299,11 +283,11 @@ fn Coordinator.receive(edit self, report: Report) {
 
   // A report takes nobody off the later leavings, and adds someone only by a scan.
   claim every person: Person {
-    @later_leavings.people.get(person) == (old @later_leavings.people).get(person)
-      or @later_leavings.people.get(person) == :scan
+    @changes.later_leavings.people.get(person) == (old @changes.later_leavings.people).get(person)
+      or @changes.later_leavings.people.get(person) == :scan
   }
 
-  claim identical(@found_aboard, old @found_aboard)
+  claim identical(@changes.found_aboard, old @changes.found_aboard)
   claim identical(@manifest.confirmations, (old @manifest).confirmations)
   claim identical(@manifest.wrong_clocks, (old @manifest).wrong_clocks)
   claim every person: Person {
@@ -316,7 +300,7 @@ fn Coordinator.receive(edit self, report: Report) {
   account.receive(report, @request)
   if not is_first_arrival { return }
   if report.news is :scan(scan) { @manifest.record(scan) }
-  @later_leavings.note_news(report.news, account)
+  @changes.note_news(report.news, account)
 }
 
 pub spec fn is_scan_of(report: Report, person: Person) -> Bool {
@@ -352,18 +336,19 @@ pub fn Coordinator.handle(edit self, event: Event) {
 
   // A retraction is no crossing. It leaves the seal as it was, and adds no later leaving.
   claim if event is :retracted(_) {
-    @seal() == (old self).seal()
-      and every person, _ in @later_leavings.people { (old @later_leavings.people).has(person) }
+    @seal() == (old self).seal() and every person, _ in @changes.later_leavings.people {
+      (old @changes.later_leavings.people).has(person)
+    }
   }
 
   // Under a seal, no retraction changes the headcount unnoticed, unless it undoes a later leaving.
   claim if event is :retracted(_) and (old self).seal() == :sealed {
     every person: Person {
-      @moved_by_retraction.has(person)
+      @changes.moved_by_retraction.has(person)
         or match ((old @manifest).presence(person), @manifest.presence(person)) {
           (:aboard, :ashore) => false
-          (:ashore, :aboard) =>
-            (old @later_leavings.people).has(person) and not @later_leavings.people.has(person)
+          (:ashore, :aboard) => (old @changes.later_leavings.people).has(person)
+            and not @changes.later_leavings.people.has(person)
           else => true
         }
     }
@@ -371,9 +356,11 @@ pub fn Coordinator.handle(edit self, event: Event) {
 
   // Nothing else counts anyone as moved, and only a request clears that count.
   claim match event {
-    :seal_asked => @moved_by_retraction.is_empty()
-    :retracted(_) => every person in old @moved_by_retraction { @moved_by_retraction.has(person) }
-    else => identical(@moved_by_retraction, old @moved_by_retraction)
+    :seal_asked => @changes.moved_by_retraction.is_empty()
+    :retracted(_) => every person in old @changes.moved_by_retraction {
+      @changes.moved_by_retraction.has(person)
+    }
+    else => identical(@changes.moved_by_retraction, old @changes.moved_by_retraction)
   }
 
   // A device's account gains a scan only from that device's report of it.

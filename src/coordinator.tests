@@ -84,7 +84,7 @@ test "a later leaving counts even if it overtakes the answer, and the scans befo
   var coordinator = asked(), reports = complete_reports()
   reports.insert(each(0..=3), scan_report(fore, each(2, 5), :leaving))
   expect coordinator.seal_after(reports + reports) == :sealed
-  expect coordinator.later_leavings.people.keys() == ["ann"]
+  expect coordinator.changes.later_leavings.people.keys() == ["ann"]
 }
 
 test "a new request needs new answers" {
@@ -101,16 +101,16 @@ test "finding someone aboard voids a seal or a request, until the next request" 
   coordinator.handle(:confirmed(["zed", "ann", "zed"], :aboard, start))
   coordinator.handle(:confirmed(["zed"], :ashore, start))
   expect coordinator.seal_after(complete_reports()) == :void
-  expect coordinator.found_aboard.keys() == ["zed"]
+  expect coordinator.changes.found_aboard.keys() == ["zed"]
   coordinator.ask_for_seal()
-  expect coordinator.seal() == :pending and coordinator.later_leavings.people.size == 0
+  expect coordinator.seal() == :pending and coordinator.changes.later_leavings.people.size == 0
 }
 
 test "finding someone ashore counts once, and the seal stands" {
   var coordinator = asked()
   expect coordinator.seal_after(complete_reports()) == :sealed
   coordinator.handle(:confirmed(["ann", "zed", "ann"], :ashore, start))
-  expect coordinator.seal() == :sealed and coordinator.later_leavings.people.size == 1
+  expect coordinator.seal() == :sealed and coordinator.changes.later_leavings.people.size == 1
 }
 
 test "confirming a flagged person, or anyone before a request, does nothing to the seal" {
@@ -122,7 +122,7 @@ test "confirming a flagged person, or anyone before a request, does nothing to t
   expect coordinator.seal_after(at_aft + complete_reports()) == :sealed
   expect coordinator.manifest.presence("ann") == :flagged
   coordinator.handle(:confirmed(["ann"], each(:aboard, :ashore), start))
-  expect coordinator.seal() == :sealed and coordinator.later_leavings.people.size == 0
+  expect coordinator.seal() == :sealed and coordinator.changes.later_leavings.people.size == 0
 }
 
 test "retracting the confirmation that voided a seal or a request doesn't revive it" {
@@ -144,14 +144,14 @@ test "someone who is found ashore twice counts once, and a retraction takes them
   expect coordinator.seal_after(complete_reports()) == :sealed
   coordinator.handle(:confirmed(["ann"], :aboard, start))
   coordinator.handle(:confirmed(["ann"], :ashore, start))
-  expect coordinator.later_leavings.people.size == 2
+  expect coordinator.changes.later_leavings.people.size == 2
   coordinator.handle(:retracted(["ann", "zed", "ann"]))
-  expect coordinator.seal() == :sealed and coordinator.later_leavings.people.size == 1
+  expect coordinator.seal() == :sealed and coordinator.changes.later_leavings.people.size == 1
 
   coordinator.ask_for_seal()
   coordinator.handle(:confirmed(["ann"], :ashore, start))
   coordinator.handle(:retracted(["bo"]))
-  expect coordinator.later_leavings.people.size == 1
+  expect coordinator.changes.later_leavings.people.size == 1
 }
 
 test "a retraction that moves someone either way is no crossing" {
@@ -163,7 +163,7 @@ test "a retraction that moves someone either way is no crossing" {
   expect coordinator.manifest.people(:aboard) == ["zed"]
   coordinator.handle(:retracted(["ann", "zed"]))
   expect coordinator.manifest.people(:aboard) == ["ann"]
-  expect coordinator.seal() == :sealed and coordinator.later_leavings.people.size == 0
+  expect coordinator.seal() == :sealed and coordinator.changes.later_leavings.people.size == 0
 }
 
 test "someone who stays on the later leavings is judged by where they were shown" {
@@ -172,7 +172,8 @@ test "someone who stays on the later leavings is judged by where they were shown
   coordinator.handle(:confirmed(["ann"], :ashore, start))
   expect coordinator.seal_after([scan_report(fore, 2, :leaving)]) == :sealed
   coordinator.handle(:retracted(["ann"]))
-  expect coordinator.later_leavings.people.has("ann") and coordinator.moved_by_retraction.is_empty()
+  expect coordinator.changes.later_leavings.people.has("ann")
+    and coordinator.changes.moved_by_retraction.is_empty()
 }
 
 test "a flagged person is moved by retraction only if it undoes their later leaving" {
@@ -191,7 +192,7 @@ test "a flagged person is moved by retraction only if it undoes their later leav
 
   coordinator.handle(:retracted(["ann"]))
   expect coordinator.manifest.presence("ann") == :ashore
-  expect coordinator.moved_by_retraction.has("ann") == is_found_ashore
+  expect coordinator.changes.moved_by_retraction.has("ann") == is_found_ashore
 }
 
 // A reply to a poll that was sent at the start.
@@ -243,9 +244,9 @@ test "a coordinator that crashes comes back as it was" (happenings: List<Happeni
     recovered = Coordinator.recover(2, journal)
     expect recovered.accounts == coordinator.accounts and recovered.request == coordinator.request
     expect recovered.manifest.wrong_clocks == coordinator.manifest.wrong_clocks
-    expect recovered.found_aboard == coordinator.found_aboard
-    expect recovered.later_leavings.people == coordinator.later_leavings.people
-    expect recovered.moved_by_retraction == coordinator.moved_by_retraction
+    expect recovered.changes.found_aboard == coordinator.changes.found_aboard
+    expect recovered.changes.later_leavings.people == coordinator.changes.later_leavings.people
+    expect recovered.changes.moved_by_retraction == coordinator.changes.moved_by_retraction
     expect recovered.seal() == coordinator.seal()
     expect recovered.manifest.presence("ann") == coordinator.manifest.presence("ann")
   }

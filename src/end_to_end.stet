@@ -109,8 +109,8 @@ pub type Link {
   // Likewise, someone who was moved by retraction goes on counting.
   claim every method {
     if @coordinator.state.request == (old @coordinator).state.request {
-      every person in (old @coordinator).state.moved_by_retraction {
-        @coordinator.state.moved_by_retraction.has(person)
+      every person in (old @coordinator).state.changes.moved_by_retraction {
+        @coordinator.state.changes.moved_by_retraction.has(person)
       }
     }
   }

@@ -183,8 +183,8 @@ pub fn CoordinatorMachine.status(self) -> (Seal, Warnings)? {
 
   // Each person counts once among the later leavings, and once among those moved by retraction.
   claim if result is some((:sealed, warnings)) {
-    warnings.later_leavings == @state.later_leavings.people.size
-      and warnings.moved_by_retraction == @state.moved_by_retraction.size
+    warnings.later_leavings == @state.changes.later_leavings.people.size
+      and warnings.moved_by_retraction == @state.changes.moved_by_retraction.size
   }
 
   @watch.status(try @memory)

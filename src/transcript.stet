@@ -100,8 +100,8 @@ fn describe_manifest(coordinator: Coordinator, script: Script) -> Text {
     }
   }
 
-  if not coordinator.found_aboard.is_empty() {
-    found = coordinator.found_aboard.keys().sorted()
+  if not coordinator.changes.found_aboard.is_empty() {
+    found = coordinator.changes.found_aboard.keys().sorted()
     text.add("  found aboard after the request: {found.join(" ")}\n")
   }
 

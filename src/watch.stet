@@ -136,8 +136,8 @@ pub fn Watch.status(self, coordinator: Coordinator) -> (Seal, Warnings) {
 
   warnings = Warnings {
     flagged: @flagged.size,
-    later_leavings: coordinator.later_leavings.people.size,
-    moved_by_retraction: coordinator.moved_by_retraction.size,
+    later_leavings: coordinator.changes.later_leavings.people.size,
+    moved_by_retraction: coordinator.changes.moved_by_retraction.size,
     out_of_touch,
   }
 
