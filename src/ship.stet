@@ -5,7 +5,7 @@ import ./audit { Audit, Breach }
 import ./coordinator { Coordinator, Seal }
 import ./device
 import ./machine { CoordinatorMachine, CrashPoint, DeviceMachine }
-import ./manifest { Presence, Side }
+import ./manifest { Manifest, Presence, Side }
 import ./network { Faults, Link, Message, Network, Postmark, Span }
 import ./protocol { Direction, Gangway, Person, Report }
 import ./watch { Warnings }
@@ -114,15 +114,10 @@ fn Ship.ask_for_seal(edit self) {
 
 fn Ship.confirm(edit self, people: [Person], side: Side) {
   before = @coordinator.memory else return @notice(:not_confirmed)
-  unlisted = Set.of(people.filter(person => not before.manifest.is_listed(person)))
+  unlisted = once_each(people.filter(person => not before.manifest.is_listed(person)))
   if not @tell_coordinator(:confirmed(people, side, @now)) { return @notice(:not_confirmed) }
   @audit.note_confirmation(people, side, @now)
-
-  // A coordinator that crashed just after saving says nothing.
-  if @coordinator.memory is none { return }
-  for person in unlisted { @notice(:newly_listed(person)) }
-  for person in people { @judge_presence(person) }
-  @show_seal()
+  @reply_to_officer(people, _ => unlisted.map(person => Notice.newly_listed(person)))
 }
 
 fn Ship.retract(edit self, people: [Person]) {
@@ -130,17 +125,30 @@ fn Ship.retract(edit self, people: [Person]) {
   confirmed = Set.of(people.filter(person => before.manifest.confirmations.has(person)))
   if not @tell_coordinator(:retracted(people)) { return @notice(:not_retracted) }
   @audit.note_retraction(people)
-  for person in Set.of(people) {
-    // A coordinator that crashed just after saving can't say where anyone is.
-    shown = (@coordinator.memory else return).manifest.presence(person)
-    @notice(
-      if confirmed.has(person) { :retracted(person, shown) } else { :nothing_to_retract(person) }
-    )
-  }
+  @reply_to_officer(people, manifest => once_each(people).map(person => {
+    if confirmed.has(person) {
+      Notice.retracted(person, manifest.presence(person))
+    } else {
+      Notice.nothing_to_retract(person)
+    }
+  }))
+}
 
+// The coordinator has saved what the officer said of these people. It gives the lines that `reply`
+// makes from the new manifest, and then the seal's, unless it crashed just after saving.
+fn Ship.reply_to_officer(edit self, people: [Person], reply: fn(Manifest) -> List<Notice>) {
+  running = @coordinator.memory else return
+  notices = reply(running.manifest)
+  for notice in notices { @notice(notice) }
   for person in people { @judge_presence(person) }
   @show_seal()
 }
+
+// Leaves out repeats. The officer's lines come in the order that the names were first given, and
+// that's the order in which a Set keeps them.
+fn once_each(people: [Person]) -> List<Person> { Set.of(people).keys() }
+
+expect once_each(["zed", "ann", "zed", "bo"]) == ["zed", "ann", "bo"]
 
 fn Ship.wait_until(edit self, end: Moment) {
   while @next_poll <= end {
