@@ -45,37 +45,38 @@ pub fn Watch.new(coordinator: Coordinator) -> Watch {
 pub fn Watch.note(edit self, event: Event, coordinator: Coordinator) {
   // Everyone's flag is brought up to date if a clock is newly caught, and otherwise just the flags
   // of those whom the event is about.
-  claim @wrong_clock_count
-    == if event is :arrived(_, _) {
-      coordinator.manifest.wrong_clocks.size
-    } else {
-      old @wrong_clock_count
-    }
-
+  claim @wrong_clock_count == coordinator.manifest.wrong_clocks.size
   claim every person: Person {
-    if @wrong_clock_count != old @wrong_clock_count
-        or (event is :arrived(report, _) and is_scan_of(report, person))
-        or (event is :retracted(retracted) and retracted.has(person)) {
+    if @wrong_clock_count != old @wrong_clock_count or is_about(event, person) {
       @flagged.has(person) == (coordinator.manifest.presence(person) == :flagged)
-    } else if event is :confirmed(confirmed, _, _) and confirmed.has(person) {
-      not @flagged.has(person)
     } else {
       @flagged.has(person) == (old @flagged).has(person)
     }
   }
 
-  if event is :confirmed(people, _, _) { remove_all(edit @flagged, people) }
-  if event is :retracted(people) { review_all(edit @flagged, people, coordinator.manifest) }
-
-  :arrived(report, at) = event else return
-  @contacts[report.gangway].note_report(report, at)
+  if event is :arrived(report, at) { @contacts[report.gangway].note_report(report, at) }
 
   manifest = coordinator.manifest
   if manifest.wrong_clocks.size != @wrong_clock_count {
     @flagged = Set.of(manifest.people(:flagged))
     @wrong_clock_count = manifest.wrong_clocks.size
-  } else if report.news is :scan(scan) {
-    review(edit @flagged, scan.person, manifest)
+    return
+  }
+
+  match event {
+    :seal_asked => {}
+    :confirmed(people, _, _) | :retracted(people) => review_all(edit @flagged, people, manifest)
+    :arrived(report, _) => if report.news is :scan(scan) {
+      review(edit @flagged, scan.person, manifest)
+    }
+  }
+}
+
+spec fn is_about(event: Event, person: Person) -> Bool {
+  match event {
+    :seal_asked => false
+    :confirmed(people, _, _) | :retracted(people) => people.has(person)
+    :arrived(report, _) => is_scan_of(report, person)
   }
 }
 
@@ -98,14 +99,6 @@ fn review_all(edit flagged: Set<Person>, people: [Person], manifest: Manifest) {
   }
 
   for named in people { review(edit flagged, named, manifest) }
-}
-
-fn remove_all(edit flagged: Set<Person>, people: [Person]) {
-  claim every person: Person {
-    flagged.has(person) == ((old flagged).has(person) and not people.has(person))
-  }
-
-  for named in people { flagged.swap_remove(named) }
 }
 
 pub fn Watch.note_round(edit self, now: Moment) {
