@@ -1,31 +1,29 @@
 // An audit that never objected would pass every simulation, so these show it each breach.
-import ./protocol { ClockReading, News, RequestNumber, ScanNumber }
+import ./fixtures { aft, answer_report, clock_report, empty_report, fore, scan_report, start }
+import ./protocol { RequestNumber, ScanNumber }
 
-const start = Moment.epoch()
-
-fn sent_after(scan_count: Size) -> Postmark { Postmark { scan_count, is_after_jump: false } }
-
-fn Audit.scan_arrives(edit self, number: ScanNumber, direction: Direction) -> Breach? {
-  scan = Scan { gangway: 0, number, person: "ann", direction, clock: start }
-  @note_arrival(
-    Report { gangway: 0, last_boarding: 0, news: :scan(scan) },
-    sent_after(number),
-    start,
-  )
+// The report was sent with no jump before it, when its device had made `scan_count` scans.
+fn Audit.arrives(edit self, report: Report, scan_count: Size, at: Duration = 0s) -> Breach? {
+  @note_arrival(report, Postmark { scan_count, is_after_jump: false }, start + at)
 }
 
-fn answer_report(request: RequestNumber, final: Size) -> Report {
-  Report { gangway: 0, last_boarding: 0, news: :answer(Answer { request, final }) }
+fn Audit.scan_arrives(
+  edit self,
+  number: ScanNumber,
+  direction: Direction,
+  person: Str = "ann",
+) -> Breach? {
+  @arrives(scan_report(fore, number, direction, person: person), scan_count: number)
 }
 
-fn Audit.answer_arrives(edit self, request: RequestNumber, final: Size) {
-  _ = @note_arrival(answer_report(request, final), sent_after(final), start)
+fn Audit.answer_arrives(edit self, request: RequestNumber, final: Size, from: Gangway = fore) {
+  _ = @arrives(answer_report(from, final, request), scan_count: final)
 }
 
 // Ann has boarded, and the officer has asked for a seal. Nothing has arrived.
 fn asked() -> Audit {
   var audit = Audit.new(1)
-  audit.note_crossing("ann", :boarding, 0, start)
+  audit.note_crossing("ann", :boarding, fore, start)
   audit.note_request()
   audit
 }
@@ -54,8 +52,8 @@ test "a later boarding has to void the seal for good" {
   var audit = asked()
   audit.answer_arrives(1, final: 1)
   expect audit.scan_arrives(1, :boarding) is none
-  audit.note_crossing("ann", :boarding, 0, start)
-  audit.note_crossing("ann", :leaving, 0, start)
+  audit.note_crossing("ann", :boarding, fore, start)
+  audit.note_crossing("ann", :leaving, fore, start)
   expect audit.judge_seal(:sealed) is none
   expect audit.scan_arrives(3, :leaving) is none
   expect audit.judge_seal(:sealed) == :boarding_missed
@@ -69,23 +67,22 @@ test "an answer or an empty reply voids the seal, just if it was sent after a la
   var audit = asked()
   audit.answer_arrives(1, final: 1)
   expect audit.scan_arrives(1, :boarding) is none
-  audit.note_crossing("bo", :boarding, 0, start)
-  news = each(News.nothing, News.answer(Answer { request: 1, final: 1 }))
-  report = Report { gangway: 0, last_boarding: 0, news }
+  audit.note_crossing("bo", :boarding, fore, start)
+  report = each(empty_report(fore), answer_report(fore, final: 1))
 
-  expect audit.note_arrival(report, sent_after(1), start) is none
+  expect audit.arrives(report, scan_count: 1) is none
   expect audit.judge_seal(:sealed) is none
   var too_soon = copy audit
   expect too_soon.judge_seal(:void) == :seal_withheld
 
-  expect audit.note_arrival(report, sent_after(2), start) is none
+  expect audit.arrives(report, scan_count: 2) is none
   expect audit.judge_seal(each(:sealed, :pending)) == :boarding_missed
   expect audit.judge_seal(:void) is none
 }
 
 test "someone is judged by their truly last scan" {
   var audit = asked()
-  audit.note_crossing("ann", :leaving, 0, start)
+  audit.note_crossing("ann", :leaving, fore, start)
   expect audit.judge_presence("ann", :aboard) == :wrong_side
   expect audit.scan_arrives(1, :boarding) is none
   expect audit.judge_presence("ann", :ashore) == :wrong_side
@@ -99,58 +96,50 @@ test "a scan has to arrive as it was made" {
   var audit = asked()
   expect audit.scan_arrives(1, :leaving) == :scan_changed
   expect audit.scan_arrives(2, :boarding) == :scan_changed
-  audit.note_crossing("ann", :boarding, 0, start + 1s)
+  audit.note_crossing("ann", :boarding, fore, start + 1s)
   expect audit.scan_arrives(2, :boarding) == :scan_changed
 }
 
 test "a device has to keep to its final number, even if that never arrived" {
   var audit = asked()
-  expect audit.note_sending(answer_report(1, final: 1)) is none
-  expect audit.note_sending(answer_report(1, final: 1)) is none
-  expect audit.note_sending(answer_report(2, final: 2)) is none
-  expect audit.note_sending(answer_report(1, final: 2)) == :answer_changed
+  expect audit.note_sending(answer_report(fore, final: 1, request: 1)) is none
+  expect audit.note_sending(answer_report(fore, final: 1, request: 1)) is none
+  expect audit.note_sending(answer_report(fore, final: 2, request: 2)) is none
+  expect audit.note_sending(answer_report(fore, final: 2, request: 1)) == :answer_changed
 }
 
 // The poll was sent at the start, and the reply arrives a minute later.
 fn Audit.reading_arrives(edit self, gangway: Gangway, clock: Duration) {
-  reading = ClockReading { poll_sent_at: start, clock: start + clock }
-  _ = @note_arrival(
-    Report { gangway, last_boarding: 0, news: :nothing, reading },
-    sent_after(0),
-    start + 1m,
-  )
+  _ = @arrives(clock_report(gangway, clock), scan_count: 0, at: 1m)
 }
 
 test "a wrong clock has to be distrusted just when a report has proved it wrong" {
   (plausible, impossible) = each((-5s, -5001ms), (65s, 65001ms))
   var audit = asked()
-  audit.note_clock(0, error: 1h)
-  audit.reading_arrives(0, plausible)
-  expect audit.judge_clock(0, is_distrusted: false) is none
-  expect audit.judge_clock(0, is_distrusted: true) == :clock_blamed
-  audit.reading_arrives(0, impossible)
-  audit.reading_arrives(0, plausible)
-  expect audit.judge_clock(0, is_distrusted: false) == :clock_missed
-  expect audit.judge_clock(0, is_distrusted: true) is none
+  audit.note_clock(fore, error: 1h)
+  audit.reading_arrives(fore, plausible)
+  expect audit.judge_clock(fore, is_distrusted: false) is none
+  expect audit.judge_clock(fore, is_distrusted: true) == :clock_blamed
+  audit.reading_arrives(fore, impossible)
+  audit.reading_arrives(fore, plausible)
+  expect audit.judge_clock(fore, is_distrusted: false) == :clock_missed
+  expect audit.judge_clock(fore, is_distrusted: true) is none
 }
 
 test "a clock that was always within tolerance isn't to blame, whatever a report says" {
   var audit = asked()
-  audit.note_clock(0, error: each(-5s, 5s))
-  audit.reading_arrives(0, 1h)
-  expect audit.judge_clock(0, is_distrusted: true) == :clock_blamed
+  audit.note_clock(fore, error: each(-5s, 5s))
+  audit.reading_arrives(fore, 1h)
+  expect audit.judge_clock(fore, is_distrusted: true) == :clock_blamed
 }
 
 // Ann makes these crossings, each with its gangway and its clock, and their scans arrive.
 fn after_crossings(crossings: [(Gangway, Direction, Duration)]) -> Audit {
   var audit = Audit.new(2)
   for (gangway, direction, time) in crossings {
-    clock = start + time
-    audit.note_crossing("ann", direction, gangway, clock)
+    audit.note_crossing("ann", direction, gangway, start + time)
     number = audit.postmark(gangway).scan_count
-    news: News = :scan(Scan { gangway, number, person: "ann", direction, clock })
-    expect audit.note_arrival(Report { gangway, last_boarding: 0, news }, sent_after(number), clock)
-      is none
+    expect audit.arrives(scan_report(gangway, number, direction, time), number, at: time) is none
   }
 
   audit
@@ -158,32 +147,34 @@ fn after_crossings(crossings: [(Gangway, Direction, Duration)]) -> Audit {
 
 test "a clock has to be distrusted once its scans have gone back by more than 10 seconds" {
   (last, is_wrong) = each((0s, false), (-1ms, true))
-  var audit = after_crossings([(0, :boarding, 10s), (0, :leaving, 5s), (0, :boarding, last)])
-  audit.note_clock(0, error: 1h)
-  expect audit.judge_clock(0, is_distrusted: is_wrong) is none
-  expect audit.judge_clock(0, is_distrusted: not is_wrong) is not none
+  var audit =
+    after_crossings([(fore, :boarding, 10s), (fore, :leaving, 5s), (fore, :boarding, last)])
+  audit.note_clock(fore, error: 1h)
+  expect audit.judge_clock(fore, is_distrusted: is_wrong) is none
+  expect audit.judge_clock(fore, is_distrusted: not is_wrong) is not none
 }
 
 test "only a report that was sent after a clock went back has to give it away" {
   var audit = asked()
-  audit.note_clock(0, error: -1h)
-  audit.note_crossing("bo", :boarding, 0, start - 1h)
+  audit.note_clock(fore, error: -1h)
+  audit.note_crossing("bo", :boarding, fore, start - 1h)
   audit.answer_arrives(1, final: 1)
-  expect audit.judge_clock(0, is_distrusted: false) is none
+  expect audit.judge_clock(fore, is_distrusted: false) is none
   audit.answer_arrives(2, final: 2)
-  expect audit.judge_clock(0, is_distrusted: false) == :clock_missed
+  expect audit.judge_clock(fore, is_distrusted: false) == :clock_missed
 }
 
 test "a report that was sent after a change of more than 10 seconds has to give the clock away" {
   (change, is_jump) = each((-10001ms, true), (-10s, false), (10s, false), (10001ms, true))
   var audit = asked()
-  audit.note_clock(0, error: change)
-  audit.note_noticed_change(0, change)
+  audit.note_clock(fore, error: change)
+  audit.note_noticed_change(fore, change)
   audit.answer_arrives(1, final: 1)
-  expect audit.judge_clock(0, is_distrusted: false) is none
-  expect audit.note_arrival(answer_report(1, final: 1), audit.postmark(0), start) is none
-  expect audit.judge_clock(0, is_distrusted: is_jump) is none
-  expect audit.judge_clock(0, is_distrusted: not is_jump) is not none
+  expect audit.judge_clock(fore, is_distrusted: false) is none
+  expect audit.note_arrival(answer_report(fore, final: 1, request: 1), audit.postmark(fore), start)
+    is none
+  expect audit.judge_clock(fore, is_distrusted: is_jump) is none
+  expect audit.judge_clock(fore, is_distrusted: not is_jump) is not none
 }
 
 fn flag_after(crossings: [(Gangway, Direction, Duration)]) -> Breach? {
@@ -191,28 +182,29 @@ fn flag_after(crossings: [(Gangway, Direction, Duration)]) -> Breach? {
 }
 
 test "a flag needs possible last scans that disagree" {
-  expect flag_after([(0, :boarding, 0s), (1, :leaving, 10s)]) is none
-  expect flag_after([(0, :boarding, 0s), (1, :leaving, 10001ms)]) == :needless_flag
-  expect flag_after([(0, :boarding, 0s), (1, :boarding, 0s)]) == :needless_flag
-  expect flag_after([(0, :boarding, 0s), (1, :leaving, 11s), (1, :leaving, 2s)]) == :needless_flag
-  expect flag_after([(0, :leaving, 2h), (0, :boarding, 0s), (1, :leaving, 1h)]) is none
+  expect flag_after([(fore, :boarding, 0s), (aft, :leaving, 10s)]) is none
+  expect flag_after([(fore, :boarding, 0s), (aft, :leaving, 10001ms)]) == :needless_flag
+  expect flag_after([(fore, :boarding, 0s), (aft, :boarding, 0s)]) == :needless_flag
+  expect flag_after([(fore, :boarding, 0s), (aft, :leaving, 11s), (aft, :leaving, 2s)])
+    == :needless_flag
+  expect flag_after([(fore, :leaving, 2h), (fore, :boarding, 0s), (aft, :leaving, 1h)]) is none
 }
 
 test "a caught clock is a reason for a flag, but only if the gangways disagree" {
   direction = each(Direction.all)
-  var audit = after_crossings([(0, :boarding, 0s), (1, direction, 1h)])
-  audit.reading_arrives(each(0, 1), -1h)
+  var audit = after_crossings([(fore, :boarding, 0s), (1, direction, 1h)])
+  audit.reading_arrives(each(fore, aft), -1h)
   expect audit.judge_presence("ann", :flagged)
     == if direction is :leaving { none } else { Breach.needless_flag }
 }
 
 test "a seal has to warn of just the flags and the later leavings, and nothing else may warn" {
-  var audit = after_crossings([(0, :boarding, 0s), (1, :leaving, 1m), (1, :leaving, 2m)])
+  var audit = after_crossings([(fore, :boarding, 0s), (aft, :leaving, 1m), (aft, :leaving, 2m)])
   audit.note_request()
   audit.answer_arrives(1, final: 1)
-  _ = audit.note_arrival(Report { ..answer_report(1, final: 1), gangway: 1 }, sent_after(1), start)
-  audit.note_crossing("ann", :leaving, 0, start)  // This one doesn't arrive.
-  due = Warnings { later_leavings: 1, out_of_touch: [0, 1] }
+  audit.answer_arrives(1, final: 1, from: aft)
+  audit.note_crossing("ann", :leaving, fore, start)  // This one doesn't arrive.
+  due = Warnings { later_leavings: 1, out_of_touch: [fore, aft] }
   expect audit.judge_warnings(:sealed, due) is none
   expect audit.judge_warnings(:sealed, Warnings { ..due, later_leavings: each(0, 2) })
     == :warnings_wrong
@@ -220,27 +212,25 @@ test "a seal has to warn of just the flags and the later leavings, and nothing e
   expect audit.judge_warnings(:void, due) == :warnings_wrong
   expect audit.judge_warnings(:void, Warnings {}) is none
 
-  audit.reading_arrives(1, -1h)
+  audit.reading_arrives(aft, -1h)
   expect audit.judge_warnings(:sealed, due) == :warnings_wrong
   expect audit.judge_warnings(:sealed, Warnings { ..due, flagged: 1 }) is none
 }
 
 fn Audit.accepts_plain_seal(self) -> Bool {
   is_accepted = @judge_warnings(:sealed, Warnings {}) is none
-  expect is_accepted != (@judge_warnings(:sealed, Warnings { out_of_touch: [0] }) is none)
+  expect is_accepted != (@judge_warnings(:sealed, Warnings { out_of_touch: [fore] }) is none)
   is_accepted
 }
 
 test "a device is in touch from a timely reply, until a restart or a round that finds it old" {
-  reading = ClockReading { poll_sent_at: start, clock: start }
-  reply = Report { ..answer_report(1, final: 0), reading }
+  reply = Report { ..clock_report(fore, 0s), news: answer_report(fore, final: 0).news }
   var audit = Audit.new(1)
   audit.note_request()
   var late = copy audit
-  expect late.note_arrival(reply, sent_after(0), start + 30s) is none
-    and not late.accepts_plain_seal()
+  expect late.arrives(reply, scan_count: 0, at: 30s) is none and not late.accepts_plain_seal()
 
-  expect audit.note_arrival(reply, sent_after(0), start + 29999ms) is none
+  expect audit.arrives(reply, scan_count: 0, at: 29999ms) is none
   audit.note_round(start + 29999ms)
   expect audit.accepts_plain_seal()
   if each(true, false) { audit.note_round(start + 30s) } else { audit.note_coordinator_restart() }
@@ -255,7 +245,7 @@ test "a confirmation is the truth, until a later crossing's scan arrives" {
   expect audit.judge_presence("ann", :aboard) == :wrong_side
   expect audit.judge_presence("ann", each(:ashore, :flagged)) is none
 
-  audit.note_crossing("ann", :boarding, 0, start)
+  audit.note_crossing("ann", :boarding, fore, start)
   expect audit.scan_arrives(2, :boarding) is none
   expect audit.judge_presence("ann", :ashore) == :wrong_side
   expect audit.judge_presence("ann", :aboard) is none
@@ -271,7 +261,7 @@ test "a scan is a reason to doubt a confirmation only within 5 seconds of it" {
 
 test "a scan that's set aside is no reason for a flag, even if it arrives afterward" {
   var audit = asked()
-  audit.note_crossing("ann", :boarding, 0, start)
+  audit.note_crossing("ann", :boarding, fore, start)
   expect audit.scan_arrives(2, :boarding) is none
   audit.note_confirmation(["ann"], :ashore, start)
   expect audit.scan_arrives(1, :boarding) is none
@@ -285,7 +275,7 @@ test "someone found ashore has to be warned of, and someone found aboard has to 
   audit.note_confirmation(["ann"], :aboard, start)
   audit.note_confirmation(["ann", "zed", "ann"], :ashore, start)
   expect audit.judge_seal(:sealed) is none
-  due = Warnings { later_leavings: 1, out_of_touch: [0] }
+  due = Warnings { later_leavings: 1, out_of_touch: [fore] }
   expect audit.judge_warnings(:sealed, due) is none
   expect audit.judge_warnings(:sealed, Warnings { ..due, later_leavings: each(0, 2) })
     == :warnings_wrong
@@ -299,11 +289,8 @@ test "someone found ashore has to be warned of, and someone found aboard has to 
 
 test "after a retraction only the scans are the truth, even those that were set aside" {
   var audit = asked()
-  audit.note_crossing("bo", :boarding, 0, start)
-  news: News =
-    :scan(Scan { gangway: 0, number: 2, person: "bo", direction: :boarding, clock: start })
-  expect audit.note_arrival(Report { gangway: 0, last_boarding: 2, news }, sent_after(2), start)
-    is none
+  audit.note_crossing("bo", :boarding, fore, start)
+  expect audit.scan_arrives(2, :boarding, "bo") is none
   audit.note_confirmation(["ann", "bo"], :ashore, start)
   audit.note_confirmation(["cy", "zed"], :aboard, start)
   expect audit.scan_arrives(1, :boarding) is none
@@ -316,14 +303,14 @@ test "after a retraction only the scans are the truth, even those that were set 
 }
 
 test "a retraction has to bring back a flag, and take off just that person's later leavings" {
-  var audit = after_crossings([(0, :boarding, 0s), (1, :leaving, 0s)])
+  var audit = after_crossings([(fore, :boarding, 0s), (aft, :leaving, 0s)])
   audit.note_confirmation(["ann", "bo"], :aboard, start)
   audit.note_request()
   audit.answer_arrives(1, final: 1)
-  _ = audit.note_arrival(Report { ..answer_report(1, final: 1), gangway: 1 }, sent_after(1), start)
+  audit.answer_arrives(1, final: 1, from: aft)
   audit.note_confirmation(["ann", "bo"], :ashore, start)
   audit.note_retraction(["ann", "ann"])
-  due = Warnings { flagged: 1, later_leavings: 1, out_of_touch: [0, 1] }
+  due = Warnings { flagged: 1, later_leavings: 1, out_of_touch: [fore, aft] }
   expect audit.judge_seal(:sealed) is none and audit.judge_warnings(:sealed, due) is none
   expect audit.judge_warnings(:sealed, Warnings { ..due, flagged: 0 }) == :warnings_wrong
   expect audit.judge_warnings(:sealed, Warnings { ..due, later_leavings: each(0, 2) })
@@ -332,7 +319,7 @@ test "a retraction has to bring back a flag, and take off just that person's lat
 
 test "someone counts as one later leaving, and stays one through a retraction if it was scanned" {
   var audit = asked()
-  for _ in 0..2 { audit.note_crossing("ann", :leaving, 0, start) }
+  for _ in 0..2 { audit.note_crossing("ann", :leaving, fore, start) }
   expect audit.scan_arrives(1, :boarding) is none
   audit.note_confirmation(["ann"], :ashore, start)
   answer_at = each(2..=3)  // The scans may overtake it.
@@ -343,7 +330,7 @@ test "someone counts as one later leaving, and stays one through a retraction if
 
   if each(false, true) { audit.note_retraction(["ann"]) }
   later_leavings = each(0..=3)
-  expect (audit.judge_warnings(:sealed, Warnings { later_leavings, out_of_touch: [0] }) is none)
+  expect (audit.judge_warnings(:sealed, Warnings { later_leavings, out_of_touch: [fore] }) is none)
     == (later_leavings == 1)
 }
 
@@ -356,7 +343,7 @@ test "a retraction takes off no later leaving that was counted under an earlier 
   audit.answer_arrives(2, final: 0)
   audit.note_confirmation(["bo"], :ashore, start)
   audit.note_retraction(["ann"])
-  expect audit.judge_warnings(:sealed, Warnings { later_leavings: 1, out_of_touch: [0] }) is none
+  expect audit.judge_warnings(:sealed, Warnings { later_leavings: 1, out_of_touch: [fore] }) is none
 }
 
 test "a seal has to warn of just those whom a retraction moved while it stood" {
@@ -371,13 +358,13 @@ test "a seal has to warn of just those whom a retraction moved while it stood" {
   audit.note_confirmation(["ann", "bo"], :ashore, start)
   audit.note_retraction(["ann", "bo", "bo", "zed"])
   moved_by_retraction = each(0..=3)
-  expect (audit.judge_warnings(:sealed, Warnings { moved_by_retraction, out_of_touch: [0] })
+  expect (audit.judge_warnings(:sealed, Warnings { moved_by_retraction, out_of_touch: [fore] })
       is none)
     == (moved_by_retraction == 1)
 
   audit.note_request()
   audit.answer_arrives(3, final: 1)
-  expect audit.judge_warnings(:sealed, Warnings { out_of_touch: [0] }) is none
+  expect audit.judge_warnings(:sealed, Warnings { out_of_touch: [fore] }) is none
 }
 
 test "someone who was unlisted by a retraction can void the seal, and no retraction may revive it" {
@@ -387,7 +374,7 @@ test "someone who was unlisted by a retraction can void the seal, and no retract
   audit.answer_arrives(1, final: 0)
   audit.note_retraction(["zed"])
   audit.note_confirmation(["zed"], :ashore, start)
-  expect audit.judge_warnings(:sealed, Warnings { moved_by_retraction: 1, out_of_touch: [0] })
+  expect audit.judge_warnings(:sealed, Warnings { moved_by_retraction: 1, out_of_touch: [fore] })
     is none
 
   audit.note_retraction(["zed"])

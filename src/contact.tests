@@ -1,11 +1,8 @@
-import ./protocol { ClockReading, Scan }
-
-const start = Moment.epoch()
+import ./fixtures { clock_report, fore, scan_report, start }
 
 // The device's own clock is far out, which makes no difference.
 fn Contact.reply_arrives(edit self, poll_sent: Duration, at: Duration) {
-  reading = ClockReading { poll_sent_at: start + poll_sent, clock: start + 1h }
-  @note_report(Report { gangway: 0, last_boarding: 0, news: :nothing, reading }, start + at)
+  @note_report(clock_report(fore, 1h, poll_sent), start + at)
 }
 
 test "a reply puts a device in touch just if its poll is less than 30 seconds old" {
@@ -16,9 +13,8 @@ test "a reply puts a device in touch just if its poll is less than 30 seconds ol
 }
 
 test "a scan that was sent unasked doesn't put a device in touch" {
-  scan = Scan { gangway: 0, number: 1, person: "ann", direction: :leaving, clock: start }
   var contact = Contact.new()
-  contact.note_report(Report { gangway: 0, last_boarding: 0, news: :scan(scan) }, start)
+  contact.note_report(scan_report(fore, 1, :leaving), start)
   expect not contact.is_in_touch
 }
 

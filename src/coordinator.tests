@@ -1,18 +1,5 @@
-import ./fixtures { ForeOrAft, aft, fore, start }
-import ./protocol { Answer, ClockReading, Direction, Scan, ScanNumber }
-
-fn scan_report(gangway: Gangway, number: ScanNumber, direction: Direction) -> Report {
-  scan = Scan { gangway, number, person: "ann", direction, clock: Moment.epoch() }
-  Report {
-    gangway,
-    last_boarding: if direction is :boarding { number } else { 0 },
-    news: :scan(scan),
-  }
-}
-
-fn answer_report(gangway: Gangway, final: Size, request: RequestNumber = 1) -> Report {
-  Report { gangway, last_boarding: 0, news: :answer(Answer { request, final }) }
-}
+import ./fixtures { ForeOrAft, aft, answer_report, clock_report, fore, scan_report, start }
+import ./protocol { Direction }
 
 fn Coordinator.seal_after(edit self, reports: [Report]) -> Seal {
   for report in reports { @receive(report) }
@@ -193,12 +180,6 @@ test "a flagged person is moved by retraction only if it undoes their later leav
   coordinator.handle(:retracted(["ann"]))
   expect coordinator.manifest.presence("ann") == :ashore
   expect coordinator.changes.moved_by_retraction.has("ann") == is_found_ashore
-}
-
-// A reply to a poll that was sent at the start.
-fn clock_report(gangway: Gangway, clock: Duration) -> Report {
-  reading = ClockReading { poll_sent_at: start, clock: start + clock }
-  Report { gangway, last_boarding: 0, news: :nothing, reading }
 }
 
 test "a clock is distrusted only if no delay could explain its reading" {

@@ -1,9 +1,9 @@
-import ./protocol { Answer }
+import ./fixtures { answer_report }
 
 // Sends reports that are numbered from 0, all at the start of time.
 fn Network.send_numbered(edit self, count: Size) {
   for final in 0..count {
-    report = Report { gangway: 0, last_boarding: 0, news: :answer(Answer { request: 1, final }) }
+    report = answer_report(0, final)
     @send(:report(report, Postmark { scan_count: final, is_after_jump: false }), Moment.epoch())
   }
 }
