@@ -5,6 +5,23 @@ import ./watch { Warnings }
 
 type Few = u32 where 1 <= it <= 4
 
+// Plays a voyage, and returns the ship as it ends. `take_step` has to run each step, and can look
+// at the ship or meddle with it before and after.
+fn play(plan: Plan, seed: Int, take_step: fn(edit Ship, Step)) -> Ship {
+  var ship = Ship.new(plan.gangways, seed)
+  for command in make_up(plan, seed).commands {
+    if command is :step(step) { take_step(edit ship, step) }
+  }
+
+  ship
+}
+
+// Plays long voyages with few people, which have to keep every rule.
+fn play_busy_voyages(count: Int, take_step: fn(edit Ship, Step)) {
+  plan = Plan { gangways: 3, people: 5, crossings: 200, faults: Faults { loss: 20, delay: 10s } }
+  for seed in 1..=count { expect play(plan, seed, take_step).breaches.is_empty() }
+}
+
 test "no voyage breaks a rule" (
   seed: Int,
   gangways: Few,
@@ -36,24 +53,24 @@ test "voyages meet every kind of trouble, and get seals in the middle of it" {
 
 test "a voyage ends with every wrong clock distrusted, and no other" (seed: Int) {
   faults = Faults { loss: 20, repeat: 10, delay: 1m }
-  var ship = Ship.new(2, seed), wrong = Set<Gangway>()
-  for command in make_up(Plan { gangways: 2, people: 2, crossings: 50, faults }, seed).commands {
-    :step(step) = command else continue
+  plan = Plan { gangways: 2, people: 2, crossings: 50, faults }
+  var wrong = Set<Gangway>()
+  ended = play(plan, seed, (edit ship, step) => {
     _ = ship.run(step)
     if step is :set_clock(gangway, error) and not (-5s <= error <= 5s) { wrong.add(gangway) }
-  }
+  })
 
-  expect ship.running_coordinator()?.manifest.wrong_clocks == wrong
+  expect ended.running_coordinator()?.manifest.wrong_clocks == wrong
 }
 
 // A voyage lets nobody cross by a wrong clock until it's been caught, and this does.
 test "a clock that goes wrong at any moment misleads only until it's caught" (seed: Int) {
   is_unnoticed = each(false, true)  // whether its device is down when it changes
   faults = Faults { loss: 30, repeat: 10, delay: 20s }
-  var ship = Ship.new(3, seed), rng = random.stream(seed, 2)
+  plan = Plan { gangways: 3, people: 3, crossings: 60, faults }
+  var rng = random.stream(seed, 2)
   var errors = List.filled(3, 0s), misleading = Set<Gangway>()
-  for command in make_up(Plan { gangways: 3, people: 3, crossings: 60, faults }, seed).commands {
-    :step(step) = command else continue
+  ended = play(plan, seed, (edit ship, step) => {
     if step is :set_clock(gangway, error) { errors[gangway] = error }
     if step is :cross(_, _, gangway) {
       if rng.below(10) == 0 {
@@ -73,9 +90,9 @@ test "a clock that goes wrong at any moment misleads only until it's caught" (se
     for (_, notice) in ship.run(step) {
       if notice is :breached(breach) { expect breach == :wrong_side and not misleading.is_empty() }
     }
-  }
+  })
 
-  expect ship.running_coordinator()?.seal() == :sealed
+  expect ended.running_coordinator()?.seal() == :sealed
 }
 
 test "a summary names the seed of each broken rule" {
@@ -90,19 +107,12 @@ test "a voyage's script reads back as the same voyage" (seed: Int, faults: Fault
 
 // The audit judges each of these, so this shows that it has them to judge.
 test "voyages meet every kind of warning" {
-  plan = Plan { gangways: 3, people: 5, crossings: 200, faults: Faults { loss: 20, delay: 10s } }
   var changes = List<Warnings>()
-  for seed in 1..=60 {
-    var ship = Ship.new(plan.gangways, seed)
-    for command in make_up(plan, seed).commands {
-      :step(step) = command else continue
-      for (_, notice) in ship.run(step) {
-        if notice is :warnings_became(warnings) { changes.push(warnings) }
-      }
+  play_busy_voyages(60, (edit ship, step) => {
+    for (_, notice) in ship.run(step) {
+      if notice is :warnings_became(warnings) { changes.push(warnings) }
     }
-
-    expect ship.breaches.is_empty()
-  }
+  })
 
   expect changes.has(Warnings {})
   expect changes.any(warnings => warnings.flagged > 0)
@@ -112,50 +122,36 @@ test "voyages meet every kind of warning" {
 }
 
 test "voyages confirm people wherever they're shown, whatever the state of the seal" {
-  plan = Plan { gangways: 3, people: 5, crossings: 200, faults: Faults { loss: 20, delay: 10s } }
   var kinds = Set<(coordinator.Seal, manifest.Presence, Side)>(), refused = 0
-  for seed in 1..=30 {
-    var ship = Ship.new(plan.gangways, seed)
-    for command in make_up(plan, seed).commands {
-      :step(step) = command else continue
-      if step is :confirm(people, side)
-          and ship.running_coordinator() is some(running)
-          and running.request is not none {
-        for person in people {
-          kinds.add((running.seal(), running.manifest.presence(person), side))
-        }
+  play_busy_voyages(30, (edit ship, step) => {
+    if step is :confirm(people, side)
+        and ship.running_coordinator() is some(running)
+        and running.request is not none {
+      for person in people {
+        kinds.add((running.seal(), running.manifest.presence(person), side))
       }
-
-      refused += ship.run(step).count(((_, notice)) => notice is :not_confirmed)
     }
 
-    expect ship.breaches.is_empty()
-  }
+    refused += ship.run(step).count(((_, notice)) => notice is :not_confirmed)
+  })
 
   expect kinds.size == 3 * 3 * 2 and refused > 0
 }
 
 test "voyages retract confirmations with every outcome, whatever the state of the seal" {
-  plan = Plan { gangways: 3, people: 5, crossings: 200, faults: Faults { loss: 20, delay: 10s } }
   var kinds = Set<(coordinator.Seal, manifest.Presence)>(), needless = 0, refused = 0
-  for seed in 1..=30 {
-    var ship = Ship.new(plan.gangways, seed)
-    for command in make_up(plan, seed).commands {
-      :step(step) = command else continue
-      for (_, notice) in ship.run(step) {
-        match notice {
-          :retracted(_, shown) => if ship.status() is some((seal, _)) and seal is not :unasked {
-            kinds.add((seal, shown))
-          }
-          :nothing_to_retract(_) => needless += 1
-          :not_retracted => refused += 1
-          else => {}
+  play_busy_voyages(30, (edit ship, step) => {
+    for (_, notice) in ship.run(step) {
+      match notice {
+        :retracted(_, shown) => if ship.status() is some((seal, _)) and seal is not :unasked {
+          kinds.add((seal, shown))
         }
+        :nothing_to_retract(_) => needless += 1
+        :not_retracted => refused += 1
+        else => {}
       }
     }
-
-    expect ship.breaches.is_empty()
-  }
+  })
 
   expect kinds.size == 3 * 3 and needless > 0 and refused > 0
 }
@@ -165,22 +161,22 @@ test "a retraction shows people as a ship with no confirmations does, and moves 
 ) {
   faults = Faults { loss: 30, repeat: 10, delay: 20s }
   everyone: List<Person> = ["p1", "p2", "p3"]
-  var ship = Ship.new(3, seed), twin = Ship.new(3, seed)
-  for command in make_up(Plan { gangways: 3, people: 3, crossings: 60, faults }, seed).commands {
-    :step(step) = command else continue
+  plan = Plan { gangways: 3, people: 3, crossings: 60, faults }
+  var twin = Ship.new(3, seed)
+  _ = play(plan, seed, (edit ship, step) => {
     shown_before = everyone.map(person => ship.running_coordinator()?.manifest.presence(person))
     _ = ship.run(step)
 
     // The twin saves an event in place of each confirmation, so that the same crashes strike it.
     _ = twin.run(if step is :confirm(_, _) { :retract(["nobody"]) } else { step })
-    :retract(people) = step else continue
-    running = ship.running_coordinator() else continue
+    :retract(people) = step else return
+    running = ship.running_coordinator() else return
     for at, person in everyone {
       by_scans = twin.running_coordinator()?.manifest.presence(person)
       expect running.manifest.presence(person)
         == if people.has(person) { by_scans } else { shown_before[at] }
     }
-  }
+  })
 }
 
 fn everyone_listed(ship: Ship) -> List<Person>? {
@@ -193,20 +189,20 @@ test "the officer is told of just the names that a confirmation adds to the mani
   people: Few,
 ) {
   faults = Faults { loss: 30, repeat: 10, delay: 20s }
-  made = make_up(Plan { gangways: 2, people: people * 3, crossings: 40, faults }, seed)
-  var ship = Ship.new(2, seed), added = List<Person>()
-  for command in made.commands {
-    :step(step) = command else continue
+  plan = Plan { gangways: 2, people: people * 3, crossings: 40, faults }
+  var added = List<Person>()
+  _ = play(plan, seed, (edit ship, step) => {
     listed_before = everyone_listed(ship)
     _ = ship.run(step)
-    :confirm(named, _) = step else continue
-    (some(before), some(after)) = (listed_before, everyone_listed(ship)) else continue
+    :confirm(named, _) = step else return
+    (some(before), some(after)) = (listed_before, everyone_listed(ship)) else return
     added.append(
       Set.of(named).keys().filter(person => after.has(person) and not before.has(person))
     )
-  }
+  })
 
-  told =
-    transcript.play(made).text.lines().filter(line => line.ends_with(" is new to the manifest"))
+  told = transcript.play(make_up(plan, seed)).text
+    .lines()
+    .filter(line => line.ends_with(" is new to the manifest"))
   expect told.map(line => "{line.words().list()[1]}") == added
 }
