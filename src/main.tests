@@ -4,14 +4,20 @@ import server/scenarios { CommandResult, run_command, start_command }
 const late_boarding: [u8] = embed "../examples/late-boarding.txt"
 const late_boarding_output: [u8] = embed "../examples/late-boarding.out"
 
-fn with_tool(scene: fn()) {
+pub fn with_tool(scene: fn()) {
   scenarios.run(main, autostart: false, files: [("example", late_boarding.utf8_lossy())], scene)
 }
 
-fn expect_transcript(script_lines: [Str], printed_lines: [Str]) {
+pub fn expect_transcript(script: Str, printed: Str, exit_code: u8 = 0) {
   with_tool(() => {
-    expect run_command("run", input: script_lines.join("\n"))
-      == CommandResult { stdout: printed_lines.join("\n") + "\n" }
+    expect run_command("run", input: script) == CommandResult { exit_code, stdout: "{printed}\n" }
+  })
+}
+
+pub fn expect_bad_script(script: Str, message: Str) {
+  with_tool(() => {
+    expect run_command("run", input: script)
+      == CommandResult { exit_code: 2, stderr: "gangway: {message}\n" }
   })
 }
 
@@ -23,1088 +29,1260 @@ test "the example script" with scenarios {
 
 test "an empty ship can be sealed" with scenarios {
   expect_transcript(
-    ["gangways fore", "seal", "wait 1s", "show"],
-    ["[0s] seal pending", "[20ms] SEALED", "[1s] manifest, SEALED", "  aboard (0)"],
+    """
+      gangways fore
+      seal
+      wait 1s
+      show
+      """,
+    """
+      [0s] seal pending
+      [20ms] SEALED
+      [1s] manifest, SEALED
+        aboard (0)
+      """,
   )
 }
 
 test "a flag is shown with the seal" with scenarios {
   expect_transcript(
-    ["gangways fore aft", "board ann fore", "leave ann aft", "seal", "wait 1s", "show"],
-    [
-      "[0s] seal pending",
-      "[20ms] SEALED, but 1 flagged",
-      "[1s] manifest, SEALED, but 1 flagged",
-      "  aboard (0)",
-      "  flagged (1): ann",
-    ],
+    """
+      gangways fore aft
+      board ann fore
+      leave ann aft
+      seal
+      wait 1s
+      show
+      """,
+    """
+      [0s] seal pending
+      [20ms] SEALED, but 1 flagged
+      [1s] manifest, SEALED, but 1 flagged
+        aboard (0)
+        flagged (1): ann
+      """,
   )
 }
 
 test "a wrong clock leads to a flag, and not to a wrong answer" with scenarios {
   clock = "clock aft {each("-1h", "1h", "30000y", "-30000y")}"
   expect_transcript(
-    ["gangways fore aft", clock, "board ann fore", "wait 1m", "leave ann aft", "wait 1s", "show"],
-    [
-      "[1m1s] manifest, no seal requested",
-      "  aft has a wrong clock",
-      "  aboard (0)",
-      "  flagged (1): ann",
-    ],
+    """
+      gangways fore aft
+      {clock}
+      board ann fore
+      wait 1m
+      leave ann aft
+      wait 1s
+      show
+      """,
+    """
+      [1m1s] manifest, no seal requested
+        aft has a wrong clock
+        aboard (0)
+        flagged (1): ann
+      """,
   )
 }
 
 // No poll sees the wrong time, and the scans arrive too late for theirs to look wrong.
 test "a clock that was wrong only while disconnected is given away by its scans" with scenarios {
   offline = each(
-    "board bo aft\nboard ann fore\nwait 1m\nclock aft -50y\nleave ann aft\nclock aft 0s",
-    "clock aft 10m\nboard ann aft\nclock aft 0s\nwait 1m\nboard bo aft\nleave ann fore",
+    """
+      board bo aft
+      board ann fore
+      wait 1m
+      clock aft -50y
+      leave ann aft
+      clock aft 0s
+      """,
+    """
+      clock aft 10m
+      board ann aft
+      clock aft 0s
+      wait 1m
+      board bo aft
+      leave ann fore
+      """,
     // No one change here is large enough for the device to notice.
-    "wait 1m\nboard bo aft\nboard ann fore\nclock aft -8s\nclock aft -16s\nleave ann aft\n"
-      + "clock aft -8s\nclock aft 0s",
+    """
+      wait 1m
+      board bo aft
+      board ann fore
+      clock aft -8s
+      clock aft -16s
+      leave ann aft
+      clock aft -8s
+      clock aft 0s
+      """,
   )
   expect_transcript(
-    ["gangways fore aft", "disconnect aft", offline, "wait 1h\nconnect aft\nseal\nwait 1s\nshow"],
-    [
-      "[1h1m0s] seal pending",
-      "[1h1m0.02s] SEALED, but 1 flagged",
-      "[1h1m1s] manifest, SEALED, but 1 flagged",
-      "  aft has a wrong clock",
-      "  aboard (1): bo",
-      "  flagged (1): ann",
-    ],
+    """
+      gangways fore aft
+      disconnect aft
+      {offline}
+      wait 1h
+      connect aft
+      seal
+      wait 1s
+      show
+      """,
+    """
+      [1h1m0s] seal pending
+      [1h1m0.02s] SEALED, but 1 flagged
+      [1h1m1s] manifest, SEALED, but 1 flagged
+        aft has a wrong clock
+        aboard (1): bo
+        flagged (1): ann
+      """,
   )
 }
 
 // In these two, no poll sees the wrong time, and no scan goes back.
 test "someone who left by a clock that jumped isn't shown aboard" with scenarios {
   expect_transcript(
-    [
-      "gangways fore aft", "wait 10m", "disconnect aft", "clock aft -2m", "board ann fore",
-      "wait 1m", "leave ann aft", "clock aft 0s", "connect aft", "wait 1m", "seal", "wait 1s",
-      "show",
-    ],
-    [
-      "[12m0s] seal pending",
-      "[12m0.02s] SEALED, but 1 flagged",
-      "[12m1s] manifest, SEALED, but 1 flagged",
-      "  aft has a wrong clock",
-      "  aboard (0)",
-      "  flagged (1): ann",
-    ],
+    """
+      gangways fore aft
+      wait 10m
+      disconnect aft
+      clock aft -2m
+      board ann fore
+      wait 1m
+      leave ann aft
+      clock aft 0s
+      connect aft
+      wait 1m
+      seal
+      wait 1s
+      show
+      """,
+    """
+      [12m0s] seal pending
+      [12m0.02s] SEALED, but 1 flagged
+      [12m1s] manifest, SEALED, but 1 flagged
+        aft has a wrong clock
+        aboard (0)
+        flagged (1): ann
+      """,
   )
 }
 
 test "someone who came back after leaving by a clock that jumped isn't shown ashore"
     with scenarios {
   expect_transcript(
-    [
-      "gangways fore aft", "board ann fore", "wait 1m", "disconnect aft", "clock aft 1h",
-      "leave ann aft", "clock aft 0s", "wait 10m", "board ann fore", "crash aft", "restart aft",
-      "wait 1h", "connect aft", "seal", "wait 1s", "show",
-    ],
-    [
-      "[11m0s] aft crashed",
-      "[1h11m0s] seal pending",
-      "[1h11m0.02s] SEALED, but 1 flagged",
-      "[1h11m1s] manifest, SEALED, but 1 flagged",
-      "  aft has a wrong clock",
-      "  aboard (0)",
-      "  flagged (1): ann",
-    ],
+    """
+      gangways fore aft
+      board ann fore
+      wait 1m
+      disconnect aft
+      clock aft 1h
+      leave ann aft
+      clock aft 0s
+      wait 10m
+      board ann fore
+      crash aft
+      restart aft
+      wait 1h
+      connect aft
+      seal
+      wait 1s
+      show
+      """,
+    """
+      [11m0s] aft crashed
+      [1h11m0s] seal pending
+      [1h11m0.02s] SEALED, but 1 flagged
+      [1h11m1s] manifest, SEALED, but 1 flagged
+        aft has a wrong clock
+        aboard (0)
+        flagged (1): ann
+      """,
   )
 }
 
 test "a running device notices a change of more than 10 seconds, and tells of it when polled"
     with scenarios {
   expect_transcript(
-    [
-      "gangways fore mid aft low",
-      "clock fore -5s",
-      "clock fore 5s",
-      "clock mid -5s",
-      "clock mid 5001ms",
-      "clock mid 0s",
-      "crash aft",
-      "clock aft 1m",
-      "clock aft 0s",
-      "restart aft",
-      "crash low before sending",
-      "clock low 1m",
-      "clock low 0s",
-      "restart low",
-      "wait 1s",
-      "show",
-      "wait 5s",
-      "show",
-    ],
-    [
-      "[0s] aft crashed",
-      "[0s] low crashed",
-      "[1s] manifest, no seal requested",
-      "  aboard (0)",
-      "[6s] manifest, no seal requested",
-      "  mid has a wrong clock",
-      "  low has a wrong clock",
-      "  aboard (0)",
-    ],
+    """
+      gangways fore mid aft low
+      clock fore -5s
+      clock fore 5s
+      clock mid -5s
+      clock mid 5001ms
+      clock mid 0s
+      crash aft
+      clock aft 1m
+      clock aft 0s
+      restart aft
+      crash low before sending
+      clock low 1m
+      clock low 0s
+      restart low
+      wait 1s
+      show
+      wait 5s
+      show
+      """,
+    """
+      [0s] aft crashed
+      [0s] low crashed
+      [1s] manifest, no seal requested
+        aboard (0)
+      [6s] manifest, no seal requested
+        mid has a wrong clock
+        low has a wrong clock
+        aboard (0)
+      """,
   )
 }
 
 test "a seal is printed again whenever its flags or later leavings change" with scenarios {
   expect_transcript(
-    [
-      "gangways fore aft", "board ann fore", "board bo fore", "board cy fore", "wait 5s",
-      "leave ann aft", "seal", "wait 20s", "leave bo aft", "wait 1s", "leave ann fore", "wait 1s",
-      "show", "seal", "wait 1s", "show",
-    ],
-    [
-      "[5s] seal pending",
-      "[5.02s] SEALED, but 1 flagged",
-      "[25.01s] SEALED, but 1 flagged, 1 later leaving",
-      "[26.01s] SEALED, but 2 later leavings",
-      "[27s] manifest, SEALED, but 2 later leavings",
-      "  aboard (1): cy",
-      "  ashore (2): ann bo",
-      "[27s] seal pending",
-      "[27.02s] SEALED",
-      "[28s] manifest, SEALED",
-      "  aboard (1): cy",
-      "  ashore (2): ann bo",
-    ],
+    """
+      gangways fore aft
+      board ann fore
+      board bo fore
+      board cy fore
+      wait 5s
+      leave ann aft
+      seal
+      wait 20s
+      leave bo aft
+      wait 1s
+      leave ann fore
+      wait 1s
+      show
+      seal
+      wait 1s
+      show
+      """,
+    """
+      [5s] seal pending
+      [5.02s] SEALED, but 1 flagged
+      [25.01s] SEALED, but 1 flagged, 1 later leaving
+      [26.01s] SEALED, but 2 later leavings
+      [27s] manifest, SEALED, but 2 later leavings
+        aboard (1): cy
+        ashore (2): ann bo
+      [27s] seal pending
+      [27.02s] SEALED
+      [28s] manifest, SEALED
+        aboard (1): cy
+        ashore (2): ann bo
+      """,
   )
 }
 
 test "a device that's cut off goes out of touch, and can still void the seal" with scenarios {
   expect_transcript(
-    [
-      "gangways fore aft", "board ann fore", "seal", "wait 6s", "disconnect aft", "board bo aft",
-      "wait 28s", "show", "wait 1s", "show", "wait 1m", "connect aft", "wait 6s", "show",
-    ],
-    [
-      "[0s] seal pending",
-      "[20ms] SEALED",
-      "[34s] manifest, SEALED",
-      "  aboard (1): ann",
-      "[35s] SEALED, but aft out of touch",
-      "[35s] manifest, SEALED, but aft out of touch",
-      "  aboard (1): ann",
-      "[1m40.02s] seal VOID",
-      "[1m41s] manifest, seal VOID",
-      "  aft had a boarding after its final number, 0",
-      "  aboard (2): ann bo",
-    ],
+    """
+      gangways fore aft
+      board ann fore
+      seal
+      wait 6s
+      disconnect aft
+      board bo aft
+      wait 28s
+      show
+      wait 1s
+      show
+      wait 1m
+      connect aft
+      wait 6s
+      show
+      """,
+    """
+      [0s] seal pending
+      [20ms] SEALED
+      [34s] manifest, SEALED
+        aboard (1): ann
+      [35s] SEALED, but aft out of touch
+      [35s] manifest, SEALED, but aft out of touch
+        aboard (1): ann
+      [1m40.02s] seal VOID
+      [1m41s] manifest, seal VOID
+        aft had a boarding after its final number, 0
+        aboard (2): ann bo
+      """,
   )
 }
 
 test "old replies and a scan that was sent unasked don't put a device back in touch"
     with scenarios {
   expect_transcript(
-    [
-      "gangways fore aft", "board ann aft", "seal", "wait 1s", "hold aft", "wait 10s",
-      "disconnect aft", "wait 30s", "release aft", "wait 1s", "connect aft", "leave ann aft",
-      "wait 1s", "show", "wait 3s", "show",
-    ],
-    [
-      "[0s] seal pending",
-      "[20ms] SEALED",
-      "[30s] SEALED, but aft out of touch",
-      "[42.01s] SEALED, but 1 later leaving, aft out of touch",
-      "[43s] manifest, SEALED, but 1 later leaving, aft out of touch",
-      "  aboard (0)",
-      "  ashore (1): ann",
-      "[45.02s] SEALED, but 1 later leaving",
-      "[46s] manifest, SEALED, but 1 later leaving",
-      "  aboard (0)",
-      "  ashore (1): ann",
-    ],
+    """
+      gangways fore aft
+      board ann aft
+      seal
+      wait 1s
+      hold aft
+      wait 10s
+      disconnect aft
+      wait 30s
+      release aft
+      wait 1s
+      connect aft
+      leave ann aft
+      wait 1s
+      show
+      wait 3s
+      show
+      """,
+    """
+      [0s] seal pending
+      [20ms] SEALED
+      [30s] SEALED, but aft out of touch
+      [42.01s] SEALED, but 1 later leaving, aft out of touch
+      [43s] manifest, SEALED, but 1 later leaving, aft out of touch
+        aboard (0)
+        ashore (1): ann
+      [45.02s] SEALED, but 1 later leaving
+      [46s] manifest, SEALED, but 1 later leaving
+        aboard (0)
+        ashore (1): ann
+      """,
   )
 }
 
 test "a restart puts every device out of touch, and a caught clock can flag someone under a seal"
     with scenarios {
   expect_transcript(
-    [
-      "gangways fore aft",
-      "board ann fore",
-      "wait 1m",
-      "leave ann aft",
-      "seal",
-      "wait 1s",
-      "crash coordinator",
-      "wait 1s",
-      "restart coordinator",
-      "wait 4s",
-      "clock aft 6s",
-      "wait 5s",
-      "show",
-    ],
-    [
-      "[1m0s] seal pending",
-      "[1m0.02s] SEALED",
-      "[1m1s] coordinator crashed",
-      "[1m2s] SEALED, but fore out of touch, aft out of touch",
-      "[1m5.02s] SEALED, but aft out of touch",
-      "[1m5.02s] SEALED",
-      "[1m10.02s] SEALED, but 1 flagged",
-      "[1m11s] manifest, SEALED, but 1 flagged",
-      "  aft has a wrong clock",
-      "  aboard (0)",
-      "  flagged (1): ann",
-    ],
+    """
+      gangways fore aft
+      board ann fore
+      wait 1m
+      leave ann aft
+      seal
+      wait 1s
+      crash coordinator
+      wait 1s
+      restart coordinator
+      wait 4s
+      clock aft 6s
+      wait 5s
+      show
+      """,
+    """
+      [1m0s] seal pending
+      [1m0.02s] SEALED
+      [1m1s] coordinator crashed
+      [1m2s] SEALED, but fore out of touch, aft out of touch
+      [1m5.02s] SEALED, but aft out of touch
+      [1m5.02s] SEALED
+      [1m10.02s] SEALED, but 1 flagged
+      [1m11s] manifest, SEALED, but 1 flagged
+        aft has a wrong clock
+        aboard (0)
+        flagged (1): ann
+      """,
   )
 }
 
 test "people found aboard void the seal, and are listed until the next request" with scenarios {
   expect_transcript(
-    [
-      "gangways fore aft",
-      "board ann fore",
-      "board bo fore",
-      "wait 1m",
-      "leave bo aft",
-      "seal",
-      "wait 1s",
-      "confirm aboard zed ann bo",
-      "confirm ashore zed",
-      "crash coordinator",
-      "restart coordinator",
-      "board cy aft",
-      "clock fore 1m",
-      "wait 10s",
-      "show",
-      "seal",
-      "wait 1s",
-      "show",
-    ],
-    [
-      "[1m0s] seal pending",
-      "[1m0.02s] SEALED",
-      "[1m1s] zed is new to the manifest",
-      "[1m1s] seal VOID",
-      "[1m1s] coordinator crashed",
-      "[1m11s] manifest, seal VOID",
-      "  aft had a boarding after its final number, 1",
-      "  found aboard after the request: bo zed",
-      "  fore has a wrong clock",
-      "  aboard (3): ann bo cy",
-      "  ashore (1): zed",
-      "[1m11s] seal pending",
-      "[1m11.02s] SEALED",
-      "[1m12s] manifest, SEALED",
-      "  fore has a wrong clock",
-      "  aboard (3): ann bo cy",
-      "  ashore (1): zed",
-    ],
+    """
+      gangways fore aft
+      board ann fore
+      board bo fore
+      wait 1m
+      leave bo aft
+      seal
+      wait 1s
+      confirm aboard zed ann bo
+      confirm ashore zed
+      crash coordinator
+      restart coordinator
+      board cy aft
+      clock fore 1m
+      wait 10s
+      show
+      seal
+      wait 1s
+      show
+      """,
+    """
+      [1m0s] seal pending
+      [1m0.02s] SEALED
+      [1m1s] zed is new to the manifest
+      [1m1s] seal VOID
+      [1m1s] coordinator crashed
+      [1m11s] manifest, seal VOID
+        aft had a boarding after its final number, 1
+        found aboard after the request: bo zed
+        fore has a wrong clock
+        aboard (3): ann bo cy
+        ashore (1): zed
+      [1m11s] seal pending
+      [1m11.02s] SEALED
+      [1m12s] manifest, SEALED
+        fore has a wrong clock
+        aboard (3): ann bo cy
+        ashore (1): zed
+      """,
   )
 }
 
 test "someone found ashore is a later leaving, even before the seal is granted" with scenarios {
   expect_transcript(
-    [
-      "gangways fore aft",
-      "board ann fore",
-      "board bo fore",
-      "confirm aboard cy",
-      "wait 1m",
-      "seal",
-      "confirm ashore ann ann",
-      "wait 1s",
-      "confirm ashore ann di",
-      "leave cy aft",
-      "wait 1s",
-      "show",
-      "seal",
-      "wait 1s",
-      "disconnect aft",
-      "seal",
-      "wait 1s",
-      "confirm aboard ann",
-      "show",
-    ],
-    [
-      "[0s] cy is new to the manifest",
-      "[1m0s] seal pending",
-      "[1m0.02s] SEALED, but 1 later leaving",
-      "[1m1s] di is new to the manifest",
-      "[1m1.01s] SEALED, but 2 later leavings",
-      "[1m2s] manifest, SEALED, but 2 later leavings",
-      "  aboard (1): bo",
-      "  ashore (3): ann cy di",
-      "[1m2s] seal pending",
-      "[1m2.02s] SEALED",
-      "[1m3s] seal pending",
-      "[1m4s] seal VOID",
-      "[1m4s] manifest, seal VOID",
-      "  aft hasn't answered",
-      "  found aboard after the request: ann",
-      "  aboard (2): ann bo",
-      "  ashore (2): cy di",
-    ],
+    """
+      gangways fore aft
+      board ann fore
+      board bo fore
+      confirm aboard cy
+      wait 1m
+      seal
+      confirm ashore ann ann
+      wait 1s
+      confirm ashore ann di
+      leave cy aft
+      wait 1s
+      show
+      seal
+      wait 1s
+      disconnect aft
+      seal
+      wait 1s
+      confirm aboard ann
+      show
+      """,
+    """
+      [0s] cy is new to the manifest
+      [1m0s] seal pending
+      [1m0.02s] SEALED, but 1 later leaving
+      [1m1s] di is new to the manifest
+      [1m1.01s] SEALED, but 2 later leavings
+      [1m2s] manifest, SEALED, but 2 later leavings
+        aboard (1): bo
+        ashore (3): ann cy di
+      [1m2s] seal pending
+      [1m2.02s] SEALED
+      [1m3s] seal pending
+      [1m4s] seal VOID
+      [1m4s] manifest, seal VOID
+        aft hasn't answered
+        found aboard after the request: ann
+        aboard (2): ann bo
+        ashore (2): cy di
+      """,
   )
 }
 
 test "a clock that's caught flags only those scanned since their confirmation" with scenarios {
   expect_transcript(
-    [
-      "gangways fore aft",
-      "board ann fore",
-      "wait 1m",
-      "leave ann aft",
-      "wait 1m",
-      "confirm aboard ann bo",
-      "wait 1m",
-      "leave bo aft",
-      "seal",
-      "wait 1s",
-      "show",
-      "clock aft 1m",
-      "wait 5s",
-      "show",
-    ],
-    [
-      "[2m0s] bo is new to the manifest",
-      "[3m0s] seal pending",
-      "[3m0.02s] SEALED",
-      "[3m1s] manifest, SEALED",
-      "  aboard (1): ann",
-      "  ashore (1): bo",
-      "[3m5.02s] SEALED, but 1 flagged",
-      "[3m6s] manifest, SEALED, but 1 flagged",
-      "  aft has a wrong clock",
-      "  aboard (1): ann",
-      "  flagged (1): bo",
-    ],
+    """
+      gangways fore aft
+      board ann fore
+      wait 1m
+      leave ann aft
+      wait 1m
+      confirm aboard ann bo
+      wait 1m
+      leave bo aft
+      seal
+      wait 1s
+      show
+      clock aft 1m
+      wait 5s
+      show
+      """,
+    """
+      [2m0s] bo is new to the manifest
+      [3m0s] seal pending
+      [3m0.02s] SEALED
+      [3m1s] manifest, SEALED
+        aboard (1): ann
+        ashore (1): bo
+      [3m5.02s] SEALED, but 1 flagged
+      [3m6s] manifest, SEALED, but 1 flagged
+        aft has a wrong clock
+        aboard (1): ann
+        flagged (1): bo
+      """,
   )
 }
 
 test "a boarding that's set aside still voids the seal" with scenarios {
   expect_transcript(
-    ["gangways fore", "seal", "wait 1s", "board ann fore", "wait 1s", "confirm ashore ann", "show"],
-    [
-      "[0s] seal pending",
-      "[20ms] SEALED",
-      "[1.01s] seal VOID",
-      "[2s] manifest, seal VOID",
-      "  fore had a boarding after its final number, 0",
-      "  aboard (0)",
-      "  ashore (1): ann",
-    ],
+    """
+      gangways fore
+      seal
+      wait 1s
+      board ann fore
+      wait 1s
+      confirm ashore ann
+      show
+      """,
+    """
+      [0s] seal pending
+      [20ms] SEALED
+      [1.01s] seal VOID
+      [2s] manifest, seal VOID
+        fore had a boarding after its final number, 0
+        aboard (0)
+        ashore (1): ann
+      """,
   )
 }
 
 test "a confirmation that was saved just before a crash voids the seal" with scenarios {
   expect_transcript(
-    [
-      "gangways fore",
-      "seal",
-      "wait 1s",
-      "crash coordinator before sending",
-      "confirm aboard ann",
-      "wait 1s",
-      "restart coordinator",
-    ],
-    ["[0s] seal pending", "[20ms] SEALED", "[1s] coordinator crashed", "[2s] seal VOID"],
+    """
+      gangways fore
+      seal
+      wait 1s
+      crash coordinator before sending
+      confirm aboard ann
+      wait 1s
+      restart coordinator
+      """,
+    """
+      [0s] seal pending
+      [20ms] SEALED
+      [1s] coordinator crashed
+      [2s] seal VOID
+      """,
   )
 }
 
 test "a misspelled confirmation says that the name is new" with scenarios {
   expect_transcript(
-    ["gangways fore", "board ann fore", "seal", "wait 1s", "confirm ashore anne"],
-    ["[0s] seal pending", "[20ms] SEALED", "[1s] anne is new to the manifest"],
+    """
+      gangways fore
+      board ann fore
+      seal
+      wait 1s
+      confirm ashore anne
+      """,
+    """
+      [0s] seal pending
+      [20ms] SEALED
+      [1s] anne is new to the manifest
+      """,
   )
 }
 
 test "each new name gets one line before the seal's, unless the coordinator crashes"
     with scenarios {
   expect_transcript(
-    [
-      "gangways fore aft",
-      "board ann fore",
-      "disconnect aft",
-      "board bo aft",
-      "wait 1s",
-      "confirm aboard bo ann",
-      "connect aft",
-      "seal",
-      "wait 1s",
-      "confirm ashore zed anne ann zed",
-      "confirm ashore anne",
-      "retract anne",
-      "confirm ashore anne",
-      "crash coordinator before sending",
-      "confirm ashore cy",
-      "restart coordinator",
-      "wait 4s",
-      "show",
-    ],
-    [
-      "[1s] bo is new to the manifest",
-      "[1s] seal pending",
-      "[1.02s] SEALED",
-      "[2s] zed is new to the manifest",
-      "[2s] anne is new to the manifest",
-      "[2s] SEALED, but 1 later leaving",
-      "[2s] anne is ashore",
-      "[2s] anne is new to the manifest",
-      "[2s] coordinator crashed",
-      "[2s] SEALED, but 1 later leaving, fore out of touch, aft out of touch",
-      "[5.02s] SEALED, but 1 later leaving, aft out of touch",
-      "[5.02s] SEALED, but 1 later leaving",
-      "[6s] manifest, SEALED, but 1 later leaving",
-      "  aboard (1): bo",
-      "  ashore (4): ann anne cy zed",
-    ],
+    """
+      gangways fore aft
+      board ann fore
+      disconnect aft
+      board bo aft
+      wait 1s
+      confirm aboard bo ann
+      connect aft
+      seal
+      wait 1s
+      confirm ashore zed anne ann zed
+      confirm ashore anne
+      retract anne
+      confirm ashore anne
+      crash coordinator before sending
+      confirm ashore cy
+      restart coordinator
+      wait 4s
+      show
+      """,
+    """
+      [1s] bo is new to the manifest
+      [1s] seal pending
+      [1.02s] SEALED
+      [2s] zed is new to the manifest
+      [2s] anne is new to the manifest
+      [2s] SEALED, but 1 later leaving
+      [2s] anne is ashore
+      [2s] anne is new to the manifest
+      [2s] coordinator crashed
+      [2s] SEALED, but 1 later leaving, fore out of touch, aft out of touch
+      [5.02s] SEALED, but 1 later leaving, aft out of touch
+      [5.02s] SEALED, but 1 later leaving
+      [6s] manifest, SEALED, but 1 later leaving
+        aboard (1): bo
+        ashore (4): ann anne cy zed
+      """,
   )
 }
 
 test "a confirmation with no name is a bad script" with scenarios {
-  with_tool(() => {
-    expect run_command(
-      "run",
-      input: "gangways fore aft\nconfirm aboard ann\nshow\nconfirm aboard\n",
-    )
-      == CommandResult {
-        exit_code: 2,
-        stderr: "gangway: line 4: this isn't a command: confirm aboard\n",
-      }
-  })
+  expect_bad_script(
+    """
+      gangways fore aft
+      confirm aboard ann
+      show
+      confirm aboard
+      """,
+    "line 4: this isn't a command: confirm aboard",
+  )
 }
 
 test "a trace shows why someone is flagged, and a confirmation clears the flag" with scenarios {
   expect_transcript(
-    [
-      "gangways fore aft",
-      "board ann fore",
-      "board bo aft",
-      "board cy fore",
-      "wait 1m",
-      "leave ann aft",
-      "leave bo fore",
-      "wait 1m",
-      "board ann fore",
-      "clock aft 7s",
-      "wait 10s",
-      "clock aft 0s",
-      "seal",
-      "wait 1s",
-      "trace ann",
-      "confirm aboard ann cy ann",
-      "wait 1s",
-      "confirm ashore bo",
-      "trace bo",
-      "trace zed",
-      "show",
-    ],
-    [
-      "[2m10s] seal pending",
-      "[2m10.02s] SEALED, but 2 flagged",
-      "[2m11s] ann is flagged",
-      "  boarded fore, scan 4, clock 2m0s",
-      "  left aft, scan 2, wrong clock 1m0s",
-      "[2m11s] SEALED, but 1 flagged",
-      "[2m12s] SEALED",
-      "[2m12s] bo is ashore",
-      "  left fore, scan 3, clock 1m0s",
-      "  boarded aft, scan 1, wrong clock 0s",
-      "  confirmed ashore at 2m12s",
-      "[2m12s] zed is ashore",
-      "[2m12s] manifest, SEALED",
-      "  aft has a wrong clock",
-      "  aboard (2): ann cy",
-      "  ashore (1): bo",
-    ],
+    """
+      gangways fore aft
+      board ann fore
+      board bo aft
+      board cy fore
+      wait 1m
+      leave ann aft
+      leave bo fore
+      wait 1m
+      board ann fore
+      clock aft 7s
+      wait 10s
+      clock aft 0s
+      seal
+      wait 1s
+      trace ann
+      confirm aboard ann cy ann
+      wait 1s
+      confirm ashore bo
+      trace bo
+      trace zed
+      show
+      """,
+    """
+      [2m10s] seal pending
+      [2m10.02s] SEALED, but 2 flagged
+      [2m11s] ann is flagged
+        boarded fore, scan 4, clock 2m0s
+        left aft, scan 2, wrong clock 1m0s
+      [2m11s] SEALED, but 1 flagged
+      [2m12s] SEALED
+      [2m12s] bo is ashore
+        left fore, scan 3, clock 1m0s
+        boarded aft, scan 1, wrong clock 0s
+        confirmed ashore at 2m12s
+      [2m12s] zed is ashore
+      [2m12s] manifest, SEALED
+        aft has a wrong clock
+        aboard (2): ann cy
+        ashore (1): bo
+      """,
   )
 }
 
 test "scans that arrive after a confirmation are ordered against it by their clocks"
     with scenarios {
   expect_transcript(
-    [
-      "gangways fore aft",
-      "disconnect aft",
-      "wait 54999ms",
-      "leave ann aft",
-      "wait 1ms",
-      "leave bo aft",
-      "board eve aft",
-      "wait 5s",
-      "confirm aboard ann bo cy di eve",
-      "wait 5s",
-      "leave cy aft",
-      "wait 1ms",
-      "leave di aft",
-      "wait 999ms",
-      "show",
-      "connect aft",
-      "wait 5s",
-      "show",
-      "trace di",
-    ],
-    [
-      "[1m0s] ann is new to the manifest",
-      "[1m0s] bo is new to the manifest",
-      "[1m0s] cy is new to the manifest",
-      "[1m0s] di is new to the manifest",
-      "[1m0s] eve is new to the manifest",
-      "[1m6s] manifest, no seal requested",
-      "  aboard (5): ann bo cy di eve",
-      "[1m11s] manifest, no seal requested",
-      "  aboard (2): ann eve",
-      "  ashore (1): di",
-      "  flagged (2): bo cy",
-      "[1m11s] di is ashore",
-      "  left aft, scan 5, clock 1m5.001s",
-      "  confirmed aboard at 1m0s",
-    ],
+    """
+      gangways fore aft
+      disconnect aft
+      wait 54999ms
+      leave ann aft
+      wait 1ms
+      leave bo aft
+      board eve aft
+      wait 5s
+      confirm aboard ann bo cy di eve
+      wait 5s
+      leave cy aft
+      wait 1ms
+      leave di aft
+      wait 999ms
+      show
+      connect aft
+      wait 5s
+      show
+      trace di
+      """,
+    """
+      [1m0s] ann is new to the manifest
+      [1m0s] bo is new to the manifest
+      [1m0s] cy is new to the manifest
+      [1m0s] di is new to the manifest
+      [1m0s] eve is new to the manifest
+      [1m6s] manifest, no seal requested
+        aboard (5): ann bo cy di eve
+      [1m11s] manifest, no seal requested
+        aboard (2): ann eve
+        ashore (1): di
+        flagged (2): bo cy
+      [1m11s] di is ashore
+        left aft, scan 5, clock 1m5.001s
+        confirmed aboard at 1m0s
+      """,
   )
 }
 
 test "a confirmation sets aside a held scan that a later one has overtaken" with scenarios {
   expect_transcript(
-    [
-      "gangways fore aft",
-      "wait 1m",
-      "clock aft 1h",
-      "hold aft",
-      "leave ann aft",
-      "connect aft",
-      "board bo aft",
-      "hold aft",
-      "leave cy aft",
-      "wait 1s",
-      "confirm aboard ann cy",
-      "release aft",
-      "connect aft",
-      "wait 1s",
-      "show",
-      "trace ann",
-      "confirm aboard cy",
-      "wait 1m",
-      "leave bo aft",
-      "wait 1s",
-      "show",
-    ],
-    [
-      "[1m1s] ann is new to the manifest",
-      "[1m1s] cy is new to the manifest",
-      "[1m2s] manifest, no seal requested",
-      "  aft has a wrong clock",
-      "  aboard (2): ann bo",
-      "  flagged (1): cy",
-      "[1m2s] ann is aboard",
-      "  left aft, scan 1, wrong clock 1h1m0s",
-      "  confirmed aboard at 1m1s",
-      "[2m3s] manifest, no seal requested",
-      "  aft has a wrong clock",
-      "  aboard (2): ann cy",
-      "  ashore (1): bo",
-    ],
+    """
+      gangways fore aft
+      wait 1m
+      clock aft 1h
+      hold aft
+      leave ann aft
+      connect aft
+      board bo aft
+      hold aft
+      leave cy aft
+      wait 1s
+      confirm aboard ann cy
+      release aft
+      connect aft
+      wait 1s
+      show
+      trace ann
+      confirm aboard cy
+      wait 1m
+      leave bo aft
+      wait 1s
+      show
+      """,
+    """
+      [1m1s] ann is new to the manifest
+      [1m1s] cy is new to the manifest
+      [1m2s] manifest, no seal requested
+        aft has a wrong clock
+        aboard (2): ann bo
+        flagged (1): cy
+      [1m2s] ann is aboard
+        left aft, scan 1, wrong clock 1h1m0s
+        confirmed aboard at 1m1s
+      [2m3s] manifest, no seal requested
+        aft has a wrong clock
+        aboard (2): ann cy
+        ashore (1): bo
+      """,
   )
 }
 
 test "a crash keeps all of a confirmation or none of it" with scenarios {
   expect_transcript(
-    [
-      "gangways fore aft",
-      "board ann fore",
-      "leave ann aft",
-      "board bo fore",
-      "leave bo aft",
-      "wait 1s",
-      "crash coordinator before saving",
-      "confirm aboard ann bo",
-      "confirm ashore cy",
-      "trace ann",
-      "restart coordinator",
-      "show",
-      "crash coordinator before sending",
-      "confirm aboard ann bo",
-      "wait 1s",
-      "restart coordinator",
-      "show",
-      "trace bo",
-    ],
-    [
-      "[1s] coordinator crashed",
-      "[1s] nobody can be confirmed, since the coordinator is down",
-      "[1s] nobody can be confirmed, since the coordinator is down",
-      "[1s] no manifest, since the coordinator is down",
-      "[1s] manifest, no seal requested",
-      "  aboard (0)",
-      "  flagged (2): ann bo",
-      "[1s] coordinator crashed",
-      "[2s] manifest, no seal requested",
-      "  aboard (2): ann bo",
-      "[2s] bo is aboard",
-      "  boarded fore, scan 2, clock 0s",
-      "  left aft, scan 2, clock 0s",
-      "  confirmed aboard at 1s",
-    ],
+    """
+      gangways fore aft
+      board ann fore
+      leave ann aft
+      board bo fore
+      leave bo aft
+      wait 1s
+      crash coordinator before saving
+      confirm aboard ann bo
+      confirm ashore cy
+      trace ann
+      restart coordinator
+      show
+      crash coordinator before sending
+      confirm aboard ann bo
+      wait 1s
+      restart coordinator
+      show
+      trace bo
+      """,
+    """
+      [1s] coordinator crashed
+      [1s] nobody can be confirmed, since the coordinator is down
+      [1s] nobody can be confirmed, since the coordinator is down
+      [1s] no manifest, since the coordinator is down
+      [1s] manifest, no seal requested
+        aboard (0)
+        flagged (2): ann bo
+      [1s] coordinator crashed
+      [2s] manifest, no seal requested
+        aboard (2): ann bo
+      [2s] bo is aboard
+        boarded fore, scan 2, clock 0s
+        left aft, scan 2, clock 0s
+        confirmed aboard at 1s
+      """,
   )
 }
 
 test "a trace goes by the order of the gangways, and can show a time before the start"
     with scenarios {
   expect_transcript(
-    [
-      "gangways fore aft", "clock aft -1500ms", "board ann aft", "wait 1m", "leave ann fore",
-      "wait 1s", "trace ann",
-    ],
-    [
-      "[1m1s] ann is ashore",
-      "  left fore, scan 1, clock 1m0s",
-      "  boarded aft, scan 1, clock -1.5s",
-    ],
+    """
+      gangways fore aft
+      clock aft -1500ms
+      board ann aft
+      wait 1m
+      leave ann fore
+      wait 1s
+      trace ann
+      """,
+    """
+      [1m1s] ann is ashore
+        left fore, scan 1, clock 1m0s
+        boarded aft, scan 1, clock -1.5s
+      """,
   )
 }
 
 test "a retraction unlists a misspelled name, and gives each name one line" with scenarios {
   expect_transcript(
-    [
-      "gangways fore aft",
-      "board ann fore",
-      "wait 1s",
-      "confirm aboard anne bo",
-      "show",
-      "retract zed anne ann anne",
-      "show",
-      "trace anne",
-      "retract anne",
-      "seal",
-      "wait 1s",
-      "show",
-    ],
-    [
-      "[1s] anne is new to the manifest",
-      "[1s] bo is new to the manifest",
-      "[1s] manifest, no seal requested",
-      "  aboard (3): ann anne bo",
-      "[1s] zed has no confirmation",
-      "[1s] anne is ashore",
-      "[1s] ann has no confirmation",
-      "[1s] manifest, no seal requested",
-      "  aboard (2): ann bo",
-      "[1s] anne is ashore",
-      "[1s] anne has no confirmation",
-      "[1s] seal pending",
-      "[1.02s] SEALED",
-      "[2s] manifest, SEALED",
-      "  aboard (2): ann bo",
-    ],
+    """
+      gangways fore aft
+      board ann fore
+      wait 1s
+      confirm aboard anne bo
+      show
+      retract zed anne ann anne
+      show
+      trace anne
+      retract anne
+      seal
+      wait 1s
+      show
+      """,
+    """
+      [1s] anne is new to the manifest
+      [1s] bo is new to the manifest
+      [1s] manifest, no seal requested
+        aboard (3): ann anne bo
+      [1s] zed has no confirmation
+      [1s] anne is ashore
+      [1s] ann has no confirmation
+      [1s] manifest, no seal requested
+        aboard (2): ann bo
+      [1s] anne is ashore
+      [1s] anne has no confirmation
+      [1s] seal pending
+      [1.02s] SEALED
+      [2s] manifest, SEALED
+        aboard (2): ann bo
+      """,
   )
 }
 
 test "a retraction brings back a flag, which can be cleared again" with scenarios {
   expect_transcript(
-    [
-      "gangways fore aft",
-      "board ann fore",
-      "leave ann aft",
-      "board bo fore",
-      "leave bo aft",
-      "seal",
-      "wait 1s",
-      "confirm aboard ann bo",
-      "wait 1s",
-      "retract bo zed",
-      "trace bo",
-      "show",
-      "wait 1s",
-      "confirm ashore bo",
-      "show",
-    ],
-    [
-      "[0s] seal pending",
-      "[20ms] SEALED, but 2 flagged",
-      "[1s] SEALED",
-      "[2s] bo is flagged",
-      "[2s] zed has no confirmation",
-      "[2s] SEALED, but 1 flagged",
-      "[2s] bo is flagged",
-      "  boarded fore, scan 2, clock 0s",
-      "  left aft, scan 2, clock 0s",
-      "[2s] manifest, SEALED, but 1 flagged",
-      "  aboard (1): ann",
-      "  flagged (1): bo",
-      "[3s] SEALED",
-      "[3s] manifest, SEALED",
-      "  aboard (1): ann",
-      "  ashore (1): bo",
-    ],
+    """
+      gangways fore aft
+      board ann fore
+      leave ann aft
+      board bo fore
+      leave bo aft
+      seal
+      wait 1s
+      confirm aboard ann bo
+      wait 1s
+      retract bo zed
+      trace bo
+      show
+      wait 1s
+      confirm ashore bo
+      show
+      """,
+    """
+      [0s] seal pending
+      [20ms] SEALED, but 2 flagged
+      [1s] SEALED
+      [2s] bo is flagged
+      [2s] zed has no confirmation
+      [2s] SEALED, but 1 flagged
+      [2s] bo is flagged
+        boarded fore, scan 2, clock 0s
+        left aft, scan 2, clock 0s
+      [2s] manifest, SEALED, but 1 flagged
+        aboard (1): ann
+        flagged (1): bo
+      [3s] SEALED
+      [3s] manifest, SEALED
+        aboard (1): ann
+        ashore (1): bo
+      """,
   )
 }
 
 test "a retraction takes off a later leaving that was confirmed, but not a scanned one"
     with scenarios {
   expect_transcript(
-    [
-      "gangways fore aft",
-      "board ann fore",
-      "board bo fore",
-      "board cy fore",
-      "wait 1m",
-      "seal",
-      "wait 1s",
-      "confirm ashore ann bo cy",
-      "leave bo aft",
-      "wait 1s",
-      "retract ann bo",
-      "show",
-      "retract cy",
-    ],
-    [
-      "[1m0s] seal pending",
-      "[1m0.02s] SEALED",
-      "[1m1s] SEALED, but 3 later leavings",
-      "[1m2s] ann is aboard",
-      "[1m2s] bo is ashore",
-      "[1m2s] SEALED, but 2 later leavings",
-      "[1m2s] manifest, SEALED, but 2 later leavings",
-      "  aboard (1): ann",
-      "  ashore (2): bo cy",
-      "[1m2s] cy is aboard",
-      "[1m2s] SEALED, but 1 later leaving",
-    ],
+    """
+      gangways fore aft
+      board ann fore
+      board bo fore
+      board cy fore
+      wait 1m
+      seal
+      wait 1s
+      confirm ashore ann bo cy
+      leave bo aft
+      wait 1s
+      retract ann bo
+      show
+      retract cy
+      """,
+    """
+      [1m0s] seal pending
+      [1m0.02s] SEALED
+      [1m1s] SEALED, but 3 later leavings
+      [1m2s] ann is aboard
+      [1m2s] bo is ashore
+      [1m2s] SEALED, but 2 later leavings
+      [1m2s] manifest, SEALED, but 2 later leavings
+        aboard (1): ann
+        ashore (2): bo cy
+      [1m2s] cy is aboard
+      [1m2s] SEALED, but 1 later leaving
+      """,
   )
 }
 
 test "a retraction takes back every confirmation, and a scan that was set aside counts again"
     with scenarios {
   expect_transcript(
-    [
-      "gangways fore aft",
-      "board ann fore",
-      "wait 61s",
-      "hold aft",
-      "leave ann aft",
-      "connect aft",
-      "board bo aft",
-      "wait 1s",
-      "confirm aboard ann",
-      "wait 1s",
-      "confirm aboard ann",
-      "release aft",
-      "wait 1s",
-      "trace ann",
-      "retract ann",
-      "trace ann",
-      "show",
-    ],
-    [
-      "[1m4s] ann is aboard",
-      "  boarded fore, scan 1, clock 0s",
-      "  left aft, scan 1, clock 1m1s",
-      "  confirmed aboard at 1m3s",
-      "[1m4s] ann is ashore",
-      "[1m4s] ann is ashore",
-      "  boarded fore, scan 1, clock 0s",
-      "  left aft, scan 1, clock 1m1s",
-      "[1m4s] manifest, no seal requested",
-      "  aboard (1): bo",
-      "  ashore (1): ann",
-    ],
+    """
+      gangways fore aft
+      board ann fore
+      wait 61s
+      hold aft
+      leave ann aft
+      connect aft
+      board bo aft
+      wait 1s
+      confirm aboard ann
+      wait 1s
+      confirm aboard ann
+      release aft
+      wait 1s
+      trace ann
+      retract ann
+      trace ann
+      show
+      """,
+    """
+      [1m4s] ann is aboard
+        boarded fore, scan 1, clock 0s
+        left aft, scan 1, clock 1m1s
+        confirmed aboard at 1m3s
+      [1m4s] ann is ashore
+      [1m4s] ann is ashore
+        boarded fore, scan 1, clock 0s
+        left aft, scan 1, clock 1m1s
+      [1m4s] manifest, no seal requested
+        aboard (1): bo
+        ashore (1): ann
+      """,
   )
 }
 
 test "a retraction takes off only the later leavings of the latest request" with scenarios {
   expect_transcript(
-    [
-      "gangways fore aft",
-      "board ann fore",
-      "board bo fore",
-      "board cy fore",
-      "confirm aboard zed",
-      "wait 1m",
-      "seal",
-      "wait 1s",
-      "confirm ashore ann",
-      "seal",
-      "confirm ashore bo cy",
-      "retract bo",
-      "wait 1s",
-      "retract ann zed",
-      "show",
-    ],
-    [
-      "[0s] zed is new to the manifest",
-      "[1m0s] seal pending",
-      "[1m0.02s] SEALED",
-      "[1m1s] SEALED, but 1 later leaving",
-      "[1m1s] seal pending",
-      "[1m1s] bo is aboard",
-      "[1m1.02s] SEALED, but 1 later leaving",
-      "[1m2s] ann is aboard",
-      "[1m2s] zed is ashore",
-      "[1m2s] SEALED, but 1 later leaving, 2 moved by retraction",
-      "[1m2s] manifest, SEALED, but 1 later leaving, 2 moved by retraction",
-      "  aboard (2): ann bo",
-      "  ashore (1): cy",
-    ],
+    """
+      gangways fore aft
+      board ann fore
+      board bo fore
+      board cy fore
+      confirm aboard zed
+      wait 1m
+      seal
+      wait 1s
+      confirm ashore ann
+      seal
+      confirm ashore bo cy
+      retract bo
+      wait 1s
+      retract ann zed
+      show
+      """,
+    """
+      [0s] zed is new to the manifest
+      [1m0s] seal pending
+      [1m0.02s] SEALED
+      [1m1s] SEALED, but 1 later leaving
+      [1m1s] seal pending
+      [1m1s] bo is aboard
+      [1m1.02s] SEALED, but 1 later leaving
+      [1m2s] ann is aboard
+      [1m2s] zed is ashore
+      [1m2s] SEALED, but 1 later leaving, 2 moved by retraction
+      [1m2s] manifest, SEALED, but 1 later leaving, 2 moved by retraction
+        aboard (2): ann bo
+        ashore (1): cy
+      """,
   )
 }
 
 test "a crash keeps all of a retraction or none of it" with scenarios {
   expect_transcript(
-    [
-      "gangways fore aft",
-      "board ann fore",
-      "leave ann aft",
-      "wait 1s",
-      "confirm aboard ann bo",
-      "seal",
-      "wait 1s",
-      "crash coordinator before saving",
-      "retract zed",
-      "retract ann bo",
-      "restart coordinator",
-      "show",
-      "crash coordinator before sending",
-      "retract ann bo",
-      "wait 1s",
-      "restart coordinator",
-      "wait 3s",
-      "show",
-    ],
-    [
-      "[1s] bo is new to the manifest",
-      "[1s] seal pending",
-      "[1.02s] SEALED",
-      "[2s] coordinator crashed",
-      "[2s] nothing can be retracted, since the coordinator is down",
-      "[2s] nothing can be retracted, since the coordinator is down",
-      "[2s] SEALED, but fore out of touch, aft out of touch",
-      "[2s] manifest, SEALED, but fore out of touch, aft out of touch",
-      "  aboard (2): ann bo",
-      "[2s] coordinator crashed",
-      "[3s] SEALED, but 1 flagged, 1 moved by retraction, fore out of touch, aft out of touch",
-      "[5.02s] SEALED, but 1 flagged, 1 moved by retraction, aft out of touch",
-      "[5.02s] SEALED, but 1 flagged, 1 moved by retraction",
-      "[6s] manifest, SEALED, but 1 flagged, 1 moved by retraction",
-      "  aboard (0)",
-      "  flagged (1): ann",
-    ],
+    """
+      gangways fore aft
+      board ann fore
+      leave ann aft
+      wait 1s
+      confirm aboard ann bo
+      seal
+      wait 1s
+      crash coordinator before saving
+      retract zed
+      retract ann bo
+      restart coordinator
+      show
+      crash coordinator before sending
+      retract ann bo
+      wait 1s
+      restart coordinator
+      wait 3s
+      show
+      """,
+    """
+      [1s] bo is new to the manifest
+      [1s] seal pending
+      [1.02s] SEALED
+      [2s] coordinator crashed
+      [2s] nothing can be retracted, since the coordinator is down
+      [2s] nothing can be retracted, since the coordinator is down
+      [2s] SEALED, but fore out of touch, aft out of touch
+      [2s] manifest, SEALED, but fore out of touch, aft out of touch
+        aboard (2): ann bo
+      [2s] coordinator crashed
+      [3s] SEALED, but 1 flagged, 1 moved by retraction, fore out of touch, aft out of touch
+      [5.02s] SEALED, but 1 flagged, 1 moved by retraction, aft out of touch
+      [5.02s] SEALED, but 1 flagged, 1 moved by retraction
+      [6s] manifest, SEALED, but 1 flagged, 1 moved by retraction
+        aboard (0)
+        flagged (1): ann
+      """,
   )
 }
 
 test "a seal stays void when the confirmation that voided it is retracted" with scenarios {
   expect_transcript(
-    [
-      "gangways fore",
-      "seal",
-      "wait 1s",
-      "confirm aboard zed",
-      "retract zed",
-      "restart coordinator",
-      "wait 9s",
-      "show",
-      "seal",
-      "wait 1s",
-      "show",
-    ],
-    [
-      "[0s] seal pending",
-      "[20ms] SEALED",
-      "[1s] zed is new to the manifest",
-      "[1s] seal VOID",
-      "[1s] zed is ashore",
-      "[10s] manifest, seal VOID",
-      "  found aboard after the request: zed",
-      "  aboard (0)",
-      "[10s] seal pending",
-      "[10.02s] SEALED",
-      "[11s] manifest, SEALED",
-      "  aboard (0)",
-    ],
+    """
+      gangways fore
+      seal
+      wait 1s
+      confirm aboard zed
+      retract zed
+      restart coordinator
+      wait 9s
+      show
+      seal
+      wait 1s
+      show
+      """,
+    """
+      [0s] seal pending
+      [20ms] SEALED
+      [1s] zed is new to the manifest
+      [1s] seal VOID
+      [1s] zed is ashore
+      [10s] manifest, seal VOID
+        found aboard after the request: zed
+        aboard (0)
+      [10s] seal pending
+      [10.02s] SEALED
+      [11s] manifest, SEALED
+        aboard (0)
+      """,
   )
 }
 
 test "a leaving that's confirmed before its scan arrives counts once" with scenarios {
   expect_transcript(
-    [
-      "gangways fore", "board ann fore", "seal", "wait 1s", "leave ann fore", "confirm ashore ann",
-      "wait 1s",
-    ],
-    ["[0s] seal pending", "[20ms] SEALED", "[1s] SEALED, but 1 later leaving"],
+    """
+      gangways fore
+      board ann fore
+      seal
+      wait 1s
+      leave ann fore
+      confirm ashore ann
+      wait 1s
+      """,
+    """
+      [0s] seal pending
+      [20ms] SEALED
+      [1s] SEALED, but 1 later leaving
+      """,
   )
 }
 
 test "later leavings count people, and a retraction leaves on one who was scanned" with scenarios {
   expect_transcript(
-    [
-      "gangways fore aft",
-      "board ann fore",
-      "board bo fore",
-      "wait 1m",
-      "seal",
-      "wait 1s",
-      "leave ann fore",
-      "confirm ashore ann",
-      "wait 1s",
-      "leave ann aft",
-      "leave ann aft",
-      "wait 1s",
-      "retract ann",
-      "leave bo aft",
-      "wait 1s",
-      "show",
-    ],
-    [
-      "[1m0s] seal pending",
-      "[1m0.02s] SEALED",
-      "[1m1s] SEALED, but 1 later leaving",
-      "[1m3s] ann is ashore",
-      "[1m3.01s] SEALED, but 2 later leavings",
-      "[1m4s] manifest, SEALED, but 2 later leavings",
-      "  aboard (0)",
-      "  ashore (2): ann bo",
-    ],
+    """
+      gangways fore aft
+      board ann fore
+      board bo fore
+      wait 1m
+      seal
+      wait 1s
+      leave ann fore
+      confirm ashore ann
+      wait 1s
+      leave ann aft
+      leave ann aft
+      wait 1s
+      retract ann
+      leave bo aft
+      wait 1s
+      show
+      """,
+    """
+      [1m0s] seal pending
+      [1m0.02s] SEALED
+      [1m1s] SEALED, but 1 later leaving
+      [1m3s] ann is ashore
+      [1m3.01s] SEALED, but 2 later leavings
+      [1m4s] manifest, SEALED, but 2 later leavings
+        aboard (0)
+        ashore (2): ann bo
+      """,
   )
 }
 
 test "a retraction that changes the headcount is warned of until the next request" with scenarios {
   expect_transcript(
-    [
-      "gangways fore",
-      "board ann fore",
-      "wait 1s",
-      "confirm ashore ann",
-      "seal",
-      "wait 1s",
-      "retract ann",
-      "show",
-      "seal",
-      "wait 1s",
-      "show",
-    ],
-    [
-      "[1s] seal pending",
-      "[1.02s] SEALED",
-      "[2s] ann is aboard",
-      "[2s] SEALED, but 1 moved by retraction",
-      "[2s] manifest, SEALED, but 1 moved by retraction",
-      "  aboard (1): ann",
-      "[2s] seal pending",
-      "[2.02s] SEALED",
-      "[3s] manifest, SEALED",
-      "  aboard (1): ann",
-    ],
+    """
+      gangways fore
+      board ann fore
+      wait 1s
+      confirm ashore ann
+      seal
+      wait 1s
+      retract ann
+      show
+      seal
+      wait 1s
+      show
+      """,
+    """
+      [1s] seal pending
+      [1.02s] SEALED
+      [2s] ann is aboard
+      [2s] SEALED, but 1 moved by retraction
+      [2s] manifest, SEALED, but 1 moved by retraction
+        aboard (1): ann
+      [2s] seal pending
+      [2.02s] SEALED
+      [3s] manifest, SEALED
+        aboard (1): ann
+      """,
   )
 }
 
 test "someone who is moved by retraction counts once, through a crash, and only under a seal"
     with scenarios {
   expect_transcript(
-    [
-      "gangways fore",
-      "board ann fore",
-      "board bo fore",
-      "wait 1s",
-      "confirm ashore ann bo",
-      "seal",
-      "retract bo",
-      "wait 1s",
-      "crash coordinator before sending",
-      "retract ann",
-      "restart coordinator",
-      "wait 4s",
-      "confirm ashore ann",
-      "retract ann",
-      "show",
-    ],
-    [
-      "[1s] seal pending",
-      "[1s] bo is aboard",
-      "[1.02s] SEALED",
-      "[2s] coordinator crashed",
-      "[2s] SEALED, but 1 moved by retraction, fore out of touch",
-      "[5.02s] SEALED, but 1 moved by retraction",
-      "[6s] SEALED, but 1 later leaving, 1 moved by retraction",
-      "[6s] ann is aboard",
-      "[6s] SEALED, but 1 moved by retraction",
-      "[6s] manifest, SEALED, but 1 moved by retraction",
-      "  aboard (2): ann bo",
-    ],
+    """
+      gangways fore
+      board ann fore
+      board bo fore
+      wait 1s
+      confirm ashore ann bo
+      seal
+      retract bo
+      wait 1s
+      crash coordinator before sending
+      retract ann
+      restart coordinator
+      wait 4s
+      confirm ashore ann
+      retract ann
+      show
+      """,
+    """
+      [1s] seal pending
+      [1s] bo is aboard
+      [1.02s] SEALED
+      [2s] coordinator crashed
+      [2s] SEALED, but 1 moved by retraction, fore out of touch
+      [5.02s] SEALED, but 1 moved by retraction
+      [6s] SEALED, but 1 later leaving, 1 moved by retraction
+      [6s] ann is aboard
+      [6s] SEALED, but 1 moved by retraction
+      [6s] manifest, SEALED, but 1 moved by retraction
+        aboard (2): ann bo
+      """,
   )
 }
 
 // Ann's leaving at aft is a later one, but her boarding comes before fore has answered.
 test "going back aboard counts as a move if a scan keeps the later leaving" with scenarios {
   expect_transcript(
-    [
-      "gangways fore aft", "disconnect fore", "seal", "wait 1s", "leave ann aft", "wait 1m",
-      "board ann fore", "connect fore", "wait 5s", "confirm ashore ann", "retract ann",
-    ],
-    [
-      "[0s] seal pending",
-      "[1m5.02s] SEALED, but 1 later leaving",
-      "[1m6s] ann is aboard",
-      "[1m6s] SEALED, but 1 later leaving, 1 moved by retraction",
-    ],
+    """
+      gangways fore aft
+      disconnect fore
+      seal
+      wait 1s
+      leave ann aft
+      wait 1m
+      board ann fore
+      connect fore
+      wait 5s
+      confirm ashore ann
+      retract ann
+      """,
+    """
+      [0s] seal pending
+      [1m5.02s] SEALED, but 1 later leaving
+      [1m6s] ann is aboard
+      [1m6s] SEALED, but 1 later leaving, 1 moved by retraction
+      """,
   )
 }
 
 test "all four warnings come in order, and a move to flagged isn't one by retraction"
     with scenarios {
   expect_transcript(
-    [
-      "gangways fore aft",
-      "board ann fore",
-      "board bo fore",
-      "board cy fore",
-      "leave cy aft",
-      "board di fore",
-      "wait 1m",
-      "confirm aboard zed cy di",
-      "seal",
-      "wait 1s",
-      "confirm ashore ann zed",
-      "retract ann di",
-      "retract zed cy",
-      "leave bo aft",
-      "wait 1s",
-      "crash coordinator",
-      "restart coordinator",
-      "wait 4s",
-      "show",
-    ],
-    [
-      "[1m0s] zed is new to the manifest",
-      "[1m0s] seal pending",
-      "[1m0.02s] SEALED",
-      "[1m1s] SEALED, but 2 later leavings",
-      "[1m1s] ann is aboard",
-      "[1m1s] di is aboard",
-      "[1m1s] SEALED, but 1 later leaving",
-      "[1m1s] zed is ashore",
-      "[1m1s] cy is flagged",
-      "[1m1s] SEALED, but 1 flagged, 1 moved by retraction",
-      "[1m1.01s] SEALED, but 1 flagged, 1 later leaving, 1 moved by retraction",
-      "[1m2s] coordinator crashed",
-      "[1m2s] SEALED, but 1 flagged, 1 later leaving, 1 moved by retraction, fore out of touch, aft out of touch",
-      "[1m5.02s] SEALED, but 1 flagged, 1 later leaving, 1 moved by retraction, aft out of touch",
-      "[1m5.02s] SEALED, but 1 flagged, 1 later leaving, 1 moved by retraction",
-      "[1m6s] manifest, SEALED, but 1 flagged, 1 later leaving, 1 moved by retraction",
-      "  aboard (2): ann di",
-      "  ashore (1): bo",
-      "  flagged (1): cy",
-    ],
+    """
+      gangways fore aft
+      board ann fore
+      board bo fore
+      board cy fore
+      leave cy aft
+      board di fore
+      wait 1m
+      confirm aboard zed cy di
+      seal
+      wait 1s
+      confirm ashore ann zed
+      retract ann di
+      retract zed cy
+      leave bo aft
+      wait 1s
+      crash coordinator
+      restart coordinator
+      wait 4s
+      show
+      """,
+    """
+      [1m0s] zed is new to the manifest
+      [1m0s] seal pending
+      [1m0.02s] SEALED
+      [1m1s] SEALED, but 2 later leavings
+      [1m1s] ann is aboard
+      [1m1s] di is aboard
+      [1m1s] SEALED, but 1 later leaving
+      [1m1s] zed is ashore
+      [1m1s] cy is flagged
+      [1m1s] SEALED, but 1 flagged, 1 moved by retraction
+      [1m1.01s] SEALED, but 1 flagged, 1 later leaving, 1 moved by retraction
+      [1m2s] coordinator crashed
+      [1m2s] SEALED, but 1 flagged, 1 later leaving, 1 moved by retraction, fore out of touch, aft out of touch
+      [1m5.02s] SEALED, but 1 flagged, 1 later leaving, 1 moved by retraction, aft out of touch
+      [1m5.02s] SEALED, but 1 flagged, 1 later leaving, 1 moved by retraction
+      [1m6s] manifest, SEALED, but 1 flagged, 1 later leaving, 1 moved by retraction
+        aboard (2): ann di
+        ashore (1): bo
+        flagged (1): cy
+      """,
   )
 }
 
 test "a retraction with no name is a bad script" with scenarios {
-  with_tool(() => {
-    expect run_command(
-      "run",
-      input: "gangways fore aft\nconfirm aboard ann\nretract ann\nretract\n",
-    ) == CommandResult { exit_code: 2, stderr: "gangway: line 4: this isn't a command: retract\n" }
-  })
+  expect_bad_script(
+    """
+      gangways fore aft
+      confirm aboard ann
+      retract ann
+      retract
+      """,
+    "line 4: this isn't a command: retract",
+  )
 }
 
 test "a large count in a warning is written in plain digits" with scenarios {
   leavings = List.filled_by(1000, at => "leave p{at} fore").join("\n")
+  script = """
+    gangways fore
+    seal
+    wait 1s
+    {leavings}
+    wait 1s
+    """
   with_tool(() => {
-    expect run_command("run", input: "gangways fore\nseal\nwait 1s\n{leavings}\nwait 1s").stdout
+    expect run_command("run", input: script).stdout
       .ends_with("[1.01s] SEALED, but 1000 later leavings\n")
   })
 }
@@ -1112,74 +1290,133 @@ test "a large count in a warning is written in plain digits" with scenarios {
 test "the officer is told how many scans are missing" with scenarios {
   boardings = List.filled(102, "board ann fore").join("\n")
   expect_transcript(
-    ["gangways fore", "disconnect fore", boardings, "connect fore", "seal", "wait 1s", "show"],
-    [
-      "[0s] seal pending",
-      "[1s] manifest, seal pending",
-      "  fore has 2 scans still to arrive",
-      "  aboard (1): ann",
-    ],
+    """
+      gangways fore
+      disconnect fore
+      {boardings}
+      connect fore
+      seal
+      wait 1s
+      show
+      """,
+    """
+      [0s] seal pending
+      [1s] manifest, seal pending
+        fore has 2 scans still to arrive
+        aboard (1): ann
+      """,
   )
 }
 
 test "gangways whose names differ after a # are different gangways" with scenarios {
   expect_transcript(
-    ["gangways gate#1 gate#2", "board ann gate#1", "leave ann gate#2", "wait 1s", "show"],
-    ["[1s] manifest, no seal requested", "  aboard (0)", "  flagged (1): ann"],
+    """
+      gangways gate#1 gate#2
+      board ann gate#1
+      leave ann gate#2
+      wait 1s
+      show
+      """,
+    """
+      [1s] manifest, no seal requested
+        aboard (0)
+        flagged (1): ann
+      """,
   )
 }
 
 test "nodes that are down say so" with scenarios {
   expect_transcript(
-    ["gangways fore", "crash fore", "board ann fore", "crash coordinator", "seal", "show"],
-    [
-      "[0s] fore crashed",
-      "[0s] ann can't cross, since fore is down",
-      "[0s] coordinator crashed",
-      "[0s] no seal can be requested, since the coordinator is down",
-      "[0s] no manifest, since the coordinator is down",
-    ],
+    """
+      gangways fore
+      crash fore
+      board ann fore
+      crash coordinator
+      seal
+      show
+      """,
+    """
+      [0s] fore crashed
+      [0s] ann can't cross, since fore is down
+      [0s] coordinator crashed
+      [0s] no seal can be requested, since the coordinator is down
+      [0s] no manifest, since the coordinator is down
+      """,
   )
 }
 
 // This clock goes wrong while its device is down, and no poll catches it before the next scan.
 test "a broken rule is reported, and the exit code is 1" with scenarios {
-  script = "gangways fore aft\nboard ann fore\nwait 1s\n"
-    + "crash aft\nclock aft -1h\nrestart aft\nleave ann aft\nwait 1s"
-  with_tool(() => {
-    expect run_command("run", input: script) == CommandResult {
-      exit_code: 1,
-      stdout: "[1s] aft crashed\n[1.01s] RULE BROKEN: someone was shown on the wrong side of the gangway\n",
-    }
-  })
+  expect_transcript(
+    """
+      gangways fore aft
+      board ann fore
+      wait 1s
+      crash aft
+      clock aft -1h
+      restart aft
+      leave ann aft
+      wait 1s
+      """,
+    """
+      [1s] aft crashed
+      [1.01s] RULE BROKEN: someone was shown on the wrong side of the gangway
+      """,
+    exit_code: 1,
+  )
 }
 
 test "a script that can't be read plays nothing" with scenarios {
+  expect_bad_script(
+    """
+      gangways fore
+      show
+      sail
+      """,
+    "line 3: this isn't a command: sail",
+  )
   with_tool(() => {
-    expect run_command("run", input: "gangways fore\nshow\nsail")
-      == CommandResult { exit_code: 2, stderr: "gangway: line 3: this isn't a command: sail\n" }
     expect run_command("run x")
       == CommandResult { exit_code: 2, stderr: "gangway: \"x\": no such file or folder\n" }
   })
 }
 
 test "a lone carriage return is a bad script, even in a comment" with scenarios {
-  (input, line_number) = each(
-    ("gangways fore\rseal\rshow\r", 1),
-    ("gangways fore\r\nseal\nwait 1s\n# late\rboard bo fore\nwait 1s\nshow\n", 4),
+  expect_bad_script(
+    """
+      gangways fore\rseal\rshow\r
+      """,
+    "line 1: a carriage return needs a line feed straight after it",
   )
-  with_tool(() => {
-    expect run_command("run", input: input) == CommandResult {
-      exit_code: 2,
-      stderr: "gangway: line {line_number}: a carriage return needs a line feed straight after it\n",
-    }
-  })
+  expect_bad_script(
+    """
+      gangways fore\r
+      seal
+      wait 1s
+      # late\rboard bo fore
+      wait 1s
+      show
+      """,
+    "line 4: a carriage return needs a line feed straight after it",
+  )
 }
 
 test "lines can end with CRLF" with scenarios {
   expect_transcript(
-    ["gangways fore\r\nboard ann fore # on time\r\nseal\r\nwait 1s\r\nshow\r\n"],
-    ["[0s] seal pending", "[20ms] SEALED", "[1s] manifest, SEALED", "  aboard (1): ann"],
+    """
+      gangways fore\r
+      board ann fore # on time\r
+      seal\r
+      wait 1s\r
+      show\r
+
+      """,
+    """
+      [0s] seal pending
+      [20ms] SEALED
+      [1s] manifest, SEALED
+        aboard (1): ann
+      """,
   )
 }
 
