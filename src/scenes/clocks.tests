@@ -207,3 +207,67 @@ test "a clock that's caught flags only those scanned since their confirmation" w
       """,
   )
 }
+
+test "two gangways' scans are ordered only by clocks that are more than 10 seconds apart"
+    with scenarios {
+  expect_transcript(
+    """
+      gangways fore aft
+      disconnect fore
+      board ann fore
+      board bo fore
+      board cy fore
+      wait 10s
+      leave ann aft
+      wait 1ms
+      leave bo aft
+      wait 999ms
+      show
+      connect fore
+      seal
+      wait 1s
+      show
+      """,
+    """
+      [11s] manifest, no seal requested
+        aboard (0)
+        ashore (2): ann bo
+      [11s] seal pending
+      [11.02s] SEALED, but 1 flagged
+      [12s] manifest, SEALED, but 1 flagged
+        aboard (1): cy
+        ashore (1): bo
+        flagged (1): ann
+      """,
+  )
+}
+
+test "a clock that changed while its device was down misleads until a poll catches it"
+    with scenarios {
+  expect_transcript(
+    """
+      gangways fore aft
+      board ann fore
+      wait 1s
+      crash aft
+      clock aft -1h
+      restart aft
+      leave ann aft
+      wait 1s
+      show
+      wait 4s
+      show
+      """,
+    """
+      [1s] aft crashed
+      [1.01s] RULE BROKEN: someone was shown on the wrong side of the gangway
+      [2s] manifest, no seal requested
+        aboard (1): ann
+      [6s] manifest, no seal requested
+        aft has a wrong clock
+        aboard (0)
+        flagged (1): ann
+      """,
+    exit_code: 1,
+  )
+}

@@ -19,6 +19,38 @@ test "gangways whose names differ after a # are different gangways" with scenari
   )
 }
 
+test "names differ by case, and a comment begins only at the start of a word" with scenarios {
+  expect_transcript(
+    """
+      # two gates
+      gangways gate#1 gate#2 # and a comment
+      board ann gate#1
+      board Ann gate#2
+      board Zed gate#2
+      wait 1m
+      leave ann gate#2
+      seal
+      wait 1s
+      show
+      board Ann gate#1
+      wait 1s
+      show
+      """,
+    """
+      [1m0s] seal pending
+      [1m0.02s] SEALED
+      [1m1s] manifest, SEALED
+        aboard (2): Ann Zed
+        ashore (1): ann
+      [1m1.01s] seal VOID
+      [1m2s] manifest, seal VOID
+        gate#1 had a boarding after its final number, 1
+        aboard (2): Ann Zed
+        ashore (1): ann
+      """,
+  )
+}
+
 test "lines can end with CRLF" with scenarios {
   expect_transcript(
     """

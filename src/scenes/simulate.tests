@@ -1,5 +1,5 @@
 // Tests of `simulate` and its options.
-import server/scenarios { run_command }
+import server/scenarios { CommandResult, run_command }
 import ../main { with_tool }
 
 test "random voyages keep the rules, and a seed repeats them" with scenarios {
@@ -48,5 +48,22 @@ test "a voyage can have 1000 gangways, and no more" with scenarios {
     refused = run_command("simulate --gangways 1001 --script")
     expect refused.exit_code == 2 and refused.stdout == "" and refused.stderr.contains("gangways")
     expect run_command("simulate --gangways 1000 --script").stdout.contains(" g1000\n")
+  })
+}
+
+test "a seed always gives the same summary" with scenarios {
+  summary = """
+    voyages:  3
+    scans:    544
+    messages: 8907 sent, 1776 lost, 601 repeated
+    crashes:  35
+    clocks:   2 caught out of tolerance
+    seals:    21 granted, 41 seals or requests voided
+    people:   60 on the last manifests, 17 flagged
+    Every rule held, and every voyage ended with a seal.
+
+    """
+  with_tool(() => {
+    expect run_command("simulate --voyages 3 --seed 7") == CommandResult { stdout: summary }
   })
 }
