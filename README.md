@@ -1,19 +1,71 @@
 # gangway
 
-Rules for gangway devices that scan people on and off a ship, and for a coordinator that merges
-their scans into one manifest and seals it. They run in a simulation, where messages are lost,
-delayed and repeated, and any node can crash.
+A ship's officer needs to know who is aboard before sailing. A device at each gangway, or boarding
+ramp, scans people on and off, and keeps working while it's disconnected. A coordinator merges their
+scans into the *manifest*, which is the list of who is aboard and who has gone ashore.
 
-    stet build                                      # writes tmp/main
-    tmp/main run examples/late-boarding.txt         # plays a script, and prints what happens
-    tmp/main simulate                               # plays 100 random voyages, and checks the rules
+When boarding is over, the officer asks for a *seal*, which says that the manifest is complete. It's
+granted only when every device has answered and all of its scans so far have arrived. If anyone
+boards after that, the seal is void, and the officer has to ask again.
+
+This program has the rules that the devices and the coordinator follow, and plays them on a
+simulated ship, where messages can be lost, delayed or repeated, and any of them can crash.
+
+## A first script
+In this script Ann boards, the officer gets a seal, and then Bo boards late. Save it as first.txt.
+
+```
+gangways fore aft
+board ann fore
+seal
+wait 1s
+show
+board bo aft
+wait 1s
+show
+```
+
+Build the program with `stet build`, and play the script with `tmp/main run first.txt`. It prints:
+
+```
+[0s] seal pending
+[20ms] SEALED
+[1s] manifest, SEALED
+  aboard (1): ann
+[1.01s] seal VOID
+[2s] manifest, seal VOID
+  aft had a boarding after its final number, 0
+  aboard (2): ann bo
+```
+
+The times are simulated. Each device answers the officer with its *final number*, which is how many
+scans it has made. The one at aft answered 0, so Bo's scan voids the seal as soon as it arrives.
+
+Someone is *flagged* when there's no telling whether they're aboard. Had Ann left by aft within 10
+seconds of boarding at fore, the two devices' clocks couldn't have shown which came last. The seal
+would then read `SEALED, but 1 flagged`, and the officer could look for her and confirm where she is.
+
+## Random voyages
+The program can also make up scripts that are full of faults, which it calls voyages.
+
+    tmp/main simulate                               # plays 100 voyages, and checks the rules
     tmp/main simulate --loss 60 --delay 2m          # --help lists the options
     tmp/main simulate --seed 7 --script | tmp/main run   # follows one voyage
 
-The exit code is 0 if the rules held, 1 if one was broken, 2 for a bad script or option, and 3 if
-the output couldn't be written. NOTES.md has the rules, and any open question about the spec.
+For both `run` and `simulate`, the exit code is 0 if the rules held, 1 if one was broken, 2 for a
+bad script or option, and 3 if the output couldn't be written. NOTES.md lists the rules.
+
+## How far to trust it
+It's proved that no seal is granted with an answer or an earlier scan missing, and that a void seal
+never comes back. It's also proved that nobody is shown on the wrong side by the scans that have
+arrived, so long as each clock is within 5 seconds of ship's time or has been caught. It's only
+tested that the officer gets a seal in the end, and so are the simulation and most of what's printed.
+"What's proved", "What's only tested" and "What's assumed" below say this in full.
 
 ## The protocol
+The devices and the coordinator are the *nodes*. The coordinator's messages are *polls*, and a
+device's are *reports*.
+
 - **Scans.** A device numbers each scan, saves it and sends it. Every 5 seconds the coordinator
   polls each device with how far it has got, and the device sends what comes next.
 - **Sealing.** The officer's requests are numbered, and polls carry the latest. A device answers
@@ -54,13 +106,11 @@ the output couldn't be written. NOTES.md has the rules, and any open question ab
 - **Crashes.** A node saves each event that changes it before it sends anything. A crash wipes its
   memory, and it restarts from that journal. Only who is in touch isn't saved.
 
-The rules are in src/protocol, device, coordinator, account, manifest, watch and contact, and do no
-input or output. Saving, crashing and restarting are in src/machine.
-
 ## Scripts
 A script has a command on each line, and a word that begins with `#` starts a comment. Lines end
 with LF or CRLF, and any other carriage return is a mistake, even in a comment. Time passes only in
-`wait`, so nothing arrives until then. A NODE is a gangway or `coordinator`.
+`wait`, so nothing arrives until then. A NODE is a gangway or `coordinator`. There's a longer script
+in examples/late-boarding.txt.
 
 A name is one word. **Each name must belong to one person alone, like a card number.** Two people
 with one name count as one, and the scans can't tell them apart. If two Lees board and one leaves,
@@ -86,11 +136,19 @@ the manifest shows nobody aboard, under a plain `SEALED`, while the other Lee is
 | `crash NODE before saving`, `crash NODE before sending` | It stops at that point of the next event that it has to save. |
 | `restart NODE` | It starts again from its journal. A crash that hasn't struck yet is called off. |
 
-A run's time grows with the length of its waits, at about 2 seconds for a year. Held reports take
-memory, about 400 MB a day for a device with a long backlog. Each restart replays a whole journal,
-so a random voyage's time grows with the square of its crossings: about 2 seconds for 10,000, and 20
-for 40,000. Each report takes a pass over the gangways, so a voyage with 1000 of them, which is the
-most that `simulate` takes, needs about a second.
+## Limits
+- The headcount can differ between two plain `SEALED` lines of one request, if someone was flagged
+  in between. For example, a retraction flags them, and the officer confirms them on the other side.
+- A comment runs to the next line feed, even past a form feed or U+2028, which some editors show as
+  a line break.
+- Long delays make a run slow. A voyage of 3,000 crossings takes about 0.1 s by default, and nearly
+  a second with `--delay 1h`.
+- A run's time grows with the length of its waits, at about 2 seconds for a year.
+- Held reports take memory, about 400 MB a day for a device with a long backlog.
+- Each restart replays a whole journal, so a random voyage's time grows with the square of its
+  crossings. It's about 2 seconds for 10,000, and 20 for 40,000.
+- Each report takes a pass over the gangways, so a voyage with 1000 of them, which is the most that
+  `simulate` takes, needs about a second.
 
 ## What's proved
 These hold however messages are lost, delayed or repeated, and whenever either kind of node crashes.
@@ -161,7 +219,8 @@ time when it was sent, and that a scan which is sent unasked can't pass for a re
 - Everyone who was confirmed or whose scan has arrived is listed, and counted, exactly once. Nobody
   else is.
 
-**Clocks** (src/coordinator.stet, src/device.stet, src/end_to_end.stet and src/true_order.stet)
+**Clocks** (src/clock_check.stet, src/coordinator.stet, src/device.stet, src/end_to_end.stet and
+src/true_order.stet)
 - A clock is distrusted, for good, exactly when a report arrives with a time that no delay could
   explain, or was sent after that device had saved a jump, or after its scans had gone back by more
   than 10 seconds.
@@ -179,14 +238,15 @@ simulation's own nodes and machines, but over a network that may do anything, in
 src/ship.stet and src/network.stet.
 
 ## What's only tested
-- that the officer gets a seal once boarding has stopped and the nodes can be reached
-- that a clock which stays wrong is caught once the network is calm
-- the number who are flagged, and how the numbers in a warning are printed
-- that a round comes every 5 seconds, and that each change to a warning is printed
-- that a running device is told of each change to its clock
-- which scans a `trace` lists, and which lines a `confirm` or a `retract` prints
-- that a script with CRLF is accepted, and which line an error names
-- the simulation, the audit, the rest of how scripts are read, and printing
+- The officer gets a seal once boarding has stopped and the nodes can be reached.
+- A clock that stays wrong is caught once the network is calm.
+- A warning gives the right number of flagged people, and its numbers are printed correctly.
+- A round of polls comes every 5 seconds, and each change to a warning is printed.
+- A running device is told of each change to its clock.
+- A `trace` lists the right scans, and a `confirm` or a `retract` prints the right lines.
+- A script with CRLF is accepted, and an error names the right line.
+
+The simulation, the audit, the rest of how scripts are read, and printing are only tested too.
 
 ## What's checked as it runs
 Every run is audited by code that knows what really happened, and takes confirmations as the truth
@@ -215,3 +275,21 @@ it's down, one that it loses by crashing before saving, or changes of 10 seconds
 many add up. A clock that goes wrong and comes right only in those ways may never be caught, if its
 scans don't go back in time, and either no poll sees it or its error is smaller than the network's
 delays.
+
+## Where the code is
+Everything is in src/, apart from two scripts in test/ that run the built program.
+
+| Files | What they hold |
+|-|-|
+| protocol, device | The messages, and a device's rules. |
+| coordinator, account, manifest, clock_check | The seal, what has arrived, who is aboard, and which clocks are wrong. |
+| changes, later_leavings, watch, contact | What has changed since the request, and the warnings. |
+| machine | Saving, crashing and restarting. |
+| ship, network, voyage | The simulation. |
+| audit, audit/ | The audit. |
+| end_to_end, true_order | The two end-to-end proofs. |
+| main, script, transcript | The command. Only main does any input or output. |
+| scenes/ | Tests of the whole command, with a file for each subject. |
+
+The audit, the spec functions and the end-to-end proofs look like copies of the rules in places, and
+have their own constants. They're kept apart on purpose, so that one slip can't change both.

@@ -4,6 +4,7 @@ import server/scenarios { CommandResult, run_command, start_command }
 
 const late_boarding: [u8] = embed "../examples/late-boarding.txt"
 const late_boarding_output: [u8] = embed "../examples/late-boarding.out"
+const readme: [u8] = embed "../README.md"
 
 pub fn with_tool(scene: fn()) {
   scenarios.run(main, autostart: false, files: [("example", late_boarding.utf8_lossy())], scene)
@@ -20,6 +21,12 @@ pub fn expect_bad_script(script: Str, message: Str) {
     expect run_command("run", input: script)
       == CommandResult { exit_code: 2, stderr: "gangway: {message}\n" }
   })
+}
+
+test "the first script in README.md prints what's shown there" with scenarios {
+  text = readme.utf8_lossy()
+  [_, script, _, printed, ..] = text.split_text("```").list() else panic("README.md has no script")
+  expect_transcript(script, printed.trim())
 }
 
 test "the example script" with scenarios {

@@ -281,3 +281,33 @@ test "going back aboard counts as a move if a scan keeps the later leaving" with
       """,
   )
 }
+
+test "the headcount can differ between two plain seals, by way of a flag" with scenarios {
+  expect_transcript(
+    """
+      gangways fore aft
+      board ann fore
+      leave ann aft
+      wait 1s
+      confirm aboard ann
+      seal
+      wait 1s
+      show
+      retract ann
+      confirm ashore ann
+      show
+      """,
+    """
+      [1s] seal pending
+      [1.02s] SEALED
+      [2s] manifest, SEALED
+        aboard (1): ann
+      [2s] ann is flagged
+      [2s] SEALED, but 1 flagged
+      [2s] SEALED
+      [2s] manifest, SEALED
+        aboard (0)
+        ashore (1): ann
+      """,
+  )
+}

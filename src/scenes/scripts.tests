@@ -51,6 +51,22 @@ test "names differ by case, and a comment begins only at the start of a word" wi
   )
 }
 
+test "a comment runs past a form feed or U+2028" with scenarios {
+  mark = each("\u{c}", "\u{2028}")
+  expect_transcript(
+    """
+      gangways fore
+      # late{mark}board bo fore
+      wait 1s
+      show
+      """,
+    """
+      [1s] manifest, no seal requested
+        aboard (0)
+      """,
+  )
+}
+
 test "lines can end with CRLF" with scenarios {
   expect_transcript(
     """
