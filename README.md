@@ -43,7 +43,8 @@ scans it has made. The one at aft answered 0, so Bo's scan voids the seal as soo
 
 Someone is *flagged* when there's no telling whether they're aboard. Had Ann left by aft within 10
 seconds of boarding at fore, the two devices' clocks couldn't have shown which came last. The seal
-would then read `SEALED, but 1 flagged`, and the officer could look for her and confirm where she is.
+would then read `SEALED, but 1 flagged`, and the officer could look for her and confirm where she
+is.
 
 ## Random voyages
 The program can also make up scripts that are full of faults, which it calls voyages.
@@ -59,7 +60,7 @@ bad script or option, and 3 if the output couldn't be written. NOTES.md lists th
 It's proved that no seal is granted with an answer or an earlier scan missing, and that a void seal
 never comes back. It's also proved that nobody is shown on the wrong side by the scans that have
 arrived, so long as each clock is within 5 seconds of ship's time or has been caught. It's only
-tested that the officer gets a seal in the end, and so are the simulation and most of what's printed.
+tested that the officer gets a seal in the end, and so are the simulation and most of the printing.
 "What's proved", "What's only tested" and "What's assumed" below say this in full.
 
 ## The protocol
