@@ -148,6 +148,7 @@ fn Coordinator.confirm_all(edit self, people: [Person], side: Side, at: Moment) 
             and (old @manifest).presence(person) == :ashore))
     }
 
+    // Earlier names move nobody else, so each person is judged by where they were shown at first.
     invariant every person: Person {
       @changes.later_leavings.people.has(person)
         == ((old @changes.later_leavings.people).has(person)

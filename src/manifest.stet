@@ -226,11 +226,6 @@ proof fn only_own_scans_count(a: Manifest, b: Manifest, person: Person) {
       and identical(a.wrong_clocks, b.wrong_clocks) {
     a.presence(person) == b.presence(person)
   } by {
-    prove a.confirmation_may_hold(person) == b.confirmation_may_hold(person)
-    prove every side: Side {
-      a.some_gangway_says(person, side) == b.some_gangway_says(person, side)
-    }
-
     prove every side: Side { a.scans_allow(person, side) == b.scans_allow(person, side) }
   }
 }
